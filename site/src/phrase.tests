@@ -1,0 +1,38 @@
+import ./breath { Millis }
+import ./helpers { breath_of }
+
+fn pitches(phrase: Phrase) -> List<Pitch> { phrase.notes.map(note => note.pitch) }
+
+test "tones that a glide passes through aren't notes" {
+  phrase = hear(breath_of([(300, 200), (400, 199), (500, 40), (700, 300)]))
+  expect pitches(phrase) == [300, 700] and phrase.breaks.is_empty()
+}
+
+test "a note's pitch is its average over time" {
+  expect pitches(hear(breath_of([(340, 100), (300, 300)]))) == [310]
+}
+
+test "a note that wobbles away and comes back is one note" {
+  expect pitches(hear(breath_of([(300, 300), (400, 50), (320, 300)]))) == [310]
+}
+
+test "a tone that's sung again after a break is a new note" {
+  phrase = hear(breath_of([(700, 300), (900, 20), (700, 300)]))
+  expect phrase.notes
+    == [Note { pitch: 700, register: :chest }, Note { pitch: 700, register: :head }]
+  expect phrase.breaks == [Break { into: :head, notes_before: 1 }]
+}
+
+test "breaks are heard before the first note and after the last, however short" {
+  phrase = hear(breath_of([(900, 0), (300, 300), (900, 0)]))
+  expect phrase.breaks
+    == [Break { into: :chest, notes_before: 0 }, Break { into: :head, notes_before: 1 }]
+}
+
+test "a tap has no notes" { expect hear(breath_of([(300, 0)])) == Phrase {} }
+
+test "every flip is heard as a break, and nothing else is" (holds: List<(Pitch, u8)>) {
+  sung = breath_of([(0, 0)] + holds.map(((pitch, ms)) => (pitch, Int(ms) * 3)))
+  expect hear(sung).breaks.map(heard => heard.into)
+    == sung.flips().map(flip => flip.singer.register)
+}
