@@ -1,0 +1,112 @@
+// Scores a reply. Half of the score is for its notes, and half for where it breaks.
+import ./align { Pair, Worths, align, is_in_order }
+import ./phrase { Break, Note, Phrase }
+import ./scale
+
+pub type Percent = Int where 0 <= it <= 100
+
+// A note this close to the call's is perfectly in tune.
+const leeway = 20
+
+// Each note that's held beyond the call's comes off the score for notes.
+const extra_note_cost = 6
+
+pub data Verdict {
+  reply: Phrase,
+  note_pairs: List<Pair>,
+  break_pairs: List<Pair>,
+  for_notes: Percent,
+  for_breaks: Percent,
+}
+
+pub fn Verdict.score(self) -> Percent { (@for_notes + @for_breaks) / 2 }
+
+pub table stars(score: Percent) -> Int {
+  0..=59  => 0
+  60..=79 => 1
+  80..=94 => 2
+  else    => 3
+}
+
+// Full marks within the leeway, falling to nothing at the next tone of the scale.
+pub fn tuning(wanted: Note, sung: Note) -> Percent {
+  off = (sung.pitch - wanted.pitch).abs()
+  ((scale.step - off) * 100 / (scale.step - leeway)).clamp(0, 100)
+}
+
+// Even a wrong note is worth a little, since it marks the place of the note that it stands for.
+fn note_worth(wanted: Note, sung: Note) -> u8 {
+  u8(1 + tuning(wanted, sung) + if wanted.register == sung.register { 20 } else { 0 })
+}
+
+// Two breaks agree if they go the same way, and every paired note is on the same side of both.
+fn breaks_agree(wanted: Break, sung: Break, note_pairs: [Pair]) -> Bool {
+  wanted.into == sung.into
+    and note_pairs.all(
+      pair => (pair.call < wanted.notes_before) == (pair.reply < sung.notes_before)
+    )
+}
+
+fn pair_notes(call: [Note], reply: [Note]) -> List<Pair> {
+  rows = call.map(wanted => reply.map(sung => note_worth(wanted, sung)))
+  align(Worths { rows, columns: reply.size })
+}
+
+fn pair_breaks(call: [Break], reply: [Break], note_pairs: [Pair]) -> List<Pair> {
+  rows = call.map(wanted => reply.map(sung => if breaks_agree(wanted, sung, note_pairs) {
+    u8(1)
+  } else {
+    u8(0)
+  }))
+
+  align(Worths { rows, columns: reply.size })
+}
+
+fn score_notes(call: [Note], reply: [Note], pairs: [Pair]) -> Percent {
+  if pairs.is_empty() { return 0 }
+  in_tune = pairs.sum(pair => tuning(call[pair.call], reply[pair.reply])) / call.size
+  max(0, in_tune - extra_note_cost * (reply.size - pairs.size))
+}
+
+// A stray break counts against the reply just as a missing one does.
+fn score_breaks(wanted: Size, sung: Size, matched: Size) -> Percent {
+  require matched <= wanted and matched <= sung
+
+  if wanted + sung == 0 { 100 } else { 100 * matched / (wanted + sung - matched) }
+}
+
+pub fn judge(call: Phrase, reply: Phrase) -> Verdict {
+  claim result.reply == reply
+
+  // The reply is aligned with the call in order, and each note or break is matched at most once.
+  claim is_in_order(result.note_pairs) and is_in_order(result.break_pairs)
+  claim every pair in result.note_pairs {
+    pair.call < call.notes.size and pair.reply < reply.notes.size
+  }
+
+  claim every pair in result.break_pairs {
+    pair.call < call.breaks.size and pair.reply < reply.breaks.size
+  }
+
+  // A break only counts if it goes the right way, and is in order with the notes too.
+  claim every pair in result.break_pairs {
+    call.breaks[pair.call].into == reply.breaks[pair.reply].into
+      and every note in result.note_pairs {
+        (note.call < call.breaks[pair.call].notes_before)
+          == (note.reply < reply.breaks[pair.reply].notes_before)
+      }
+  }
+
+  // Neither the tune alone nor the cracks alone can earn a star.
+  claim if reply.breaks.is_empty() and not call.breaks.is_empty() { stars(result.score()) == 0 }
+  claim if reply.notes.is_empty() { stars(result.score()) == 0 }
+
+  // Nor does it pay to crack everywhere, in the hope that some will land.
+  claim result.for_breaks * reply.breaks.size <= 100 * call.breaks.size
+
+  note_pairs = pair_notes(call.notes, reply.notes)
+  break_pairs = pair_breaks(call.breaks, reply.breaks, note_pairs)
+  for_notes = score_notes(call.notes, reply.notes, note_pairs)
+  for_breaks = score_breaks(call.breaks.size, reply.breaks.size, break_pairs.size)
+  Verdict { reply, note_pairs, break_pairs, for_notes, for_breaks }
+}

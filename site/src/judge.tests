@@ -1,0 +1,57 @@
+import ./helpers { written }
+
+fn marks(call: Str, reply: Str) -> (Int, Int) {
+  verdict = judge(written(call), written(reply))
+  (verdict.for_notes, verdict.for_breaks)
+}
+
+const there_and_back = "300 500 ^ 1000 v 300"
+
+test "an exact reply gets full marks" { expect marks(there_and_back, there_and_back) == (100, 100) }
+
+test "the right notes without the breaks get half marks" {
+  expect marks(there_and_back, "300 500 1000 300") == (100, 0)
+  expect judge(written(there_and_back), written("300 500 1000 300")).score() == 50
+}
+
+test "a note's marks fall with its distance, whether it's sharp or flat" {
+  expect marks(there_and_back, "320 480 ^ 1000 v 300") == (100, 100)
+  expect marks(there_and_back, "340 500 ^ 960 v 300") == (87, 100)
+}
+
+test "a wrong note doesn't cost the breaks around it" {
+  expect marks(there_and_back, "300 500 ^ 1200 v 300") == (75, 100)
+}
+
+test "a break that comes a note early is both missed and stray" {
+  expect marks(there_and_back, "300 ^ 500 1000 v 300") == (100, 33)
+}
+
+test "a break the wrong way doesn't count" { expect marks("300 ^ 1000", "300 v 1000") == (100, 0) }
+
+test "a break is matched once, however often the voice cracks there" {
+  expect marks("300 ^ 1000", "300 ^ v ^ 1000") == (100, 33)
+}
+
+test "one break can't answer two" {
+  expect marks("300 ^ 1000 v 300 ^ 1000", "300 ^ 1000") == (50, 33)
+}
+
+test "the right notes in the wrong order aren't the tune" {
+  expect marks("100 300 500", "500 300 100").0 == 33
+}
+
+test "a note held on the way costs a little, and doesn't shift the rest" {
+  expect marks(there_and_back, "300 400 500 700 ^ 1000 v 300") == (88, 100)
+}
+
+test "a break may come on the note before the leap, or the note after it" {
+  expect marks("500 ^ 700", "500 ^ 500 700") == (94, 100)
+  expect marks("500 ^ 700", "500 700 ^ 700") == (94, 100)
+}
+
+test "silence gets nothing" { expect marks(there_and_back, "") == (0, 0) }
+
+test "stars come at 60, 80 and 95" {
+  expect [59, 60, 79, 80, 94, 95].map(score => stars(score)) == [0, 1, 1, 2, 2, 3]
+}
