@@ -1,4 +1,3 @@
-import ./breath { Millis }
 import ./helpers { breath_of }
 
 fn pitches(phrase: Phrase) -> List<Pitch> { phrase.notes.map(note => note.pitch) }

@@ -1,0 +1,76 @@
+// The buttons for vowel and effort, and the keys that go with them.
+import ./faces { Mouth }
+import ./studio
+import ./voice { Effort, Vowel }
+
+// The vowels lie under the left hand, from the highest cliff to the lowest.
+pub table vowel_key(vowel: Vowel) -> Str {
+  :ah => "A"
+  :oh => "S"
+  :ay => "D"
+  :oo => "F"
+  :ee => "G"
+}
+
+pub table effort_key(effort: Effort) -> Str {
+  :soft => "1"
+  :easy => "2"
+  :belt => "3"
+}
+
+// Keys go by their place on the keyboard, so that they stay in a row whatever its layout.
+pub fn press_key(code: Str) {
+  for vowel in Vowel.all {
+    if code == "Key{vowel_key(vowel)}" { studio.choose_vowel(vowel) }
+  }
+
+  for effort in Effort.all {
+    if code == "Digit{effort_key(effort)}" { studio.choose_effort(effort) }
+  }
+}
+
+pub view Controls() {
+  <div class="controls">
+    <div class="keys vowels" role="group" aria-label="Vowel">
+      <p><b>"Vowel"</b>" moves the cliff: open is high, closed is low"</p>
+      for vowel in Vowel.all {
+        <Key
+          name={vowel.name}
+          cap={vowel_key(vowel)}
+          is_on={studio.singer.pose.vowel == vowel}
+          on.choose={studio.choose_vowel(vowel)}
+        >
+          <svg class="lips" viewBox="-12 -2 24 24" aria-hidden="true"><Mouth vowel={vowel}/></svg>
+        </Key>
+      }
+    </div>
+    <div class="keys efforts" role="group" aria-label="Effort">
+      <p><b>"Effort"</b>" makes it higher and taller"</p>
+      for effort in Effort.all {
+        <Key
+          name={effort.name}
+          cap={effort_key(effort)}
+          is_on={studio.singer.pose.effort == effort}
+          on.choose={studio.choose_effort(effort)}
+        >
+          <span class="loudness {effort.name}"></span>
+        </Key>
+      }
+    </div>
+  </div>
+}
+
+// A browser sends no click for a second finger, so this also answers to the press itself.
+view Key(name: Str, cap: Str, is_on: Bool, on.choose, children: view()) {
+  <button
+    aria-label={name}
+    aria-pressed={is_on}
+    aria-keyshortcuts={cap}
+    on.pointerdown={on.choose()}
+    on.click={on.choose()}
+  >
+    children()
+    <span>{name}</span>
+    <kbd>{cap}</kbd>
+  </button>
+}

@@ -1,0 +1,112 @@
+.stage {
+  /* How the cliff and all that's on it move when the vowel or the effort changes. */
+  --shift: top 130ms ease-out, height 130ms ease-out;
+
+  position: relative;
+  container-type: size;
+  overflow: hidden;
+  border-radius: 1rem;
+  color: var(--ink);
+  user-select: none;
+  -webkit-user-select: none;
+}
+
+.stage:has(.surface:focus-visible) { outline: 2px solid var(--ring); outline-offset: 2px; }
+
+.stage :global(*) { pointer-events: none; }
+
+.stage .surface {
+  position: absolute;
+  inset: 0;
+  width: 100%;
+  height: 100%;
+  outline: none;
+  cursor: crosshair;
+  pointer-events: all;
+  touch-action: none;
+}
+
+.tone, .edge, .crack, .singer, .readout { position: absolute; }
+
+.tone { left: 2.2rem; right: 0; border-top: 1px solid #26324018; }
+.tone.lit { border-color: #26324066; }
+
+.tone span {
+  position: absolute;
+  left: -1.95rem;
+  translate: 0 -50%;
+  padding: 0 0.25rem;
+  border-radius: 0.4rem;
+  background: #ffffff99;
+  font-size: 0.68rem;
+  font-weight: 600;
+  line-height: 1.4;
+}
+
+.tone.lit span { background: var(--ink); color: white; }
+
+.edge {
+  inset-inline: 0;
+  margin-top: -1px;
+  border-top: 2px dashed var(--voice);
+  opacity: 0.55;
+  transition: var(--shift);
+}
+
+.edge.armed { border-top-style: solid; opacity: 1; box-shadow: 0 0 0.6rem 1px var(--voice); }
+
+.edge span {
+  position: absolute;
+  right: 0;
+  padding: 0.05rem 0.6rem;
+  background: var(--voice);
+  color: white;
+  font-size: 0.72rem;
+  font-weight: 600;
+}
+
+.edge.head span { top: 0; border-end-start-radius: 0.5rem; }
+.edge.chest span { bottom: 0; border-start-start-radius: 0.5rem; }
+
+polyline {
+  fill: none;
+  stroke-linecap: round;
+  stroke-linejoin: round;
+  vector-effect: non-scaling-stroke;
+}
+
+.lining { stroke: white; stroke-width: 11; opacity: 0.85; }
+.ribbon { stroke: var(--voice); }
+.ribbon.chest { stroke-width: 7; }
+.ribbon.head { stroke-width: 4; }
+
+.crack {
+  width: 2rem;
+  aspect-ratio: 1;
+  translate: -50% -50%;
+  background: #ffd23e;
+  clip-path: polygon(50% 0, 61% 28%, 88% 14%, 75% 41%, 100% 54%, 72% 62%, 81% 92%, 55% 74%,
+    38% 100%, 35% 70%, 5% 76%, 25% 52%, 3% 30%, 35% 31%);
+  animation: burst 0.35s ease-out;
+}
+
+.singer { width: clamp(3.2rem, 13cqh, 4.8rem); translate: -50% -50%; }
+
+.readout {
+  top: 0.6rem;
+  right: 0.6rem;
+  margin: 0;
+  padding: 0.15rem 0.7rem;
+  border-radius: 1rem;
+  background: var(--voice);
+  color: white;
+  font-size: 0.85rem;
+  font-weight: 600;
+}
+
+@keyframes burst { from { scale: 3; rotate: -50deg; } }
+
+@media (prefers-reduced-motion: reduce) {
+  .stage { --shift: none; }
+  .crack { animation: none; }
+}

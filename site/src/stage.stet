@@ -1,0 +1,107 @@
+// The stage, where the pointer steers the singer over the landscape.
+import ./breath { Breath }
+import ./faces { Face }
+import ./layout { percent_across, percent_down }
+import ./scale { Tone, nearest_tone }
+import ./scenery { Landscape }
+import ./studio
+import ./trail
+import ./voice { Singer }
+
+fn follow(event: PointerEvent) {
+  if studio.is_held_by_another(event.id) { return }
+  studio.move_to(layout.pitch_at(event.y / event.height), layout.across_at(event.x / event.width))
+}
+
+fn press(event: PointerEvent) {
+  if event.button != 0 { return }
+  follow(event)
+  studio.start_singing(:pointer(event.id))
+}
+
+pub view Stage() {
+  <div class="stage">
+    <Landscape cliff={studio.singer.pose.cliff()}/>
+    <Staff lit={nearest_tone(studio.singer.pose.pitch)}/>
+    <Edges singer={studio.singer}/>
+    <svg
+      id="stage"
+      class="surface"
+      viewBox="0 0 {layout.width} {layout.height}"
+      preserveAspectRatio="none"
+      role="application"
+      aria-label="The mountain"
+      tabindex="0"
+      on.pointerdown={press(event)}
+      on.pointermove={follow(event)}
+      on.pointerup={studio.let_go(:pointer(event.id))}
+      on.pointercancel={studio.let_go(:pointer(event.id))}
+      on.contextmenu.prevent={}
+    >
+      if studio.sung is some(sung) { <Ribbon breath={sung}/> }
+    </svg>
+    if studio.sung is some(sung) { <Cracks breath={sung}/> }
+    <div
+      class="singer"
+      style.left="{percent_across(studio.across)}%"
+      style.top="{percent_down(studio.singer.pose.pitch)}%"
+    >
+      <Face singer={studio.singer} is_singing={studio.is_singing}/>
+    </div>
+    <p class="readout {studio.singer.register.name}">
+      "{nearest_tone(studio.singer.pose.pitch).label} in {studio.singer.register.name}"
+    </p>
+  </div>
+}
+
+view Staff(lit: Tone) {
+  for tone in Tone.all {
+    <div
+      class="tone"
+      class.lit={tone == lit}
+      style.top="{percent_down(tone.pitch())}%"
+      aria-hidden="true"
+    >
+      <span>{tone.label}</span>
+    </div>
+  }
+}
+
+// Only one edge of the cliff can flip the voice at a time, and that one is lit.
+view Edges(singer: Singer) {
+  cliff = singer.pose.cliff()
+
+  <div
+    class="edge head"
+    class.armed={singer.register == :chest}
+    style.top="{percent_down(cliff.top)}%"
+  >
+    <span>"↑ cracks into head"</span>
+  </div>
+  <div
+    class="edge chest"
+    class.armed={singer.register == :head}
+    style.top="{percent_down(cliff.foot)}%"
+  >
+    <span>"↓ cracks into chest"</span>
+  </div>
+}
+
+view Ribbon(breath: Breath) {
+  live stretches = trail.stretches(breath)
+
+  for i, stretch in @stretches key i { <polyline class="lining" points={stretch.points}/> }
+  for i, stretch in @stretches key i {
+    <polyline class="ribbon {stretch.register.name}" points={stretch.points}/>
+  }
+}
+
+view Cracks(breath: Breath) {
+  for i, flip in breath.flips() key i {
+    <div
+      class="crack {flip.singer.register.name}"
+      style.left="{percent_across(flip.across)}%"
+      style.top="{percent_down(flip.singer.pose.pitch)}%"
+    ></div>
+  }
+}
