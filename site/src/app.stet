@@ -1,4 +1,8 @@
+import widgets/tabs
 import ./controls { Controls }
+import ./lessons { Lesson }
+import ./panel { Panel }
+import ./school
 import ./speaker
 import ./stage { Stage }
 
@@ -17,13 +21,25 @@ view Page() {
   >
     <header>
       <h1>"Learning to " <em>"Yodel"</em></h1>
+      <tabs.Tabs
+        id="lessons"
+        aria-label="Lessons"
+        items={Lesson.all}
+        selected={school.lesson}
+        on.select={school.open(value)}
+      >
+        view label(lesson) { {lesson.title} }
+      </tabs.Tabs>
       if speaker.is_unavailable {
         <p class="badge warning" role="alert">"This browser won't play sound here"</p>
       }
     </header>
     <main>
-      <Stage/>
-      <Controls/>
+      <tabs.Panel id="lessons" class="lesson">
+        <Stage/>
+        <Controls/>
+        <Panel/>
+      </tabs.Panel>
     </main>
   </div>
 }

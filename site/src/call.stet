@@ -1,8 +1,7 @@
 // A call is a few syllables for the teacher to sing and the player to sing back.
-import ./breath { Across, Breath, Millis }
+import ./breath { Across, Breath }
 import ./phrase { Break, Note, Phrase }
-import ./scale { Pitch }
-import ./voice { Pose, Register, Singer, Vowel }
+import ./voice { Effort, Pose, Singer, Vowel }
 
 const note_ms = 480
 const last_note_ms = 900
@@ -85,3 +84,19 @@ fn Call.glide_into(self, index: Size, edit sung: Breath) {
 }
 
 fn part_way(from: Int, to: Int, tick: Int) -> Int { from + (to - from) * tick / ticks_in_a_glide }
+
+// The vowel and the effort that a syllable asks for, if they're a change. Before the first
+// syllable, the singer is taken to be on an easy "oh".
+pub fn Call.new_vowel(self, index: Size) -> Vowel? {
+  vowel = @syllables[index].pose.vowel
+  if vowel == @pose_before(index).vowel { none } else { vowel }
+}
+
+pub fn Call.new_effort(self, index: Size) -> Effort? {
+  effort = @syllables[index].pose.effort
+  if effort == @pose_before(index).effort { none } else { effort }
+}
+
+fn Call.pose_before(self, index: Size) -> Pose {
+  if index == 0 { Pose { pitch: 0 } } else { @syllables[index - 1].pose }
+}

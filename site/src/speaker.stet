@@ -7,7 +7,7 @@ import ./synth { Cue, Synth }
 var audio: AudioContext? = none
 pub var is_unavailable = false
 
-live cue = Cue { singer: if studio.is_singing { studio.singer } else { none } }
+live cue = Cue { singer: if studio.performer is none { none } else { studio.singer } }
 
 // A browser allows sound only after a press, so every press calls this. A finger's press counts
 // once it's lifted.

@@ -2,8 +2,10 @@
 import ./breath { Breath }
 import ./faces { Face }
 import ./layout { percent_across, percent_down }
+import ./notation { Notation }
 import ./scale { Tone, nearest_tone }
 import ./scenery { Landscape }
+import ./school
 import ./studio
 import ./trail
 import ./voice { Singer }
@@ -38,19 +40,29 @@ pub view Stage() {
       on.pointercancel={studio.let_go(:pointer(event.id))}
       on.contextmenu.prevent={}
     >
-      if studio.sung is some(sung) { <Ribbon breath={sung}/> }
+      if studio.on_stage is some(breath) { <Ribbon breath={breath}/> }
     </svg>
-    if studio.sung is some(sung) { <Cracks breath={sung}/> }
-    <div
-      class="singer"
-      style.left="{percent_across(studio.across)}%"
-      style.top="{percent_down(studio.singer.pose.pitch)}%"
-    >
-      <Face singer={studio.singer} is_singing={studio.is_singing}/>
-    </div>
+    <Notation call={school.call}/>
+    if studio.on_stage is some(breath) { <Cracks breath={breath}/> }
+    <Performer/>
     <p class="readout {studio.singer.register.name}">
       "{nearest_tone(studio.singer.pose.pitch).label} in {studio.singer.register.name}"
     </p>
+  </div>
+}
+
+view Performer() {
+  <div
+    class="singer"
+    class.teacher={studio.performer == :teacher}
+    style.left="{percent_across(studio.singer_across)}%"
+    style.top="{percent_down(studio.singer.pose.pitch)}%"
+  >
+    <Face
+      singer={studio.singer}
+      is_singing={studio.performer is not none}
+      is_teacher={studio.performer == :teacher}
+    />
   </div>
 }
 

@@ -1,25 +1,37 @@
-// What the player is doing with the voice.
-import ./breath { Across, Breath }
+// Who is singing, and what. Only one voice sounds at a time.
+import ./breath { Across, Breath, Frame }
 import ./scale { Pitch }
 import ./voice { Effort, Pose, Singer, Vowel }
 
 // What's keeping the breath going. Only that can end it, so a second finger does no harm.
 pub type Holder = pointer(id: Int) | space_bar
 
-pub var pose = Pose { pitch: 300 }
-pub var across: Across = 130
+pub type Performer = player | teacher
 
-// The breath that's being sung, or else the last one.
+data Playback { breath: Breath, by: Performer, ms: Int = 0 }
+
+fn Playback.so_far(self) -> Breath { @breath.until(min(@ms, @breath.ms())) }
+
+var pose = Pose { pitch: 300 }
+var across: Across = 100
+
+// The breath that the player is singing, or else their last one.
 pub var sung: Breath? = none
 var holder: Holder? = none
 
-pub live is_singing = @holder is not none
+var playback: Playback? = none
 
-pub live singer = if @is_singing and @sung is some(sung) {
-  sung.latest().singer
-} else {
-  Singer(@pose)
-}
+pub live is_singing = @holder is not none
+pub live performer: Performer? = if @is_singing { :player } else { @playback?.by }
+
+// The breath to draw, as far as it has got.
+pub live on_stage: Breath? = if @playback is some(playback) { playback.so_far() } else { @sung }
+
+live sounding: Frame? = if @performer is none { none } else { @on_stage?.latest() }
+
+// The voice that's sounding. When none is, it's the one that the player would start with.
+pub live singer = @sounding?.singer else Singer(@pose)
+pub live singer_across = @sounding?.across else @across
 
 fn steer() {
   if @is_singing and edit @sung is some(sung) { sung.steer(@pose, @across) }
@@ -47,35 +59,59 @@ pub fn start_singing(by: Holder) {
   if @is_singing { return }
   @sung = Breath(@pose, @across)
   @holder = by
+  @playback = none
 }
 
 pub fn let_go(by: Holder) {
-  if @holder == by { stop_singing() }
+  if @holder == by { hush() }
 }
 
-fn stop_singing() { @holder = none }
+pub fn play(take breath: Breath, by: Performer = :player) {
+  @holder = none
+  @playback = Playback { breath, by }
+}
 
-// A hidden tab gets no frames, so a long gap counts as a short one.
+fn hush() {
+  @holder = none
+  @playback = none
+}
+
+pub fn clear() {
+  hush()
+  @sung = none
+}
+
+fn advance(ms: Int) {
+  if edit @playback is some(playback) {
+    playback.ms += ms
+    if playback.ms >= playback.breath.ms() { hush() }
+  } else if @is_singing and edit @sung is some(sung) {
+    sung.hold(ms)
+    if sung.is_spent() { hush() }
+  }
+}
+
+// A long gap between frames counts as a short one, so that a stall can't turn a glide into a note.
 fn ms_between(earlier: F64, later: F64) -> Int {
   (later.round() - earlier.round()).to_int_clamped(0, 100)
 }
 
-task breathe {
-  run while @is_singing
+task keep_time {
+  run while @performer is not none
 
   var last_frame = await Window.next_frame()
   loop {
     now = await Window.next_frame()
-    if edit @sung is some(sung) { sung.hold(ms_between(last_frame, now)) }
-    if @sung?.is_spent() == true { stop_singing() }
+    advance(ms_between(last_frame, now))
     last_frame = now
   }
 }
 
-// A key or a button that's let go in another window is never reported.
+// A key or a button that's let go in another window is never reported, and a hidden tab would be
+// stuck on one note.
 task stop_on_leaving {
   loop {
-    await Window.wait_for(["blur"])
-    stop_singing()
+    await Window.wait_for(["blur", "visibilitychange"])
+    hush()
   }
 }

@@ -1,0 +1,57 @@
+.route, ol { position: absolute; inset: 0; width: 100%; height: 100%; margin: 0; padding: 0; }
+
+.route polyline {
+  fill: none;
+  stroke: var(--ink);
+  stroke-width: 2.5;
+  stroke-dasharray: 0.1 7;
+  stroke-linecap: round;
+  vector-effect: non-scaling-stroke;
+}
+
+li {
+  position: absolute;
+  display: grid;
+  place-items: center;
+  margin: 0;
+  translate: -50% -50%;
+  border: 2px solid var(--voice);
+  border-radius: 2rem;
+  background: white;
+  box-shadow: 0 2px 6px #26324044;
+  color: var(--voice);
+  transition: background 120ms;
+}
+
+.note {
+  width: min(7.5rem, 82cqw / var(--count));
+  height: max(1.4rem, 5.6cqh);
+  font: italic clamp(0.8rem, 2.4cqw, 1.25rem) / 1 var(--font-heading);
+}
+
+.sign {
+  width: clamp(1.3rem, 3.6cqw, 2rem);
+  aspect-ratio: 1;
+  border-color: var(--ink);
+  color: var(--ink);
+}
+
+.sign :global(svg) { width: 62%; height: 62%; fill: #ffd23e; }
+
+.hints { position: absolute; top: calc(100% + 0.35rem); display: flex; gap: 0.2rem; }
+
+.hint {
+  padding: 0.15rem 0.4rem;
+  border-radius: 0.35rem;
+  background: #ffdf80;
+  box-shadow: 0 2px 0 #c2921a;
+  color: var(--ink);
+  font: 0.78rem / 1.1 var(--font-sans);
+  white-space: nowrap;
+}
+
+.cap { font-weight: 800; }
+
+@media (max-width: 560px) {
+  .cap { display: none; }
+}

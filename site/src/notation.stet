@@ -1,0 +1,69 @@
+// The call, laid out on the stage for the player to trace.
+import icons { Icon }
+import ./call { Call }
+import ./controls { effort_key, vowel_key }
+import ./layout { percent_across, percent_down }
+import ./scale { nearest_tone }
+
+pub view Notation(call: Call) {
+  <svg
+    class="route"
+    viewBox="0 0 {layout.width} {layout.height}"
+    preserveAspectRatio="none"
+    aria-hidden="true"
+  >
+    <polyline points={route(call)}/>
+  </svg>
+  <ol aria-label="The call" style.--count={call.syllables.size}>
+    for index in 0..call.syllables.size {
+      if call.breaks_before(index) { <BreakSign call={call} index={index}/> }
+      <Syllable call={call} index={index}/>
+    }
+  </ol>
+}
+
+fn route(call: Call) -> Text {
+  List
+    .filled_by(call.syllables.size, index => {
+      "{call.across(index)},{layout.y_of(call.syllables[index].pose.pitch)}"
+    })
+    .join(" ")
+}
+
+view Syllable(call: Call, index: Size) {
+  live pose = call.syllables[index].pose
+  live register = call.syllables[index].register
+
+  <li
+    class="note {@register.name}"
+    style.left="{percent_across(call.across(index))}%"
+    style.top="{percent_down(@pose.pitch)}%"
+  >
+    <b>{call.word(index)}</b>
+    <span class="sr-only">" {nearest_tone(@pose.pitch).label} in {@register.name}"</span>
+    <span class="hints">
+      if call.new_vowel(index) is some(vowel) { <Hint cap={vowel_key(vowel)} name={vowel.name}/> }
+      if call.new_effort(index) is some(effort) {
+        <Hint cap={effort_key(effort)} name={effort.name}/>
+      }
+    </span>
+  </li>
+}
+
+view Hint(cap: Str, name: Str) {
+  <span class="hint"><span class="cap">"{cap} "</span>{name}</span>
+}
+
+// This stands halfway along the leap that leads to a syllable.
+view BreakSign(call: Call, index: Size) {
+  (from, to) = (call.syllables[index - 1], call.syllables[index])
+
+  <li
+    class="sign {to.register.name}"
+    aria-label="crack into {to.register.name}"
+    style.left="{percent_across((call.across(index - 1) + call.across(index)) / 2)}%"
+    style.top="{percent_down((from.pose.pitch + to.pose.pitch) / 2)}%"
+  >
+    <Icon name={icons.zap}/>
+  </li>
+}

@@ -1,0 +1,42 @@
+aside {
+  grid-area: aside;
+  display: flex;
+  flex-direction: column;
+  gap: 0.9rem;
+  overflow-y: auto;
+  /* This leaves room for a focus ring inside the box that scrolls. */
+  margin: -4px;
+  padding: 4px;
+}
+
+header { display: flex; align-items: center; gap: 0.5rem; }
+.portrait { flex: none; width: 5rem; margin-block: -0.4rem; }
+hgroup p { margin: 0; color: var(--muted-foreground); font-size: 0.85rem; }
+h2 { margin: 0; font-size: 1.5rem; }
+
+.speech {
+  position: relative;
+  margin: 0;
+  padding: 0.85rem 1rem;
+  border-radius: 0.9rem;
+  background: var(--paper);
+  font: 1.08rem / 1.4 var(--font-heading);
+}
+
+.speech::before {
+  content: "";
+  position: absolute;
+  top: -0.4rem;
+  left: 2rem;
+  width: 1rem;
+  aspect-ratio: 1;
+  rotate: 45deg;
+  background: inherit;
+}
+
+.actions { display: grid; grid-template-columns: 1fr 1fr; gap: 0.5rem; }
+.actions button { height: 2.6rem; }
+
+.how { display: grid; gap: 0.5rem; margin: 0; padding-left: 1.4rem; color: var(--muted-foreground); }
+.how b { color: var(--foreground); }
+.how :global(svg) { fill: #ffd23e; color: var(--foreground); }

@@ -1,0 +1,73 @@
+import test_tabs { BrowserTab, css, open_tab, role, wait }
+import ./player { is_sounding, point, readout }
+
+with test_tabs
+
+fn notes(tab: BrowserTab) -> List<Text> { tab.texts(css(".note")) }
+
+test "the first call is shown, with its crack, and Resi sings it on request" {
+  tab = open_tab("/")
+  expect notes(tab) == ["yo C4 in chest", "lo E4 in chest", "ho C5 in head"]
+  expect tab.count(css(".sign")) == 1 and not is_sounding(tab)
+  tab.click("Listen")
+  var heard = List<Text>()
+  for _ in 0..3 {
+    wait(300ms)
+    heard.push(readout(tab))
+    wait(280ms)
+  }
+
+  expect heard == ["C4 in chest", "E4 in chest", "C5 in head"] and tab.count(css(".teacher")) == 1
+  wait(1s)
+  expect not is_sounding(tab) and tab.count(css(".teacher")) == 0
+}
+
+test "each note of the call is drawn where the pointer sings it" {
+  tab = open_tab("/")
+  stage = tab.bounding_box(css("#stage"))
+  var sung = List<Text>()
+  for box in tab.bounding_boxes(css(".note")) {
+    tab.point_at(css("#stage"), 500.0, (box.y + box.height / 2.0 - stage.y) * 1640.0 / stage.height)
+    sung.push(readout(tab))
+  }
+
+  expect sung == ["C4 in chest", "E4 in chest", "C5 in head"]
+}
+
+test "a new call is never the one before" {
+  tab = open_tab("/")
+  for _ in 0..30 {
+    before = notes(tab)
+    tab.click("New call")
+    expect notes(tab) != before
+  }
+}
+
+test "a lesson shows which keys to press, and starts the player on its first one" {
+  tab = open_tab("/")
+  tab.click("ee")
+  tab.click(css("[role=tab]", showing: "Belt and hush"))
+  expect tab.texts(css(".hint")) == ["3 belt", "1 soft"]
+  wait(6s)
+  expect tab.texts(css("[aria-pressed=true] span:not(:empty)")) == ["oh", "belt"]
+}
+
+test "singing interrupts the teacher" {
+  tab = open_tab("/")
+  tab.click("Listen")
+  wait(200ms)
+  point(tab, 1200)
+  expect readout(tab) == "C4 in chest"
+  tab.pointer_down()
+  expect readout(tab) == "E5 in head" and tab.count(css(".teacher")) == 0
+  tab.pointer_up()
+  expect not is_sounding(tab)
+}
+
+test "hiding the tab stops the singing" {
+  tab = open_tab("/")
+  tab.click("Listen")
+  expect is_sounding(tab)
+  tab.hide()
+  expect not is_sounding(tab)
+}
