@@ -55,3 +55,24 @@ li {
 @media (max-width: 560px) {
   .cap { display: none; }
 }
+
+li.hit, li.near { background: var(--voice); color: white; }
+.sign.hit { border-color: white; }
+
+.mark {
+  position: absolute;
+  top: -0.6rem;
+  right: -0.5rem;
+  display: grid;
+  place-items: center;
+  width: 1.2rem;
+  aspect-ratio: 1;
+  border: 1.5px solid white;
+  border-radius: 50%;
+  color: white;
+  font: 700 0.7rem / 1 var(--font-sans);
+}
+
+.mark.hit { background: #1d7a46; }
+.mark.near { background: #a36a00; }
+.mark.missed { background: var(--ink); }

@@ -1,11 +1,14 @@
 // The call, laid out on the stage for the player to trace.
 import icons { Icon }
+import ./advice { Mark }
 import ./call { Call }
 import ./controls { effort_key, vowel_key }
+import ./judge { Verdict }
 import ./layout { percent_across, percent_down }
 import ./scale { nearest_tone }
 
-pub view Notation(call: Call) {
+// What has been answered `so_far` is lit, and once the reply `is_over` everything gets a mark.
+pub view Notation(call: Call, so_far: Verdict?, is_over: Bool) {
   <svg
     class="route"
     viewBox="0 0 {layout.width} {layout.height}"
@@ -16,8 +19,17 @@ pub view Notation(call: Call) {
   </svg>
   <ol aria-label="The call" style.--count={call.syllables.size}>
     for index in 0..call.syllables.size {
-      if call.breaks_before(index) { <BreakSign call={call} index={index}/> }
-      <Syllable call={call} index={index}/>
+      if call.breaks_before(index) {
+        has_landed = so_far is some(verdict) and advice.has_landed(call, verdict, index)
+        <BreakSign
+          call={call}
+          index={index}
+          mark={if has_landed { :hit } else { :missed }}
+          is_over={is_over}
+        />
+      }
+      mark = so_far.map(verdict => advice.note_mark(call, verdict, index)) else :missed
+      <Syllable call={call} index={index} mark={mark} is_over={is_over}/>
     }
   </ol>
 }
@@ -30,12 +42,12 @@ fn route(call: Call) -> Text {
     .join(" ")
 }
 
-view Syllable(call: Call, index: Size) {
+view Syllable(call: Call, index: Size, mark: Mark, is_over: Bool) {
   live pose = call.syllables[index].pose
   live register = call.syllables[index].register
 
   <li
-    class="note {@register.name}"
+    class="note {@register.name} {mark.name}"
     style.left="{percent_across(call.across(index))}%"
     style.top="{percent_down(@pose.pitch)}%"
   >
@@ -47,7 +59,18 @@ view Syllable(call: Call, index: Size) {
         <Hint cap={effort_key(effort)} name={effort.name}/>
       }
     </span>
+    if is_over { <Badge mark={mark}/> }
   </li>
+}
+
+table symbol(mark: Mark) -> Str {
+  :hit    => "✓"
+  :near   => "~"
+  :missed => "✕"
+}
+
+view Badge(mark: Mark) {
+  <span class="mark {mark.name}" role="img" aria-label={mark.name}>{symbol(mark)}</span>
 }
 
 view Hint(cap: Str, name: Str) {
@@ -55,15 +78,16 @@ view Hint(cap: Str, name: Str) {
 }
 
 // This stands halfway along the leap that leads to a syllable.
-view BreakSign(call: Call, index: Size) {
+view BreakSign(call: Call, index: Size, mark: Mark, is_over: Bool) {
   (from, to) = (call.syllables[index - 1], call.syllables[index])
 
   <li
-    class="sign {to.register.name}"
+    class="sign {to.register.name} {mark.name}"
     aria-label="crack into {to.register.name}"
     style.left="{percent_across((call.across(index - 1) + call.across(index)) / 2)}%"
     style.top="{percent_down((from.pose.pitch + to.pose.pitch) / 2)}%"
   >
     <Icon name={icons.zap}/>
+    if is_over { <Badge mark={mark}/> }
   </li>
 }

@@ -35,7 +35,7 @@ h2 { margin: 0; font-size: 1.5rem; }
 }
 
 .actions { display: grid; grid-template-columns: 1fr 1fr; gap: 0.5rem; }
-.actions button { height: 2.6rem; }
+.actions button, .onward { flex: none; height: 2.6rem; }
 
 .how { display: grid; gap: 0.5rem; margin: 0; padding-left: 1.4rem; color: var(--muted-foreground); }
 .how b { color: var(--foreground); }

@@ -1,9 +1,20 @@
 // The teacher's corner, beside the stage.
 import icons { Icon }
+import ./advice
 import ./faces { Face }
+import ./judge
+import ./report { Report }
 import ./school
 import ./studio
 import ./voice { Pose, Singer }
+
+live speech: Text = if school.verdict is some(verdict) {
+  advice.advise(school.call, verdict)
+} else if school.was_too_short {
+  "Keep holding! The voice only sounds while you press, and each note needs a moment."
+} else {
+  school.lesson.teaching()
+}
 
 pub view Panel() {
   <aside>
@@ -14,12 +25,23 @@ pub view Panel() {
         <h2>{school.lesson.title}</h2>
       </hgroup>
     </header>
-    <p class="speech">{school.lesson.teaching()}</p>
+    <p class="speech" role="status">{@speech}</p>
     <div class="actions">
-      <button class="primary" on.click={school.listen()}><Icon name={icons.play}/>"Listen"</button>
+      <button class.primary={school.verdict is none} on.click={school.listen()}>
+        <Icon name={icons.play}/>"Listen"
+      </button>
       <button on.click={school.choose_another_call()}><Icon name={icons.dices}/>"New call"</button>
     </div>
-    <HowToReply/>
+    if school.verdict is some(verdict) {
+      <Report call={school.call} verdict={verdict}/>
+      if judge.stars(verdict.score()) > 0 and school.lesson.next() is some(next) {
+        <button class="primary onward" on.click={school.open(next)}>
+          "Next lesson"<Icon name={icons.arrow_right}/>
+        </button>
+      }
+    } else {
+      <HowToReply/>
+    }
   </aside>
 }
 

@@ -9,3 +9,24 @@ pub fn point(tab: BrowserTab, pitch: Int, across: Int = 500) {
 pub fn readout(tab: BrowserTab) -> Text { tab.texts(css(".readout")).join("") }
 
 pub fn is_sounding(tab: BrowserTab) -> Bool { tab.count(css(".singer .halo")) == 1 }
+
+// Presses on the first pitch, holds each for a while, and keeps the button down.
+pub fn trace(tab: BrowserTab, pitches: [Int]) {
+  for index, pitch in pitches {
+    point(tab, pitch, across: 100 + 80 * index)
+    if index == 0 { tab.pointer_down() }
+    wait(300ms)
+  }
+}
+
+pub fn sing(tab: BrowserTab, pitches: [Int]) {
+  trace(tab, pitches)
+  tab.pointer_up()
+}
+
+// The pitches of the call, as they're written on the stage.
+pub fn call_pitches(tab: BrowserTab) -> List<Int> {
+  names = "G3 A3 B3 C4 D4 E4 F4 G4 A4 B4 C5 D5 E5 F5 G5".words().list()
+  tab.texts(css(".note"))
+    .map(note => 100 * (names.find_where(name => note.contains(name)) else panic("no tone")))
+}

@@ -1,11 +1,25 @@
 // The lesson that's open, and the call that the player is to answer.
+import ./judge { Verdict, judge }
 import ./lessons { Lesson }
+import ./phrase { hear }
 import ./studio
 
 pub var lesson = Lesson.crack
 var call_number: Size = 0
 
 pub live call = @lesson.call(@call_number)
+
+// The reply is judged as it goes, so that its notes can light up. It's only scored once it's over.
+pub live so_far: Verdict? = studio.sung.map(sung => judge(@call.phrase(), hear(sung)))
+live has_replied = @so_far is not none and not studio.is_singing
+pub live was_too_short = @has_replied and @so_far?.reply.notes.is_empty() == true
+pub live verdict: Verdict? = if @has_replied and not @was_too_short { @so_far } else { none }
+
+task finish_reply {
+  run while @verdict is not none
+
+  shape_mouth_for_call()
+}
 
 pub fn open(chosen: Lesson) {
   @lesson = chosen

@@ -90,6 +90,8 @@ polyline {
   animation: burst 0.35s ease-out;
 }
 
+.crack.stray { background: var(--ink); }
+
 .singer { width: clamp(3.2rem, 13cqh, 4.8rem); translate: -50% -50%; }
 
 .readout {

@@ -1,4 +1,5 @@
 // The stage, where the pointer steers the singer over the landscape.
+import ./advice
 import ./breath { Breath }
 import ./faces { Face }
 import ./layout { percent_across, percent_down }
@@ -42,7 +43,7 @@ pub view Stage() {
     >
       if studio.on_stage is some(breath) { <Ribbon breath={breath}/> }
     </svg>
-    <Notation call={school.call}/>
+    <Notation call={school.call} so_far={school.so_far} is_over={school.verdict is not none}/>
     if studio.on_stage is some(breath) { <Cracks breath={breath}/> }
     <Performer/>
     <p class="readout {studio.singer.register.name}">
@@ -111,7 +112,8 @@ view Ribbon(breath: Breath) {
 view Cracks(breath: Breath) {
   for i, flip in breath.flips() key i {
     <div
-      class="crack {flip.singer.register.name}"
+      class="crack"
+      class.stray={school.verdict is some(verdict) and advice.is_stray(verdict, i)}
       style.left="{percent_across(flip.across)}%"
       style.top="{percent_down(flip.singer.pose.pitch)}%"
     ></div>

@@ -1,0 +1,84 @@
+import test_tabs { BrowserTab, css, open_tab, role, wait }
+import ./player { call_pitches, point, sing, trace }
+
+with test_tabs
+
+fn report(tab: BrowserTab) -> List<Text> { tab.texts(css(".report p")) }
+
+fn stars(tab: BrowserTab) -> Text { tab.name_of(css(".report .stars")) }
+
+fn speech(tab: BrowserTab) -> Text { tab.texts(css(".speech")).join("") }
+
+test "a true reply gets three stars" {
+  tab = open_tab("/")
+  sing(tab, [300, 500, 1000])
+  expect report(tab) == ["100 / 100", "Notes 3 of 3 in tune 100%", "Cracks 1 of 1 landed 100%"]
+  expect stars(tab) == "3 of 3 stars" and speech(tab).starts_with("Juchhu!")
+  expect tab.texts(css(".mark")) == ["✓", "✓", "✓", "✓"]
+}
+
+test "notes light up as they're sung, and nothing is judged until the breath ends" {
+  tab = open_tab("/")
+  trace(tab, [300, 500])
+  expect tab.texts(css(".note.hit b")) == ["yo", "lo"] and tab.count(css(".sign.hit")) == 0
+  expect report(tab).is_empty() and tab.count(css(".mark")) == 0
+  tab.pointer_up()
+  expect report(tab) == ["33 / 100", "Notes 2 of 3 in tune 66%", "Cracks 0 of 1 landed 0%"]
+  expect tab.texts(css(".mark")) == ["✓", "✓", "✕", "✕"] and stars(tab) == "0 of 3 stars"
+}
+
+test "stray cracks and extra notes are counted, and the strays are shown" {
+  tab = open_tab("/")
+  sing(tab, [300, 1200, 500, 1000])
+  expect report(tab)
+    == ["63 / 100", "Notes 3 of 3 in tune, 1 extra 94%", "Cracks 1 of 1 landed, 2 stray 33%"]
+  expect tab.count(css(".crack")) == 3 and tab.count(css(".crack.stray")) == 2
+  expect stars(tab) == "1 of 3 stars"
+}
+
+test "belting the right tune without its crack earns no star" {
+  tab = open_tab("/")
+  tab.press("3")
+  sing(tab, [300, 500, 1000])
+  expect report(tab) == ["50 / 100", "Notes 3 of 3 in tune 100%", "Cracks 0 of 1 landed 0%"]
+  expect tab.attribute("easy", "aria-pressed") == "true"
+}
+
+test "a click that's too short to be a note gets a hint and no score" {
+  tab = open_tab("/")
+  tab.click(css("#stage"))
+  expect speech(tab).starts_with("Keep holding!") and report(tab).is_empty()
+}
+
+test "a small leap cracks if the vowel changes with it" {
+  tab = open_tab("/")
+  tab.click(css("[role=tab]", showing: "Yo-hee"))
+  words = tab.texts(css(".note b"))
+  for index, pitch in call_pitches(tab) {
+    point(tab, pitch)
+    tab.press(match words[index] {
+      "hee" => "g"
+      "hoo" => "f"
+      else => "s"
+    })
+
+    if index == 0 { tab.pointer_down() }
+    wait(300ms)
+  }
+
+  tab.pointer_up()
+  expect report(tab)[0] == "100 / 100"
+}
+
+test "a new call doesn't inherit the last reply, and a star leads on to the next lesson" {
+  tab = open_tab("/")
+  sing(tab, [300, 500, 1000])
+  tab.click("New call")
+  wait(3s)
+  expect report(tab).is_empty()
+    and tab.count(css(".ribbon")) == 0
+    and not tab.is_visible("Next lesson")
+  sing(tab, call_pitches(tab))
+  tab.click("Next lesson")
+  expect tab.texts(css("h2")) == ["There and back"] and report(tab).is_empty()
+}
