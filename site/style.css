@@ -39,3 +39,16 @@ h1 em { color: light-dark(#c93f1d, #ff8a66); }
   margin: 0;
   padding: 0;
 }
+
+[role="tablist"] { overflow-x: auto; scrollbar-width: none; white-space: nowrap; }
+
+@media (max-width: 1100px) {
+  .page > header { flex-wrap: wrap; gap: 0 0.5rem; }
+  [role="tablist"] { order: 1; width: 100%; }
+}
+
+@media (max-width: 820px) {
+  .page { height: auto; padding-inline: 0.6rem; }
+  h1 { font-size: 1.4rem; }
+  .lesson { grid-template: "stage" max(20rem, 56svh) "controls" "aside" / minmax(0, 1fr); }
+}

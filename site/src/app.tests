@@ -1,5 +1,5 @@
 import test_tabs { BrowserTab, css, open_tab, wait }
-import ./player { is_sounding, point, readout }
+import ./player { is_sounding, point, readout, sing }
 
 with test_tabs
 
@@ -77,4 +77,14 @@ test "a second finger can change the vowel, but can't steer the voice or stop it
   expect readout(tab) == "G4 in head"
   tab.cancel_touch()
   expect not is_sounding(tab)
+}
+
+test "the longest call and its score fit a phone" {
+  tab = open_tab("/")
+  tab.resize(360, 740)
+  tab.click(css("[role=tab]", showing: "The summit"))
+  sing(tab, [300, 1000])
+  expect tab.is_visible(css(".report")) and not tab.overflows_horizontally(css("html"))
+  notes = tab.bounding_boxes(css(".note"))
+  for i in 1..notes.size { expect notes[i - 1].x + notes[i - 1].width < notes[i].x }
 }

@@ -5,8 +5,8 @@ import ./voice { Effort, Pose, Singer, Vowel }
 
 const note_ms = 480
 const last_note_ms = 900
+const glide_ms = 100
 const tick_ms = 10
-const ticks_in_a_glide = 10
 
 // The teacher's voice obeys the same rule as the player's. So nobody writes down where a call
 // breaks: that follows from its poses.
@@ -41,9 +41,13 @@ pub fn Call.phrase(self) -> Phrase {
   phrase
 }
 
-// Where a syllable stands on the stage. They're spread evenly from left to right.
-pub fn Call.across(self, index: Size) -> Across {
-  60 + 920 * (2 * index + 1) / (2 * @syllables.size)
+// The stretch of the stage that a syllable takes up.
+pub data Span { from: Across, to: Across }
+
+// The syllables are wide and close together, so that the way between two is a leap and not a ramp.
+pub fn Call.span(self, index: Size) -> Span {
+  slot = 900 / @syllables.size
+  Span { from: 80 + slot * index + slot / 8, to: 80 + slot * (index + 1) - slot / 8 }
 }
 
 pub fn Call.word(self, index: Size) -> Text {
@@ -60,30 +64,33 @@ table spelling(vowel: Vowel) -> Str {
   :ee => "ee"
 }
 
-// The call as the teacher sings it, gliding from each syllable to the next.
+// The call as the teacher sings it, walking along each syllable and then gliding to the next.
 pub fn Call.sung(self) -> Breath {
-  var sung = Breath(@syllables[0].pose, @across(0))
-  for index in 1..@syllables.size {
-    sung.hold(note_ms)
-    @glide_into(index, edit sung)
+  var sung = Breath(@syllables[0].pose, @span(0).from)
+  for index, syllable in @syllables {
+    if index > 0 {
+      travel(edit sung, syllable.pose, @span(index).from, glide_ms)
+    }
+
+    ms = if index + 1 == @syllables.size { last_note_ms } else { note_ms }
+    travel(edit sung, syllable.pose, @span(index).to, ms)
   }
 
-  sung.hold(last_note_ms)
   sung
 }
 
-// The vowel and the effort change halfway through the glide.
-fn Call.glide_into(self, index: Size, edit sung: Breath) {
-  (from, to) = (@syllables[index - 1].pose, @syllables[index].pose)
-  for tick in 1..=ticks_in_a_glide {
-    mouth = if 2 * tick < ticks_in_a_glide { from } else { to }
-    pitch = part_way(from.pitch, to.pitch, tick)
-    sung.steer(Pose { ..mouth, pitch }, part_way(@across(index - 1), @across(index), tick))
+// Moves evenly to a pose and a place. The vowel and the effort change halfway there.
+fn travel(edit sung: Breath, to: Pose, across: Across, ms: Int) {
+  start = sung.latest()
+  from = start.singer.pose
+  ticks = ms / tick_ms
+  for tick in 1..=ticks {
+    mouth = if 2 * tick < ticks { from } else { to }
+    pitch = from.pitch + (to.pitch - from.pitch) * tick / ticks
+    sung.steer(Pose { ..mouth, pitch }, start.across + (across - start.across) * tick / ticks)
     sung.hold(tick_ms)
   }
 }
-
-fn part_way(from: Int, to: Int, tick: Int) -> Int { from + (to - from) * tick / ticks_in_a_glide }
 
 // The vowel and the effort that a syllable asks for, if they're a change. Before the first
 // syllable, the singer is taken to be on an easy "oh".

@@ -24,7 +24,7 @@ li {
 }
 
 .note {
-  width: min(7.5rem, 82cqw / var(--count));
+  translate: 0 -50%;
   height: max(1.4rem, 5.6cqh);
   font: italic clamp(0.8rem, 2.4cqw, 1.25rem) / 1 var(--font-heading);
 }
@@ -52,10 +52,6 @@ li {
 
 .cap { font-weight: 800; }
 
-@media (max-width: 560px) {
-  .cap { display: none; }
-}
-
 li.hit, li.near { background: var(--voice); color: white; }
 .sign.hit { border-color: white; }
 
@@ -76,3 +72,9 @@ li.hit, li.near { background: var(--voice); color: white; }
 .mark.hit { background: #1d7a46; }
 .mark.near { background: #a36a00; }
 .mark.missed { background: var(--ink); }
+
+/* A phone has no keys, and a syllable already shows its vowel. */
+@media (max-width: 560px) {
+  .cap, .hint.vowel { display: none; }
+  .mark { top: -0.65rem; right: -0.4rem; width: 0.9rem; border-width: 1px; font-size: 0.5rem; }
+}

@@ -17,7 +17,7 @@ pub view Notation(call: Call, so_far: Verdict?, is_over: Bool) {
   >
     <polyline points={route(call)}/>
   </svg>
-  <ol aria-label="The call" style.--count={call.syllables.size}>
+  <ol aria-label="The call">
     for index in 0..call.syllables.size {
       if call.breaks_before(index) {
         has_landed = so_far is some(verdict) and advice.has_landed(call, verdict, index)
@@ -35,11 +35,13 @@ pub view Notation(call: Call, so_far: Verdict?, is_over: Bool) {
 }
 
 fn route(call: Call) -> Text {
-  List
-    .filled_by(call.syllables.size, index => {
-      "{call.across(index)},{layout.y_of(call.syllables[index].pose.pitch)}"
-    })
-    .join(" ")
+  var points = List<Text>()
+  for index, syllable in call.syllables {
+    y = layout.y_of(syllable.pose.pitch)
+    points.push("{call.span(index).from},{y} {call.span(index).to},{y}")
+  }
+
+  points.join(" ")
 }
 
 view Syllable(call: Call, index: Size, mark: Mark, is_over: Bool) {
@@ -48,15 +50,18 @@ view Syllable(call: Call, index: Size, mark: Mark, is_over: Bool) {
 
   <li
     class="note {@register.name} {mark.name}"
-    style.left="{percent_across(call.across(index))}%"
+    style.left="{percent_across(call.span(index).from)}%"
+    style.width="{percent_across(call.span(index).to - call.span(index).from)}%"
     style.top="{percent_down(@pose.pitch)}%"
   >
     <b>{call.word(index)}</b>
     <span class="sr-only">" {nearest_tone(@pose.pitch).label} in {@register.name}"</span>
     <span class="hints">
-      if call.new_vowel(index) is some(vowel) { <Hint cap={vowel_key(vowel)} name={vowel.name}/> }
+      if call.new_vowel(index) is some(vowel) {
+        <Hint kind="vowel" cap={vowel_key(vowel)} name={vowel.name}/>
+      }
       if call.new_effort(index) is some(effort) {
-        <Hint cap={effort_key(effort)} name={effort.name}/>
+        <Hint kind="effort" cap={effort_key(effort)} name={effort.name}/>
       }
     </span>
     if is_over { <Badge mark={mark}/> }
@@ -73,8 +78,8 @@ view Badge(mark: Mark) {
   <span class="mark {mark.name}" role="img" aria-label={mark.name}>{symbol(mark)}</span>
 }
 
-view Hint(cap: Str, name: Str) {
-  <span class="hint"><span class="cap">"{cap} "</span>{name}</span>
+view Hint(kind: Literal, cap: Str, name: Str) {
+  <span class="hint {kind}"><span class="cap">"{cap} "</span>{name}</span>
 }
 
 // This stands halfway along the leap that leads to a syllable.
@@ -84,7 +89,7 @@ view BreakSign(call: Call, index: Size, mark: Mark, is_over: Bool) {
   <li
     class="sign {to.register.name} {mark.name}"
     aria-label="crack into {to.register.name}"
-    style.left="{percent_across((call.across(index - 1) + call.across(index)) / 2)}%"
+    style.left="{percent_across((call.span(index - 1).to + call.span(index).from) / 2)}%"
     style.top="{percent_down((from.pose.pitch + to.pose.pitch) / 2)}%"
   >
     <Icon name={icons.zap}/>

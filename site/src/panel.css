@@ -12,10 +12,14 @@ aside {
 header { display: flex; align-items: center; gap: 0.5rem; }
 .portrait { flex: none; width: 5rem; margin-block: -0.4rem; }
 hgroup p { margin: 0; color: var(--muted-foreground); font-size: 0.85rem; }
-h2 { margin: 0; font-size: 1.5rem; }
+h2 { margin: 0; font: 700 1.6rem / 1.2 var(--font-heading); }
 
 .speech {
   position: relative;
+  flex: none;
+  align-content: center;
+  /* There's room for the longest speech, so that the buttons below it stay put. */
+  min-height: calc(5lh + 1.7rem);
   margin: 0;
   padding: 0.85rem 1rem;
   border-radius: 0.9rem;
@@ -37,6 +41,14 @@ h2 { margin: 0; font-size: 1.5rem; }
 .actions { display: grid; grid-template-columns: 1fr 1fr; gap: 0.5rem; }
 .actions button, .onward { flex: none; height: 2.6rem; }
 
-.how { display: grid; gap: 0.5rem; margin: 0; padding-left: 1.4rem; color: var(--muted-foreground); }
+.how { display: grid; gap: 0.5rem; margin: 0.3rem 0 0; padding-left: 1.4rem; color: var(--muted-foreground); }
 .how b { color: var(--foreground); }
 .how :global(svg) { fill: #ffd23e; color: var(--foreground); }
+
+/* Under the stage, what's needed after each try comes first. */
+@media (max-width: 820px) {
+  aside { gap: 0.6rem; overflow-y: visible; }
+  header { order: 1; margin-top: 0.4rem; }
+  .speech, .how { order: 2; }
+  .speech { min-height: 0; }
+}

@@ -19,7 +19,7 @@
   grid-column: 1 / -1;
   height: 0.4rem;
   border-radius: 1rem;
-  background: linear-gradient(to right, var(--primary) var(--filled), var(--border) 0);
+  background: linear-gradient(to right, var(--primary) var(--filled), #8883 0);
 }
 
 @keyframes pop { from { scale: 0; rotate: -90deg; } 70% { scale: 1.3; } }

@@ -24,6 +24,7 @@
 .shaded { fill: #d2e1f3; }
 
 .cliff { top: var(--top); height: calc(var(--foot) - var(--top)); }
+.rock, .snow { min-width: 44rem; }
 .rock { width: 100%; height: 101%; }
 .shade-0 { fill: #a3969a; }
 .shade-1 { fill: #92868f; }

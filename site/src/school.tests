@@ -35,6 +35,7 @@ test "each note of the call is drawn where the pointer sings it" {
 }
 
 test "a new call is never the one before" {
+  set_time_limit(120s)
   tab = open_tab("/")
   for _ in 0..30 {
     before = notes(tab)

@@ -49,15 +49,14 @@
   inset-inline: 0;
   margin-top: -1px;
   border-top: 2px dashed var(--voice);
-  opacity: 0.55;
   transition: var(--shift);
 }
 
-.edge.armed { border-top-style: solid; opacity: 1; box-shadow: 0 0 0.6rem 1px var(--voice); }
+.edge.armed { border-top-style: solid; box-shadow: 0 0 0.6rem 1px var(--voice); }
 
 .edge span {
   position: absolute;
-  right: 0;
+  left: 2.4rem;
   padding: 0.05rem 0.6rem;
   background: var(--voice);
   color: white;
@@ -65,8 +64,9 @@
   font-weight: 600;
 }
 
-.edge.head span { top: 0; border-end-start-radius: 0.5rem; }
-.edge.chest span { bottom: 0; border-start-start-radius: 0.5rem; }
+.edge:not(.armed) span { display: none; }
+.edge.head span { top: 0; border-radius: 0 0 0.5rem 0.5rem; }
+.edge.chest span { bottom: 0; border-radius: 0.5rem 0.5rem 0 0; }
 
 polyline {
   fill: none;
@@ -111,4 +111,11 @@ polyline {
 @media (prefers-reduced-motion: reduce) {
   .stage { --shift: none; }
   .crack { animation: none; }
+}
+
+@media (max-width: 560px) {
+  .tone { left: 1.7rem; }
+  .tone span { left: -1.6rem; padding: 0 0.15rem; font-size: 0.6rem; }
+  .crack { width: 1.4rem; }
+  .edge span { display: none; }
 }

@@ -13,7 +13,7 @@ data Playback { breath: Breath, by: Performer, ms: Int = 0 }
 fn Playback.so_far(self) -> Breath { @breath.until(min(@ms, @breath.ms())) }
 
 var pose = Pose { pitch: 300 }
-var across: Across = 100
+var across: Across = 75
 
 // The breath that the player is singing, or else their last one.
 pub var sung: Breath? = none
