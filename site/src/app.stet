@@ -2,6 +2,7 @@ import widgets/tabs
 import ./controls { Controls }
 import ./lessons { Lesson }
 import ./panel { Panel }
+import ./report { Stars }
 import ./school
 import ./speaker
 import ./stage { Stage }
@@ -28,7 +29,9 @@ view Page() {
         selected={school.lesson}
         on.select={school.open(value)}
       >
-        view label(lesson) { {lesson.title} }
+        view label(lesson) {
+          <span>{lesson.title}</span> <Stars score={school.progress.best(lesson)}/>
+        }
       </tabs.Tabs>
       if speaker.is_unavailable {
         <p class="badge warning" role="alert">"This browser won't play sound here"</p>

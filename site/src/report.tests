@@ -82,3 +82,37 @@ test "a new call doesn't inherit the last reply, and a star leads on to the next
   tab.click("Next lesson")
   expect tab.texts(css("h2")) == ["There and back"] and report(tab).is_empty()
 }
+
+fn earned(tab: BrowserTab, lesson: Int) -> Int {
+  tab.count(css("[role=tab]:nth-child({lesson}) .earned"))
+}
+
+test "a lesson keeps the stars of its best reply, even after a reload" {
+  tab = open_tab("/")
+  expect earned(tab, 1) == 0
+  sing(tab, [300, 1200, 500, 1000])
+  expect earned(tab, 1) == 1
+  sing(tab, [300, 500, 1000])
+  sing(tab, [300])
+  tab.reload()
+  expect earned(tab, 1) == 3 and earned(tab, 2) == 0
+}
+
+test "a reply that's cut short by another lesson scores in neither" {
+  tab = open_tab("/")
+  trace(tab, [300, 500, 1000])
+  tab.press_in(css("[role=tab]", showing: "First crack"), "right")
+  tab.pointer_up()
+  expect tab.texts(css("h2")) == ["There and back"] and report(tab).is_empty()
+  expect earned(tab, 1) == 0 and earned(tab, 2) == 0
+}
+
+test "saved progress that makes no sense is set aside" {
+  tab = open_tab("/")
+  tab.store(:local, "progress", `{"bests":{"crack":80}}`)
+  tab.reload()
+  expect earned(tab, 1) == 2
+  tab.store(:local, "progress", `{"bests":{"crack":9000}}`)
+  tab.reload()
+  expect earned(tab, 1) == 0
+}

@@ -1,11 +1,16 @@
 // The lesson that's open, and the call that the player is to answer.
+import storage
 import ./judge { Verdict, judge }
 import ./lessons { Lesson }
 import ./phrase { hear }
+import ./progress { Progress }
 import ./studio
 
 pub var lesson = Lesson.crack
 var call_number: Size = 0
+
+live saved = storage.slot("progress", Progress())
+pub live progress = @saved.value
 
 pub live call = @lesson.call(@call_number)
 
@@ -18,6 +23,9 @@ pub live verdict: Verdict? = if @has_replied and not @was_too_short { @so_far } 
 task finish_reply {
   run while @verdict is not none
 
+  score = @verdict?.score() else return
+  answered = @lesson
+  @saved.change(it => it.record(answered, score))
   shape_mouth_for_call()
 }
 
