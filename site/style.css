@@ -41,6 +41,7 @@ h1 em { color: light-dark(#c93f1d, #ff8a66); }
 }
 
 [role="tab"] { flex-direction: column; gap: 0.15rem; height: auto; padding-block: 0.2rem 0.4rem; }
+[role="tab"] small { line-height: 0.875rem; }
 [role="tablist"] { overflow-x: auto; scrollbar-width: none; white-space: nowrap; }
 
 @media (max-width: 1100px) {

@@ -1,6 +1,5 @@
 import widgets/tabs
 import ./controls { Controls }
-import ./lessons { Lesson }
 import ./panel { Panel }
 import ./report { Stars }
 import ./school
@@ -25,12 +24,16 @@ view Page() {
       <tabs.Tabs
         id="lessons"
         aria-label="Lessons"
-        items={Lesson.all}
-        selected={school.lesson}
-        on.select={school.open(value)}
+        items={school.places}
+        selected={school.place}
+        on.select={school.go_to(value)}
       >
-        view label(lesson) {
-          <span>{lesson.title}</span> <Stars score={school.progress.best(lesson)}/>
+        view label(place) {
+          <span>{place.title()}</span>
+          match place {
+            :lesson(lesson) => <Stars score={school.progress.best(lesson)}/>
+            :valley => <small>"free play"</small>
+          }
         }
       </tabs.Tabs>
       if speaker.is_unavailable {

@@ -39,7 +39,9 @@ h2 { margin: 0; font: 700 1.6rem / 1.2 var(--font-heading); }
 }
 
 .actions { display: grid; grid-template-columns: 1fr 1fr; gap: 0.5rem; }
-.actions button, .onward { flex: none; height: 2.6rem; }
+.actions button { height: 2.6rem; padding-inline: 0.4rem; }
+
+.tip { margin: 0; color: var(--muted-foreground); text-align: center; }
 
 .how { display: grid; gap: 0.5rem; margin: 0.3rem 0 0; padding-left: 1.4rem; color: var(--muted-foreground); }
 .how b { color: var(--foreground); }

@@ -1,6 +1,7 @@
 // The teacher's corner, beside the stage.
 import icons { Icon }
 import ./advice
+import ./call { Call }
 import ./faces { Face }
 import ./judge
 import ./report { Report }
@@ -8,12 +9,13 @@ import ./school
 import ./studio
 import ./voice { Pose, Singer }
 
-live speech: Text = if school.verdict is some(verdict) {
-  advice.advise(school.call, verdict)
+live speech: Text = if school.call is some(call) and school.verdict is some(verdict) {
+  advice.advise(call, verdict)
 } else if school.was_too_short {
   "Keep holding! The voice only sounds while you press, and each note needs a moment."
 } else {
-  school.lesson.teaching()
+  school.lesson?.teaching()
+    else "No calls and no scores here. Press, sing what you like, and let go to hear the mountains answer."
 }
 
 pub view Panel() {
@@ -21,27 +23,18 @@ pub view Panel() {
     <header>
       <Portrait/>
       <hgroup>
-        <p>"Lesson {Int(school.lesson) + 1}, with Resi"</p>
-        <h2>{school.lesson.title}</h2>
+        <p>
+          if school.lesson is some(lesson) {
+            "Lesson {Int(lesson) + 1}, with Resi"
+          } else {
+            "After class"
+          }
+        </p>
+        <h2>{school.place.title()}</h2>
       </hgroup>
     </header>
     <p class="speech" role="status">{@speech}</p>
-    <div class="actions">
-      <button class.primary={school.verdict is none} on.click={school.listen()}>
-        <Icon name={icons.play}/>"Listen"
-      </button>
-      <button on.click={school.choose_another_call()}><Icon name={icons.dices}/>"New call"</button>
-    </div>
-    if school.verdict is some(verdict) {
-      <Report call={school.call} verdict={verdict}/>
-      if judge.stars(verdict.score()) > 0 and school.lesson.next() is some(next) {
-        <button class="primary onward" on.click={school.open(next)}>
-          "Next lesson"<Icon name={icons.arrow_right}/>
-        </button>
-      }
-    } else {
-      <HowToReply/>
-    }
+    if school.call is some(call) { <InLesson call={call}/> } else { <InValley/> }
   </aside>
 }
 
@@ -57,11 +50,54 @@ view Portrait() {
   </div>
 }
 
-view HowToReply() {
-  <ol class="how">
-    <li><b>"Listen"</b>" to Resi's call."</li>
-    <li><b>"Press and hold"</b>" on the first note, then trace the rest in one breath."</li>
-    <li><b>"Crack"</b>" at each " <Icon name={icons.zap}/> ", and nowhere else."</li>
-    <li><b>"Let go,"</b>" and she'll say how it went."</li>
-  </ol>
+view InLesson(call: Call) {
+  <div class="actions">
+    <button class.primary={school.verdict is none} on.click={school.listen()}>
+      <Icon name={icons.play}/>"Listen"
+    </button>
+    <button on.click={school.choose_another_call()}><Icon name={icons.dices}/>"New call"</button>
+  </div>
+  if school.verdict is some(verdict) {
+    <Report call={call} verdict={verdict}/>
+    <div class="actions">
+      <Encore/>
+      if judge.stars(verdict.score()) > 0 {
+        <button class="primary" on.click={school.go_on()}>
+          if school.lesson?.next() is none { "To the valley" } else { "Next lesson" }
+          <Icon name={icons.arrow_right}/>
+        </button>
+      }
+    </div>
+    <p class="tip">"To try this call again, just sing."</p>
+  } else {
+    <ol class="how">
+      <li><b>"Listen"</b>" to Resi's call."</li>
+      <li><b>"Press and hold"</b>" on the first note, then trace the rest in one breath."</li>
+      <li><b>"Crack"</b>" at each " <Icon name={icons.zap}/> ", and nowhere else."</li>
+      <li><b>"Let go,"</b>" and she'll say how it went."</li>
+    </ol>
+  }
+}
+
+view InValley() {
+  <div class="actions"><Encore/></div>
+  <ul class="how">
+    <li>
+      "Hold "
+      <b>"F4"</b>
+      " and drum on "
+      <b>"ah"</b>
+      " and "
+      <b>"ee"</b>
+      ". The cliff does the leaping for you."
+    </li>
+    <li>"Swing between "<b>"E4"</b>" and "<b>"C5"</b>", as fast as you dare."</li>
+    <li>"Or sing slowly, and have it played back at a yodeler's pace."</li>
+  </ul>
+}
+
+view Encore() {
+  <button disabled={studio.sung is none or studio.is_singing} on.click={studio.play_back()}>
+    <Icon name={icons.fast_forward}/>"Hear mine, fast"
+  </button>
 }

@@ -43,3 +43,10 @@
 .wall { fill: #f6ead2; }
 .timber { fill: none; stroke: #8a4b32; stroke-width: 4; stroke-linecap: round; }
 .door { fill: #8a4b32; }
+
+.evening { background: linear-gradient(#6f6bb8, #e9a0b4 24%, #ffd9a3 50%); }
+.evening .sun { top: 17%; left: 42%; background: #fff1c2; box-shadow: 0 0 4rem 2.5rem #ffd58acc; }
+.evening .far { fill: #ab8fc2; }
+.evening .lit, .evening .snow { fill: #ffe9e0; }
+.evening .shaded { fill: #dcbcd6; }
+.evening .meadow { filter: sepia(0.3) saturate(1.2) brightness(0.92); }

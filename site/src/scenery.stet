@@ -55,9 +55,10 @@ fn plant_firs() -> List<Fir> {
   planted
 }
 
-pub view Landscape(cliff: Cliff) {
+pub view Landscape(cliff: Cliff, is_evening: Bool) {
   <div
     class="landscape"
+    class.evening={is_evening}
     style.--top="{layout.percent_down(cliff.top)}%"
     style.--foot="{layout.percent_down(cliff.foot)}%"
     aria-hidden="true"

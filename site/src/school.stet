@@ -1,43 +1,60 @@
-// The lesson that's open, and the call that the player is to answer.
+// Where the player is, and in a lesson, the call to answer and how the reply went.
 import storage
+import ./call { Call }
 import ./judge { Verdict, judge }
 import ./lessons { Lesson }
 import ./phrase { hear }
 import ./progress { Progress }
 import ./studio
 
-pub var lesson = Lesson.crack
+// The valley is for singing freely, with no call and no score.
+pub type Place = lesson(Lesson) | valley
+
+pub const places: List<Place> = Lesson.all.map(lesson => Place.lesson(lesson)) + [Place.valley]
+
+pub fn Place.title(self) -> Str {
+  if self is :lesson(lesson) { lesson.title } else { "Echo valley" }
+}
+
+pub var place = Place.lesson(:crack)
 var call_number: Size = 0
 
 live saved = storage.slot("progress", Progress())
 pub live progress = @saved.value
 
-pub live call = @lesson.call(@call_number)
+pub live lesson: Lesson? = if @place is :lesson(lesson) { lesson } else { none }
+pub live call: Call? = @lesson?.call(@call_number)
 
 // The reply is judged as it goes, so that its notes can light up. It's only scored once it's over.
-pub live so_far: Verdict? = studio.sung.map(sung => judge(@call.phrase(), hear(sung)))
+pub live so_far: Verdict? = judge_reply()
 live has_replied = @so_far is not none and not studio.is_singing
 pub live was_too_short = @has_replied and @so_far?.reply.notes.is_empty() == true
 pub live verdict: Verdict? = if @has_replied and not @was_too_short { @so_far } else { none }
+
+fn judge_reply() -> Verdict? { judge((try @call).phrase(), hear(try studio.sung)) }
 
 task finish_reply {
   run while @verdict is not none
 
   score = @verdict?.score() else return
-  answered = @lesson
+  answered = @lesson else return
   @saved.change(it => it.record(answered, score))
   shape_mouth_for_call()
 }
 
-pub fn open(chosen: Lesson) {
-  @lesson = chosen
-  @call_number = Random.below(chosen.call_count())
+pub fn go_to(chosen: Place) {
+  @place = chosen
+  if chosen is :lesson(lesson) { @call_number = Random.below(lesson.call_count()) }
   present_call()
+}
+
+pub fn go_on() {
+  go_to(if @lesson?.next() is some(next) { :lesson(next) } else { :valley })
 }
 
 // Skipping ahead by less than the whole count never lands on the same call.
 pub fn choose_another_call() {
-  count = @lesson.call_count()
+  count = @lesson?.call_count() else return
   @call_number = (@call_number + 1 + Random.below(count - 1)) % count
   present_call()
 }
@@ -47,13 +64,15 @@ fn present_call() {
   listen()
 }
 
+// Each try starts afresh, and not on the vowel that the last one ended with.
 fn shape_mouth_for_call() {
-  first = @call.syllables[0].pose
-  studio.choose_vowel(first.vowel)
-  studio.choose_effort(first.effort)
+  if @call is some(call) {
+    studio.choose_vowel(call.syllables[0].pose.vowel)
+    studio.choose_effort(call.syllables[0].pose.effort)
+  }
 }
 
 pub fn listen() {
   studio.clear()
-  studio.play(@call.sung(), by: :teacher)
+  if @call is some(call) { studio.play(call.sung(), :teacher) }
 }

@@ -1,5 +1,5 @@
 import test_tabs { BrowserTab, css, open_tab, role, wait }
-import ./player { is_sounding, point, readout }
+import ./player { is_sounding, point, readout, sing, trace }
 
 with test_tabs
 
@@ -71,4 +71,42 @@ test "hiding the tab stops the singing" {
   expect is_sounding(tab)
   tab.hide()
   expect not is_sounding(tab)
+}
+
+fn in_valley() -> BrowserTab {
+  tab = open_tab("/")
+  tab.click(css("[role=tab]", showing: "Echo valley"))
+  tab
+}
+
+test "the valley has no call and no score, and leaves the vowel as the player chose it" {
+  tab = in_valley()
+  expect notes(tab).is_empty() and tab.is_disabled("Hear mine, fast")
+  tab.press("a")
+  sing(tab, [300, 500, 1000])
+  expect tab.count(css(".crack")) == 1 and tab.count(css(".report, .earned")) == 0
+  expect tab.attribute("ah", "aria-pressed") == "true"
+}
+
+test "drumming on two vowels yodels a single note, as the valley's tip says" {
+  tab = in_valley()
+  trace(tab, [600])
+  for key in ["g", "a", "g", "a"] { tab.press(key) }
+  expect tab.count(css(".crack")) == 4
+}
+
+test "a slow reply is played back faster, with the same cracks and the same score" {
+  tab = open_tab("/")
+  sing(tab, [300, 300, 300, 500, 500, 500, 1000, 1000, 1000])
+  tab.click("Hear mine, fast")
+  var heard = List<Text>()
+  for _ in 0..3 {
+    wait(150ms)
+    heard.push(readout(tab))
+    wait(130ms)
+  }
+
+  expect heard == ["C4 in chest", "E4 in chest", "C5 in head"]
+  wait(200ms)
+  expect not is_sounding(tab) and tab.texts(css(".total")) == ["100 / 100"]
 }

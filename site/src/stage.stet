@@ -8,8 +8,10 @@ import ./scale { Tone, nearest_tone }
 import ./scenery { Landscape }
 import ./school
 import ./studio
-import ./trail
+import ./trail { Wind }
 import ./voice { Singer }
+
+live wind: Wind = if school.place == :valley { :blowing } else { :still }
 
 fn follow(event: PointerEvent) {
   if studio.is_held_by_another(event.id) { return }
@@ -24,7 +26,7 @@ fn press(event: PointerEvent) {
 
 pub view Stage() {
   <div class="stage">
-    <Landscape cliff={studio.singer.pose.cliff()}/>
+    <Landscape cliff={studio.singer.pose.cliff()} is_evening={school.place == :valley}/>
     <Staff lit={nearest_tone(studio.singer.pose.pitch)}/>
     <Edges singer={studio.singer}/>
     <svg
@@ -43,7 +45,9 @@ pub view Stage() {
     >
       if studio.on_stage is some(breath) { <Ribbon breath={breath}/> }
     </svg>
-    <Notation call={school.call} so_far={school.so_far} is_over={school.verdict is not none}/>
+    if school.call is some(call) {
+      <Notation call={call} so_far={school.so_far} is_over={school.verdict is not none}/>
+    }
     if studio.on_stage is some(breath) { <Cracks breath={breath}/> }
     <Performer/>
     <p class="readout {studio.singer.register.name}">
@@ -101,7 +105,7 @@ view Edges(singer: Singer) {
 }
 
 view Ribbon(breath: Breath) {
-  live stretches = trail.stretches(breath)
+  live stretches = trail.stretches(breath, @wind)
 
   for i, stretch in @stretches key i { <polyline class="lining" points={stretch.points}/> }
   for i, stretch in @stretches key i {
@@ -114,7 +118,7 @@ view Cracks(breath: Breath) {
     <div
       class="crack"
       class.stray={school.verdict is some(verdict) and advice.is_stray(verdict, i)}
-      style.left="{percent_across(flip.across)}%"
+      style.left="{percent_across(@wind.carry(flip.across, flip.start, breath))}%"
       style.top="{percent_down(flip.singer.pose.pitch)}%"
     ></div>
   }

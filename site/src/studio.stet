@@ -1,16 +1,21 @@
 // Who is singing, and what. Only one voice sounds at a time.
-import ./breath { Across, Breath, Frame }
+import ./breath { Across, Breath, Frame, Millis }
+import ./phrase { hear }
 import ./scale { Pitch }
 import ./voice { Effort, Pose, Singer, Vowel }
+
+// How long each note lasts when a practiced yodeler sings it.
+const brisk_note_ms = 280
 
 // What's keeping the breath going. Only that can end it, so a second finger does no harm.
 pub type Holder = pointer(id: Int) | space_bar
 
 pub type Performer = player | teacher
 
-data Playback { breath: Breath, by: Performer, ms: Int = 0 }
+data Playback { breath: Breath, by: Performer, speed: F64, elapsed_ms: Int = 0 }
 
-fn Playback.so_far(self) -> Breath { @breath.until(min(@ms, @breath.ms())) }
+// How far into the breath it has got.
+fn Playback.ms(self) -> Millis { (F64(@elapsed_ms) * @speed).to_int_clamped(0, @breath.ms()) }
 
 var pose = Pose { pitch: 300 }
 var across: Across = 75
@@ -25,7 +30,11 @@ pub live is_singing = @holder is not none
 pub live performer: Performer? = if @is_singing { :player } else { @playback?.by }
 
 // The breath to draw, as far as it has got.
-pub live on_stage: Breath? = if @playback is some(playback) { playback.so_far() } else { @sung }
+pub live on_stage: Breath? = if @playback is some(playback) {
+  playback.breath.until(playback.ms())
+} else {
+  @sung
+}
 
 live sounding: Frame? = if @performer is none { none } else { @on_stage?.latest() }
 
@@ -66,9 +75,16 @@ pub fn let_go(by: Holder) {
   if @holder == by { hush() }
 }
 
-pub fn play(take breath: Breath, by: Performer = :player) {
+pub fn play(take breath: Breath, by: Performer, speed: F64 = 1.0) {
   @holder = none
-  @playback = Playback { breath, by }
+  @playback = Playback { breath, by, speed }
+}
+
+// Speeds the last breath up to a yodeler's pace, unless it's there already.
+pub fn play_back() {
+  breath = @sung else return
+  brisk_ms = brisk_note_ms * max(hear(breath).notes.size, 1)
+  play(breath, :player, speed: (F64(breath.ms()) / F64(brisk_ms)).clamp(1.0, 4.0))
 }
 
 fn hush() {
@@ -83,8 +99,8 @@ pub fn clear() {
 
 fn advance(ms: Int) {
   if edit @playback is some(playback) {
-    playback.ms += ms
-    if playback.ms >= playback.breath.ms() { hush() }
+    playback.elapsed_ms += ms
+    if playback.ms() == playback.breath.ms() { hush() }
   } else if @is_singing and edit @sung is some(sung) {
     sung.hold(ms)
     if sung.is_spent() { hush() }
