@@ -40,6 +40,7 @@ h2 { margin: 0; font: 700 1.6rem / 1.2 var(--font-heading); }
 
 .actions { display: grid; grid-template-columns: 1fr 1fr; gap: 0.5rem; }
 .actions button { height: 2.6rem; padding-inline: 0.4rem; }
+.actions label { align-self: center; white-space: nowrap; }
 
 .tip { margin: 0; color: var(--muted-foreground); text-align: center; }
 

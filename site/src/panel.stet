@@ -80,7 +80,18 @@ view InLesson(call: Call) {
 }
 
 view InValley() {
-  <div class="actions"><Encore/></div>
+  <div class="actions">
+    <Encore/>
+    <label>
+      <input
+        type="checkbox"
+        role="switch"
+        checked={school.has_band}
+        on.change={school.set_band(checked)}
+      />
+      "Oom-pah band"
+    </label>
+  </div>
   <ul class="how">
     <li>
       "Hold "

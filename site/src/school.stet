@@ -18,6 +18,7 @@ pub fn Place.title(self) -> Str {
 
 pub var place = Place.lesson(:crack)
 var call_number: Size = 0
+pub var has_band = false
 
 live saved = storage.slot("progress", Progress())
 pub live progress = @saved.value
@@ -44,9 +45,12 @@ task finish_reply {
 
 pub fn go_to(chosen: Place) {
   @place = chosen
+  @has_band = false
   if chosen is :lesson(lesson) { @call_number = Random.below(lesson.call_count()) }
   present_call()
 }
+
+pub fn set_band(is_playing: Bool) { @has_band = is_playing }
 
 pub fn go_on() {
   go_to(if @lesson?.next() is some(next) { :lesson(next) } else { :valley })

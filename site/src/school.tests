@@ -110,3 +110,12 @@ test "a slow reply is played back faster, with the same cracks and the same scor
   wait(200ms)
   expect not is_sounding(tab) and tab.texts(css(".total")) == ["100 / 100"]
 }
+
+test "the band goes home when the player goes back to a lesson" {
+  tab = in_valley()
+  tab.click("Oom-pah band")
+  expect tab.is_checked("Oom-pah band")
+  tab.click(css("[role=tab]", showing: "The ledge"))
+  tab.click(css("[role=tab]", showing: "Echo valley"))
+  expect not tab.is_checked("Oom-pah band")
+}

@@ -1,13 +1,20 @@
 // Connects the synthesizer to the browser's sound.
 import browser
 import sound
+import ./judge
+import ./school
 import ./studio
 import ./synth { Cue, Synth }
 
 var audio: AudioContext? = none
 pub var is_unavailable = false
 
-live cue = Cue { singer: if studio.performer is none { none } else { studio.singer } }
+live cue = Cue {
+  singer: if studio.performer is none { none } else { studio.singer },
+  stars: judge.stars(school.verdict?.score() else 0),
+  is_in_valley: school.place == :valley,
+  has_band: school.has_band,
+}
 
 // A browser allows sound only after a press, so every press calls this. A finger's press counts
 // once it's lifted.

@@ -1,26 +1,77 @@
 // Mixes all of the page's sound. It runs on the browser's audio thread.
+import ./band { Band, beat_seconds }
+import ./chimes { Chimes }
 import ./echo { Echo }
+import ./scale { nearest_tone }
 import ./throat { Throat }
 import ./voice { Singer }
 
+// One cowbell rings for each star, in a rising chord.
+const bell_hertz = [523.25, 659.25, 784.0]
+const seconds_between_bells = 0.16
+
 // What should be heard right now.
-pub data Cue { singer: Singer? = none }
-
-pub type Synth { throat: Throat, left: Echo, right: Echo, dry: List<F64> = [] }
-
-pub fn Synth.new(rate: F64) -> Synth {
-  Synth { throat: Throat(rate), left: Echo(rate, 0.45), right: Echo(rate, 0.675) }
+pub data Cue {
+  singer: Singer? = none,
+  stars: Int = 0,
+  is_in_valley: Bool = false,
+  has_band: Bool = false,
 }
 
-pub fn Synth.follow(edit self, cue: Cue) { @throat.follow(cue.singer) }
+pub type Synth {
+  rate: F64,
+  cue: Cue = Cue {},
+  throat: Throat,
+  chimes: Chimes,
+  band: Band = Band(),
+  left: Echo,
+  right: Echo,
+  voice_samples: List<F64> = [],
+  chime_samples: List<F64> = [],
+}
+
+pub fn Synth.new(rate: F64) -> Synth {
+  Synth {
+    rate,
+    throat: Throat(rate),
+    chimes: Chimes(rate),
+    left: Echo(rate, beat_seconds),
+    right: Echo(rate, 1.5 * beat_seconds),
+  }
+}
+
+pub fn Synth.follow(edit self, cue: Cue) {
+  @throat.follow(cue.singer)
+  if not cue.has_band { @band = Band() }
+  for star in @cue.stars..max(cue.stars, @cue.stars) {
+    @chimes.ring(bell_hertz[star], seconds_between_bells * F64(star))
+  }
+
+  @cue = cue
+}
 
 // The block's samples alternate between left and right.
 pub fn Synth.fill(edit self, edit block: [F32]) {
-  if @dry.size != block.size / 2 { @dry = List.filled(block.size / 2, 0.0) }
-  @throat.fill(edit @dry)
-  for i, sample in @dry {
+  count = block.size / 2
+  if @voice_samples.size != count {
+    @voice_samples = List.filled(count, 0.0)
+    @chime_samples = List.filled(count, 0.0)
+  }
+
+  if @cue.has_band {
+    sung = @cue.singer.map(singer => nearest_tone(singer.pose.pitch))
+    @band.play(F64(count) / @rate, sung, edit @chimes)
+  }
+
+  @throat.fill(edit @voice_samples)
+  @chime_samples.fill(0.0)
+  @chimes.mix_into(edit @chime_samples)
+
+  // A lesson has only a faint echo, which won't blur the call.
+  far_level = if @cue.is_in_valley { 0.34 } else { 0.08 }
+  for i, sample in @voice_samples {
     // The tanh rounds off any peak that would clip.
-    block[2 * i] = F32(@left.around(sample, 0.1).tanh())
-    block[2 * i + 1] = F32(@right.around(sample, 0.07).tanh())
+    block[2 * i] = F32((@left.around(sample, far_level) + @chime_samples[i]).tanh())
+    block[2 * i + 1] = F32((@right.around(sample, 0.7 * far_level) + @chime_samples[i]).tanh())
   }
 }

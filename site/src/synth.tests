@@ -25,3 +25,34 @@ test "a belted note doesn't clip, and its echo comes back and then fades" {
   _ = peak(edit synth, 3000)
   expect peak(edit synth, 300) < 0.001
 }
+
+fn echo_after_a_note(is_in_valley: Bool) -> F32 {
+  var synth = Synth(16_000.0)
+  synth.follow(Cue { singer: Singer(Pose { pitch: 300 }), is_in_valley })
+  _ = peak(edit synth, 200)
+  synth.follow(Cue { is_in_valley })
+  _ = peak(edit synth, 300)
+  peak(edit synth, 300)
+}
+
+test "the valley's echo is the louder" {
+  expect echo_after_a_note(true) > 2.0 * echo_after_a_note(false)
+}
+
+test "the bells ring once for a score, and not again while it stands" {
+  var synth = Synth(16_000.0)
+  synth.follow(Cue { stars: 3 })
+  expect peak(edit synth, 500) > 0.05
+  _ = peak(edit synth, 3000)
+  synth.follow(Cue { stars: 3 })
+  expect peak(edit synth, 500) == 0.0
+}
+
+test "the band keeps playing until it's sent home" {
+  var synth = Synth(16_000.0)
+  synth.follow(Cue { has_band: true })
+  for _ in 0..7 { expect 0.04 < peak(edit synth, 452) < 0.4 }
+  synth.follow(Cue {})
+  _ = peak(edit synth, 3000)
+  expect peak(edit synth, 500) == 0.0
+}
