@@ -1,5 +1,7 @@
 import widgets/tabs
 import ./controls { Controls }
+import ./help { Help }
+import ./keyboard
 import ./panel { Panel }
 import ./report { Stars }
 import ./school
@@ -7,15 +9,15 @@ import ./speaker
 import ./stage { Stage }
 
 fn press_key(event: KeyEvent) {
-  if event.ctrl or event.meta or event.alt { return }
   speaker.wake()
-  controls.press_key(event.code)
+  keyboard.press(event)
 }
 
 view Page() {
   <div
     class="page"
     on.keydown={press_key(event)}
+    on.keyup={keyboard.release(event)}
     on.pointerdown={if not event.touch { speaker.wake() }}
     on.pointerup={speaker.wake()}
   >
@@ -39,6 +41,7 @@ view Page() {
       if speaker.is_unavailable {
         <p class="badge warning" role="alert">"This browser won't play sound here"</p>
       }
+      <Help/>
     </header>
     <main>
       <tabs.Panel id="lessons" class="lesson">

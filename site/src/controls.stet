@@ -1,33 +1,8 @@
-// The buttons for vowel and effort, and the keys that go with them.
+// The buttons for vowel and effort.
 import ./faces { Mouth }
+import ./keyboard { effort_key, vowel_key }
 import ./studio
 import ./voice { Effort, Vowel }
-
-// The vowels lie under the left hand, from the highest cliff to the lowest.
-pub table vowel_key(vowel: Vowel) -> Str {
-  :ah => "A"
-  :oh => "S"
-  :ay => "D"
-  :oo => "F"
-  :ee => "G"
-}
-
-pub table effort_key(effort: Effort) -> Str {
-  :soft => "1"
-  :easy => "2"
-  :belt => "3"
-}
-
-// Keys go by their place on the keyboard, so that they stay in a row whatever its layout.
-pub fn press_key(code: Str) {
-  for vowel in Vowel.all {
-    if code == "Key{vowel_key(vowel)}" { studio.choose_vowel(vowel) }
-  }
-
-  for effort in Effort.all {
-    if code == "Digit{effort_key(effort)}" { studio.choose_effort(effort) }
-  }
-}
 
 pub view Controls() {
   <div class="controls">
@@ -71,6 +46,6 @@ view Key(name: Str, cap: Str, is_on: Bool, on.choose, children: view()) {
   >
     children()
     <span>{name}</span>
-    <kbd>{cap}</kbd>
+    <kbd>{cap.upper_ascii()}</kbd>
   </button>
 }

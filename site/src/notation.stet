@@ -2,8 +2,8 @@
 import icons { Icon }
 import ./advice { Mark }
 import ./call { Call }
-import ./controls { effort_key, vowel_key }
 import ./judge { Verdict }
+import ./keyboard { effort_key, vowel_key }
 import ./layout { percent_across, percent_down }
 import ./scale { nearest_tone }
 
@@ -79,7 +79,7 @@ view Badge(mark: Mark) {
 }
 
 view Hint(kind: Literal, cap: Str, name: Str) {
-  <span class="hint {kind}"><span class="cap">"{cap} "</span>{name}</span>
+  <span class="hint {kind}"><span class="cap">"{cap.upper_ascii()} "</span>{name}</span>
 }
 
 // This stands halfway along the leap that leads to a syllable.

@@ -46,6 +46,7 @@ task finish_reply {
 pub fn go_to(chosen: Place) {
   @place = chosen
   @has_band = false
+  studio.clear()
   if chosen is :lesson(lesson) { @call_number = Random.below(lesson.call_count()) }
   present_call()
 }
@@ -77,6 +78,8 @@ fn shape_mouth_for_call() {
 }
 
 pub fn listen() {
-  studio.clear()
-  if @call is some(call) { studio.play(call.sung(), :teacher) }
+  if @call is some(call) {
+    studio.clear()
+    studio.play(call.sung(), :teacher)
+  }
 }

@@ -2,6 +2,7 @@
 import ./advice
 import ./breath { Breath }
 import ./faces { Face }
+import ./keyboard
 import ./layout { percent_across, percent_down }
 import ./notation { Notation }
 import ./scale { Tone, nearest_tone }
@@ -35,12 +36,17 @@ pub view Stage() {
       viewBox="0 0 {layout.width} {layout.height}"
       preserveAspectRatio="none"
       role="application"
-      aria-label="The mountain"
+      aria-label="The mountain. Hold Space to sing, and steer with the arrows"
       tabindex="0"
       on.pointerdown={press(event)}
       on.pointermove={follow(event)}
       on.pointerup={studio.let_go(:pointer(event.id))}
       on.pointercancel={studio.let_go(:pointer(event.id))}
+      on.pointerenter={keyboard.set_stage_pointed_at(true)}
+      on.pointerleave={keyboard.set_stage_pointed_at(false)}
+      on.focus={keyboard.set_stage_focused(true)}
+      on.blur={keyboard.set_stage_focused(false)}
+      on.keydown={keyboard.press_on_stage(event)}
       on.contextmenu.prevent={}
     >
       if studio.on_stage is some(breath) { <Ribbon breath={breath}/> }

@@ -17,8 +17,8 @@ data Playback { breath: Breath, by: Performer, speed: F64, elapsed_ms: Int = 0 }
 // How far into the breath it has got.
 fn Playback.ms(self) -> Millis { (F64(@elapsed_ms) * @speed).to_int_clamped(0, @breath.ms()) }
 
-var pose = Pose { pitch: 300 }
-var across: Across = 75
+pub var pose = Pose { pitch: 300 }
+pub var across: Across = 75
 
 // The breath that the player is singing, or else their last one.
 pub var sung: Breath? = none
@@ -87,7 +87,7 @@ pub fn play_back() {
   play(breath, :player, speed: (F64(breath.ms()) / F64(brisk_ms)).clamp(1.0, 4.0))
 }
 
-fn hush() {
+pub fn hush() {
   @holder = none
   @playback = none
 }

@@ -1,0 +1,5 @@
+.help { width: min(38rem, 100vw - 2rem); max-width: none; }
+header { display: flex; align-items: center; justify-content: space-between; }
+h2 { margin: 0; font: 700 1.5rem / 1.2 var(--font-heading); }
+p { margin: 0; color: var(--foreground); }
+b { padding: 0 0.4em; border-radius: 1em; background: var(--voice); color: white; }

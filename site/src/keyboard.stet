@@ -1,0 +1,97 @@
+// What the keys do.
+import widgets/shortcuts { Command, Keys }
+import ./scale { nearest_tone }
+import ./school
+import ./studio
+import ./voice { Effort, Vowel }
+
+pub type Action = vowel(Vowel) | effort(Effort) | listen | new_call | play_back
+
+// The vowels lie under the left hand, from the highest cliff to the lowest.
+pub table vowel_key(vowel: Vowel) -> Keys {
+  :ah => "a"
+  :oh => "s"
+  :ay => "d"
+  :oo => "f"
+  :ee => "g"
+}
+
+pub table effort_key(effort: Effort) -> Keys {
+  :soft => "1"
+  :easy => "2"
+  :belt => "3"
+}
+
+pub const commands: List<Command<Action>> = Vowel.all.map(vowel => Command {
+  id: Action.vowel(vowel),
+  label: "Sing “{vowel.name}”",
+  keys: vowel_key(vowel),
+})
+  + Effort.all.map(effort => Command {
+    id: Action.effort(effort),
+    label: "Effort: {effort.name}",
+    keys: effort_key(effort),
+  })
+  + [
+    Command { id: Action.listen, label: "Listen to the call", keys: "l" },
+    Command { id: Action.new_call, label: "New call", keys: "n" },
+    Command { id: Action.play_back, label: "Hear mine, fast", keys: "m" },
+  ]
+
+var listener = shortcuts.Listener()
+
+// Space sings while the stage has the pointer or the focus. Otherwise it presses buttons as usual.
+var is_stage_pointed_at = false
+var is_stage_focused = false
+
+pub fn set_stage_pointed_at(is_so: Bool) { @is_stage_pointed_at = is_so }
+
+pub fn set_stage_focused(is_so: Bool) { @is_stage_focused = is_so }
+
+pub fn press(event: KeyEvent) {
+  if event.key == " " and (@is_stage_pointed_at or @is_stage_focused or studio.is_singing) {
+    event.prevent_default()
+    if not event.repeat { studio.start_singing(:space_bar) }
+  } else if not event.repeat and @listener.press(event, commands) is some(action) {
+    run(action)
+  }
+}
+
+pub fn release(event: KeyEvent) {
+  if event.key == " " and studio.is_singing {
+    event.prevent_default()
+    studio.let_go(:space_bar)
+  }
+}
+
+// A slip of the finger mustn't throw away a breath, so only the voice's keys work during one.
+fn run(chosen: Action) {
+  match chosen {
+    :vowel(vowel) => studio.choose_vowel(vowel)
+    :effort(effort) => studio.choose_effort(effort)
+    :listen if not studio.is_singing => school.listen()
+    :new_call if not studio.is_singing => school.choose_another_call()
+    :play_back if not studio.is_singing => studio.play_back()
+    else => return
+  }
+}
+
+// The arrows stand in for the pointer. With Shift they leap a sixth, as yodelers like to.
+pub fn press_on_stage(event: KeyEvent) {
+  if event.ctrl or event.meta or event.alt { return }
+  rise = if event.shift { 5 * scale.step } else { scale.step }
+  match event.key {
+    "ArrowUp" => nudge(rise, 0)
+    "ArrowDown" => nudge(-rise, 0)
+    "ArrowRight" => nudge(0, 50)
+    "ArrowLeft" => nudge(0, -50)
+    else => return
+  }
+
+  event.prevent_default()
+}
+
+fn nudge(up: Int, right: Int) {
+  pitch = nearest_tone(studio.pose.pitch).pitch() + up
+  studio.move_to(pitch.clamp(scale.lowest, scale.highest), (studio.across + right).clamp(0, 1000))
+}
