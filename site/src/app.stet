@@ -19,6 +19,7 @@ view Page() {
     on.keydown={press_key(event)}
     on.keyup={keyboard.release(event)}
     on.pointerdown={if not event.touch { speaker.wake() }}
+    on.click={speaker.wake()}
     on.pointerup={speaker.wake()}
   >
     <header>

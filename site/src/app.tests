@@ -88,3 +88,19 @@ test "the longest call and its score fit a phone" {
   notes = tab.bounding_boxes(css(".note"))
   for i in 1..notes.size { expect notes[i - 1].x + notes[i - 1].width < notes[i].x }
 }
+
+test "the lit edge of the cliff is the one that would flip the voice" {
+  tab = open_tab("/")
+  point(tab, 700)
+  expect tab.count(css(".armed")) == 0
+  tab.pointer_down()
+  expect tab.texts(css(".armed")) == ["↑ cracks into head"]
+  point(tab, 1000)
+  point(tab, 700)
+  expect tab.texts(css(".armed")) == ["↓ cracks into chest"]
+}
+
+test "no run of random steps makes the page panic" {
+  set_time_limit(120s)
+  open_tab("/").run_random_steps(60)
+}

@@ -104,6 +104,10 @@ pub fn Call.new_effort(self, index: Size) -> Effort? {
   if effort == @pose_before(index).effort { none } else { effort }
 }
 
+pub fn Call.needs_keys(self) -> Bool {
+  @syllables.any(syllable => syllable.pose != Pose { pitch: syllable.pose.pitch })
+}
+
 fn Call.pose_before(self, index: Size) -> Pose {
   if index == 0 { Pose { pitch: 0 } } else { @syllables[index - 1].pose }
 }

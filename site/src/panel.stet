@@ -73,6 +73,9 @@ view InLesson(call: Call) {
     <ol class="how">
       <li><b>"Listen"</b>" to Resi's call."</li>
       <li><b>"Press and hold"</b>" on the first note, then trace the rest in one breath."</li>
+      if call.needs_keys() {
+        <li><b>"Switch"</b>" vowel or effort as you leap, with your other hand."</li>
+      }
       <li><b>"Crack"</b>" at each " <Icon name={icons.zap}/> ", and nowhere else."</li>
       <li><b>"Let go,"</b>" and she'll say how it went."</li>
     </ol>

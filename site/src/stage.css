@@ -4,6 +4,7 @@
 
   position: relative;
   container-type: size;
+  isolation: isolate;
   overflow: hidden;
   border-radius: 1rem;
   color: var(--ink);
@@ -33,6 +34,7 @@
 
 .tone span {
   position: absolute;
+  z-index: 1;
   left: -1.95rem;
   translate: 0 -50%;
   padding: 0 0.25rem;
@@ -64,7 +66,7 @@
   font-weight: 600;
 }
 
-.edge:not(.armed) span { display: none; }
+.edge.idle span { display: none; }
 .edge.head span { top: 0; border-radius: 0 0 0.5rem 0.5rem; }
 .edge.chest span { bottom: 0; border-radius: 0.5rem 0.5rem 0 0; }
 
@@ -92,7 +94,7 @@ polyline {
 
 .crack.stray { background: var(--ink); }
 
-.singer { width: clamp(3.2rem, 13cqh, 4.8rem); translate: -50% -50%; }
+.singer { z-index: 2; width: clamp(3.2rem, 13cqh, 4.8rem); translate: -50% -50%; }
 
 .readout {
   top: 0.6rem;

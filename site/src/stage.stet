@@ -10,7 +10,7 @@ import ./scenery { Landscape }
 import ./school
 import ./studio
 import ./trail { Wind }
-import ./voice { Singer }
+import ./voice { Register }
 
 live wind: Wind = if school.place == :valley { :blowing } else { :still }
 
@@ -29,7 +29,7 @@ pub view Stage() {
   <div class="stage">
     <Landscape cliff={studio.singer.pose.cliff()} is_evening={school.place == :valley}/>
     <Staff lit={nearest_tone(studio.singer.pose.pitch)}/>
-    <Edges singer={studio.singer}/>
+    <Edges/>
     <svg
       id="stage"
       class="surface"
@@ -90,23 +90,24 @@ view Staff(lit: Tone) {
   }
 }
 
-// Only one edge of the cliff can flip the voice at a time, and that one is lit.
-view Edges(singer: Singer) {
-  cliff = singer.pose.cliff()
+// While the voice sounds, only one edge of the cliff can flip it, and that one is lit.
+view Edges() {
+  cliff = studio.singer.pose.cliff()
+
+  <Edge into={:head} pitch={cliff.top} label="↑ cracks into head"/>
+  <Edge into={:chest} pitch={cliff.foot} label="↓ cracks into chest"/>
+}
+
+view Edge(into: Register, pitch: Int, label: Str) {
+  live is_sounding = studio.performer is not none
 
   <div
-    class="edge head"
-    class.armed={singer.register == :chest}
-    style.top="{percent_down(cliff.top)}%"
+    class="edge {into.name}"
+    class.armed={@is_sounding and studio.singer.register != into}
+    class.idle={@is_sounding and studio.singer.register == into}
+    style.top="{percent_down(pitch)}%"
   >
-    <span>"↑ cracks into head"</span>
-  </div>
-  <div
-    class="edge chest"
-    class.armed={singer.register == :head}
-    style.top="{percent_down(cliff.foot)}%"
-  >
-    <span>"↓ cracks into chest"</span>
+    <span>{label}</span>
   </div>
 }
 

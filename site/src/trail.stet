@@ -21,6 +21,9 @@ pub fn Wind.carry(self, across: Int, at: Millis, breath: Breath) -> Int {
 pub fn stretches(breath: Breath, wind: Wind) -> List<Stretch> {
   var found = List<Stretch>()
   for frame in breath.frames {
+    has_blown_away = wind.carry(layout.width, frame.end, breath) < -layout.width
+    if has_blown_away { continue }
+
     from = wind.carry(frame.across, frame.start, breath)
     to = wind.carry(frame.across, frame.end, breath)
     y = layout.y_of(frame.singer.pose.pitch)
@@ -31,7 +34,9 @@ pub fn stretches(breath: Breath, wind: Wind) -> List<Stretch> {
       found.push(Stretch { register: frame.singer.register, points: "{from},{y}" })
     }
 
-    if to != from { found[found.size - 1].points.add(" {to},{y}") }
+    // Drawing both ends of every frame would turn a glide into a staircase.
+    is_held = frame.end - frame.start > 50 or frame.end == breath.ms()
+    if is_held and to != from { found[found.size - 1].points.add(" {to},{y}") }
   }
 
   found
