@@ -1,5 +1,5 @@
 import test_tabs { BrowserTab, css, open_tab, wait }
-import ./player { is_sounding, point, readout, sing }
+import ./player { heights, is_sounding, point, readout, sing }
 
 with test_tabs
 
@@ -21,7 +21,8 @@ test "the voice cracks at the top of the cliff going up, and at its foot coming 
   }
 
   expect heard == ["A4 in chest", "B4 in head", "F4 in head", "E4 in chest"]
-  expect tab.count(css(".crack")) == 2
+  expect heights(tab, ".crack") == [900, 500] and heights(tab, ".singer") == [500]
+  expect heights(tab, ".tone.lit span") == [500] and tab.texts(css(".tone.lit")) == ["E4"]
 }
 
 test "the ribbon is drawn where the voice went, in the color of each register" {

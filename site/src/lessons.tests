@@ -82,3 +82,8 @@ test "a call is spelled as it's sung" {
   call = Lesson.summit.call(0)
   expect List.filled_by(8, index => call.word(index)).join("-") == "yo-lay-hee-hoo-la-hee-lo-hoo"
 }
+
+test "a key is asked for wherever the vowel changes, even back to oh" {
+  call = Lesson.vowels.call(0)
+  expect List.filled_by(4, index => call.new_vowel(index)?.name else "-") == ["-", "ee", "oh", "ee"]
+}

@@ -6,6 +6,15 @@ pub fn point(tab: BrowserTab, pitch: Int, across: Int = 500) {
   tab.point_at(css("#stage"), F64(across), F64(1520 - pitch))
 }
 
+// The pitch at which the middle of each match is drawn, to the nearest half step.
+pub fn heights(tab: BrowserTab, selector: Str) -> List<Int> {
+  stage = tab.bounding_box(css("#stage"))
+  tab.bounding_boxes(css(selector)).map(box => {
+    share = (box.y + box.height / 2.0 - stage.y) / stage.height
+    ((1520.0 - share * 1640.0) / 50.0).round().to_int_clamped(-99, 99) * 50
+  })
+}
+
 pub fn readout(tab: BrowserTab) -> Text { tab.texts(css(".readout")).join("") }
 
 pub fn is_sounding(tab: BrowserTab) -> Bool { tab.count(css(".singer .halo")) == 1 }

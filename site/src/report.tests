@@ -34,6 +34,7 @@ test "stray cracks and extra notes are counted, and the strays are shown" {
     == ["63 / 100", "Notes 3 of 3 in tune, 1 extra 94%", "Cracks 1 of 1 landed, 2 stray 33%"]
   expect tab.count(css(".crack")) == 3 and tab.count(css(".crack.stray")) == 2
   expect stars(tab) == "1 of 3 stars"
+  expect tab.attribute(css(".half:last-child .bar"), "style") == "--filled: 33%;"
 }
 
 test "belting the right tune without its crack earns no star" {
@@ -67,7 +68,7 @@ test "a small leap cracks if the vowel changes with it" {
   }
 
   tab.pointer_up()
-  expect report(tab)[0] == "100 / 100"
+  expect report(tab)[0] == "100 / 100" and earned(tab, 4) == 3 and earned(tab, 1) == 0
 }
 
 test "a new call doesn't inherit the last reply, and a star leads on to the next lesson" {

@@ -1,5 +1,5 @@
 import test_tabs { BrowserTab, css, open_tab, role, wait }
-import ./player { is_sounding, point, readout, sing, trace }
+import ./player { heights, is_sounding, point, readout, sing, trace }
 
 with test_tabs
 
@@ -18,6 +18,7 @@ test "the first call is shown, with its crack, and Resi sings it on request" {
   }
 
   expect heard == ["C4 in chest", "E4 in chest", "C5 in head"] and tab.count(css(".teacher")) == 1
+  expect heights(tab, ".teacher") == [1000]
   wait(1s)
   expect not is_sounding(tab) and tab.count(css(".teacher")) == 0
 }
@@ -32,6 +33,7 @@ test "each note of the call is drawn where the pointer sings it" {
   }
 
   expect sung == ["C4 in chest", "E4 in chest", "C5 in head"]
+  expect heights(tab, ".sign") == [750]
 }
 
 test "a new call is never the one before" {

@@ -10,7 +10,7 @@ var audio: AudioContext? = none
 pub var is_unavailable = false
 
 live cue = Cue {
-  singer: if studio.performer is none { none } else { studio.singer },
+  singer: studio.sounding?.singer,
   stars: judge.stars(school.verdict?.score() else 0),
   is_in_valley: school.place == :valley,
   has_band: school.has_band,

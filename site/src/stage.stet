@@ -71,7 +71,7 @@ view Performer() {
   >
     <Face
       singer={studio.singer}
-      is_singing={studio.performer is not none}
+      is_singing={studio.sounding is not none}
       is_teacher={studio.performer == :teacher}
     />
   </div>
@@ -99,7 +99,7 @@ view Edges() {
 }
 
 view Edge(into: Register, pitch: Int, label: Str) {
-  live is_sounding = studio.performer is not none
+  live is_sounding = studio.sounding is not none
 
   <div
     class="edge {into.name}"

@@ -36,7 +36,8 @@ pub live on_stage: Breath? = if @playback is some(playback) {
   @sung
 }
 
-live sounding: Frame? = if @performer is none { none } else { @on_stage?.latest() }
+// What the speaker plays, and the face on the stage shows.
+pub live sounding: Frame? = if @performer is none { none } else { @on_stage?.latest() }
 
 // The voice that's sounding. When none is, it's the one that the player would start with.
 pub live singer = @sounding?.singer else Singer(@pose)
