@@ -39,7 +39,6 @@ These are proved, for every input.
   making a call never panics.
 - A reply with no notes earns no star, and nor does one with no breaks, if the call has any.
 - Recording a score never lowers the best score of any lesson.
-- The chord that the band picks for a tone contains that tone.
 
 These are only tested.
 
@@ -47,8 +46,8 @@ These are only tested.
 - The figures in a score, and the teacher's advice.
 - For every call that the lessons can make: it has a break, the teacher's own singing of it scores
   100, and it can get three stars with the keys a little early or late. In the last three lessons,
-  tracing just the tune can't.
-- The synthesizer's pitch, loudness, vowels, cracks and echo. These are measured from its samples.
+  tracing just the tune on an easy oh can't.
+- The synthesizer's pitch, loudness, vowels, cracks, echo and band, as measured from its samples.
   Nobody has judged it by ear, and no test follows the sound from the page to the speaker.
 - All that the page draws, its handling of the pointer, fingers and keys, and the saving of stars.
 

@@ -20,6 +20,7 @@ button {
 }
 
 button[aria-pressed="true"] { border-color: #c2921a; background: #ffdf80; color: var(--ink); }
+button[aria-pressed="true"] kbd { border-color: #c2921a; color: inherit; }
 
 .lips { flex: none; width: 1.5rem; height: 1.5rem; border-radius: 50%; background: #ffcfa3; }
 
@@ -30,6 +31,7 @@ button[aria-pressed="true"] { border-color: #c2921a; background: #ffdf80; color:
 
 @media (max-width: 1040px) {
   .lips, .loudness { display: none; }
+  button { flex-direction: column; gap: 0; line-height: 1.2; }
 }
 
 @media (max-width: 560px) {

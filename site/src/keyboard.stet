@@ -1,5 +1,6 @@
 // What the keys do.
 import widgets/shortcuts { Command, Keys }
+import ./layout
 import ./scale { nearest_tone }
 import ./school
 import ./studio
@@ -93,5 +94,8 @@ pub fn press_on_stage(event: KeyEvent) {
 
 fn nudge(up: Int, right: Int) {
   pitch = nearest_tone(studio.pose.pitch).pitch() + up
-  studio.move_to(pitch.clamp(scale.lowest, scale.highest), (studio.across + right).clamp(0, 1000))
+  studio.move_to(
+    pitch.clamp(scale.lowest, scale.highest),
+    (studio.across + right).clamp(0, layout.width),
+  )
 }

@@ -1,5 +1,8 @@
 .route, ol { position: absolute; inset: 0; width: 100%; height: 100%; margin: 0; padding: 0; }
 
+/* The route lies under the ribbon, and the notes lie over it. */
+.route { z-index: -1; }
+
 .route polyline {
   fill: none;
   stroke: var(--ink);

@@ -1,6 +1,7 @@
 .landscape {
   position: absolute;
   inset: 0;
+  z-index: -2;
   background: linear-gradient(#7db9e8, #c4e2f5 28%, #fdeed8 60%);
 }
 
