@@ -16,6 +16,7 @@ fn press_key(event: KeyEvent) {
 view Page() {
   <div
     class="page"
+    role="presentation"
     on.keydown={press_key(event)}
     on.keyup={keyboard.release(event)}
     on.pointerdown={if not event.touch { speaker.wake() }}
