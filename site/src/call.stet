@@ -1,6 +1,6 @@
 // A call is a few syllables for the teacher to sing and the player to sing back.
 import ./breath { Across, Breath }
-import ./phrase { Break, Note, Phrase }
+import ./phrase { Break, Note, Phrase, breaks_between }
 import ./voice { Effort, Pose, Singer, Vowel }
 
 const note_ms = 480
@@ -11,12 +11,19 @@ const tick_ms = 10
 // The teacher's voice obeys the same rule as the player's. So nobody writes down where a call
 // breaks: that follows from its poses.
 pub type Call { pub readonly syllables: List<Singer> }
+  claim @syllables.size > 0 and @syllables[0] == Singer(@syllables[0].pose)
+  claim every i in 1..@syllables.size {
+    @syllables[i] == @syllables[i - 1].steered(@syllables[i].pose)
+  }
 
 pub fn Call.new(poses: [Pose]) -> Call {
+  proved require poses.size > 0
   claim result.syllables.map(syllable => syllable.pose) == poses
 
   var syllables = List<Singer>()
-  for pose in poses {
+  for index, pose in poses {
+    invariant syllables.size == index and if index > 0 { syllables[0] == Singer(poses[0]) }
+
     syllables.push(if syllables.last() is some(last) { last.steered(pose) } else { Singer(pose) })
   }
 
@@ -29,8 +36,16 @@ pub fn Call.breaks_before(self, index: Size) -> Bool {
 
 // What a perfect reply sounds like.
 pub fn Call.phrase(self) -> Phrase {
+  claim result.notes
+    == @syllables.map(syllable => Note { pitch: syllable.pose.pitch, register: syllable.register })
+
+  // There's one break wherever the register changes, and no other.
+  claim result.breaks == breaks_between(result.notes)
+
   var phrase = Phrase {}
   for index, syllable in @syllables {
+    invariant phrase.breaks == breaks_between(phrase.notes)
+
     if @breaks_before(index) {
       phrase.breaks.push(Break { into: syllable.register, notes_before: index })
     }

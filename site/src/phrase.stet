@@ -13,6 +13,15 @@ pub data Break { into: Register, notes_before: Size }
 
 pub data Phrase { notes: List<Note> = [], breaks: List<Break> = [] }
 
+// The breaks in some notes that are sung one straight after another.
+pub spec fn breaks_between(notes: [Note]) -> [Break] {
+  last = notes.size - 1
+  if last < 1 { return [] }
+  earlier = breaks_between(notes[..last])
+  if notes[last].register == notes[last - 1].register { return earlier }
+  earlier + [Break { into: notes[last].register, notes_before: last }]
+}
+
 // Time spent near one tone, in one register. `drift` sums each frame's distance from the tone times
 // its length.
 data Stay { tone: Tone, register: Register, ms: Int = 0, drift: Int = 0 }
