@@ -1,4 +1,4 @@
-import ./helpers { breath_of }
+import ./helpers { Move, Pause, breath_from, breath_of }
 
 test "holding steady on the very edge of the cliff never flips, however long it lasts" {
   var sung = breath_of([(300, 100), (850, 100)])
@@ -21,4 +21,14 @@ test "part of a breath is the start of the same breath" {
   expect sung.until(0) == breath_of([(300, 0)])
   expect sung.until(150) == breath_of([(300, 100), (900, 50)])
   expect sung.until(5000) == sung
+}
+
+test "at each moment, a playback has the voice that was sung then" (moves: List<(Move, Pause)>) {
+  sung = breath_from(moves)
+  for frame in sung.frames {
+    if frame.start == frame.end { continue }
+    for ms in [frame.start, frame.end - 1] {
+      expect sung.until(ms).latest() == Frame { ..frame, end: ms }
+    }
+  }
 }

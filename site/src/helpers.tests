@@ -1,7 +1,7 @@
-import ./breath { Breath, Millis }
-import ./scale { Pitch }
+import ./breath { Across, Breath, Millis }
+import ./scale { Pitch, Tone }
 import ./phrase { Break, Note, Phrase }
-import ./voice { Pose, Register }
+import ./voice { Effort, Pose, Register, Vowel }
 
 // A breath on "oh" that holds each pitch for the time beside it.
 pub fn breath_of(holds: [(Pitch, Millis)]) -> Breath {
@@ -9,6 +9,32 @@ pub fn breath_of(holds: [(Pitch, Millis)]) -> Breath {
   for (pitch, ms) in holds {
     sung.steer(Pose { pitch }, 0)
     sung.hold(ms)
+  }
+
+  sung
+}
+
+// One thing that a player can do. Most change a single control, so that many cracks come from a
+// vowel or an effort alone.
+pub type Wobble = Int where -70 <= it <= 70
+pub type Move = leap(Tone) | wobble(Wobble) | vowel(Vowel) | effort(Effort) | walk(Across)
+pub type Pause = Int where 0 <= it <= 300
+
+// A breath that starts on the cliff, and makes each move and then holds it.
+pub fn breath_from(moves: [(Move, Pause)]) -> Breath {
+  var pose = Pose { pitch: 600 }, across: Across = 0
+  var sung = Breath(pose, across)
+  for (move, pause) in moves {
+    match move {
+      :leap(tone) => pose.pitch = tone.pitch()
+      :wobble(by) => pose.pitch = (pose.pitch + by).clamp(0, 1400)
+      :vowel(vowel) => pose.vowel = vowel
+      :effort(effort) => pose.effort = effort
+      :walk(to) => across = to
+    }
+
+    sung.steer(pose, across)
+    sung.hold(pause)
   }
 
   sung

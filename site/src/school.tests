@@ -113,6 +113,33 @@ test "a slow reply is played back faster, with the same cracks and the same scor
   expect not is_sounding(tab) and tab.texts(css(".total")) == ["100 / 100"]
 }
 
+test "cracks that were made with the keys are played back, whatever is chosen by then" {
+  tab = in_valley()
+  trace(tab, [600, 600])
+  for key in ["g", "s", "3"] {
+    tab.press(key)
+    wait(600ms)
+  }
+
+  tab.pointer_up()
+  tab.press("g")
+  tab.click("Hear mine, fast")
+  var heard = List<(Text, Text, Int)>()
+  while is_sounding(tab) {
+    keys = tab.texts(css("[aria-pressed=true] span:not(:empty)")).join(" ")
+    now = (readout(tab), keys, tab.count(css(".crack")))
+    if heard.last() != now { heard.push(now) }
+    wait(100ms)
+  }
+
+  expect heard == [
+    ("F4 in chest", "oh easy", 0),
+    ("F4 in head", "ee easy", 1),
+    ("F4 in head", "oh easy", 1),
+    ("F4 in chest", "oh belt", 2),
+  ]
+}
+
 test "the band goes home when the player goes back to a lesson" {
   tab = in_valley()
   tab.click("Oom-pah band")
