@@ -1,4 +1,4 @@
-import ./helpers { breath_of }
+import ./helpers { Move, Pause, breath_from, breath_of, written }
 
 fn pitches(phrase: Phrase) -> List<Pitch> { phrase.notes.map(note => note.pitch) }
 
@@ -30,8 +30,25 @@ test "breaks are heard before the first note and after the last, however short" 
 
 test "a tap has no notes" { expect hear(breath_of([(300, 0)])) == Phrase {} }
 
+test "a vowel or an effort that cracks a held tone makes a break and a new note" {
+  sung =
+    breath_from([(:walk(0), 200), (:vowel(:ee), 200), (:vowel(:oh), 200), (:effort(:belt), 200)])
+  expect hear(sung) == written("600 ^ 600 v 600")
+}
+
+test "a vowel or an effort that doesn't crack a held tone leaves it one note" {
+  sung = breath_from([(:walk(0), 70), (:vowel(:oo), 70), (:effort(:belt), 60)])
+  expect hear(sung) == written("600")
+}
+
 test "every flip is heard as a break, and nothing else is" (holds: List<(Pitch, u8)>) {
   sung = breath_of([(0, 0)] + holds.map(((pitch, ms)) => (pitch, Int(ms) * 3)))
+  expect hear(sung).breaks.map(heard => heard.into)
+    == sung.flips().map(flip => flip.singer.register)
+}
+
+test "so is every flip that a vowel or an effort makes" (moves: List<(Move, Pause)>) {
+  sung = breath_from(moves)
   expect hear(sung).breaks.map(heard => heard.into)
     == sung.flips().map(flip => flip.singer.register)
 }
