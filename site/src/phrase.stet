@@ -2,8 +2,11 @@
 must not panic
 
 import ./breath { Breath, Frame, Millis, flips_in }
+import ./listener { Sound, breaks_in, is_in_tune, ms_held, notes_in, tone_of }
 import ./scale { Pitch, Tone, nearest_tone }
 import ./voice { Register }
+
+part proofs/phrase
 
 // Anything shorter is a glide passing through.
 pub const shortest_note_ms = 200
@@ -28,46 +31,14 @@ pub spec fn breaks_between(notes: [Note]) -> [Break] {
 // its length.
 data Stay { tone: Tone, register: Register, ms: Int = 0, drift: Int = 0 }
 
-// The register that the voice goes into, at each change.
-spec fn turns_in(stays: [Stay]) -> [Register] {
-  last = stays.size - 1
-  if last < 1 { return [] }
-  earlier = turns_in(stays[..last])
-  if stays[last].register == stays[last - 1].register { return earlier }
-  earlier + [stays[last].register]
-}
-
-// Its average pitch is in range, and nearest to its tone.
-spec fn is_near_tone(stay: Stay) -> Bool {
-  stay.ms >= 0
-    and (if stay.tone == :g3 { 0 } else { -50 * stay.ms }) <= stay.drift
-    and stay.drift <= (if stay.tone == :g5 { 0 } else { 49 * stay.ms })
-}
-
-proof fn drift_stays_near(pitch: Pitch, ms: Millis) {
-  spec tone = nearest_tone(pitch)
-  claim is_near_tone(Stay { tone, register: :chest, ms, drift: ms * (pitch - tone.pitch()) })
-}
-
 fn stays_in(breath: Breath) -> List<Stay> {
-  claim result.size > 0 and result[0].register == breath.frames[0].singer.register
-  claim turns_in(result) == flips_in(breath.frames).map(flip => flip.singer.register)
-  claim every stay in result { is_near_tone(stay) }
-  claim result.sum(stay => stay.ms) == breath.ms()
+  claim sums_up(result, breath.frames) and keeps_time(result, breath.frames)
+  claim if is_in_tune(breath.frames) { has_no_drift(result) }
 
   var stays = List<Stay>()
   for at, frame in breath.frames {
-    invariant (stays.size == 0) == (at == 0)
-    invariant if at > 0 {
-      stays[0].register == breath.frames[0].singer.register
-        and stays[stays.size - 1].register == breath.frames[at - 1].singer.register
-    }
-
-    invariant turns_in(stays) == flips_in(breath.frames[..at]).map(flip => flip.singer.register)
-    invariant stays.sum(stay => stay.ms) == if at == 0 { 0 } else { breath.frames[at - 1].end }
-    invariant every stay in stays {
-      is_near_tone(stay) and stay.ms <= stays.sum(each_stay => each_stay.ms)
-    }
+    invariant sums_up(stays, breath.frames[..at]) and keeps_time(stays, breath.frames[..at])
+    invariant if is_in_tune(breath.frames) { has_no_drift(stays) }
 
     (pitch, register) = (frame.singer.pose.pitch, frame.singer.register)
     tone = nearest_tone(pitch)
@@ -87,21 +58,29 @@ pub fn hear(breath: Breath) -> Phrase {
   // Every flip is heard as one break that goes the same way, in turn, and nothing else is.
   claim result.breaks.map(heard => heard.into)
     == flips_in(breath.frames).map(flip => flip.singer.register)
-  claim every heard in result.breaks { heard.notes_before <= result.notes.size }
-  claim result.notes.size * shortest_note_ms <= breath.ms()
 
+  // The notes, and the place of each break among them, are the ones that listener.stet describes.
+  claim result.notes.map(note => (nearest_tone(note.pitch), note.register))
+    == notes_in(breath.frames).map(sound => (sound.tone, sound.register))
+  claim result.breaks.map(heard => (heard.into, Int(heard.notes_before)))
+    == breaks_in(breath.frames)
+
+  // Singing that's in tune is never heard as out of tune, and quick singing never as many notes.
+  claim if is_in_tune(breath.frames) {
+    every note in result.notes { note.pitch == nearest_tone(note.pitch).pitch() }
+  }
+
+  claim result.notes.size * 200 <= breath.ms()
+  claim every heard in result.breaks { heard.notes_before <= result.notes.size }
+
+  stays = stays_in(breath)
   var held = List<Stay>()
   var breaks = List<Break>()
   var register = breath.frames[0].singer.register
-  stays = stays_in(breath)
   for at, stay in stays {
     invariant register == stays[max(at - 1, 0)].register
-    invariant breaks.map(heard => heard.into) == turns_in(stays[..at])
-    invariant every heard in breaks { heard.notes_before <= held.size }
-    invariant every note in held { is_near_tone(note) and note.ms >= shortest_note_ms }
-    invariant held.size * shortest_note_ms
-      <= held.sum(note => note.ms)
-      <= stays[..at].sum(each_stay => each_stay.ms)
+    invariant has_heard(stays[..at], held, breaks) and were_held(held, stays[..at])
+    invariant if has_no_drift(stays) { has_no_drift(held) }
 
     if stay.register != register {
       breaks.push(Break { into: stay.register, notes_before: held.size })

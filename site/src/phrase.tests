@@ -15,6 +15,14 @@ test "a note that wobbles away and comes back is one note" {
   expect pitches(hear(breath_of([(300, 300), (400, 50), (320, 300)]))) == [310]
 }
 
+test "a note's average leaves out the wobble, and weighs each part by its length" {
+  expect pitches(hear(breath_of([(260, 600), (200, 199), (300, 200)]))) == [270]
+}
+
+test "two short stays on a tone don't add up to a note" {
+  expect hear(breath_of([(300, 199), (400, 1), (300, 199)])) == Phrase {}
+}
+
 test "a tone that's sung again after a break is a new note" {
   phrase = hear(breath_of([(700, 300), (900, 20), (700, 300)]))
   expect phrase.notes
