@@ -28,21 +28,24 @@ pub fn align(worths: Worths) -> List<Pair> {
 
   best = best_totals(worths)
   var pairs = List<Pair>()
-  var call: Size = 0, reply: Size = 0
-  while call < worths.rows.size and reply < worths.columns {
-    worth = worths.rows[call][reply]
-    if worth > 0 and best[call][reply] == worth + best[call + 1][reply + 1] {
-      pairs.push(Pair { call, reply })
-      call += 1
-      reply += 1
-    } else if best[call][reply] == best[call][reply + 1] {
-      reply += 1
-    } else {
-      call += 1
-    }
+  var unused: Size = 0
+  for call in 0..worths.rows.size {
+    reply = first_answer(worths, best, call, unused) else continue
+    pairs.push(Pair { call, reply })
+    unused = reply + 1
   }
 
   pairs
+}
+
+// The first item of the reply, from `unused` on, that can answer this one of the call with no loss.
+fn first_answer(worths: Worths, best: [List<Int>], call: Size, unused: Size) -> Size? {
+  for reply in unused..worths.columns {
+    worth = worths.rows[call][reply]
+    if worth > 0 and worth + best[call + 1][reply + 1] == best[call][unused] { return reply }
+  }
+
+  none
 }
 
 // For each place in the call and in the reply, the most that the items from there on can be worth.

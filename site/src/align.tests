@@ -16,6 +16,15 @@ test "of two pairs that cross, the better one is kept" {
 
 test "two fair pairs beat one good one" { expect pairs_of([[5, 9], [0, 5]]) == [(0, 0), (1, 1)] }
 
+test "of pairings that tie, the one with the earlier items is taken" {
+  expect pairs_of([[0, 5], [5, 0]]) == [(0, 1)]
+  expect pairs_of([[5, 5, 5], [5, 5, 5]]) == [(0, 0), (1, 1)]
+}
+
+test "that holds after an item of the call which nothing answers, too" {
+  expect pairs_of([[0, 0], [5, 5]]) == [(1, 0)]
+}
+
 // Tries every way of pairing the items from here on.
 fn most_by_search(worths: Worths, call: Int, reply: Int) -> Int {
   var most = 0

@@ -33,6 +33,11 @@ test "a break is matched once, however often the voice cracks there" {
   expect marks("300 ^ 1000", "300 ^ v ^ 1000") == (100, 33)
 }
 
+test "of two cracks in one place, the first lands, even after a crack that was missed" {
+  verdict = judge(written("300 ^ 1000 v 300"), written("^ 300 1000 v ^ v 300"))
+  expect verdict.break_pairs == [Pair { call: 1, reply: 1 }]
+}
+
 test "one break can't answer two" {
   expect marks("300 ^ 1000 v 300 ^ 1000", "300 ^ 1000") == (50, 33)
 }
