@@ -1,7 +1,15 @@
 // Scores a reply. Half of the score is for its notes, and half for where it breaks.
-import ./align { Pair, Worths, align, is_in_order }
+must not panic
+
+import ./align { Pair, Worths, align, is_in_order, is_pairing, total, worth_at }
+import ./marking {
+  aligns_breaks, aligns_notes, all_points, is_best_for_breaks, is_best_for_notes, lands, marks_for,
+  points,
+}
 import ./phrase { Break, Note, Phrase }
 import ./scale
+
+part proofs/judge
 
 pub type Percent = Int where 0 <= it <= 100
 
@@ -30,6 +38,8 @@ pub table stars(score: Percent) -> Int {
 
 // Full marks within the leeway, falling to nothing at the next tone of the scale.
 pub fn tuning(wanted: Note, sung: Note) -> Percent {
+  claim result == marks_for(wanted, sung)
+
   off = (sung.pitch - wanted.pitch).abs()
   ((scale.step - off) * 100 / (scale.step - leeway)).clamp(0, 100)
 }
@@ -48,21 +58,33 @@ fn breaks_agree(wanted: Break, sung: Break, note_pairs: [Pair]) -> Bool {
 }
 
 fn pair_notes(call: [Note], reply: [Note]) -> List<Pair> {
+  claim is_best_for_notes(call, reply, result)
+  claim result.size <= call.size and result.size <= reply.size
+
   rows = call.map(wanted => reply.map(sung => note_worth(wanted, sung)))
-  align(Worths { rows, columns: reply.size })
+  worths = Worths { rows, columns: reply.size }
+  proof totals_are_points(worths, call, reply)
+  align(worths)
 }
 
 fn pair_breaks(call: [Break], reply: [Break], note_pairs: [Pair]) -> List<Pair> {
+  claim is_best_for_breaks(call, reply, note_pairs, result)
+  claim result.size <= call.size and result.size <= reply.size
+
   rows = call.map(wanted => reply.map(sung => if breaks_agree(wanted, sung, note_pairs) {
     u8(1)
   } else {
     u8(0)
   }))
 
-  align(Worths { rows, columns: reply.size })
+  worths = Worths { rows, columns: reply.size }
+  proof totals_are_counts(worths, call, reply, note_pairs)
+  align(worths)
 }
 
 fn score_notes(call: [Note], reply: [Note], pairs: [Pair]) -> Percent {
+  proved require aligns_notes(call, reply, pairs) and pairs.size <= min(call.size, reply.size)
+
   if pairs.is_empty() { return 0 }
   in_tune = pairs.sum(pair => tuning(call[pair.call], reply[pair.reply])) / call.size
   max(0, in_tune - extra_note_cost * (reply.size - pairs.size))
@@ -96,6 +118,10 @@ pub fn judge(call: Phrase, reply: Phrase) -> Verdict {
           == (note.reply < reply.breaks[pair.reply].notes_before)
       }
   }
+
+  // Each alignment is the best there is: first the notes', and then the breaks' among those notes.
+  claim is_best_for_notes(call.notes, reply.notes, result.note_pairs)
+  claim is_best_for_breaks(call.breaks, reply.breaks, result.note_pairs, result.break_pairs)
 
   // Neither the tune alone nor the cracks alone can earn a star.
   claim if reply.breaks.is_empty() and not call.breaks.is_empty() { stars(result.score()) == 0 }

@@ -55,6 +55,22 @@ test "a break may come on the note before the leap, or the note after it" {
   expect marks("500 ^ 700", "500 700 ^ 700") == (94, 100)
 }
 
+// The notes are aligned first, without a look ahead at what that does for the cracks.
+test "a note that answers two equally well answers the earlier, and the cracks go by that" {
+  expect marks("300 ^ 1000 v 300", "300 ^ v") == (33, 100)
+  expect marks("300 ^ 1000 v 300", "^ v 300") == (33, 0)
+}
+
+test "of two notes that answer one equally well, the earlier does" {
+  verdict = judge(written("300 ^ 1000"), written("200 400 ^ 1000"))
+  expect verdict.note_pairs == [Pair { call: 0, reply: 0 }, Pair { call: 1, reply: 2 }]
+}
+
+test "a note that's sung in both registers answers in the call's" {
+  verdict = judge(written("300 ^ 700"), written("300 700 ^ 700"))
+  expect verdict.note_pairs == [Pair { call: 0, reply: 0 }, Pair { call: 1, reply: 2 }]
+}
+
 test "silence gets nothing" { expect marks(there_and_back, "") == (0, 0) }
 
 test "stars come at 60, 80 and 95" {

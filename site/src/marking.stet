@@ -1,0 +1,56 @@
+// How a reply should be marked, said plainly. None of this runs: it's what `judge.judge` is proved
+// to agree with, and it shares none of the judge's figures.
+import ./align { Pair, is_earlier, is_in_order }
+import ./phrase { Break, Note, Phrase }
+
+// Full marks within a fifth of a step, and none a whole step away.
+pub spec fn marks_for(wanted: Note, sung: Note) -> Int {
+  off = (sung.pitch - wanted.pitch).abs()
+  if off <= 20 { 100 } else if off >= 100 { 0 } else { (100 - off) * 5 / 4 }
+}
+
+// A pair of notes has a point for being a pair, its marks, and 20 more if the registers agree.
+pub spec fn points(call: [Note], reply: [Note], pair: Pair) -> Int {
+  (some(wanted), some(sung)) = (call.get(pair.call), reply.get(pair.reply)) else return 0
+  1 + marks_for(wanted, sung) + if wanted.register == sung.register { 20 } else { 0 }
+}
+
+pub spec fn all_points(call: [Note], reply: [Note], pairs: [Pair]) -> Int {
+  pairs.sum(pair => points(call, reply, pair))
+}
+
+pub spec fn aligns_notes(call: [Note], reply: [Note], pairs: [Pair]) -> Bool {
+  is_in_order(pairs) and every pair in pairs { pair.call < call.size and pair.reply < reply.size }
+}
+
+// The notes are aligned for the most points, and a tie goes to the earliest notes.
+pub spec fn is_best_for_notes(call: [Note], reply: [Note], pairs: [Pair]) -> Bool {
+  aligns_notes(call, reply, pairs) and every other: List<Pair> {
+    if aligns_notes(call, reply, other) and other != pairs {
+      all_points(call, reply, other) < all_points(call, reply, pairs)
+        or (all_points(call, reply, other) == all_points(call, reply, pairs) and is_earlier(pairs, other))
+    }
+  }
+}
+
+// A crack lands if it goes the right way, with each paired note on the right side of it.
+pub spec fn lands(wanted: Break, sung: Break, note_pairs: [Pair]) -> Bool {
+  wanted.into == sung.into and every note in note_pairs {
+    (note.call < wanted.notes_before) == (note.reply < sung.notes_before)
+  }
+}
+
+pub spec fn aligns_breaks(call: [Break], reply: [Break], note_pairs: [Pair], pairs: [Pair]) -> Bool {
+  is_in_order(pairs) and every pair in pairs {
+    pair.call < call.size and pair.reply < reply.size and lands(call[pair.call], reply[pair.reply], note_pairs)
+  }
+}
+
+// Then as many cracks land as can, and a tie goes to the earliest cracks.
+pub spec fn is_best_for_breaks(call: [Break], reply: [Break], note_pairs: [Pair], pairs: [Pair]) -> Bool {
+  aligns_breaks(call, reply, note_pairs, pairs) and every other: List<Pair> {
+    if aligns_breaks(call, reply, note_pairs, other) and other != pairs {
+      other.size < pairs.size or (other.size == pairs.size and is_earlier(pairs, other))
+    }
+  }
+}
