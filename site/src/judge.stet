@@ -3,8 +3,8 @@ must not panic
 
 import ./align { Pair, Worths, align, is_in_order, is_pairing, total, worth_at }
 import ./marking {
-  aligns_breaks, aligns_notes, all_points, is_best_for_breaks, is_best_for_notes, lands, marks_for,
-  points,
+  aligns_breaks, aligns_notes, all_points, half_for_breaks, half_for_notes, has_breaks_among_notes,
+  has_the_registers, is_best_for_breaks, is_best_for_notes, is_the_tune, lands, marks_for, points,
 }
 import ./phrase { Break, Note, Phrase }
 import ./scale
@@ -84,7 +84,11 @@ fn pair_breaks(call: [Break], reply: [Break], note_pairs: [Pair]) -> List<Pair> 
 
 fn score_notes(call: [Note], reply: [Note], pairs: [Pair]) -> Percent {
   proved require aligns_notes(call, reply, pairs) and pairs.size <= min(call.size, reply.size)
+  claim result == half_for_notes(call, reply, pairs)
+  claim (result == 100)
+    == (not pairs.is_empty() and pairs.size == call.size and is_the_tune(call, reply))
 
+  proof all_paired_is_in_step(pairs, max(call.size, reply.size))
   if pairs.is_empty() { return 0 }
   in_tune = pairs.sum(pair => tuning(call[pair.call], reply[pair.reply])) / call.size
   max(0, in_tune - extra_note_cost * (reply.size - pairs.size))
@@ -123,6 +127,34 @@ pub fn judge(call: Phrase, reply: Phrase) -> Verdict {
   claim is_best_for_notes(call.notes, reply.notes, result.note_pairs)
   claim is_best_for_breaks(call.breaks, reply.breaks, result.note_pairs, result.break_pairs)
 
+  claim result.for_notes == half_for_notes(call.notes, reply.notes, result.note_pairs)
+  claim result.for_breaks
+    == half_for_breaks(call.breaks.size, reply.breaks.size, result.break_pairs.size)
+
+  // Something is paired whenever there's anything to pair.
+  claim result.note_pairs.is_empty() == (call.notes.is_empty() or reply.notes.is_empty())
+
+  // A reply that's just the call scores 100, even if it's a little out of tune.
+  claim if not call.notes.is_empty()
+      and is_the_tune(call.notes, reply.notes)
+      and has_the_registers(call.notes, reply.notes)
+      and reply.breaks == call.breaks {
+    result.score() == 100
+  }
+
+  // No other tune does, and no other cracks.
+  claim if result.score() == 100 { is_the_tune(call.notes, reply.notes) }
+  claim if result.score() == 100
+      and has_breaks_among_notes(call)
+      and has_breaks_among_notes(reply) {
+    reply.breaks == call.breaks
+  }
+
+  // In a call of a lesson's length, three stars take every crack and no stray one.
+  claim if stars(result.score()) == 3 and call.breaks.size <= 8 {
+    result.break_pairs.size == call.breaks.size and reply.breaks.size == call.breaks.size
+  }
+
   // Neither the tune alone nor the cracks alone can earn a star.
   claim if reply.breaks.is_empty() and not call.breaks.is_empty() { stars(result.score()) == 0 }
   claim if reply.notes.is_empty() { stars(result.score()) == 0 }
@@ -134,5 +166,10 @@ pub fn judge(call: Phrase, reply: Phrase) -> Verdict {
   break_pairs = pair_breaks(call.breaks, reply.breaks, note_pairs)
   for_notes = score_notes(call.notes, reply.notes, note_pairs)
   for_breaks = score_breaks(call.breaks.size, reply.breaks.size, break_pairs.size)
+  proof something_is_paired(call.notes, reply.notes, note_pairs)
+  proof the_tune_is_all_paired(call.notes, reply.notes, note_pairs)
+  proof all_paired_is_in_step(note_pairs, max(call.notes.size, reply.notes.size))
+  proof the_same_breaks_all_land(call.breaks, reply.breaks, note_pairs, break_pairs)
+  proof only_the_same_breaks_all_land(call, reply, note_pairs, break_pairs)
   Verdict { reply, note_pairs, break_pairs, for_notes, for_breaks }
 }

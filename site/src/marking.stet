@@ -28,7 +28,8 @@ pub spec fn is_best_for_notes(call: [Note], reply: [Note], pairs: [Pair]) -> Boo
   aligns_notes(call, reply, pairs) and every other: List<Pair> {
     if aligns_notes(call, reply, other) and other != pairs {
       all_points(call, reply, other) < all_points(call, reply, pairs)
-        or (all_points(call, reply, other) == all_points(call, reply, pairs) and is_earlier(pairs, other))
+        or (all_points(call, reply, other) == all_points(call, reply, pairs)
+          and is_earlier(pairs, other))
     }
   }
 }
@@ -40,17 +41,60 @@ pub spec fn lands(wanted: Break, sung: Break, note_pairs: [Pair]) -> Bool {
   }
 }
 
-pub spec fn aligns_breaks(call: [Break], reply: [Break], note_pairs: [Pair], pairs: [Pair]) -> Bool {
+pub spec fn aligns_breaks(
+  call: [Break],
+  reply: [Break],
+  note_pairs: [Pair],
+  pairs: [Pair],
+) -> Bool {
   is_in_order(pairs) and every pair in pairs {
-    pair.call < call.size and pair.reply < reply.size and lands(call[pair.call], reply[pair.reply], note_pairs)
+    pair.call < call.size
+      and pair.reply < reply.size
+      and lands(call[pair.call], reply[pair.reply], note_pairs)
   }
 }
 
 // Then as many cracks land as can, and a tie goes to the earliest cracks.
-pub spec fn is_best_for_breaks(call: [Break], reply: [Break], note_pairs: [Pair], pairs: [Pair]) -> Bool {
+pub spec fn is_best_for_breaks(
+  call: [Break],
+  reply: [Break],
+  note_pairs: [Pair],
+  pairs: [Pair],
+) -> Bool {
   aligns_breaks(call, reply, note_pairs, pairs) and every other: List<Pair> {
     if aligns_breaks(call, reply, note_pairs, other) and other != pairs {
       other.size < pairs.size or (other.size == pairs.size and is_earlier(pairs, other))
     }
   }
+}
+
+// The marks are averaged over the call's notes, and each extra note costs 6.
+pub spec fn half_for_notes(call: [Note], reply: [Note], pairs: [Pair]) -> Int {
+  if call.is_empty() { return 0 }
+  max(0, pairs.sum(pair => marks_at(call, reply, pair)) / call.size - 6 * (reply.size - pairs.size))
+}
+
+// This is the share of cracks that landed, of those that landed, were missed or strayed.
+pub spec fn half_for_breaks(wanted: Int, sung: Int, landed: Int) -> Int {
+  all = landed + (wanted - landed) + (sung - landed)
+  if all == 0 { 100 } else { 100 * landed / all }
+}
+
+spec fn marks_at(call: [Note], reply: [Note], pair: Pair) -> Int {
+  (some(wanted), some(sung)) = (call.get(pair.call), reply.get(pair.reply)) else return 0
+  marks_for(wanted, sung)
+}
+
+// The rest say what a perfect reply is, without a word about pairs or points.
+pub spec fn is_the_tune(call: [Note], reply: [Note]) -> Bool {
+  reply.size == call.size
+    and every i in 0..call.size { (reply[i].pitch - call[i].pitch).abs() <= 20 }
+}
+
+pub spec fn has_the_registers(call: [Note], reply: [Note]) -> Bool {
+  reply.map(note => note.register) == call.map(note => note.register)
+}
+
+pub spec fn has_breaks_among_notes(phrase: Phrase) -> Bool {
+  every placed in phrase.breaks { placed.notes_before <= phrase.notes.size }
 }
