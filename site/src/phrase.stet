@@ -20,6 +20,8 @@ pub data Phrase { notes: List<Note> = [], breaks: List<Break> = [] }
 
 // The breaks in some notes that are sung one straight after another.
 pub spec fn breaks_between(notes: [Note]) -> [Break] {
+  claim every placed in result { placed.notes_before < notes.size }
+
   last = notes.size - 1
   if last < 1 { return [] }
   earlier = breaks_between(notes[..last])

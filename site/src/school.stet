@@ -1,9 +1,9 @@
 // Where the player is, and in a lesson, the call to answer and how the reply went.
 import storage
+import ./answer { judge_answer }
 import ./call { Call }
-import ./judge { Verdict, judge }
+import ./judge { Verdict }
 import ./lessons { Lesson }
-import ./phrase { hear }
 import ./progress { Progress }
 import ./studio
 
@@ -32,7 +32,7 @@ live has_replied = @so_far is not none and not studio.is_singing
 pub live was_too_short = @has_replied and @so_far?.reply.notes.is_empty() == true
 pub live verdict: Verdict? = if @has_replied and not @was_too_short { @so_far } else { none }
 
-fn judge_reply() -> Verdict? { judge((try @call).phrase(), hear(try studio.sung)) }
+fn judge_reply() -> Verdict? { judge_answer(try @call, try studio.sung) }
 
 task finish_reply {
   run while @verdict is not none

@@ -1,0 +1,32 @@
+import ./advice { advise }
+import ./helpers { Move, Pause, breath_from }
+import ./lessons { Lesson }
+
+fn held_for(call: Call, ms: breath.Millis) -> Breath {
+  var sung = Breath(call.syllables[0].pose, 0)
+  for syllable in call.syllables {
+    sung.steer(syllable.pose, 0)
+    sung.hold(ms)
+  }
+
+  sung
+}
+
+test "a fifth of a second on each syllable of a call is enough, and any less isn't" {
+  lesson = each(Lesson.all)
+  for number in 0..lesson.call_count() {
+    call = lesson.call(number)
+    expect judge_answer(call, held_for(call, 200)).score() == 100
+    expect stars(judge_answer(call, held_for(call, 199)).score()) == 0
+  }
+}
+
+test "any breath gets advice, and praise only for full marks" (
+  lesson: Lesson,
+  number: Size,
+  moves: List<(Move, Pause)>,
+) {
+  call = lesson.call(number)
+  verdict = judge_answer(call, breath_from(moves))
+  expect advise(call, verdict).starts_with("Juchhu!") == (verdict.score() == 100)
+}
