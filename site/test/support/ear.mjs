@@ -1,0 +1,42 @@
+// Says what a short stretch of samples sounds like.
+const tones = {
+  G3: 196, A3: 220, B3: 247, C4: 262, D4: 294, E4: 330, F4: 349, G4: 392,
+  A4: 440, B4: 494, C5: 523, D5: 587, E5: 659, F5: 698, G5: 784,
+}
+
+export const loudness = samples =>
+  Math.sqrt(samples.reduce((sum, sample) => sum + sample * sample, 0) / samples.length)
+
+// The loudness of the part that's at this frequency.
+export function loudnessAt({ samples, rate }, hertz) {
+  let sine = 0, cosine = 0
+  samples.forEach((sample, i) => {
+    sine += sample * Math.sin(2 * Math.PI * hertz * i / rate)
+    cosine += sample * Math.cos(2 * Math.PI * hertz * i / rate)
+  })
+
+  return Math.SQRT2 * Math.hypot(sine, cosine) / samples.length
+}
+
+// The wave's period is the shortest delay at which it's very like itself.
+function hertzOf({ samples, rate }) {
+  const unlikeness = lag =>
+    loudness(samples.slice(lag).map((sample, i) => sample - samples[i])) / loudness(samples)
+
+  for (let lag = Math.floor(rate / 850); lag < rate / 180; lag++) {
+    if (unlikeness(lag) < 0.25 && unlikeness(lag) < unlikeness(lag + 1)) return rate / lag
+  }
+}
+
+// Gives "silence", "noise", or a note in the words of the page's readout. Head voice is nearly a
+// pure tone, and on "oh" chest voice isn't.
+export function describe(stretch) {
+  if (loudness(stretch.samples) < 0.001) return "silence"
+  const hertz = hertzOf(stretch)
+  const tone = Object.keys(tones).find(name => Math.abs(12 * Math.log2(hertz / tones[name])) < 0.5)
+
+  // An echo is too faint to pass for the voice.
+  if (!tone || loudness(stretch.samples) < 0.06) return "noise"
+  const purity = (loudnessAt(stretch, hertz) / loudness(stretch.samples)) ** 2
+  return `${tone} in ${purity > 0.75 ? "head" : "chest"}`
+}

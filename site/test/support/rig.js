@@ -1,0 +1,36 @@
+// Runs in the tab before the page does. It records what reaches the speaker, and stops the page's
+// clock, so that a slow machine can't change what's sung.
+{
+  const recorded = [[], []]
+  const rig = window.rig = { context: null, take: () => recorded.map(ear => ear.splice(0)) }
+
+  if (window.AudioWorkletNode) {
+    const speaker = Object.getOwnPropertyDescriptor(BaseAudioContext.prototype, "destination").get
+    const addModule = AudioWorklet.prototype.addModule
+    let wire
+    Object.defineProperty(AudioContext.prototype, "destination", {
+      get() {
+        if (wire) return wire
+        rig.context = this
+        wire = new GainNode(this, { channelCount: 2, channelCountMode: "explicit" })
+        addModule.call(this.audioWorklet, "/recorder.js").then(() => {
+          const recorder = new AudioWorkletNode(this, "recorder")
+          recorder.port.onmessage = ({ data }) => data.forEach((ear, i) => recorded[i].push(...ear))
+          wire.connect(recorder).connect(speaker.call(this))
+        })
+
+        return wire
+      },
+    })
+  }
+
+  let now = 0
+  const onNextFrame = requestAnimationFrame.bind(window)
+  window.requestAnimationFrame = run => onNextFrame(() => run(now))
+
+  const frame = () => new Promise(resolve => onNextFrame(() => setTimeout(resolve)))
+  rig.wait = async ms => {
+    await frame()
+    for (const end = now + ms; now < end; await frame()) now = Math.min(now + 100, end)
+  }
+}

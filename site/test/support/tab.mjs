@@ -1,0 +1,156 @@
+// A tab of the built page, with a player's hands and ears.
+import assert from "node:assert/strict"
+import { readFileSync } from "node:fs"
+import { after, before, test } from "node:test"
+import { setTimeout as sleep } from "node:timers/promises"
+import { serveSite, startChromium } from "./chromium.mjs"
+import { describe } from "./ear.mjs"
+
+const rig = readFileSync(new URL("rig.js", import.meta.url), "utf8")
+const patienceMs = 30_000
+const stretchSize = 2048
+
+let site, chromium
+before(async () => [site, chromium] = [await serveSite(), startChromium()])
+after(async () => {
+  await chromium.close()
+  site.close()
+})
+
+// Runs a test in a fresh browser profile. `setUp` is a function to run in the tab before the page.
+export function pageTest(title, body, { host = "127.0.0.1", setUp = () => {} } = {}) {
+  test(title, { timeout: 4 * patienceMs }, async t => {
+    const { browserContextId } = await chromium.send("Target.createBrowserContext")
+    t.after(() => chromium.send("Target.disposeBrowserContext", { browserContextId }))
+    const blank = { url: "about:blank", browserContextId }
+    const { targetId } = await chromium.send("Target.createTarget", blank)
+    const { sessionId } = await chromium.send("Target.attachToTarget", { targetId, flatten: true })
+
+    const tab = new Tab(sessionId)
+    await tab.send("Page.enable")
+    await tab.send("Emulation.setFocusEmulationEnabled", { enabled: true })
+    await tab.send("Page.addScriptToEvaluateOnNewDocument", { source: `${rig}\n(${setUp})()` })
+    await tab.send("Page.navigate", { url: `http://${host}:${site.port}/` })
+    await tab.shows("h2", ["First crack"])
+    await body(tab)
+  })
+}
+
+class Tab {
+  #unheard = [[], []]
+
+  constructor(sessionId) {
+    this.send = (method, params) => chromium.send(method, params, sessionId)
+  }
+
+  // Calls a function in the tab.
+  async run(code, ...values) {
+    const expression = `(${code})(...${JSON.stringify(values)})`
+    const { result, exceptionDetails } =
+      await this.send("Runtime.evaluate", { expression, awaitPromise: true, returnByValue: true })
+    assert.equal(exceptionDetails?.exception.description, undefined)
+    return result.value
+  }
+
+  // Lets this much time pass on the page's clock.
+  wait(ms) { return this.run(ms => rig.wait(ms), ms) }
+
+  // Waits until these are the texts of the selector's matches.
+  async shows(selector, wanted) {
+    const read = () =>
+      this.run(all => [...document.querySelectorAll(all)].map(it => it.textContent), selector)
+
+    const deadline = Date.now() + patienceMs
+    while (`${await read()}` != `${wanted}` && Date.now() < deadline) await sleep(20)
+    assert.deepEqual(await read(), wanted)
+  }
+
+  #placeOf(selector, text, down) {
+    return this.run((selector, text, down) => {
+      const box = [...document.querySelectorAll(selector)]
+        .find(it => it.textContent.includes(text))
+        .getBoundingClientRect()
+      return { x: box.x + box.width / 2, y: box.y + box.height * down }
+    }, selector, text, down)
+  }
+
+  #mouse(type) {
+    const button = type == "mouseMoved" ? {} : { button: "left", clickCount: 1 }
+    return this.send("Input.dispatchMouseEvent", { type, ...this.place, ...button })
+  }
+
+  pointerDown() { return this.#mouse("mousePressed") }
+
+  pointerUp() { return this.#mouse("mouseReleased") }
+
+  // Points at a height of the stage, given as a pitch.
+  async point(pitch) {
+    this.place = await this.#placeOf("#stage", "", (1520 - pitch) / 1640)
+    await this.#mouse("mouseMoved")
+  }
+
+  async click(text) {
+    this.place = await this.#placeOf("h1, button, label, [role=tab]", text, 0.5)
+    await this.#mouse("mouseMoved")
+    await this.pointerDown()
+    await this.pointerUp()
+  }
+
+  async tap(text) {
+    const touchPoints = [await this.#placeOf("button", text, 0.5)]
+    await this.send("Input.dispatchTouchEvent", { type: "touchStart", touchPoints })
+    await this.send("Input.dispatchTouchEvent", { type: "touchEnd", touchPoints: [] })
+  }
+
+  keyDown(key) { return this.send("Input.dispatchKeyEvent", { type: "keyDown", ...keys[key] }) }
+
+  keyUp(key) { return this.send("Input.dispatchKeyEvent", { type: "keyUp", ...keys[key] }) }
+
+  async press(key) {
+    await this.keyDown(key)
+    await this.keyUp(key)
+  }
+
+  // Holds each pitch for long enough to be a note, in one breath.
+  async sing(pitches) {
+    await this.point(pitches[0])
+    await this.pointerDown()
+    for (const pitch of pitches) {
+      await this.point(pitch)
+      await this.wait(300)
+    }
+
+    await this.pointerUp()
+  }
+
+  // Listens until both ears have had the same sound for some stretches in a row, of about a
+  // twentieth of a second each. It returns all that the left ear had until then.
+  async hears(wanted, inARow = 3) {
+    const deadline = Date.now() + patienceMs
+    const stretches = [], heard = []
+    while (heard.length < inARow || heard.slice(-inARow).some(sound => sound != wanted)) {
+      assert.ok(Date.now() < deadline, `wanted ${wanted}, but heard [${[...new Set(heard)]}]`)
+      if (this.#unheard[0].length < stretchSize) {
+        await sleep(20)
+        const recorded = await this.run(() => rig.take())
+        this.#unheard = this.#unheard.map((ear, i) => ear.concat(recorded[i]))
+        continue
+      }
+
+      this.rate ??= await this.run(() => rig.context.sampleRate)
+      const [left, right] =
+        this.#unheard.map(ear => ({ samples: ear.splice(0, stretchSize), rate: this.rate }))
+      stretches.push(left)
+      heard.push([...new Set([left, right].map(describe))].join(" / "))
+    }
+
+    return stretches
+  }
+}
+
+const keys = {
+  space: { key: " ", code: "Space", windowsVirtualKeyCode: 32 },
+  escape: { key: "Escape", code: "Escape", windowsVirtualKeyCode: 27 },
+  g: { key: "g", code: "KeyG", windowsVirtualKeyCode: 71 },
+  s: { key: "s", code: "KeyS", windowsVirtualKeyCode: 83 },
+}
