@@ -1,5 +1,7 @@
 #!/usr/bin/env node
 // Plays the built page in Chromium, and listens to what reaches the speaker.
+import assert from "node:assert/strict"
+import { loudness, loudnessAt } from "./support/ear.mjs"
 import { pageTest } from "./support/tab.mjs"
 
 pageTest("the pointer is heard at its pitch and in its register, until it's let go", async tab => {
@@ -34,4 +36,51 @@ pageTest("a finger wakes the sound, and the teacher is heard singing the call", 
 
   await tab.wait(400)
   await tab.hears("silence")
+})
+
+// Each bell is known by an overtone that the voice doesn't have.
+async function bellsRung(tab) {
+  const stretches = await tab.hears("silence", 20)
+  const peaks = [523.25, 659.25, 784].map(hertz =>
+    Math.max(...stretches.map(stretch => loudnessAt(stretch, 2.43 * hertz))))
+  return peaks.filter(peak => peak > 0.005).length
+}
+
+pageTest("a bell rings for each star, and a playback is heard with its crack", async tab => {
+  for (const [pitches, stars] of [[[300, 1200, 500, 1000], 1], [[300, 500, 1000], 3]]) {
+    await tab.trace(pitches)
+    await tab.hears("C5 in head")
+    await tab.pointerUp()
+    assert.equal(await bellsRung(tab), stars)
+  }
+
+  await tab.click("Hear mine, fast")
+  for (const sound of ["C4 in chest", "E4 in chest", "C5 in head"]) {
+    await tab.hears(sound)
+    await tab.wait(300)
+  }
+
+  assert.equal(await bellsRung(tab), 0)
+})
+
+// How loud it is about a quarter of a second after a long note has ended.
+async function echoOfNote(tab) {
+  await tab.point(1000)
+  await tab.pointerDown()
+  await tab.hears("C5 in head", 9)
+  await tab.pointerUp()
+  const levels = (await tab.hears("silence", 20)).map(stretch => loudness(stretch.samples))
+  const end = levels.findLastIndex(level => level > 0.07)
+  return Math.max(...levels.slice(end + 5, end + 8))
+}
+
+pageTest("the valley has a louder echo, and a band that plays when it's asked to", async tab => {
+  const inLesson = await echoOfNote(tab)
+  await tab.click("Echo valley")
+  assert.ok(await echoOfNote(tab) > 2 * inLesson)
+
+  await tab.click("Oom-pah band")
+  await tab.hears("noise", 40)
+  await tab.click("Oom-pah band")
+  await tab.hears("silence", 20)
 })

@@ -111,16 +111,14 @@ class Tab {
     await this.keyUp(key)
   }
 
-  // Holds each pitch for long enough to be a note, in one breath.
-  async sing(pitches) {
+  // Holds each pitch for long enough to be a note, and keeps the button down.
+  async trace(pitches) {
     await this.point(pitches[0])
     await this.pointerDown()
     for (const pitch of pitches) {
       await this.point(pitch)
       await this.wait(300)
     }
-
-    await this.pointerUp()
   }
 
   // Listens until both ears have had the same sound for some stretches in a row, of about a
