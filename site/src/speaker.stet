@@ -7,7 +7,11 @@ import ./studio
 import ./synth { Cue, Synth }
 
 var audio: AudioContext? = none
-pub var is_unavailable = false
+
+// A browser that refused to play may agree at the next press, but a synthesizer only gets one try.
+var was_refused = false
+var has_no_synth = false
+pub live is_unavailable = @was_refused or @has_no_synth
 
 live cue = Cue {
   singer: studio.sounding?.singer,
@@ -20,18 +24,24 @@ live cue = Cue {
 // once it's lifted.
 pub fn wake() {
   if not window.supports("AudioContext") {
-    @is_unavailable = true
+    @was_refused = true
   } else if @audio is some(context) {
-    if context.state != :running { resume(context) }
+    if context.state == :running { @was_refused = false } else { resume(context) }
   } else {
-    @audio = AudioContext()
+    @audio = AudioContext() catch _ { none }
+    @was_refused = @audio is none
   }
 }
 
 action resume(context: AudioContext) {
   restart if running
 
-  await context.resume() catch _ { @is_unavailable = true }
+  await context.resume() catch _ {
+    @was_refused = true
+    return
+  }
+
+  @was_refused = false
 }
 
 task play {
@@ -40,7 +50,7 @@ task play {
   context = @audio else return
   rate = F64(context.sample_rate)
   var (node, synth) = await sound.keep(context, () => Synth(rate), Synth.fill, channels: 2) else {
-    @is_unavailable = true
+    @has_no_synth = true
     return
   }
 

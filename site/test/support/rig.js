@@ -4,7 +4,7 @@
   const recorded = [[], []]
   const rig = window.rig = { context: null, take: () => recorded.map(ear => ear.splice(0)) }
 
-  if (window.AudioWorkletNode) {
+  if (window.AudioWorklet) {
     const speaker = Object.getOwnPropertyDescriptor(BaseAudioContext.prototype, "destination").get
     const addModule = AudioWorklet.prototype.addModule
     let wire

@@ -3,6 +3,7 @@ import assert from "node:assert/strict"
 import { readFileSync } from "node:fs"
 import { after, before, test } from "node:test"
 import { setTimeout as sleep } from "node:timers/promises"
+import { isDeepStrictEqual } from "node:util"
 import { serveSite, startChromium } from "./chromium.mjs"
 import { describe } from "./ear.mjs"
 
@@ -55,14 +56,17 @@ class Tab {
   // Lets this much time pass on the page's clock.
   wait(ms) { return this.run(ms => rig.wait(ms), ms) }
 
-  // Waits until these are the texts of the selector's matches.
-  async shows(selector, wanted) {
-    const read = () =>
-      this.run(all => [...document.querySelectorAll(all)].map(it => it.textContent), selector)
-
+  // Waits until a function in the tab gives this answer.
+  async becomes(code, wanted, ...values) {
     const deadline = Date.now() + patienceMs
-    while (`${await read()}` != `${wanted}` && Date.now() < deadline) await sleep(20)
+    const read = () => this.run(code, ...values)
+    while (!isDeepStrictEqual(await read(), wanted) && Date.now() < deadline) await sleep(20)
     assert.deepEqual(await read(), wanted)
+  }
+
+  shows(selector, texts) {
+    const textsOf = all => [...document.querySelectorAll(all)].map(it => it.textContent)
+    return this.becomes(textsOf, texts, selector)
   }
 
   #placeOf(selector, text, down) {

@@ -1,0 +1,60 @@
+#!/usr/bin/env node
+// Plays the built page in browsers that can't make its sound, or can't at first.
+import { pageTest } from "./support/tab.mjs"
+
+const alerts = "[role=alert].warning"
+const notice = "This browser won't play sound here"
+
+const silentBrowsers = {
+  "on plain http": { host: "insecure.test" },
+  "with no Web Audio": { setUp: () => delete window.AudioContext },
+  "if the audio thread's script doesn't load": {
+    setUp: () => AudioWorklet.prototype.addModule = async () => {
+      throw new DOMException("It didn't load", "AbortError")
+    },
+  },
+  "if the browser won't make an audio context": {
+    setUp: () => window.AudioContext = function () {
+      throw new DOMException("There's no device", "NotSupportedError")
+    },
+  },
+}
+
+for (const [where, browser] of Object.entries(silentBrowsers)) {
+  pageTest(`${where}, the page says that it has no sound, and can still be played`, async tab => {
+    await tab.point(700)
+    await tab.press("g")
+    await tab.shows(alerts, [notice])
+    await tab.shows(".readout", ["G4 in head"])
+    await tab.press("s")
+    await tab.trace([300, 500, 1000])
+    await tab.pointerUp()
+    await tab.shows(".total", ["100 / 100"])
+    await tab.shows(alerts, [notice])
+  }, browser)
+}
+
+// A browser doesn't count Escape as a press that allows sound.
+pageTest("sound that was held back starts at the next press, with no notice", async tab => {
+  await tab.press("escape")
+  await tab.becomes(() => rig.context?.state, "suspended")
+  await tab.trace([300])
+  await tab.hears("C4 in chest")
+  await tab.shows(alerts, [])
+})
+
+pageTest("the notice goes once a device that refused to play has played", async tab => {
+  await tab.trace([300])
+  await tab.hears("C4 in chest")
+  await tab.run(async () => {
+    await rig.context.suspend()
+    rig.context.resume = async () => { throw new DOMException("It's busy", "InvalidStateError") }
+  })
+
+  await tab.pointerUp()
+  await tab.shows(alerts, [notice])
+  await tab.run(() => delete rig.context.resume)
+  await tab.trace([1000])
+  await tab.hears("C5 in head")
+  await tab.shows(alerts, [])
+})
