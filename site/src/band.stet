@@ -35,7 +35,9 @@ pub fn Chord.under(self, tone: Tone) -> Chord {
   }
 }
 
-pub type Band { chord: Chord = :c, beat: Int = 0, seconds_to_beat: F64 = 0.0 }
+type Beat = Int where 0 <= it < 3
+
+pub type Band { chord: Chord = :c, beat: Beat = 0, seconds_to_beat: F64 = 0.0 }
 
 pub fn Band.new() -> Band { Band {} }
 

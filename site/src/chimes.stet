@@ -2,7 +2,7 @@
 import math { tau }
 
 // A wave is a point that spirals in toward zero. It's silent until its `wait` has run out.
-data Wave { x: F64, y: F64 = 0.0, turn_x: F64, turn_y: F64, wait: Int }
+data Wave { x: F64, y: F64 = 0.0, turn_x: F64, turn_y: F64, wait: Size }
 
 pub type Chimes { rate: F64, waves: List<Wave> = [] }
 

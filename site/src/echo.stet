@@ -2,6 +2,7 @@
 
 // A loop of sound, which gets duller each time that it goes round.
 type Loop { samples: List<F64>, at: Size = 0, heard: F64 = 0.0 }
+  claim @at < @samples.size
 
 fn Loop.new(rate: F64, seconds: F64) -> Loop {
   Loop { samples: List.filled((rate * seconds).to_int_clamped(1, 1_000_000), 0.0) }

@@ -12,6 +12,7 @@ import ./scale
 part proofs/judge
 
 pub type Percent = Int where 0 <= it <= 100
+pub type Stars = Int where 0 <= it <= 3
 
 // A note this close to the call's is perfectly in tune.
 const leeway = 20
@@ -29,7 +30,7 @@ pub data Verdict {
 
 pub fn Verdict.score(self) -> Percent { (@for_notes + @for_breaks) / 2 }
 
-pub table stars(score: Percent) -> Int {
+pub table stars(score: Percent) -> Stars {
   0..=59  => 0
   60..=79 => 1
   80..=94 => 2

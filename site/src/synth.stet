@@ -1,7 +1,11 @@
-// Mixes all of the page's sound. It runs on the browser's audio thread.
+// Mixes all of the page's sound. It runs on the browser's audio thread, where a panic would leave
+// the page silent with no word of why.
+must not panic
+
 import ./band { Band, beat_seconds }
 import ./chimes { Chimes }
 import ./echo { Echo }
+import ./judge { Stars }
 import ./scale { nearest_tone }
 import ./throat { Throat }
 import ./voice { Singer }
@@ -13,7 +17,7 @@ const seconds_between_bells = 0.16
 // What should be heard right now.
 pub data Cue {
   singer: Singer? = none,
-  stars: Int = 0,
+  stars: Stars = 0,
   is_in_valley: Bool = false,
   has_band: Bool = false,
 }
@@ -29,6 +33,7 @@ pub type Synth {
   voice_samples: List<F64> = [],
   chime_samples: List<F64> = [],
 }
+  claim @chime_samples.size == @voice_samples.size
 
 pub fn Synth.new(rate: F64) -> Synth {
   Synth {

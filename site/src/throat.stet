@@ -38,6 +38,7 @@ pub type Throat {
   next_strengths: List<F64> = List.filled(harmonic_count, 0.0),
   rng: random.Rng = random.new(1),
 }
+  claim @strengths.size == @next_strengths.size
 
 pub fn Throat.new(rate: F64) -> Throat { Throat { rate } }
 
