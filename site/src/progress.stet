@@ -17,5 +17,8 @@ pub fn Progress.record(edit self, lesson: Lesson, score: Percent) {
   // A bad try never takes away what was earned, here or in another lesson.
   claim every any_lesson: Lesson { @best(any_lesson) >= (old self).best(any_lesson) }
 
+  // Nor does a good one earn anything in another lesson.
+  claim every other: Lesson { other == lesson or @best(other) == (old self).best(other) }
+
   @bests[lesson.name] = max(@best(lesson), score)
 }

@@ -40,6 +40,19 @@ pub fn Pose.cliff(self) -> Cliff {
   Cliff { foot: 550 + @vowel.lift + @effort.foot_lift, top: 850 + @vowel.lift + @effort.top_lift }
 }
 
+// The tables list the vowels from open to closed, and the efforts from soft to hard.
+pub proof fn only_vowel_and_effort_move_the_cliff(one: Pose, other: Pose) {
+  spec (a, b) = (one.cliff(), other.cliff())
+  claim if one.vowel == other.vowel and one.effort == other.effort { a == b }
+  claim if Int(one.vowel) < Int(other.vowel) and one.effort == other.effort {
+    b.foot < a.foot and b.top < a.top
+  }
+
+  claim if one.vowel == other.vowel and Int(one.effort) < Int(other.effort) {
+    b.foot > a.foot and b.top - b.foot > a.top - a.foot
+  }
+}
+
 // Only this file can make a Singer, so none is ever on the wrong side of the cliff.
 pub type Singer { pub readonly pose: Pose, pub readonly register: Register }
   claim if @register == :chest { @pose.pitch <= @pose.cliff().top }
