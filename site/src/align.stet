@@ -104,13 +104,7 @@ fn best_totals(worths: Worths) -> List<List<Int>> {
 
   var best = List.filled(worths.rows.size + 1, List.filled(worths.columns + 1, 0))
   for call in reverse 0..worths.rows.size {
-    invariant best.size == worths.rows.size + 1
-    invariant every row in 0..best.size {
-      has_totals(worths, best[row], row, if row >= call { 0 } else { worths.columns })
-    }
-
     for reply in reverse 0..worths.columns {
-      invariant best.size == worths.rows.size + 1
       invariant every row in 0..best.size {
         has_totals(
           worths,

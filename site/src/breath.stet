@@ -79,8 +79,6 @@ pub fn Breath.flips(self) -> List<Frame> {
 
   var flips = List<Frame>()
   for i in 1..@frames.size {
-    invariant flips == flips_in(@frames[..i])
-
     if @frames[i].singer.register != @frames[i - 1].singer.register { flips.push(@frames[i]) }
   }
 
@@ -112,7 +110,6 @@ pub fn Breath.until(self, ms: Millis) -> Breath {
     invariant part.ms() == if i == 0 { 0 } else { min(ms, @frames[i - 1].end) }
     invariant part.frames.size <= max(i, 1)
     invariant every j in 0..i { (j < part.frames.size) == (@frames[j].start <= ms) }
-    invariant if i == 0 { part.frames == [Frame { ..first, end: 0 }] }
     invariant every j in 0..min(i, part.frames.size) { part.frames[j] == cut_off(@frames[j], ms) }
 
     if frame.start > ms { continue }

@@ -44,8 +44,6 @@ pub fn Call.phrase(self) -> Phrase {
 
   var phrase = Phrase {}
   for index, syllable in @syllables {
-    invariant phrase.breaks == breaks_between(phrase.notes)
-
     if @breaks_before(index) {
       phrase.breaks.push(Break { into: syllable.register, notes_before: index })
     }

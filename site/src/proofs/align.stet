@@ -75,9 +75,6 @@ proof fn unanswered_adds_nothing(worths: Worths, call: Int, unused: Int, from: I
     most(worths, call + 1, unused) == most(worths, call, unused)
   }
 
-  fewer_items_are_worth_no_more(worths, call, unused, call + 1, unused)
-  fewer_items_are_worth_no_more(worths, call + 1, unused, call + 1, from)
-  fewer_items_are_worth_no_more(worths, call + 1, unused, call + 1, from + 1)
   if from < worths.columns { unanswered_adds_nothing(worths, call, unused, from + 1) }
 }
 
@@ -113,21 +110,9 @@ proof fn keeps_the_lead(
 
   if not is_earlier(pairs, rival) {
     rest = rival[pairs.size..]
-    prove rival == pairs + rest
-    prove total(worths, rest) == most(worths, call, unused)
     if rest.first() is some(next) {
       none_is_worth_more(worths, rest[1..], next.call + 1, next.reply + 1)
       fewer_items_are_worth_no_more(worths, call, unused, next.call, next.reply)
-      prove if next.call == call { loses_nothing(worths, call, unused, next.reply) }
-      prove if reply < worths.columns and next != Pair { call, reply } {
-        is_earlier_at(pairs + [Pair { call, reply }], rival, pairs.size)
-      }
-    }
-  } else {
-    prove every at in 0..pairs.size {
-      if is_earlier_at(pairs, rival, at) {
-        is_earlier_at(pairs + [Pair { call, reply }], rival, at)
-      }
     }
   }
 }

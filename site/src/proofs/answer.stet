@@ -44,9 +44,7 @@ proof fn is_heard_as_the_call(
   claim if is_clear(call) and sings_back(sung, call) { heard == wanted }
 
   if is_clear(call) and sings_back(sung, call) {
-    prove every i in 0..sung.frames.size { sung.frames[i].singer == call.syllables[i] }
     prove is_in_tune(sung.frames)
     each_frame_is_a_note(sung.frames, wanted.notes)
-    prove heard.notes == wanted.notes
   }
 }

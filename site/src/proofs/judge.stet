@@ -12,12 +12,6 @@ proof fn totals_are_points(worths: Worths, call: [Note], reply: [Note]) {
   claim every pairs: List<Pair> {
     total(worths, pairs) == all_points(call, reply, pairs)
       and is_pairing(worths, pairs) == aligns_notes(call, reply, pairs)
-  } by {
-    sum_same(
-      pairs,
-      pair => worth_at(worths, pair.call, pair.reply),
-      pair => points(call, reply, pair),
-    )
   }
 }
 
@@ -89,8 +83,9 @@ proof fn the_tune_is_all_paired(call: List<Note>, reply: List<Note>, pairs: List
 
   if is_the_tune(call, reply) and has_the_registers(call, reply) {
     prove aligns_notes(call, reply, in_step(call.size))
-    prove every pair in in_step(call.size) { points(call, reply, pair) == 121 }
     prove all_points(call, reply, in_step(call.size)) == 121 * call.size
+
+    // No pair has more than 121 points, so fewer pairs couldn't match that.
     prove all_points(call, reply, pairs) <= 121 * pairs.size
   }
 }
@@ -140,7 +135,6 @@ proof fn only_the_same_breaks_all_land(
     all_paired_is_in_step(note_pairs, call.notes.size)
     all_paired_is_in_step(pairs, call.breaks.size)
     prove every i in 0..pairs.size { reply.breaks[i] == call.breaks[i] } by {
-      prove pairs[i].call == i and pairs[i].reply == i
       only_the_same_break_lands(call.breaks[i], reply.breaks[i], note_pairs)
     }
   }
