@@ -43,6 +43,7 @@ export function startChromium() {
     ...process.env.STET_NO_BROWSER_SANDBOX ? ["--no-sandbox"] : [],
   ], { stdio: ["ignore", "ignore", "ignore", "pipe", "pipe"] })
 
+  const exited = once(child, "exit")
   const waiting = new Map()
   let lastId = 0, unread = ""
   child.stdio[4].setEncoding("utf8").on("data", text => {
@@ -62,7 +63,7 @@ export function startChromium() {
 
   async function close() {
     send("Browser.close")
-    await once(child, "exit")
+    await exited
     rmSync(profile, { recursive: true, force: true, maxRetries: 10 })
   }
 

@@ -1,4 +1,5 @@
-// Says what a short stretch of samples sounds like.
+// Says what a short stretch of samples sounds like. It has to be far quicker than the sound, or on a
+// busy machine the tests fall ever further behind it.
 const tones = {
   G3: 196, A3: 220, B3: 247, C4: 262, D4: 294, E4: 330, F4: 349, G4: 392,
   A4: 440, B4: 494, C5: 523, D5: 587, E5: 659, F5: 698, G5: 784,
@@ -20,8 +21,12 @@ export function loudnessAt({ samples, rate }, hertz) {
 
 // The wave's period is the shortest delay at which it's very like itself.
 function hertzOf({ samples, rate }) {
-  const unlikeness = lag =>
-    loudness(samples.slice(lag).map((sample, i) => sample - samples[i])) / loudness(samples)
+  const whole = loudness(samples)
+  function unlikeness(lag) {
+    let sum = 0
+    for (let i = lag; i < samples.length; i++) sum += (samples[i] - samples[i - lag]) ** 2
+    return Math.sqrt(sum / (samples.length - lag)) / whole
+  }
 
   for (let lag = Math.floor(rate / 850); lag < rate / 180; lag++) {
     if (unlikeness(lag) < 0.25 && unlikeness(lag) < unlikeness(lag + 1)) return rate / lag
@@ -31,12 +36,14 @@ function hertzOf({ samples, rate }) {
 // Gives "silence", "noise", or a note in the words of the page's readout. Head voice is nearly a
 // pure tone, and on "oh" chest voice isn't.
 export function describe(stretch) {
-  if (loudness(stretch.samples) < 0.001) return "silence"
-  const hertz = hertzOf(stretch)
-  const tone = Object.keys(tones).find(name => Math.abs(12 * Math.log2(hertz / tones[name])) < 0.5)
+  const whole = loudness(stretch.samples)
+  if (whole < 0.001) return "silence"
 
   // An echo is too faint to pass for the voice.
-  if (!tone || loudness(stretch.samples) < 0.06) return "noise"
-  const purity = (loudnessAt(stretch, hertz) / loudness(stretch.samples)) ** 2
+  if (whole < 0.06) return "noise"
+  const hertz = hertzOf(stretch)
+  const tone = Object.keys(tones).find(name => Math.abs(12 * Math.log2(hertz / tones[name])) < 0.5)
+  if (!tone) return "noise"
+  const purity = (loudnessAt(stretch, hertz) / whole) ** 2
   return `${tone} in ${purity > 0.75 ? "head" : "chest"}`
 }

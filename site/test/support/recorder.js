@@ -1,7 +1,19 @@
-// Runs on the audio thread, and hands over every sample, however busy the machine is.
+// Runs on the audio thread, and hands over every sample, however busy the machine is. They go in
+// stretches of about a twentieth of a second, with the left ear's first and then the right's.
+const stretchSize = 2048
+
 registerProcessor("recorder", class extends AudioWorkletProcessor {
-  process([[left, right]]) {
-    this.port.postMessage([left ?? new Float32Array(128), right ?? new Float32Array(128)])
+  samples = new Float32Array(2 * stretchSize)
+  filled = 0
+
+  process([ears]) {
+    ears.forEach((block, ear) => this.samples.set(block, ear * stretchSize + this.filled))
+    this.filled = (this.filled + 128) % stretchSize
+    if (this.filled == 0) {
+      this.port.postMessage(this.samples)
+      this.samples.fill(0)
+    }
+
     return true
   }
 })

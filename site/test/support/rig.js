@@ -1,8 +1,9 @@
 // Runs in the tab before the page does. It records what reaches the speaker, and stops the page's
 // clock, so that a slow machine can't change what's sung.
 {
-  const recorded = [[], []]
-  const rig = window.rig = { context: null, take: () => recorded.map(ear => ear.splice(0)) }
+  const recorded = []
+  const base64 = samples => btoa(String.fromCharCode.apply(null, new Uint8Array(samples.buffer)))
+  const rig = window.rig = { context: null, take: () => recorded.splice(0).map(base64) }
 
   if (window.AudioWorklet) {
     const speaker = Object.getOwnPropertyDescriptor(BaseAudioContext.prototype, "destination").get
@@ -15,7 +16,7 @@
         wire = new GainNode(this, { channelCount: 2, channelCountMode: "explicit" })
         addModule.call(this.audioWorklet, "/recorder.js").then(() => {
           const recorder = new AudioWorkletNode(this, "recorder")
-          recorder.port.onmessage = ({ data }) => data.forEach((ear, i) => recorded[i].push(...ear))
+          recorder.port.onmessage = ({ data }) => recorded.push(data)
           wire.connect(recorder).connect(speaker.call(this))
         })
 

@@ -9,7 +9,6 @@ import { describe } from "./ear.mjs"
 
 const rig = readFileSync(new URL("rig.js", import.meta.url), "utf8")
 const patienceMs = 30_000
-const stretchSize = 2048
 
 let site, chromium
 before(async () => [site, chromium] = [await serveSite(), startChromium()])
@@ -38,7 +37,7 @@ export function pageTest(title, body, { host = "127.0.0.1", setUp = () => {} } =
 }
 
 class Tab {
-  #unheard = [[], []]
+  #unheard = []
 
   constructor(sessionId) {
     this.send = (method, params) => chromium.send(method, params, sessionId)
@@ -132,16 +131,17 @@ class Tab {
     const stretches = [], heard = []
     while (heard.length < inARow || heard.slice(-inARow).some(sound => sound != wanted)) {
       assert.ok(Date.now() < deadline, `wanted ${wanted}, but heard [${[...new Set(heard)]}]`)
-      if (this.#unheard[0].length < stretchSize) {
-        await sleep(20)
-        const recorded = await this.run(() => rig.take())
-        this.#unheard = this.#unheard.map((ear, i) => ear.concat(recorded[i]))
+      if (this.#unheard.length == 0) {
+        await sleep(50)
+        this.#unheard = await this.run(() => rig.take())
         continue
       }
 
       this.rate ??= await this.run(() => rig.context.sampleRate)
-      const [left, right] =
-        this.#unheard.map(ear => ({ samples: ear.splice(0, stretchSize), rate: this.rate }))
+      const bytes = new Uint8Array(Buffer.from(this.#unheard.shift(), "base64"))
+      const both = new Float32Array(bytes.buffer)
+      const [left, right] = [both.subarray(0, both.length / 2), both.subarray(both.length / 2)]
+        .map(samples => ({ samples, rate: this.rate }))
       stretches.push(left)
       heard.push([...new Set([left, right].map(describe))].join(" / "))
     }
