@@ -27,6 +27,8 @@ spec fn sings_back(sung: Breath, call: Call) -> Bool {
 }
 
 pub fn judge_answer(call: Call, sung: Breath) -> Verdict {
+  claim never panics
+
   // Whoever does just what the call asks gets its cracks, and full marks.
   claim if is_clear(call) and sings_back(sung, call) { result.score() == 100 }
 
