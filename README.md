@@ -17,7 +17,7 @@ go to be scored. There are six lessons, and then a valley for singing freely, wi
 
     stet run --watch    # serves it at http://127.0.0.1:8080
     stet prove
-    stet test           # the page tests need Chromium
+    stet test --scripts # the page tests and the sound tests need Chromium
     stet release        # writes the site to site/dist
 
 Stet's pages are experimental, and this one has only been tried in Chromium. Its sound needs https or
@@ -25,31 +25,94 @@ localhost, and it says so if it can't play any.
 
 ## The rules that it keeps
 
-These are proved, for every input.
+These are proved, for every input. Each says where its proof stops.
+
+**The voice**
 
 - **The singer is in exactly one register at a time.** A breath is a run of frames with no gap or
   overlap, and each has one register. It's chest below the cliff and head above it, and on the cliff
   it's whichever it was before.
 - **Holding steady never causes a flip.** While the pitch, the vowel and the effort stay the same, so
   does the register. And once the voice has flipped, a tremble of up to two steps can't flip it back.
-- **A reply is aligned with its call in order, and each break is matched at most once,** on both
-  sides. A break only counts if it goes the same way as the call's, and falls on the same side of
-  every matched note. That the best such alignment is found is only tested, against a search of them all.
+- Only the vowel and the effort move the cliff. A more closed vowel lowers it, and more effort raises
+  it and makes it taller. How far is only tested.
+- **A playback is the breath that was sung.** At any moment it has the same pitches, vowels, efforts
+  and cracks as the breath had by then, and in the end it's the very same breath. The clock that
+  speeds it up is only tested. The sound follows it once for each frame of the screen, so a shorter
+  moment may be drawn but not heard.
+
+**Calls**
+
 - **Every call is within the singer's range,** G3 to G5. The type of a pitch allows nothing else, and
   making a call never panics.
-- A reply with no notes earns no star, and nor does one with no breaks, if the call has any.
-- Recording a score never lowers the best score of any lesson.
+- A call's registers are the ones that the singer's rule gives for its notes, vowels and efforts, and
+  it has a break just where they change. That the teacher's glides between those notes add no crack
+  is only tested, for every call.
+
+**Hearing**
+
+- **Every flip is heard as one break, and nothing else is,** whether a pitch, a vowel or an effort
+  made it.
+- The notes that are heard are the tones that were held for a fifth of a second in one register, in
+  order, and each break falls after the notes that had been heard by then. The same tone twice
+  running is one note, unless the voice broke in between.
+- A breath that's all exactly in tune is heard so. For any other, a note is proved to be on the right
+  tone, and that its pitch is the average over time is only tested.
+
+**Judging**
+
+- **A reply is aligned with its call in order, and each break is matched at most once,** on both
+  sides. A break only counts if it goes the same way as the call's, and falls on the same side of
+  every matched note.
+- The best alignment is found, and ties are settled, as "How a reply is aligned" says below. The
+  marks for notes and for cracks follow from it by the figures that are given there.
+- **A reply that's just the call scores 100,** even with each note a fifth of a step out. No other
+  tune scores 100, and nor do any other cracks.
+- From the voice through to the score: a breath scores 100 if it jumps to each of the call's notes,
+  vowels and efforts at once, and stays still there for a fifth of a second. That's for a call on the
+  tones of the scale with no note twice running in one register, which every lesson's calls are
+  tested to be. What a breath scores if it glides, or changes its keys early or late, is only tested.
+- Three stars take every crack and no stray one, in a call of up to eight cracks.
+- A reply with no notes earns no star. If the call has a break, nor does one with no breaks, or a
+  breath that's held steady.
+- Recording a score never lowers the best score of its lesson, or changes any other's.
+
+Hearing and judging a breath never panic, and nor does the synthesizer. The rest of the page has no
+such proof, and nothing is proved of how it passes the player's presses to these rules.
 
 These are only tested.
 
-- How far each vowel and effort moves the cliff, and which notes and breaks are heard in a breath.
-- The figures in a score, and the teacher's advice.
+- That a score is the average of its two halves, where the stars come, and the teacher's advice.
 - For every call that the lessons can make: it has a break, the teacher's own singing of it scores
   100, and it can get three stars with the keys a little early or late. In the last three lessons,
   tracing just the tune on an easy oh can't.
 - The synthesizer's pitch, loudness, vowels, cracks, echo and band, as measured from its samples.
-  Nobody has judged it by ear, and no test follows the sound from the page to the speaker.
+  Nobody has judged it by ear.
+- That the sound gets from the page to the speaker. site/test/sound.mjs plays the built page in
+  Chromium and records what reaches the browser's output: the player's pitch and register, the
+  teacher, a playback, the bells, the echo and the band.
+- The notice that the page can't play sound, in site/test/no_sound.mjs. It shows on plain http, with
+  no Web Audio, and if the browser refuses or the synthesizer doesn't load, and the game can still be
+  played. All but the first are staged by changing the browser's API.
 - All that the page draws, its handling of the pointer, fingers and keys, and the saving of stars.
+
+## How a reply is aligned
+
+1. The notes are paired in order, for the most points in all. A pair has 1 point for being a pair, up
+   to 100 marks for its tuning, and 20 points if both are in the same register. Tuning gets full marks
+   within a fifth of a step, falling evenly to none a whole step away.
+2. Then, among those notes, as many cracks are paired as can land.
+3. In either step, a tie goes to the earliest. Where two alignments first differ, the one that pairs
+   the earlier item of the call is taken, or else the earlier item of the reply.
+
+The half of a score that's for notes is their marks, averaged over the call's notes, less 6 for each
+extra note. The half for cracks is the share that landed, of those that landed, were missed or
+strayed. So a crack's place means between which notes it falls, and not at what height.
+
+**An open question.** A tie between notes is settled without a look at the cracks, and can change
+their marks. Say that the call is C4, C5, C4, and the reply cracks up and down with no stop and then
+holds C4. That answers the call's first C4, so neither crack lands, where both would if it answered
+the last. Settling such a tie in the player's favor would be kinder, and would change some scores.
 
 ## Where the brief was silent
 
@@ -57,22 +120,20 @@ These are only tested.
   cliff, and its start isn't a break.
 - A tone is a note once it's been held for a fifth of a second. The pointer leans toward the tones of
   C major, and glides between them.
-- Half of a score is for notes. Each gets full marks within a fifth of a step and none a whole step
-  away, and each extra note costs 6 of that half's 100.
-- The other half is for where the reply breaks, which means between which notes and not at what
-  height. A stray break counts against it, as a missing one does.
+- Half of a score is for notes, and half for where the reply breaks, as above.
 - Rhythm, vowels and effort aren't judged, so any way of placing a crack is fair. After each scored
   try, the vowel and the effort go back to the call's first.
 - Stars come at 60, 80 and 95. Each lesson's best is kept in the browser, and no lesson is locked.
 
 ## The code
 
-It's all in site/src.
+It's all in site/src, apart from the sound tests.
 
 | Part | Files |
 |-|-|
 | The voice | scale, voice, breath |
-| Calls and judging | lessons, call, phrase, align, judge, advice, progress |
+| Calls and judging | lessons, call, phrase, align, judge, answer, advice, progress |
+| What the proofs check against | listener for hearing, and marking for judging, with lemmas in proofs/ |
 | Sound | timbre, throat, echo, chimes, band, synth, and speaker, which joins them to the browser |
 | State | studio, school, keyboard |
 | Views | app, stage, scenery, notation, faces, controls, panel, report, help, with layout and trail for their geometry |
