@@ -92,6 +92,17 @@ class Tab {
     await this.#mouse("mouseMoved")
   }
 
+  // Moves the pointer sideways, at the same height of the screen.
+  slide(pixels) {
+    this.place.x += pixels
+    return this.#mouse("mouseMoved")
+  }
+
+  resize(width, height) {
+    const metrics = { width, height, deviceScaleFactor: 1, mobile: false }
+    return this.send("Emulation.setDeviceMetricsOverride", metrics)
+  }
+
   async click(text) {
     this.place = await this.#placeOf("h1, button, label, [role=tab]", text, 0.5)
     await this.#mouse("mouseMoved")
