@@ -105,3 +105,26 @@ test "no run of random steps makes the page panic" {
   set_time_limit(120s)
   open_tab("/").run_random_steps(60)
 }
+
+// The pitch comes from where the pointer is on the stage, so a stage that moves steers the voice.
+test "the stage stays put through a breath, whatever the window and whatever came before" {
+  set_time_limit(120s)
+  (width, height) = each((390, 844), (768, 950), (900, 500), (1280, 800))
+  tab = open_tab("/")
+  tab.resize(width, height)
+  tab.set_frame_rate(10)
+  tab.click(css("[role=tab]", showing: "The summit"))
+
+  // These follow the teacher, a score, and the hint for a breath with no notes.
+  for hold in [400ms, 0ms, 400ms] {
+    // Pointing brings the whole stage into view, so it comes before the scroll.
+    point(tab, 1400)
+    tab.scroll_by(css("#stage"), 0.0, 0.3 * F64(height))
+    before = tab.bounding_box(css("#stage"))
+    tab.pointer_down()
+    tab.press("g")
+    wait(hold)
+    expect is_sounding(tab) and tab.bounding_box(css("#stage")) == before
+    tab.pointer_up()
+  }
+}

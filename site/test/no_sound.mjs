@@ -1,5 +1,6 @@
 #!/usr/bin/env node
 // Plays the built page in browsers that can't make its sound, or can't at first.
+import assert from "node:assert/strict"
 import { pageTest } from "./support/tab.mjs"
 
 const alerts = "[role=alert].warning"
@@ -32,6 +33,19 @@ for (const [where, browser] of Object.entries(silentBrowsers)) {
     await tab.shows(".total", ["100 / 100"])
     await tab.shows(alerts, [notice])
   }, browser)
+}
+
+// The notice comes at the first press, when a stage that moved would steer the voice.
+for (const [width, height] of [[360, 740], [768, 950], [900, 500], [1280, 800]]) {
+  pageTest(`the notice doesn't move the stage, in a window ${width} wide`, async tab => {
+    const stage = () => document.querySelector("#stage").getBoundingClientRect().toJSON()
+    await tab.resize(width, height)
+    await tab.point(800)
+    const before = await tab.run(stage)
+    await tab.pointerDown()
+    await tab.shows(alerts, [notice])
+    assert.deepEqual(await tab.run(stage), before)
+  }, silentBrowsers["with no Web Audio"])
 }
 
 // A browser doesn't count Escape as a press that allows sound.
