@@ -40,9 +40,6 @@ view Page() {
           }
         }
       </tabs.Tabs>
-      if speaker.is_unavailable {
-        <p class="badge warning" role="alert">"This browser won't play sound here"</p>
-      }
       <Help/>
     </header>
     <main>

@@ -50,7 +50,9 @@ h2 { margin: 0; font: 700 1.6rem / 1.2 var(--font-heading); }
 
 /* Under the stage, what's needed after each try comes first. */
 @media (max-width: 820px) {
-  aside { gap: 0.6rem; overflow-y: visible; }
+  /* A panel that shrank as a breath began would pull the page back, and the stage from under the
+     finger. With a whole screen below the stage, that can't happen while any of it shows. */
+  aside { gap: 0.6rem; min-height: 100vh; overflow-y: visible; }
   header { order: 1; margin-top: 0.4rem; }
   .speech, .how { order: 2; }
   .speech { min-height: 0; }

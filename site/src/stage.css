@@ -27,7 +27,7 @@
   touch-action: none;
 }
 
-.tone, .edge, .crack, .singer, .readout { position: absolute; }
+.tone, .edge, .crack, .singer, .readout, .notice { position: absolute; }
 
 .tone { left: 2.2rem; right: 0; border-top: 1px solid #26324018; }
 .tone.lit { border-color: #26324066; }
@@ -107,6 +107,9 @@ polyline {
   font-size: 0.85rem;
   font-weight: 600;
 }
+
+/* This comes at the start of a breath, so it lies over the stage, which it mustn't move. */
+.notice { bottom: 0.25rem; left: 2.4rem; margin: 0; background: var(--paper); }
 
 @keyframes burst { from { scale: 3; rotate: -50deg; } }
 

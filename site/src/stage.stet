@@ -8,6 +8,7 @@ import ./notation { Notation }
 import ./scale { Tone, nearest_tone }
 import ./scenery { Landscape }
 import ./school
+import ./speaker
 import ./studio
 import ./trail { Wind }
 import ./voice { Register }
@@ -30,6 +31,9 @@ pub view Stage() {
     <Landscape cliff={studio.singer.pose.cliff()} is_evening={school.place == :valley}/>
     <Staff lit={nearest_tone(studio.singer.pose.pitch)}/>
     <Edges/>
+    if speaker.is_unavailable {
+      <p class="notice badge warning" role="alert">"This browser won't play sound here"</p>
+    }
     <svg
       id="stage"
       class="surface"
