@@ -17,6 +17,15 @@ test "a call can be answered with the keyboard alone" {
   expect tab.texts(css(".total")) == ["100 / 100"]
 }
 
+test "the vowel can change with a leap, while Shift is still down" {
+  tab = open_tab("/")
+  tab.focus(css("#stage"))
+  tab.key_down("space")
+  tab.press("shift+up")
+  tab.press("shift+g")
+  expect readout(tab) == "A4 in head"
+}
+
 test "the arrows stop at the ends of the range" {
   tab = open_tab("/")
   for _ in 0..4 { tab.press_in(css("#stage"), "shift+up") }
