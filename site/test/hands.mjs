@@ -16,3 +16,39 @@ pageTest("sliding along a note stays on it, after scrolling down to read a score
   await tab.wait(100)
   await tab.shows(".readout", ["G4 in chest"])
 })
+
+// What the keys that are marked A S D F G 1 2 3 type, and where they are if that's not the usual.
+const [ctrl, shift] = [2, 8]
+const usual = ["KeyA", "KeyS", "KeyD", "KeyF", "KeyG", "Digit1", "Digit2", "Digit3"]
+const keyboards = {
+  "an American keyboard": { typed: "asdfg123" },
+  "an American keyboard with Shift": { typed: "ASDFG!@#", modifiers: shift },
+  "an American keyboard with Caps Lock": { typed: "ASDFG123" },
+  "a German keyboard with Shift": { typed: 'ASDFG!"§', modifiers: shift },
+  "a French keyboard": { typed: 'asdfg&é"', codes: usual.with(0, "KeyQ") },
+  "a Russian keyboard": { typed: "фывап123" },
+  "a Dvorak keyboard": {
+    typed: "asdfg123",
+    codes: ["KeyA", "Semicolon", "KeyH", "KeyY", "KeyU", "Digit1", "Digit2", "Digit3"],
+  },
+}
+
+const chosen = "[aria-pressed=true] kbd"
+
+for (const [keyboard, { typed, codes = usual, modifiers = 0 }] of Object.entries(keyboards)) {
+  pageTest(`each vowel and effort is chosen by the key that it shows, on ${keyboard}`, async tab => {
+    await tab.trace([300])
+    for (const [i, cap] of [..."ASDFG123"].entries()) {
+      await tab.strike({ key: typed[i], code: codes[i], modifiers })
+      await tab.shows(chosen, i < 5 ? [cap, "2"] : ["G", cap])
+    }
+  })
+}
+
+pageTest("a key with another mark, or one that's pressed with Ctrl, chooses nothing", async tab => {
+  await tab.strike({ key: "q", code: "KeyA" })
+  await tab.strike({ key: "-", code: "KeyD" })
+  await tab.strike({ key: "G", code: "KeyG", modifiers: ctrl + shift })
+  await tab.strike({ key: "3", code: "Digit3" })
+  await tab.shows(chosen, ["S", "3"])
+})

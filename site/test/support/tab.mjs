@@ -125,6 +125,12 @@ class Tab {
     await this.keyUp(key)
   }
 
+  // Presses a key as some keyboard would report it.
+  async strike(event) {
+    await this.send("Input.dispatchKeyEvent", { type: "keyDown", ...event })
+    await this.send("Input.dispatchKeyEvent", { type: "keyUp", ...event })
+  }
+
   // Holds each pitch for long enough to be a note, and keeps the button down.
   async trace(pitches) {
     await this.point(pitches[0])
