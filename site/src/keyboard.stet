@@ -53,9 +53,25 @@ pub fn press(event: KeyEvent) {
   if event.key == " " and (@is_stage_pointed_at or @is_stage_focused or studio.is_singing) {
     event.prevent_default()
     if not event.repeat { studio.start_singing(:space_bar) }
-  } else if not event.repeat and @listener.press(event, commands) is some(action) {
+  } else if not event.repeat and @listener.press(as_marked(event), commands) is some(action) {
     run(action)
   }
+}
+
+// A key counts as the letter or digit that's printed on it, whatever it types. Shift is often down
+// for a leap, a French keyboard's digits type signs, and a Russian one's letters aren't Latin.
+fn as_marked(event: KeyEvent) -> KeyEvent {
+  is_digit = event.key.to_int() is not none
+  is_ascii = event.key.size == event.key.char_count()
+  key: Text = if not is_digit and event.code.strip_prefix("Digit") is some(digit) {
+    digit
+  } else if not is_ascii and event.code.strip_prefix("Key") is some(letter) {
+    letter
+  } else {
+    event.key
+  }
+
+  KeyEvent { ..event, key, shift: false }
 }
 
 pub fn release(event: KeyEvent) {
