@@ -113,6 +113,20 @@ test "a slow reply is played back faster, with the same cracks and the same scor
   expect not is_sounding(tab) and tab.texts(css(".total")) == ["100 / 100"]
 }
 
+test "a yodel that's fast already is played back at its own pace" {
+  tab = in_valley()
+  for swing in 0..12 {
+    point(tab, if swing % 2 == 0 { 500 } else { 1000 })
+    if swing == 0 { tab.pointer_down() }
+    wait(150ms)
+  }
+
+  tab.pointer_up()
+  tab.click("Hear mine, fast")
+  wait(1700ms)
+  expect is_sounding(tab)
+}
+
 test "cracks that were made with the keys are played back, whatever is chosen by then" {
   tab = in_valley()
   trace(tab, [600, 600])
