@@ -127,6 +127,48 @@ test "a yodel that's fast already is played back at its own pace" {
   expect is_sounding(tab)
 }
 
+type Yodel = swinging | drumming | ending_on_a_long_note
+
+// Sings four syllables with a crack between each two, and returns how long that took.
+fn sing_yodel(tab: BrowserTab, yodel: Yodel, syllable_ms: Int) -> Int {
+  tab.press("s")
+  point(tab, if yodel == :drumming { 600 } else { 500 })
+  tab.pointer_down()
+  for is_high in [false, true, false, true] {
+    if yodel == :drumming {
+      tab.press(if is_high { "g" } else { "a" })
+    } else {
+      point(tab, if is_high { 1000 } else { 500 })
+    }
+
+    wait(Duration.from_ms(syllable_ms))
+  }
+
+  extra_ms = if yodel == :ending_on_a_long_note { 500 } else { 0 }
+  wait(Duration.from_ms(extra_ms))
+  tab.pointer_up()
+  4 * syllable_ms + extra_ms
+}
+
+// A yodeler's pace is 280 ms a syllable, and nothing is played over four times as fast as it was.
+test "a playback comes as near to a yodeler's pace as it may, and is never slowed down" {
+  set_time_limit(120s)
+  yodel = each(Yodel.all)
+  tab = in_valley()
+  tab.set_frame_rate(20)
+  for syllable_ms in [100, 250, 600, 1500] {
+    sung_ms = sing_yodel(tab, yodel, syllable_ms)
+    played_ms = min(sung_ms, max(4 * 280, sung_ms / 4))
+    tab.click("Hear mine, fast")
+
+    // A breath and a playback each start on the frame after the press.
+    wait(Duration.from_ms(played_ms - 100))
+    expect is_sounding(tab)
+    wait(200ms)
+    expect not is_sounding(tab)
+  }
+}
+
 test "cracks that were made with the keys are played back, whatever is chosen by then" {
   tab = in_valley()
   trace(tab, [600, 600])
