@@ -84,7 +84,10 @@ pub fn play(take breath: Breath, by: Performer, speed: F64 = 1.0) {
 // Speeds the last breath up to a yodeler's pace, unless it's there already.
 pub fn play_back() {
   breath = @sung else return
-  brisk_ms = brisk_note_ms * max(hear(breath).notes.size, 1)
+
+  // A fast yodel's syllables are too short to be heard as notes, but its cracks still part them.
+  heard = hear(breath)
+  brisk_ms = brisk_note_ms * max(heard.notes.size, heard.breaks.size + 1)
   play(breath, :player, speed: (F64(breath.ms()) / F64(brisk_ms)).clamp(1.0, 4.0))
 }
 
