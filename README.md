@@ -17,11 +17,32 @@ go to be scored. There are six lessons, and then a valley for singing freely, wi
 
     stet run --watch    # serves it at http://127.0.0.1:8080
     stet prove
-    stet test --scripts # the page tests and the sound tests need Chromium
+    stet test --scripts # the page tests and the scripts need Chromium
     stet release        # writes the site to site/dist
 
 Stet's pages are experimental, and this one has only been tried in Chromium. Its sound needs https or
 localhost, and it says so if it can't play any.
+
+## Open questions
+
+The brief doesn't settle these. Each says what the page does today.
+
+1. **Should a tie between notes go the player's way?** It's settled without a look at the cracks. Say
+   that the call is E4, C5, E4, C4, and the player traces just that, but hurries the first two notes.
+   The E4 that was heard then answers the call's first E4, so both cracks count as stray, and the
+   score is 25. If it answered the second, both would land, for 75 and a star. In the lessons' calls
+   this never happens with one hurried note, and does in about one case in fifty with two.
+2. **Should one note and the cracks earn a star?** A note that wasn't sung puts no limit on where a
+   crack falls. So in the first lesson, holding the first note, flicking to the top and letting go
+   scores 66. A star could need half of the notes as well.
+3. **Should a playback sound every crack?** Its sound follows the screen's frames. At four times the
+   speed, a flick over the cliff and back in under a fifteenth of a second may be drawn but not heard.
+4. **Should the valley start on an easy oh?** It keeps the last vowel and effort. Straight after "Belt
+   and hush" that's belt, on which neither of the valley's tips for cracking works.
+5. **Should a phone ask for a tap first?** Sound is only allowed once a finger has been lifted, so if
+   the first touch is a breath, it's silent, with no notice.
+6. **Should it fit a phone on its side?** In a window under about 410 pixels high, the mountain and
+   the vowels' buttons don't all show at once.
 
 ## The rules that it keeps
 
@@ -34,12 +55,12 @@ These are proved, for every input. Each says where its proof stops.
   it's whichever it was before.
 - **Holding steady never causes a flip.** While the pitch, the vowel and the effort stay the same, so
   does the register. And once the voice has flipped, a tremble of up to two steps can't flip it back.
+  That the mountain stays put under a held pointer is only tested.
 - Only the vowel and the effort move the cliff. A more closed vowel lowers it, and more effort raises
   it and makes it taller. How far is only tested.
 - **A playback is the breath that was sung.** At any moment it has the same pitches, vowels, efforts
   and cracks as the breath had by then, and in the end it's the very same breath. The clock that
-  speeds it up is only tested. The sound follows it once for each frame of the screen, so a shorter
-  moment may be drawn but not heard.
+  speeds it up is only tested, and its sound can skip a very short moment.
 
 **Calls**
 
@@ -95,6 +116,7 @@ These are only tested.
   no Web Audio, and if the browser refuses or the synthesizer doesn't load, and the game can still be
   played. All but the first are staged by changing the browser's API.
 - All that the page draws, its handling of the pointer, fingers and keys, and the saving of stars.
+  site/test/hands.mjs tries the keys as other countries' keyboards report them.
 
 ## How a reply is aligned
 
@@ -109,11 +131,6 @@ The half of a score that's for notes is their marks, averaged over the call's no
 extra note. The half for cracks is the share that landed, of those that landed, were missed or
 strayed. So a crack's place means between which notes it falls, and not at what height.
 
-**An open question.** A tie between notes is settled without a look at the cracks, and can change
-their marks. Say that the call is C4, C5, C4, and the reply cracks up and down with no stop and then
-holds C4. That answers the call's first C4, so neither crack lands, where both would if it answered
-the last. Settling such a tie in the player's favor would be kinder, and would change some scores.
-
 ## Where the brief was silent
 
 - A reply is one breath, of up to 30 seconds. A breath starts in chest voice unless it's above the
@@ -123,11 +140,14 @@ the last. Settling such a tie in the player's favor would be kinder, and would c
 - Half of a score is for notes, and half for where the reply breaks, as above.
 - Rhythm, vowels and effort aren't judged, so any way of placing a crack is fair. After each scored
   try, the vowel and the effort go back to the call's first.
+- A playback is sped up to 280 ms a syllable on average, but never over four times, and is never
+  slowed down. It counts the notes, or the stretches between cracks if there are more of those.
+- A key counts as the letter or digit that's printed on it, with or without Shift.
 - Stars come at 60, 80 and 95. Each lesson's best is kept in the browser, and no lesson is locked.
 
 ## The code
 
-It's all in site/src, apart from the sound tests.
+It's all in site/src, apart from the scripts in site/test, which play the built page.
 
 | Part | Files |
 |-|-|
