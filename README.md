@@ -33,7 +33,7 @@ The brief doesn't settle these. Each says what the page does today.
    score is 25. If it answered the second, both would land, for 75 and a star. In the lessons' calls
    this never happens with one hurried note, and does in about one case in fifty with two.
 2. **Should one note and the cracks earn a star?** A note that wasn't sung puts no limit on where a
-   crack falls. So in the first lesson, holding the first note, flicking to the top and letting go
+   crack falls. So on the very first call, holding its first note, flicking to the top and letting go
    scores 66. A star could need half of the notes as well.
 3. **Should a playback sound every crack?** Its sound follows the screen's frames. At four times the
    speed, a flick over the cliff and back in under a fifteenth of a second may be drawn but not heard.
