@@ -117,3 +117,47 @@ test "saved progress that makes no sense is set aside" {
   tab.reload()
   expect earned(tab, 1) == 0
 }
+
+const held = 400ms
+const hurried = 100ms
+
+// Opens a lesson, and asks for new calls until it has the one with these pitches.
+fn open_call(title: Str, pitches: [Int]) -> BrowserTab {
+  tab = open_tab("/")
+  tab.set_frame_rate(20)
+  tab.click(css("[role=tab]", showing: title))
+  while call_pitches(tab) != pitches { tab.click("New call") }
+  tab
+}
+
+// Jumps to each pitch, stays there for the time beside it, and then lets go.
+fn sing_timed(tab: BrowserTab, notes: [(Int, Duration)]) {
+  for index, (pitch, time) in notes {
+    point(tab, pitch)
+    if index == 0 { tab.pointer_down() }
+    wait(time)
+  }
+
+  tab.pointer_up()
+}
+
+test "cracks that were right land, though the notes before them were hurried" {
+  set_time_limit(120s)
+  tab = open_call("There and back", [500, 1000, 500, 300])
+  sing_timed(tab, [(500, hurried), (1000, hurried), (500, held), (300, held)])
+  expect report(tab) == ["75 / 100", "Notes 2 of 4 in tune 50%", "Cracks 2 of 2 landed 100%"]
+  expect stars(tab) == "1 of 3 stars" and speech(tab).starts_with("I didn't hear “yo” on E4.")
+  expect tab.texts(css(".note .mark")) == ["✕", "✕", "✓", "✓"]
+  expect tab.texts(css(".sign .mark")) == ["✓", "✓"] and tab.count(css(".crack.stray")) == 0
+
+  sing_timed(tab, [(500, held), (1000, hurried), (500, hurried), (300, held)])
+  expect report(tab) == ["75 / 100", "Notes 2 of 4 in tune 50%", "Cracks 2 of 2 landed 100%"]
+  expect tab.texts(css(".note .mark")) == ["✓", "✕", "✕", "✓"]
+}
+
+test "of two notes that were swapped, the one that lands the crack counts" {
+  tab = open_tab("/")
+  sing_timed(tab, [(300, held), (1000, held), (500, held)])
+  expect report(tab)
+    == ["55 / 100", "Notes 2 of 3 in tune, 1 extra 60%", "Cracks 1 of 1 landed, 1 stray 50%"]
+}
