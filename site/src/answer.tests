@@ -30,3 +30,20 @@ test "any breath gets advice, and praise only for full marks" (
   verdict = judge_answer(call, breath_from(moves))
   expect advise(call, verdict).starts_with("Juchhu!") == (verdict.score() == 100)
 }
+
+test "whichever notes of a call are hurried, the cracks that were right all land" {
+  set_time_limit(120s)
+  lesson = each(Lesson.all)
+  for number in 0..lesson.call_count() {
+    call = lesson.call(number)
+    for hurried in 0..1 << call.syllables.size {
+      var sung = Breath(call.syllables[0].pose, 0)
+      for index, syllable in call.syllables {
+        sung.steer(syllable.pose, 0)
+        sung.hold(if (hurried >> index) % 2 == 1 { 100 } else { 400 })
+      }
+
+      expect judge_answer(call, sung).for_breaks == 100
+    }
+  }
+}

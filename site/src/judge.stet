@@ -128,6 +128,18 @@ pub fn judge(call: Phrase, reply: Phrase) -> Verdict {
   claim is_best_for_notes(call.notes, reply.notes, result.note_pairs)
   claim is_best_for_breaks(call.breaks, reply.breaks, result.note_pairs, result.break_pairs)
 
+  // No equally good pairing of the notes would land more cracks.
+  claim every notes: List<Pair> {
+    every breaks: List<Pair> {
+      if aligns_notes(call.notes, reply.notes, notes)
+          and aligns_breaks(call.breaks, reply.breaks, notes, breaks)
+          and all_points(call.notes, reply.notes, notes)
+            >= all_points(call.notes, reply.notes, result.note_pairs) {
+        breaks.size <= result.break_pairs.size
+      }
+    }
+  }
+
   claim result.for_notes == half_for_notes(call.notes, reply.notes, result.note_pairs)
   claim result.for_breaks
     == half_for_breaks(call.breaks.size, reply.breaks.size, result.break_pairs.size)

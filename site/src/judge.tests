@@ -76,3 +76,68 @@ test "silence gets nothing" { expect marks(there_and_back, "") == (0, 0) }
 test "stars come at 60, 80 and 95" {
   expect [59, 60, 79, 80, 94, 95].map(score => stars(score)) == [0, 1, 1, 2, 2, 3]
 }
+
+// The rest is a slow model of the alignment, from README.md, which tries every way there is.
+type Pairs = List<(Int, Int)>
+
+fn every_pairing(call: Int, reply: Int) -> List<Pairs> {
+  var found: List<Pairs> = [[]]
+  for last_call in 0..call {
+    for last_reply in 0..reply {
+      for earlier in every_pairing(last_call, last_reply) {
+        found.push(earlier + [(last_call, last_reply)])
+      }
+    }
+  }
+
+  found
+}
+
+fn plain_points(wanted: Note, sung: Note) -> Int {
+  for_tuning = ((100 - (wanted.pitch - sung.pitch).abs()) * 5 / 4).clamp(0, 100)
+  1 + for_tuning + if wanted.register == sung.register { 20 } else { 0 }
+}
+
+fn plainly_lands(wanted: Break, sung: Break, notes: Pairs) -> Bool {
+  wanted.into == sung.into
+    and notes.all(((i, j)) => (i < wanted.notes_before) == (j < sung.notes_before))
+}
+
+fn align_by_search(call: Phrase, reply: Phrase) -> (Pairs, Pairs) {
+  var ranked = List<(Int, Int, Pairs, Pairs)>()
+  for notes in every_pairing(call.notes.size, reply.notes.size) {
+    points = notes.sum(((i, j)) => plain_points(call.notes[i], reply.notes[j]))
+    for breaks in every_pairing(call.breaks.size, reply.breaks.size) {
+      if breaks.all(((i, j)) => plainly_lands(call.breaks[i], reply.breaks[j], notes)) {
+        ranked.push((-points, -breaks.size, notes, breaks))
+      }
+    }
+  }
+
+  (_, _, notes, breaks) = ranked.min() else panic("pairing nothing is always a way")
+  (notes, breaks)
+}
+
+// With so few pitches there are many ties. 336 has 80 marks for 300, which ties with a register.
+table Word | text: Str {
+  low      | "300"
+  sharp    | "336"
+  high     | "700"
+  up       | "^"
+  down     | "v"
+}
+
+fn phrase_of(words: [Word?]) -> Phrase { written(words.filter_map(word => word?.text).join(" ")) }
+
+test "the alignment is the one that a search of them all finds" (
+  tries: [([Word?; 7], [Word?; 8]); 10],
+) {
+  set_time_limit(120s)
+  for (call_words, reply_words) in tries {
+    (call, reply) = (phrase_of(call_words), phrase_of(reply_words))
+    verdict = judge(call, reply)
+    notes: Pairs = verdict.note_pairs.map(pair => (Int(pair.call), Int(pair.reply)))
+    breaks: Pairs = verdict.break_pairs.map(pair => (Int(pair.call), Int(pair.reply)))
+    expect (notes, breaks) == align_by_search(call, reply)
+  }
+}
