@@ -23,27 +23,6 @@ go to be scored. There are six lessons, and then a valley for singing freely, wi
 Stet's pages are experimental, and this one has only been tried in Chromium. Its sound needs https or
 localhost, and it says so if it can't play any.
 
-## Open questions
-
-The brief doesn't settle these. Each says what the page does today.
-
-1. **Should a tie between notes go the player's way?** It's settled without a look at the cracks. Say
-   that the call is E4, C5, E4, C4, and the player traces just that, but hurries the first two notes.
-   The E4 that was heard then answers the call's first E4, so both cracks count as stray, and the
-   score is 25. If it answered the second, both would land, for 75 and a star. In the lessons' calls
-   this never happens with one hurried note, and does in about one case in fifty with two.
-2. **Should one note and the cracks earn a star?** A note that wasn't sung puts no limit on where a
-   crack falls. So on the very first call, holding its first note, flicking to the top and letting go
-   scores 66. A star could need half of the notes as well.
-3. **Should a playback sound every crack?** Its sound follows the screen's frames. At four times the
-   speed, a flick over the cliff and back in under a fifteenth of a second may be drawn but not heard.
-4. **Should the valley start on an easy oh?** It keeps the last vowel and effort. Straight after "Belt
-   and hush" that's belt, on which neither of the valley's tips for cracking works.
-5. **Should a phone ask for a tap first?** Sound is only allowed once a finger has been lifted, so if
-   the first touch is a breath, it's silent, with no notice.
-6. **Should it fit a phone on its side?** In a window under about 410 pixels high, the mountain and
-   the vowels' buttons don't all show at once.
-
 ## The rules that it keeps
 
 These are proved, for every input. Each says where its proof stops.
@@ -60,7 +39,8 @@ These are proved, for every input. Each says where its proof stops.
   it and makes it taller. How far is only tested.
 - **A playback is the breath that was sung.** At any moment it has the same pitches, vowels, efforts
   and cracks as the breath had by then, and in the end it's the very same breath. The clock that
-  speeds it up is only tested, and its sound can skip a very short moment.
+  speeds it up is only tested. Its sound follows the screen's frames, so at four times the speed, a
+  flick over the cliff and back in under a fifteenth of a second may be drawn but not heard.
 
 **Calls**
 
@@ -85,6 +65,7 @@ These are proved, for every input. Each says where its proof stops.
 - **A reply is aligned with its call in order, and each break is matched at most once,** on both
   sides. A break only counts if it goes the same way as the call's, and falls on the same side of
   every matched note.
+- **No equally good pairing of the notes would land more cracks.**
 - The best alignment is found, and ties are settled, as "How a reply is aligned" says below. The
   marks for notes and for cracks follow from it by the figures that are given there.
 - **A reply that's just the call scores 100,** even with each note a fifth of a step out. No other
@@ -104,6 +85,7 @@ such proof, and nothing is proved of how it passes the player's presses to these
 These are only tested.
 
 - That a score is the average of its two halves, where the stars come, and the teacher's advice.
+- That every crack lands if a lesson's call is traced exactly, whichever of its notes are hurried.
 - For every call that the lessons can make: it has a break, the teacher's own singing of it scores
   100, and it can get three stars with the keys a little early or late. In the last three lessons,
   tracing just the tune on an easy oh can't.
@@ -123,9 +105,13 @@ These are only tested.
 1. The notes are paired in order, for the most points in all. A pair has 1 point for being a pair, up
    to 100 marks for its tuning, and 20 points if both are in the same register. Tuning gets full marks
    within a fifth of a step, falling evenly to none a whole step away.
-2. Then, among those notes, as many cracks are paired as can land.
-3. In either step, a tie goes to the earliest. Where two alignments first differ, the one that pairs
-   the earlier item of the call is taken, or else the earlier item of the reply.
+2. Of the pairings that tie for the most, one is taken under which the most cracks land, and that many
+   cracks are paired.
+3. A tie that's left goes to the earliest pairing of the notes, and then, among those notes, to the
+   earliest pairing of the cracks. Where two pairings first differ, the earlier is the one that pairs
+   the earlier item of the call, or else the earlier item of the reply.
+
+The marks on the stage, the report and Resi's advice all follow that one alignment.
 
 The half of a score that's for notes is their marks, averaged over the call's notes, less 6 for each
 extra note. The half for cracks is the share that landed, of those that landed, were missed or

@@ -1,6 +1,7 @@
 // Explains a verdict: a mark for each note and break, and the one thing most worth mending.
+import ./align { tuning }
 import ./call { Call }
-import ./judge { Verdict, tuning }
+import ./judge { Verdict }
 import ./phrase { Note }
 import ./scale { nearest_tone }
 

@@ -1,14 +1,26 @@
-// Lines up a reply with a call, in order. The judge uses it for notes and again for breaks.
+// Lines up a reply with a call, in order. Notes and breaks are paired in one pass, since the choice
+// of notes decides which breaks can land.
 must not panic
+
+import ./marking {
+  aligns_breaks, aligns_notes, all_points, is_best_for_breaks, is_best_for_notes, marks_for, points,
+}
+import ./phrase { Note, Phrase }
+import ./scale
 
 part proofs/align
 
+// A note this close to the call's is perfectly in tune.
+const leeway = 20
+
 // An item of the call and an item of the reply, by their positions.
 pub data Pair { call: Size, reply: Size }
+pub Pair is Ordered
 
-// What it's worth to pair each item of the call (a row) with each item of the reply (a column).
-// Two that are worth 0 may not be paired.
-pub data Worths { rows: List<List<u8>>, columns: Size } where rows.all(row => row.size == columns)
+pub data Alignment { points: Int = 0, notes: List<Pair> = [], breaks: List<Pair> = [] }
+
+// A place in a phrase, by how many of its notes and its breaks have gone by.
+data Place { notes: Size = 0, breaks: Size = 0 }
 
 // Both sides only ever move forward, so nothing is used twice.
 pub spec fn is_in_order(pairs: [Pair]) -> Bool {
@@ -17,22 +29,6 @@ pub spec fn is_in_order(pairs: [Pair]) -> Bool {
       pairs[earlier].call < pairs[later].call and pairs[earlier].reply < pairs[later].reply
     }
   }
-}
-
-pub spec fn worth_at(worths: Worths, call: Int, reply: Int) -> Int {
-  if 0 <= call < worths.rows.size and 0 <= reply < worths.columns {
-    worths.rows[call][reply]
-  } else {
-    0
-  }
-}
-
-pub spec fn is_pairing(worths: Worths, pairs: [Pair]) -> Bool {
-  is_in_order(pairs) and every pair in pairs { worth_at(worths, pair.call, pair.reply) > 0 }
-}
-
-pub spec fn total(worths: Worths, pairs: [Pair]) -> Int {
-  pairs.sum(pair => worth_at(worths, pair.call, pair.reply))
 }
 
 // Where the two first differ, `pairs` has the earlier item of the call, or else of the reply.
@@ -47,77 +43,134 @@ spec fn is_earlier_at(pairs: [Pair], other: [Pair], at: Int) -> Bool {
       or (pairs[at].call == other[at].call and pairs[at].reply < other[at].reply))
 }
 
-pub fn align(worths: Worths) -> List<Pair> {
-  // No other pairing is worth more in all. Of those that tie, this one pairs the earliest items.
-  claim every other: List<Pair> {
-    if is_pairing(worths, other) { total(worths, other) <= total(worths, result) }
-  }
+// Full marks within the leeway, falling to nothing at the next tone of the scale.
+pub fn tuning(wanted: Note, sung: Note) -> Int {
+  claim result == marks_for(wanted, sung)
 
-  claim every other: List<Pair> {
-    if is_pairing(worths, other) and total(worths, other) == total(worths, result) {
-      other == result or is_earlier(result, other)
-    }
-  }
-
-  claim is_in_order(result)
-  claim result.size <= worths.rows.size and result.size <= worths.columns
-  claim every pair in result {
-    pair.call < worths.rows.size
-      and pair.reply < worths.columns
-      and worths.rows[pair.call][pair.reply] > 0
-  }
-
-  best = best_totals(worths)
-  var pairs = List<Pair>()
-  var unused: Size = 0
-  for call in 0..worths.rows.size {
-    invariant is_best_so_far(worths, pairs, call, unused)
-
-    answer = first_answer(worths, best, call, unused)
-    proof stays_best(worths, pairs, call, unused, answer else worths.columns)
-    reply = answer else continue
-    pairs.push(Pair { call, reply })
-    unused = reply + 1
-  }
-
-  proof none_at_all_is_worth_more(worths)
-  pairs
+  off = (sung.pitch - wanted.pitch).abs()
+  ((scale.step - off) * 100 / (scale.step - leeway)).clamp(0, 100)
 }
 
-// The first item of the reply, from `unused` on, that can answer this one of the call with no loss.
-fn first_answer(worths: Worths, best: [List<Int>], call: Size, unused: Size) -> Size? {
-  proved require are_totals(worths, best) and call < worths.rows.size and unused <= worths.columns
-  claim is_first_answer(worths, call, unused, result else worths.columns)
-    and result != worths.columns
-
-  for reply in unused..worths.columns {
-    worth = worths.rows[call][reply]
-    if worth > 0 and worth + best[call + 1][reply + 1] == best[call][unused] { return reply }
-  }
-
-  none
+// Even a wrong note is worth a little, since it marks the place of the note that it stands for.
+fn note_worth(wanted: Note, sung: Note) -> Int {
+  1 + tuning(wanted, sung) + if wanted.register == sung.register { 20 } else { 0 }
 }
 
-// For each place in the call and in the reply, the most that the items from there on can be worth.
-fn best_totals(worths: Worths) -> List<List<Int>> {
-  claim are_totals(worths, result)
+fn Alignment.beats(self, other: Alignment) -> Bool {
+  if @points != other.points { return @points > other.points }
+  if @breaks.size != other.breaks.size { return @breaks.size > other.breaks.size }
+  if @notes != other.notes { @notes < other.notes } else { @breaks < other.breaks }
+}
 
-  var best = List.filled(worths.rows.size + 1, List.filled(worths.columns + 1, 0))
-  for call in reverse 0..worths.rows.size {
-    for reply in reverse 0..worths.columns {
-      invariant every row in 0..best.size {
-        has_totals(
-          worths,
-          best[row],
-          row,
-          if row > call { 0 } else if row == call { reply } else { worths.columns },
-        )
-      }
+fn is_break_next(phrase: Phrase, place: Place) -> Bool {
+  phrase.breaks.get(place.breaks) is some(next) and next.notes_before <= place.notes
+}
 
-      paired = worths.rows[call][reply] + best[call + 1][reply + 1]
-      best[call][reply] = max(paired, max(best[call + 1][reply], best[call][reply + 1]))
+fn after(phrase: Phrase, place: Place) -> Place {
+  proved require is_before_end(phrase, place)
+
+  if is_break_next(phrase, place) {
+    Place { ..place, breaks: place.breaks + 1 }
+  } else {
+    Place { ..place, notes: place.notes + 1 }
+  }
+}
+
+// The place before each note and each break, in the order that they were sung.
+fn places_in(phrase: Phrase) -> List<Place> {
+  claim are_places(phrase, result)
+
+  var places = List<Place>()
+  var place = Place {}
+  for index in 0..phrase.notes.size + phrase.breaks.size {
+    invariant places.size == index and is_place_at(phrase, place, index)
+    invariant (places.first() else place) == Place {}
+    invariant every i in 0..index {
+      is_before_end(phrase, places[i])
+        and (places.get(i + 1) else place) == after(phrase, places[i])
     }
+
+    places.push(place)
+    place = after(phrase, place)
   }
 
-  best
+  places
+}
+
+// Pairs the items at these two places, ahead of the `rest`, if they can be paired.
+fn paired(call: Phrase, reply: Phrase, at: Place, sung_at: Place, rest: Alignment) -> Alignment? {
+  proved require is_before_end(call, at) and is_before_end(reply, sung_at)
+  proved require fits(call, reply, after(call, at), after(reply, sung_at), rest)
+  claim is_pairing(call, reply, at, sung_at, rest, result)
+
+  proof points_are_bounded(call, reply, rest.notes)
+  if is_break_next(call, at) != is_break_next(reply, sung_at) { return none }
+  if is_break_next(call, at) {
+    if call.breaks[at.breaks].into != reply.breaks[sung_at.breaks].into { return none }
+    Alignment { ..rest, breaks: [Pair { call: at.breaks, reply: sung_at.breaks }] + rest.breaks }
+  } else {
+    Alignment {
+      points: note_worth(call.notes[at.notes], reply.notes[sung_at.notes]) + rest.points,
+      notes: [Pair { call: at.notes, reply: sung_at.notes }] + rest.notes,
+      breaks: rest.breaks,
+    }
+  }
+}
+
+// For each place in the reply, the best alignment from there and from `at` in the call. `below` has
+// the same for the call's next place. Most are shared with a neighbor, which is why they're Frozen.
+fn best_row(
+  call: Phrase,
+  reply: Phrase,
+  at: Place,
+  columns: [Place],
+  below: [Frozen<Alignment>],
+) -> List<Frozen<Alignment>> {
+  proved require is_before_end(call, at) and are_places(reply, columns)
+  proved require are_best(call, reply, after(call, at), columns, below, 0)
+  claim are_best(call, reply, at, columns, result, 0)
+
+  proof nothing_is_best_at_an_end(call, reply)
+  var row = List.filled(below.size, Frozen.of(Alignment {}))
+  for column, sung_at in reverse columns {
+    invariant are_best(call, reply, at, columns, row, column)
+
+    // It leaves out the next item of the call, or that of the reply, or else it pairs the two.
+    var best = if row[column + 1].beats(below[column]) { row[column + 1] } else { below[column] }
+    both = paired(call, reply, at, sung_at, below[column + 1])
+    if both is some(way) and way.beats(best) { best = Frozen.of(way) }
+    proof best_of_three(
+      call,
+      reply,
+      at,
+      sung_at,
+      below[column],
+      row[column + 1],
+      below[column + 1],
+      both,
+      best,
+    )
+    row[column] = best
+  }
+
+  row
+}
+
+pub fn align(call: Phrase, reply: Phrase) -> Alignment {
+  claim is_best_for_notes(call, reply, result.notes, result.breaks.size)
+  claim is_best_for_breaks(call.breaks, reply.breaks, result.notes, result.breaks)
+  claim result.notes.size <= min(call.notes.size, reply.notes.size)
+  claim result.breaks.size <= min(call.breaks.size, reply.breaks.size)
+
+  (rows, columns) = (places_in(call), places_in(reply))
+  proof nothing_is_best_at_an_end(call, reply)
+  var best = List.filled(columns.size + 1, Frozen.of(Alignment {}))
+  for row, at in reverse rows {
+    invariant are_best(call, reply, place_at(call, rows, row), columns, best, 0)
+
+    best = best_row(call, reply, at, columns, best)
+  }
+
+  proof best_from_the_start(call, reply, best[0])
+  best[0].value
 }

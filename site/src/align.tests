@@ -1,45 +1,51 @@
+import ./helpers { written }
+
 type Side = Int where 0 <= it <= 5
 
-fn pairs_of(take rows: List<List<u8>>) -> List<(Size, Size)> {
-  columns = rows[0].size
-  align(Worths { rows, columns }).map(pair => (pair.call, pair.reply))
+fn notes_of(call: Str, reply: Str) -> List<(Size, Size)> {
+  align(written(call), written(reply)).notes.map(pair => (pair.call, pair.reply))
 }
 
 test "one item of the reply can't answer two of the call, nor two answer one" {
-  expect pairs_of([[5], [5]]) == [(0, 0)]
-  expect pairs_of([[5, 5]]) == [(0, 0)]
+  expect notes_of("300 300", "300") == [(0, 0)]
+  expect notes_of("300", "300 300") == [(0, 0)]
 }
 
 test "of two pairs that cross, the better one is kept" {
-  expect pairs_of([[0, 3], [9, 0]]) == [(1, 0)]
+  expect notes_of("300 700", "700 340") == [(1, 0)]
 }
 
-test "two fair pairs beat one good one" { expect pairs_of([[5, 9], [0, 5]]) == [(0, 0), (1, 1)] }
+test "two fair pairs beat one good one" {
+  expect notes_of("300 350", "250 300") == [(0, 0), (1, 1)]
+}
 
 test "of pairings that tie, the one with the earlier items is taken" {
-  expect pairs_of([[0, 5], [5, 0]]) == [(0, 1)]
-  expect pairs_of([[5, 5, 5], [5, 5, 5]]) == [(0, 0), (1, 1)]
+  expect notes_of("300 700", "700 300") == [(0, 1)]
+  expect notes_of("300 300", "300 300 300") == [(0, 0), (1, 1)]
 }
 
 test "that holds after an item of the call which nothing answers, too" {
-  expect pairs_of([[0, 0], [5, 5]]) == [(1, 0)]
+  expect align(written("^ v"), written("v v")).breaks == [Pair { call: 1, reply: 0 }]
 }
 
-// Tries every way of pairing the items from here on.
-fn most_by_search(worths: Worths, call: Int, reply: Int) -> Int {
+// Tries every way of pairing the notes.
+fn most_by_search(call: [Note], reply: [Note]) -> Int {
   var most = 0
-  for row in call..worths.rows.size {
-    for column in reply..worths.columns {
-      most = max(most, worths.rows[row][column] + most_by_search(worths, row + 1, column + 1))
+  for row, wanted in call {
+    for column, sung in reply {
+      rest = most_by_search(call[row + 1..], reply[column + 1..])
+      most = max(most, note_worth(wanted, sung) + rest)
     }
   }
 
   most
 }
 
-test "no other pairing is worth more" (height: Side, columns: Side, cells: [u8; 25]) {
-  rows = List.filled_by(height, row => List.filled_by(columns, at => cells[row * 5 + at] % 4))
-  worths = Worths { rows, columns }
-  total = align(worths).sum(pair => Int(worths.rows[pair.call][pair.reply]))
-  expect total == most_by_search(worths, 0, 0)
+test "no other pairing is worth more" (height: Side, columns: Side, notes: [Note; 10]) {
+  var call = Phrase(), reply = Phrase()
+  for note in notes[..height] { call.add_note(note) }
+  for note in notes[5..5 + columns] { reply.add_note(note) }
+  pairs = align(call, reply).notes
+  total = pairs.sum(pair => note_worth(call.notes[pair.call], reply.notes[pair.reply]))
+  expect total == most_by_search(call.notes, reply.notes)
 }

@@ -1,6 +1,6 @@
 // A call is a few syllables for the teacher to sing and the player to sing back.
 import ./breath { Across, Breath }
-import ./phrase { Break, Note, Phrase, breaks_between }
+import ./phrase { Note, Phrase, breaks_between }
 import ./voice { Effort, Pose, Singer, Vowel }
 
 const note_ms = 480
@@ -42,13 +42,10 @@ pub fn Call.phrase(self) -> Phrase {
   // There's one break wherever the register changes, and no other.
   claim result.breaks == breaks_between(result.notes)
 
-  var phrase = Phrase {}
+  var phrase = Phrase()
   for index, syllable in @syllables {
-    if @breaks_before(index) {
-      phrase.breaks.push(Break { into: syllable.register, notes_before: index })
-    }
-
-    phrase.notes.push(Note { pitch: syllable.pose.pitch, register: syllable.register })
+    if @breaks_before(index) { phrase.add_break(syllable.register) }
+    phrase.add_note(Note { pitch: syllable.pose.pitch, register: syllable.register })
   }
 
   phrase

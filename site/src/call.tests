@@ -13,5 +13,5 @@ test "a call on one tone breaks where its vowels and efforts make the singer bre
 
 test "a call that starts above the cliff starts in head, which isn't a break" {
   phrase = Call([Pose { pitch: 900 }]).phrase()
-  expect phrase == Phrase { notes: [Note { pitch: 900, register: :head }] }
+  expect phrase.notes == [Note { pitch: 900, register: :head }] and phrase.breaks.is_empty()
 }

@@ -1,6 +1,6 @@
 import ./breath { Across, Breath, Millis }
 import ./scale { Pitch, Tone }
-import ./phrase { Break, Note, Phrase }
+import ./phrase { Note, Phrase }
 import ./voice { Effort, Pose, Register, Vowel }
 
 // A breath on "oh" that holds each pitch for the time beside it.
@@ -42,14 +42,14 @@ pub fn breath_from(moves: [(Move, Pause)]) -> Breath {
 
 // Reads a phrase such as "300 ^ 1000 v 300", where ^ is a break into head and v is one into chest.
 pub fn written(text: Str) -> Phrase {
-  var phrase = Phrase {}
+  var phrase = Phrase()
   var register = Register.chest
   for word in text.words() {
     if word.to_int() is some(pitch) {
-      phrase.notes.push(Note { pitch, register })
+      phrase.add_note(Note { pitch, register })
     } else {
       register = if word == "^" { :head } else { :chest }
-      phrase.breaks.push(Break { into: register, notes_before: phrase.notes.size })
+      phrase.add_break(register)
     }
   }
 

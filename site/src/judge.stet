@@ -1,21 +1,17 @@
 // Scores a reply. Half of the score is for its notes, and half for where it breaks.
 must not panic
 
-import ./align { Pair, Worths, align, is_in_order, is_pairing, total, worth_at }
+import ./align { Alignment, Pair, align, is_in_order, tuning }
 import ./marking {
-  aligns_breaks, aligns_notes, all_points, half_for_breaks, half_for_notes, has_breaks_among_notes,
-  has_the_registers, is_best_for_breaks, is_best_for_notes, is_the_tune, lands, marks_for, points,
+  aligns_breaks, aligns_notes, all_points, half_for_breaks, half_for_notes, has_the_registers,
+  is_best_for_breaks, is_best_for_notes, is_the_tune, lands,
 }
 import ./phrase { Break, Note, Phrase }
-import ./scale
 
 part proofs/judge
 
 pub type Percent = Int where 0 <= it <= 100
 pub type Stars = Int where 0 <= it <= 3
-
-// A note this close to the call's is perfectly in tune.
-const leeway = 20
 
 // Each note that's held beyond the call's comes off the score for notes.
 const extra_note_cost = 6
@@ -35,52 +31,6 @@ pub table stars(score: Percent) -> Stars {
   60..=79 => 1
   80..=94 => 2
   else    => 3
-}
-
-// Full marks within the leeway, falling to nothing at the next tone of the scale.
-pub fn tuning(wanted: Note, sung: Note) -> Percent {
-  claim result == marks_for(wanted, sung)
-
-  off = (sung.pitch - wanted.pitch).abs()
-  ((scale.step - off) * 100 / (scale.step - leeway)).clamp(0, 100)
-}
-
-// Even a wrong note is worth a little, since it marks the place of the note that it stands for.
-fn note_worth(wanted: Note, sung: Note) -> u8 {
-  u8(1 + tuning(wanted, sung) + if wanted.register == sung.register { 20 } else { 0 })
-}
-
-// Two breaks agree if they go the same way, and every paired note is on the same side of both.
-fn breaks_agree(wanted: Break, sung: Break, note_pairs: [Pair]) -> Bool {
-  wanted.into == sung.into
-    and note_pairs.all(
-      pair => (pair.call < wanted.notes_before) == (pair.reply < sung.notes_before)
-    )
-}
-
-fn pair_notes(call: [Note], reply: [Note]) -> List<Pair> {
-  claim is_best_for_notes(call, reply, result)
-  claim result.size <= call.size and result.size <= reply.size
-
-  rows = call.map(wanted => reply.map(sung => note_worth(wanted, sung)))
-  worths = Worths { rows, columns: reply.size }
-  proof totals_are_points(worths, call, reply)
-  align(worths)
-}
-
-fn pair_breaks(call: [Break], reply: [Break], note_pairs: [Pair]) -> List<Pair> {
-  claim is_best_for_breaks(call, reply, note_pairs, result)
-  claim result.size <= call.size and result.size <= reply.size
-
-  rows = call.map(wanted => reply.map(sung => if breaks_agree(wanted, sung, note_pairs) {
-    u8(1)
-  } else {
-    u8(0)
-  }))
-
-  worths = Worths { rows, columns: reply.size }
-  proof totals_are_counts(worths, call, reply, note_pairs)
-  align(worths)
 }
 
 fn score_notes(call: [Note], reply: [Note], pairs: [Pair]) -> Percent {
@@ -124,8 +74,8 @@ pub fn judge(call: Phrase, reply: Phrase) -> Verdict {
       }
   }
 
-  // Each alignment is the best there is: first the notes', and then the breaks' among those notes.
-  claim is_best_for_notes(call.notes, reply.notes, result.note_pairs)
+  // The alignment is the best there is: for its points, then for its cracks, and then the earliest.
+  claim is_best_for_notes(call, reply, result.note_pairs, result.break_pairs.size)
   claim is_best_for_breaks(call.breaks, reply.breaks, result.note_pairs, result.break_pairs)
 
   // No equally good pairing of the notes would land more cracks.
@@ -157,11 +107,7 @@ pub fn judge(call: Phrase, reply: Phrase) -> Verdict {
 
   // No other tune does, and no other cracks.
   claim if result.score() == 100 { is_the_tune(call.notes, reply.notes) }
-  claim if result.score() == 100
-      and has_breaks_among_notes(call)
-      and has_breaks_among_notes(reply) {
-    reply.breaks == call.breaks
-  }
+  claim if result.score() == 100 { reply.breaks == call.breaks }
 
   // In a call of a lesson's length, three stars take every crack and no stray one.
   claim if stars(result.score()) == 3 and call.breaks.size <= 8 {
@@ -175,12 +121,11 @@ pub fn judge(call: Phrase, reply: Phrase) -> Verdict {
   // Nor does it pay to crack everywhere, in the hope that some will land.
   claim result.for_breaks * reply.breaks.size <= 100 * call.breaks.size
 
-  note_pairs = pair_notes(call.notes, reply.notes)
-  break_pairs = pair_breaks(call.breaks, reply.breaks, note_pairs)
+  Alignment { notes: note_pairs, breaks: break_pairs, .. } = align(call, reply)
   for_notes = score_notes(call.notes, reply.notes, note_pairs)
   for_breaks = score_breaks(call.breaks.size, reply.breaks.size, break_pairs.size)
-  proof something_is_paired(call.notes, reply.notes, note_pairs)
-  proof the_tune_is_all_paired(call.notes, reply.notes, note_pairs)
+  proof something_is_paired(call, reply, note_pairs, break_pairs.size)
+  proof the_tune_is_all_paired(call, reply, note_pairs, break_pairs.size)
   proof all_paired_is_in_step(note_pairs, max(call.notes.size, reply.notes.size))
   proof the_same_breaks_all_land(call.breaks, reply.breaks, note_pairs, break_pairs)
   proof only_the_same_breaks_all_land(call, reply, note_pairs, break_pairs)

@@ -55,10 +55,19 @@ test "a break may come on the note before the leap, or the note after it" {
   expect marks("500 ^ 700", "500 700 ^ 700") == (94, 100)
 }
 
-// The notes are aligned first, without a look ahead at what that does for the cracks.
-test "a note that answers two equally well answers the earlier, and the cracks go by that" {
+test "a note that answers two equally well answers the one that lands more cracks" {
   expect marks("300 ^ 1000 v 300", "300 ^ v") == (33, 100)
-  expect marks("300 ^ 1000 v 300", "^ v 300") == (33, 0)
+  expect marks("300 ^ 1000 v 300", "^ v 300") == (33, 100)
+}
+
+test "no number of cracks makes up for a single point" {
+  expect marks("300 ^ 1000 v 321", "^ v 300") == (33, 0)
+}
+
+test "if as many cracks land either way, the earlier notes count before the earlier cracks" {
+  verdict = judge(written("^ v 300 ^ v"), written("300 ^ v 300"))
+  expect verdict.note_pairs == [Pair { call: 0, reply: 0 }]
+  expect verdict.break_pairs == [Pair { call: 2, reply: 0 }, Pair { call: 3, reply: 1 }]
 }
 
 test "of two notes that answer one equally well, the earlier does" {

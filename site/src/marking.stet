@@ -23,17 +23,6 @@ pub spec fn aligns_notes(call: [Note], reply: [Note], pairs: [Pair]) -> Bool {
   is_in_order(pairs) and every pair in pairs { pair.call < call.size and pair.reply < reply.size }
 }
 
-// The notes are aligned for the most points, and a tie goes to the earliest notes.
-pub spec fn is_best_for_notes(call: [Note], reply: [Note], pairs: [Pair]) -> Bool {
-  aligns_notes(call, reply, pairs) and every other: List<Pair> {
-    if aligns_notes(call, reply, other) and other != pairs {
-      all_points(call, reply, other) < all_points(call, reply, pairs)
-        or (all_points(call, reply, other) == all_points(call, reply, pairs)
-          and is_earlier(pairs, other))
-    }
-  }
-}
-
 // A crack lands if it goes the right way, with each paired note on the right side of it.
 pub spec fn lands(wanted: Break, sung: Break, note_pairs: [Pair]) -> Bool {
   wanted.into == sung.into and every note in note_pairs {
@@ -54,7 +43,23 @@ pub spec fn aligns_breaks(
   }
 }
 
-// Then as many cracks land as can, and a tie goes to the earliest cracks.
+// The notes are aligned for the most points. A tie goes to the notes that let the most cracks land,
+// of which these let `landed`, and then to the earliest notes.
+pub spec fn is_best_for_notes(call: Phrase, reply: Phrase, pairs: [Pair], landed: Int) -> Bool {
+  most = all_points(call.notes, reply.notes, pairs)
+  aligns_notes(call.notes, reply.notes, pairs) and every other: List<Pair> {
+    if aligns_notes(call.notes, reply.notes, other) and other != pairs {
+      all_points(call.notes, reply.notes, other) < most
+        or (all_points(call.notes, reply.notes, other) == most and every breaks: List<Pair> {
+          if aligns_breaks(call.breaks, reply.breaks, other, breaks) {
+            breaks.size < landed or (breaks.size == landed and is_earlier(pairs, other))
+          }
+        })
+    }
+  }
+}
+
+// Among those notes as many cracks land as can, and a tie goes to the earliest cracks.
 pub spec fn is_best_for_breaks(
   call: [Break],
   reply: [Break],
@@ -93,8 +98,4 @@ pub spec fn is_the_tune(call: [Note], reply: [Note]) -> Bool {
 
 pub spec fn has_the_registers(call: [Note], reply: [Note]) -> Bool {
   reply.map(note => note.register) == call.map(note => note.register)
-}
-
-pub spec fn has_breaks_among_notes(phrase: Phrase) -> Bool {
-  every placed in phrase.breaks { placed.notes_before <= phrase.notes.size }
 }

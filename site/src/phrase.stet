@@ -16,7 +16,20 @@ pub data Note { pitch: Pitch, register: Register }
 // `notes_before` says where the break falls, so 1 is between the first note and the second.
 pub data Break { into: Register, notes_before: Size }
 
-pub data Phrase { notes: List<Note> = [], breaks: List<Break> = [] }
+pub type Phrase { pub readonly notes: List<Note> = [], pub readonly breaks: List<Break> = [] }
+  // The breaks fall among the notes, and are listed in the order that they came.
+  claim every placed in @breaks { placed.notes_before <= @notes.size }
+  claim every later in 0..@breaks.size {
+    every earlier in 0..later { @breaks[earlier].notes_before <= @breaks[later].notes_before }
+  }
+
+pub fn Phrase.new() -> Phrase { Phrase {} }
+
+pub fn Phrase.add_note(edit self, note: Note) { @notes.push(note) }
+
+pub fn Phrase.add_break(edit self, into: Register) {
+  @breaks.push(Break { into, notes_before: @notes.size })
+}
 
 // The breaks in some notes that are sung one straight after another.
 pub spec fn breaks_between(notes: [Note]) -> [Break] {
@@ -73,7 +86,6 @@ pub fn hear(breath: Breath) -> Phrase {
   }
 
   claim result.notes.size * 200 <= breath.ms()
-  claim every heard in result.breaks { heard.notes_before <= result.notes.size }
 
   stays = stays_in(breath)
   var held = List<Stay>()

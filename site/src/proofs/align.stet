@@ -1,162 +1,334 @@
-// Why `align` finds the best pairing, and the earliest of those that tie.
+// Why `align` finds the best alignment, and the earliest of those that tie.
 part of align
 
-// What `best_totals` works out for one place.
-spec fn most(worths: Worths, call: Int, reply: Int) -> Int {
-  decreases max(worths.rows.size - call, 0) + max(worths.columns - reply, 0)
-  claim 0 <= result <= 255 * max(worths.rows.size - call, 0)
-
-  if call >= worths.rows.size or reply >= worths.columns { return 0 }
-  paired = worth_at(worths, call, reply) + most(worths, call + 1, reply + 1)
-  max(paired, max(most(worths, call + 1, reply), most(worths, call, reply + 1)))
+spec fn is_place(phrase: Phrase, place: Place) -> Bool {
+  place.notes <= phrase.notes.size and place.breaks <= phrase.breaks.size
 }
 
-spec fn has_totals(worths: Worths, row: [Int], call: Int, from: Int) -> Bool {
-  row.size == worths.columns + 1
-    and every reply in from..row.size { row[reply] == most(worths, call, reply) }
+// The place that has this many items before it.
+spec fn is_place_at(phrase: Phrase, place: Place, index: Int) -> Bool {
+  is_place(phrase, place) and place.notes + place.breaks == index
 }
 
-spec fn are_totals(worths: Worths, best: [List<Int>]) -> Bool {
-  best.size == worths.rows.size + 1
-    and every call in 0..best.size { has_totals(worths, best[call], call, 0) }
+spec fn is_before_end(phrase: Phrase, place: Place) -> Bool {
+  is_place(phrase, place) and place != end_of(phrase)
 }
 
-spec fn loses_nothing(worths: Worths, call: Int, unused: Int, reply: Int) -> Bool {
-  worth_at(worths, call, reply) > 0
-    and worth_at(worths, call, reply) + most(worths, call + 1, reply + 1)
-      == most(worths, call, unused)
+spec fn end_of(phrase: Phrase) -> Place {
+  Place { notes: phrase.notes.size, breaks: phrase.breaks.size }
 }
 
-// What `first_answer` finds, or else the number of columns.
-spec fn is_first_answer(worths: Worths, call: Int, unused: Int, reply: Int) -> Bool {
-  unused <= reply <= worths.columns
-    and (reply == worths.columns or loses_nothing(worths, call, unused, reply))
-    and every earlier in unused..reply { not loses_nothing(worths, call, unused, earlier) }
+spec fn place_at(phrase: Phrase, places: [Place], index: Int) -> Place {
+  places.get(index) else end_of(phrase)
+}
+
+spec fn are_places(phrase: Phrase, places: [Place]) -> Bool {
+  place_at(phrase, places, 0) == Place {} and every i in 0..places.size {
+    is_before_end(phrase, places[i]) and place_at(phrase, places, i + 1) == after(phrase, places[i])
+  }
 }
 
 spec fn starts_from(pairs: [Pair], call: Int, reply: Int) -> Bool {
   every pair in pairs { pair.call >= call and pair.reply >= reply }
 }
 
-proof fn fewer_items_are_worth_no_more(
-  worths: Worths,
-  call: Int,
-  reply: Int,
-  to_call: Int,
-  to_reply: Int,
+// It's an alignment, and pairs nothing from before these places.
+spec fn fits(call: Phrase, reply: Phrase, at: Place, sung_at: Place, way: Alignment) -> Bool {
+  aligns_notes(call.notes, reply.notes, way.notes)
+    and aligns_breaks(call.breaks, reply.breaks, way.notes, way.breaks)
+    and way.points == all_points(call.notes, reply.notes, way.notes)
+    and starts_from(way.notes, at.notes, sung_at.notes)
+    and starts_from(way.breaks, at.breaks, sung_at.breaks)
+}
+
+spec fn is_best_from(
+  call: Phrase,
+  reply: Phrase,
+  at: Place,
+  sung_at: Place,
+  best: Alignment,
+) -> Bool {
+  fits(call, reply, at, sung_at, best) and every other: Alignment {
+    if fits(call, reply, at, sung_at, other) { not other.beats(best) }
+  }
+}
+
+proof fn each_is_used_once(pairs: [Pair]) {
+  require is_in_order(pairs)
+  claim every i in 0..pairs.size { pairs[i].call >= i and pairs[i].reply >= i }
+}
+
+proof fn points_are_bounded(call: Phrase, reply: Phrase, pairs: [Pair]) {
+  require aligns_notes(call.notes, reply.notes, pairs)
+  claim pairs.size <= all_points(call.notes, reply.notes, pairs) <= 121 * pairs.size
+  claim pairs.size <= min(call.notes.size, reply.notes.size)
+
+  each_is_used_once(pairs)
+  if pairs.last() is some(last) {
+    prove last.call >= pairs.size - 1 and last.reply >= pairs.size - 1
+  }
+}
+
+// Pairing the next two items, ahead of an alignment of the rest, makes an alignment.
+proof fn pairing_fits(
+  call: Phrase,
+  reply: Phrase,
+  at: Place,
+  sung_at: Place,
+  rest: Alignment,
+  both: Alignment,
 ) {
-  require call <= to_call and reply <= to_reply
-  decreases to_call - call + to_reply - reply
-  claim most(worths, to_call, to_reply) <= most(worths, call, reply)
+  require is_before_end(call, at) and is_before_end(reply, sung_at)
+  require fits(call, reply, after(call, at), after(reply, sung_at), rest)
+  require is_paired(call, reply, at, sung_at, rest, both)
+  claim fits(call, reply, at, sung_at, both)
+}
 
-  if call < to_call {
-    fewer_items_are_worth_no_more(worths, call + 1, reply, to_call, to_reply)
-  } else if reply < to_reply {
-    fewer_items_are_worth_no_more(worths, call, reply + 1, to_call, to_reply)
+spec fn can_pair(call: Phrase, reply: Phrase, at: Place, sung_at: Place) -> Bool {
+  is_break_next(call, at) == is_break_next(reply, sung_at)
+    and if is_break_next(call, at) {
+      call.breaks.get(at.breaks)?.into == reply.breaks.get(sung_at.breaks)?.into
+    }
+}
+
+spec fn is_paired(
+  call: Phrase,
+  reply: Phrase,
+  at: Place,
+  sung_at: Place,
+  rest: Alignment,
+  both: Alignment,
+) -> Bool {
+  notes = Pair { call: at.notes, reply: sung_at.notes }
+  can_pair(call, reply, at, sung_at)
+    and if is_break_next(call, at) {
+      both.points == rest.points
+        and both.notes == rest.notes
+        and both.breaks == [Pair { call: at.breaks, reply: sung_at.breaks }] + rest.breaks
+    } else {
+      both.points == points(call.notes, reply.notes, notes) + rest.points
+        and both.notes == [notes] + rest.notes
+        and both.breaks == rest.breaks
+    }
+}
+
+// An alignment that uses the next item of each side pairs them with each other, since nothing
+// crosses.
+proof fn uses_both(call: Phrase, reply: Phrase, at: Place, sung_at: Place, way: Alignment) {
+  require is_before_end(call, at) and is_before_end(reply, sung_at)
+  require fits(call, reply, at, sung_at, way)
+  require not fits(call, reply, after(call, at), sung_at, way)
+  require not fits(call, reply, at, after(reply, sung_at), way)
+  claim can_pair(call, reply, at, sung_at)
+  claim if is_break_next(call, at) {
+    way.breaks.first() == Pair { call: at.breaks, reply: sung_at.breaks }
+  } else {
+    way.notes.first() == Pair { call: at.notes, reply: sung_at.notes }
   }
 }
 
-proof fn none_is_worth_more(worths: Worths, pairs: [Pair], call: Int, reply: Int) {
-  require is_pairing(worths, pairs) and starts_from(pairs, call, reply)
-  decreases pairs.size
-  claim total(worths, pairs) <= most(worths, call, reply)
-
-  if pairs.first() is some(first) {
-    none_is_worth_more(worths, pairs[1..], first.call + 1, first.reply + 1)
-    fewer_items_are_worth_no_more(worths, call, reply, first.call, first.reply)
-  }
-}
-
-// An item of the call that has no answer can be left out at no cost.
-proof fn unanswered_adds_nothing(worths: Worths, call: Int, unused: Int, from: Int) {
-  require unused <= from <= worths.columns and is_first_answer(worths, call, unused, worths.columns)
-  decreases worths.columns - from
-  claim if most(worths, call, from) == most(worths, call, unused) {
-    most(worths, call + 1, unused) == most(worths, call, unused)
-  }
-
-  if from < worths.columns { unanswered_adds_nothing(worths, call, unused, from + 1) }
-}
-
-// A rival is a best pairing. So far it has either made the same pairs, and has its others still to
-// come, or else it has fallen behind.
-spec fn leads(pairs: [Pair], rival: [Pair], call: Int, unused: Int) -> Bool {
-  is_earlier(pairs, rival)
-    or (pairs.size <= rival.size
-      and rival[..pairs.size] == pairs
-      and starts_from(rival[pairs.size..], call, unused))
-}
-
-spec fn is_rival(worths: Worths, rival: [Pair]) -> Bool {
-  is_pairing(worths, rival) and total(worths, rival) == most(worths, 0, 0)
-}
-
-proof fn keeps_the_lead(
-  worths: Worths,
-  pairs: [Pair],
-  rival: [Pair],
-  call: Size,
-  unused: Size,
-  reply: Size,
+proof fn pairing_is_best(
+  call: Phrase,
+  reply: Phrase,
+  at: Place,
+  sung_at: Place,
+  rest: Alignment,
+  both: Alignment?,
+  way: Alignment,
 ) {
-  require is_rival(worths, rival) and leads(pairs, rival, call, unused)
-  require total(worths, pairs) + most(worths, call, unused) == most(worths, 0, 0)
-  require is_first_answer(worths, call, unused, reply)
-  claim if reply == worths.columns {
-    leads(pairs, rival, call + 1, unused)
-  } else {
-    leads(pairs + [Pair { call, reply }], rival, call + 1, reply + 1)
-  }
+  require is_before_end(call, at) and is_before_end(reply, sung_at)
+  require is_best_from(call, reply, after(call, at), after(reply, sung_at), rest)
+  require is_pairing(call, reply, at, sung_at, rest, both)
+  require fits(call, reply, at, sung_at, way)
+  claim fits(call, reply, after(call, at), sung_at, way)
+    or fits(call, reply, at, after(reply, sung_at), way)
+    or (both is some(best) and not way.beats(best))
 
-  if not is_earlier(pairs, rival) {
-    rest = rival[pairs.size..]
-    if rest.first() is some(next) {
-      none_is_worth_more(worths, rest[1..], next.call + 1, next.reply + 1)
-      fewer_items_are_worth_no_more(worths, call, unused, next.call, next.reply)
+  if not fits(call, reply, after(call, at), sung_at, way)
+      and not fits(call, reply, at, after(reply, sung_at), way) {
+    uses_both(call, reply, at, sung_at, way)
+    if is_break_next(call, at) {
+      tail = Alignment { ..way, breaks: way.breaks[1..] }
+      prove fits(call, reply, after(call, at), after(reply, sung_at), tail)
+      prove not tail.beats(rest)
+    } else {
+      points_are_bounded(call, reply, way.notes)
+      tail = Alignment {
+        ..way,
+        points: way.points - points(call.notes, reply.notes, way.notes[0]),
+        notes: way.notes[1..],
+      }
+
+      prove fits(call, reply, after(call, at), after(reply, sung_at), tail)
+      prove not tail.beats(rest)
     }
   }
 }
 
-// These pairs can still grow into a best pairing, and no other best pairing is earlier.
-spec fn is_best_so_far(worths: Worths, pairs: [Pair], call: Int, unused: Int) -> Bool {
-  unused <= worths.columns
-    and total(worths, pairs) + most(worths, call, unused) == most(worths, 0, 0)
-    and every rival: List<Pair> {
-      if is_rival(worths, rival) { leads(pairs, rival, call, unused) }
-    }
+spec fn is_pairing(
+  call: Phrase,
+  reply: Phrase,
+  at: Place,
+  sung_at: Place,
+  rest: Alignment,
+  both: Alignment?,
+) -> Bool {
+  if both is some(way) {
+    is_paired(call, reply, at, sung_at, rest, way)
+  } else {
+    not can_pair(call, reply, at, sung_at)
+  }
 }
 
-proof fn stays_best(worths: Worths, pairs: [Pair], call: Size, unused: Size, reply: Size) {
-  require is_best_so_far(worths, pairs, call, unused)
-    and is_first_answer(worths, call, unused, reply)
-  claim if reply == worths.columns {
-    is_best_so_far(worths, pairs, call + 1, unused)
-  } else {
-    is_best_so_far(worths, pairs + [Pair { call, reply }], call + 1, reply + 1)
+proof fn beating_is_an_order(a: Alignment, b: Alignment, c: Alignment) {
+  claim if not a.beats(b) and not b.beats(c) { not a.beats(c) }
+}
+
+proof fn best_of_three(
+  call: Phrase,
+  reply: Phrase,
+  at: Place,
+  sung_at: Place,
+  below: Alignment,
+  beside: Alignment,
+  rest: Alignment,
+  both: Alignment?,
+  best: Alignment,
+) {
+  require is_before_end(call, at) and is_before_end(reply, sung_at)
+  require is_best_from(call, reply, after(call, at), sung_at, below)
+  require is_best_from(call, reply, at, after(reply, sung_at), beside)
+  require is_best_from(call, reply, after(call, at), after(reply, sung_at), rest)
+  require is_pairing(call, reply, at, sung_at, rest, both)
+  require best == below or best == beside or both == best
+  require not below.beats(best)
+    and not beside.beats(best)
+    and if both is some(way) { not way.beats(best) }
+  claim is_best_from(call, reply, at, sung_at, best)
+
+  if both is some(way) { pairing_fits(call, reply, at, sung_at, rest, way) }
+  prove fits(call, reply, at, sung_at, best)
+  prove every other: Alignment {
+    if fits(call, reply, at, sung_at, other) { not other.beats(best) }
+  } by {
+    pairing_is_best(call, reply, at, sung_at, rest, both, other)
+    beating_is_an_order(other, below, best)
+    beating_is_an_order(other, beside, best)
+    beating_is_an_order(other, both else best, best)
+  }
+}
+
+proof fn nothing_is_best_at_an_end(call: Phrase, reply: Phrase) {
+  claim every place: Place { is_best_from(call, reply, end_of(call), place, Alignment {}) }
+  claim every place: Place {
+    is_best_from(call, reply, place, end_of(reply), Alignment {})
+  }
+}
+
+// Pairs with as many points can't be a mere start of each other, so `<` finds where they differ.
+proof fn less_is_earlier(pairs: List<Pair>, other: List<Pair>) {
+  require pairs < other
+  claim is_earlier(pairs, other) or (pairs.size < other.size and other[..pairs.size] == pairs)
+}
+
+proof fn outranks(
+  call: Phrase,
+  reply: Phrase,
+  best: Alignment,
+  notes: List<Pair>,
+  breaks: List<Pair>,
+) {
+  require is_best_from(call, reply, Place {}, Place {}, best)
+  require aligns_notes(call.notes, reply.notes, notes)
+    and aligns_breaks(call.breaks, reply.breaks, notes, breaks)
+  claim all_points(call.notes, reply.notes, notes) <= best.points
+  claim if all_points(call.notes, reply.notes, notes) == best.points {
+    breaks.size < best.breaks.size
+      or (breaks.size == best.breaks.size
+        and if notes == best.notes {
+          breaks == best.breaks or is_earlier(best.breaks, breaks)
+        } else {
+          is_earlier(best.notes, notes)
+        })
   }
 
-  if reply == worths.columns {
-    unanswered_adds_nothing(worths, call, unused, unused)
-    prove every rival: List<Pair> {
-      if is_rival(worths, rival) { leads(pairs, rival, call + 1, unused) }
-    } by {
-      keeps_the_lead(worths, pairs, rival, call, unused, reply)
+  points_are_bounded(call, reply, notes)
+  other = Alignment { points: all_points(call.notes, reply.notes, notes), notes, breaks }
+  prove fits(call, reply, Place {}, Place {}, other)
+  prove not other.beats(best)
+  if best.breaks < breaks { less_is_earlier(best.breaks, breaks) }
+  if best.notes < notes {
+    less_is_earlier(best.notes, notes)
+    if not is_earlier(best.notes, notes) {
+      prove notes == best.notes + notes[best.notes.size..]
+      points_are_bounded(call, reply, notes[best.notes.size..])
     }
-  } else {
-    prove every rival: List<Pair> {
-      if is_rival(worths, rival) {
-        leads(pairs + [Pair { call, reply }], rival, call + 1, reply + 1)
+  }
+}
+
+proof fn best_from_the_start(call: Phrase, reply: Phrase, best: Alignment) {
+  require is_best_from(call, reply, Place {}, Place {}, best)
+  claim is_best_for_notes(call, reply, best.notes, best.breaks.size)
+  claim is_best_for_breaks(call.breaks, reply.breaks, best.notes, best.breaks)
+  claim best.notes.size <= min(call.notes.size, reply.notes.size)
+  claim best.breaks.size <= min(call.breaks.size, reply.breaks.size)
+
+  points_are_bounded(call, reply, best.notes)
+  each_is_used_once(best.breaks)
+  if best.breaks.last() is some(last) {
+    prove last.call >= best.breaks.size - 1 and last.reply >= best.breaks.size - 1
+  }
+
+  prove every notes: List<Pair> {
+    if aligns_notes(call.notes, reply.notes, notes) {
+      all_points(call.notes, reply.notes, notes) <= best.points
+    }
+  } by {
+    outranks(call, reply, best, notes, [])
+  }
+
+  prove every notes: List<Pair> {
+    if aligns_notes(call.notes, reply.notes, notes)
+        and notes != best.notes
+        and all_points(call.notes, reply.notes, notes) == best.points {
+      every breaks: List<Pair> {
+        if aligns_breaks(call.breaks, reply.breaks, notes, breaks) {
+          breaks.size < best.breaks.size
+            or (breaks.size == best.breaks.size and is_earlier(best.notes, notes))
+        }
+      }
+    }
+  } by {
+    prove every breaks: List<Pair> {
+      if aligns_breaks(call.breaks, reply.breaks, notes, breaks) {
+        breaks.size < best.breaks.size
+          or (breaks.size == best.breaks.size and is_earlier(best.notes, notes))
       }
     } by {
-      keeps_the_lead(worths, pairs, rival, call, unused, reply)
+      outranks(call, reply, best, notes, breaks)
     }
+  }
+
+  prove every breaks: List<Pair> {
+    if aligns_breaks(call.breaks, reply.breaks, best.notes, breaks) and breaks != best.breaks {
+      breaks.size < best.breaks.size
+        or (breaks.size == best.breaks.size and is_earlier(best.breaks, breaks))
+    }
+  } by {
+    outranks(call, reply, best, best.notes, breaks)
   }
 }
 
-proof fn none_at_all_is_worth_more(worths: Worths) {
-  claim every other: List<Pair> {
-    if is_pairing(worths, other) { total(worths, other) <= most(worths, 0, 0) }
-  } by {
-    none_is_worth_more(worths, other, 0, 0)
+// From column `from` on, each is the best alignment from `at` and its own place in the reply.
+spec fn are_best(
+  call: Phrase,
+  reply: Phrase,
+  at: Place,
+  columns: [Place],
+  row: [Frozen<Alignment>],
+  from: Int,
+) -> Bool {
+  row.size == columns.size + 1 and every column in from..row.size {
+    column < 0 or is_best_from(call, reply, at, place_at(reply, columns, column), row[column].value)
   }
 }

@@ -1,48 +1,5 @@
-// Why the judge's alignments are the ones that marking.stet asks for.
+// What the best alignment comes to, for a reply that's empty or perfect.
 part of judge
-
-spec fn has_note_worths(worths: Worths, call: [Note], reply: [Note]) -> Bool {
-  every pair: Pair {
-    worth_at(worths, pair.call, pair.reply) == points(call, reply, pair)
-  }
-}
-
-proof fn totals_are_points(worths: Worths, call: [Note], reply: [Note]) {
-  require has_note_worths(worths, call, reply)
-  claim every pairs: List<Pair> {
-    total(worths, pairs) == all_points(call, reply, pairs)
-      and is_pairing(worths, pairs) == aligns_notes(call, reply, pairs)
-  }
-}
-
-spec fn has_break_worths(
-  worths: Worths,
-  call: [Break],
-  reply: [Break],
-  note_pairs: [Pair],
-) -> Bool {
-  every pair: Pair {
-    worth_at(worths, pair.call, pair.reply)
-      == if pair.call < call.size
-          and pair.reply < reply.size
-          and lands(call[pair.call], reply[pair.reply], note_pairs) {
-            1
-          } else {
-            0
-          }
-  }
-}
-
-proof fn totals_are_counts(worths: Worths, call: [Break], reply: [Break], note_pairs: [Pair]) {
-  require has_break_worths(worths, call, reply, note_pairs)
-  claim every pairs: List<Pair> {
-    is_pairing(worths, pairs) == aligns_breaks(call, reply, note_pairs, pairs)
-  }
-
-  claim every pairs: List<Pair> {
-    if is_pairing(worths, pairs) { total(worths, pairs) == pairs.size }
-  }
-}
 
 // Each item is paired with the one in its own place.
 spec fn in_step(count: Int) -> List<Pair> {
@@ -70,23 +27,29 @@ proof fn all_paired_is_in_step(pairs: [Pair], count: Size) {
   }
 }
 
-proof fn something_is_paired(call: [Note], reply: [Note], pairs: List<Pair>) {
-  require is_best_for_notes(call, reply, pairs)
-  claim pairs.is_empty() == (call.is_empty() or reply.is_empty())
+proof fn something_is_paired(call: Phrase, reply: Phrase, pairs: List<Pair>, landed: Size) {
+  require is_best_for_notes(call, reply, pairs, landed)
+  claim pairs.is_empty() == (call.notes.is_empty() or reply.notes.is_empty())
 
-  if not call.is_empty() and not reply.is_empty() { prove aligns_notes(call, reply, in_step(1)) }
+  if not call.notes.is_empty() and not reply.notes.is_empty() {
+    prove aligns_notes(call.notes, reply.notes, in_step(1))
+  }
 }
 
-proof fn the_tune_is_all_paired(call: List<Note>, reply: List<Note>, pairs: List<Pair>) {
-  require is_best_for_notes(call, reply, pairs) and pairs.size <= call.size
-  claim if is_the_tune(call, reply) and has_the_registers(call, reply) { pairs.size == call.size }
+proof fn the_tune_is_all_paired(call: Phrase, reply: Phrase, pairs: List<Pair>, landed: Size) {
+  require is_best_for_notes(call, reply, pairs, landed) and pairs.size <= call.notes.size
 
-  if is_the_tune(call, reply) and has_the_registers(call, reply) {
-    prove aligns_notes(call, reply, in_step(call.size))
-    prove all_points(call, reply, in_step(call.size)) == 121 * call.size
+  spec (wanted, sung) = (call.notes, reply.notes)
+  claim if is_the_tune(wanted, sung) and has_the_registers(wanted, sung) {
+    pairs.size == wanted.size
+  }
+
+  if is_the_tune(wanted, sung) and has_the_registers(wanted, sung) {
+    prove aligns_notes(wanted, sung, in_step(wanted.size))
+    prove all_points(wanted, sung, in_step(wanted.size)) == 121 * wanted.size
 
     // No pair has more than 121 points, so fewer pairs couldn't match that.
-    prove all_points(call, reply, pairs) <= 121 * pairs.size
+    prove all_points(wanted, sung, pairs) <= 121 * pairs.size
   }
 }
 
@@ -127,8 +90,6 @@ proof fn only_the_same_breaks_all_land(
 
   spec applies = note_pairs.size == call.notes.size == reply.notes.size
     and pairs.size == call.breaks.size == reply.breaks.size
-    and has_breaks_among_notes(call)
-    and has_breaks_among_notes(reply)
   claim if applies { reply.breaks == call.breaks }
 
   if applies {
