@@ -56,6 +56,7 @@ fn note_worth(wanted: Note, sung: Note) -> Int {
   1 + tuning(wanted, sung) + if wanted.register == sung.register { 20 } else { 0 }
 }
 
+// The most points win, then the most cracks, then the earliest notes, and then the earliest cracks.
 fn Alignment.beats(self, other: Alignment) -> Bool {
   if @points != other.points { return @points > other.points }
   if @breaks.size != other.breaks.size { return @breaks.size > other.breaks.size }
@@ -103,7 +104,6 @@ fn paired(call: Phrase, reply: Phrase, at: Place, sung_at: Place, rest: Alignmen
   proved require fits(call, reply, after(call, at), after(reply, sung_at), rest)
   claim is_pairing(call, reply, at, sung_at, rest, result)
 
-  proof points_are_bounded(call, reply, rest.notes)
   if is_break_next(call, at) != is_break_next(reply, sung_at) { return none }
   if is_break_next(call, at) {
     if call.breaks[at.breaks].into != reply.breaks[sung_at.breaks].into { return none }
@@ -136,20 +136,11 @@ fn best_row(
     invariant are_best(call, reply, at, columns, row, column)
 
     // It leaves out the next item of the call, or that of the reply, or else it pairs the two.
-    var best = if row[column + 1].beats(below[column]) { row[column + 1] } else { below[column] }
-    both = paired(call, reply, at, sung_at, below[column + 1])
+    (down, along, rest) = (below[column], row[column + 1], below[column + 1])
+    var best = if along.beats(down) { along } else { down }
+    both = paired(call, reply, at, sung_at, rest)
     if both is some(way) and way.beats(best) { best = Frozen.of(way) }
-    proof best_of_three(
-      call,
-      reply,
-      at,
-      sung_at,
-      below[column],
-      row[column + 1],
-      below[column + 1],
-      both,
-      best,
-    )
+    proof best_of_three(call, reply, at, sung_at, down, along, rest, both, best)
     row[column] = best
   }
 

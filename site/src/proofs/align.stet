@@ -18,6 +18,7 @@ spec fn end_of(phrase: Phrase) -> Place {
   Place { notes: phrase.notes.size, breaks: phrase.breaks.size }
 }
 
+// The end comes after the last of the places that are listed.
 spec fn place_at(phrase: Phrase, places: [Place], index: Int) -> Place {
   places.get(index) else end_of(phrase)
 }
@@ -53,6 +54,20 @@ spec fn is_best_from(
   }
 }
 
+// From column `from` on, each is the best alignment from `at` and its own place in the reply.
+spec fn are_best(
+  call: Phrase,
+  reply: Phrase,
+  at: Place,
+  columns: [Place],
+  row: [Frozen<Alignment>],
+  from: Size,
+) -> Bool {
+  row.size == columns.size + 1 and every column in from..row.size {
+    is_best_from(call, reply, at, place_at(reply, columns, column), row[column].value)
+  }
+}
+
 proof fn each_is_used_once(pairs: [Pair]) {
   require is_in_order(pairs)
   claim every i in 0..pairs.size { pairs[i].call >= i and pairs[i].reply >= i }
@@ -64,24 +79,6 @@ proof fn points_are_bounded(call: Phrase, reply: Phrase, pairs: [Pair]) {
   claim pairs.size <= min(call.notes.size, reply.notes.size)
 
   each_is_used_once(pairs)
-  if pairs.last() is some(last) {
-    prove last.call >= pairs.size - 1 and last.reply >= pairs.size - 1
-  }
-}
-
-// Pairing the next two items, ahead of an alignment of the rest, makes an alignment.
-proof fn pairing_fits(
-  call: Phrase,
-  reply: Phrase,
-  at: Place,
-  sung_at: Place,
-  rest: Alignment,
-  both: Alignment,
-) {
-  require is_before_end(call, at) and is_before_end(reply, sung_at)
-  require fits(call, reply, after(call, at), after(reply, sung_at), rest)
-  require is_paired(call, reply, at, sung_at, rest, both)
-  claim fits(call, reply, at, sung_at, both)
 }
 
 spec fn can_pair(call: Phrase, reply: Phrase, at: Place, sung_at: Place) -> Bool {
@@ -112,6 +109,22 @@ spec fn is_paired(
     }
 }
 
+// What `paired` gives.
+spec fn is_pairing(
+  call: Phrase,
+  reply: Phrase,
+  at: Place,
+  sung_at: Place,
+  rest: Alignment,
+  both: Alignment?,
+) -> Bool {
+  if both is some(way) {
+    is_paired(call, reply, at, sung_at, rest, way)
+  } else {
+    not can_pair(call, reply, at, sung_at)
+  }
+}
+
 // An alignment that uses the next item of each side pairs them with each other, since nothing
 // crosses.
 proof fn uses_both(call: Phrase, reply: Phrase, at: Place, sung_at: Place, way: Alignment) {
@@ -127,6 +140,8 @@ proof fn uses_both(call: Phrase, reply: Phrase, at: Place, sung_at: Place, way: 
   }
 }
 
+// So an alignment either leaves one of them out, or is no better than pairing them ahead of the
+// best rest.
 proof fn pairing_is_best(
   call: Phrase,
   reply: Phrase,
@@ -165,55 +180,41 @@ proof fn pairing_is_best(
   }
 }
 
-spec fn is_pairing(
-  call: Phrase,
-  reply: Phrase,
-  at: Place,
-  sung_at: Place,
-  rest: Alignment,
-  both: Alignment?,
-) -> Bool {
-  if both is some(way) {
-    is_paired(call, reply, at, sung_at, rest, way)
-  } else {
-    not can_pair(call, reply, at, sung_at)
-  }
-}
-
 proof fn beating_is_an_order(a: Alignment, b: Alignment, c: Alignment) {
   claim if not a.beats(b) and not b.beats(c) { not a.beats(c) }
 }
 
+// The step that `best_row` takes for each place in the reply.
 proof fn best_of_three(
   call: Phrase,
   reply: Phrase,
   at: Place,
   sung_at: Place,
-  below: Alignment,
-  beside: Alignment,
+  down: Alignment,
+  along: Alignment,
   rest: Alignment,
   both: Alignment?,
   best: Alignment,
 ) {
   require is_before_end(call, at) and is_before_end(reply, sung_at)
-  require is_best_from(call, reply, after(call, at), sung_at, below)
-  require is_best_from(call, reply, at, after(reply, sung_at), beside)
+  require is_best_from(call, reply, after(call, at), sung_at, down)
+  require is_best_from(call, reply, at, after(reply, sung_at), along)
   require is_best_from(call, reply, after(call, at), after(reply, sung_at), rest)
   require is_pairing(call, reply, at, sung_at, rest, both)
-  require best == below or best == beside or both == best
-  require not below.beats(best)
-    and not beside.beats(best)
+  require best == down or best == along or both == best
+  require not down.beats(best)
+    and not along.beats(best)
     and if both is some(way) { not way.beats(best) }
   claim is_best_from(call, reply, at, sung_at, best)
 
-  if both is some(way) { pairing_fits(call, reply, at, sung_at, rest, way) }
-  prove fits(call, reply, at, sung_at, best)
   prove every other: Alignment {
     if fits(call, reply, at, sung_at, other) { not other.beats(best) }
   } by {
     pairing_is_best(call, reply, at, sung_at, rest, both, other)
-    beating_is_an_order(other, below, best)
-    beating_is_an_order(other, beside, best)
+
+    // Whichever of the three it's no better than, it's no better than the best of them.
+    beating_is_an_order(other, down, best)
+    beating_is_an_order(other, along, best)
     beating_is_an_order(other, both else best, best)
   }
 }
@@ -225,7 +226,7 @@ proof fn nothing_is_best_at_an_end(call: Phrase, reply: Phrase) {
   }
 }
 
-// Pairs with as many points can't be a mere start of each other, so `<` finds where they differ.
+// The rest puts `beats` into the words of marking.stet.
 proof fn less_is_earlier(pairs: List<Pair>, other: List<Pair>) {
   require pairs < other
   claim is_earlier(pairs, other) or (pairs.size < other.size and other[..pairs.size] == pairs)
@@ -259,6 +260,8 @@ proof fn outranks(
   if best.breaks < breaks { less_is_earlier(best.breaks, breaks) }
   if best.notes < notes {
     less_is_earlier(best.notes, notes)
+
+    // Notes that went on from the best ones would have more points.
     if not is_earlier(best.notes, notes) {
       prove notes == best.notes + notes[best.notes.size..]
       points_are_bounded(call, reply, notes[best.notes.size..])
@@ -275,9 +278,6 @@ proof fn best_from_the_start(call: Phrase, reply: Phrase, best: Alignment) {
 
   points_are_bounded(call, reply, best.notes)
   each_is_used_once(best.breaks)
-  if best.breaks.last() is some(last) {
-    prove last.call >= best.breaks.size - 1 and last.reply >= best.breaks.size - 1
-  }
 
   prove every notes: List<Pair> {
     if aligns_notes(call.notes, reply.notes, notes) {
@@ -316,19 +316,5 @@ proof fn best_from_the_start(call: Phrase, reply: Phrase, best: Alignment) {
     }
   } by {
     outranks(call, reply, best, best.notes, breaks)
-  }
-}
-
-// From column `from` on, each is the best alignment from `at` and its own place in the reply.
-spec fn are_best(
-  call: Phrase,
-  reply: Phrase,
-  at: Place,
-  columns: [Place],
-  row: [Frozen<Alignment>],
-  from: Int,
-) -> Bool {
-  row.size == columns.size + 1 and every column in from..row.size {
-    column < 0 or is_best_from(call, reply, at, place_at(reply, columns, column), row[column].value)
   }
 }
