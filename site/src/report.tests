@@ -161,3 +161,50 @@ test "of two notes that were swapped, the one that lands the crack counts" {
   expect report(tab)
     == ["55 / 100", "Notes 2 of 3 in tune, 1 extra 60%", "Cracks 1 of 1 landed, 1 stray 50%"]
 }
+
+const half_of_the_notes = "A star takes at least half of the notes."
+
+test "one note and a blind flick earn no star, and the report says why" {
+  tab = open_tab("/")
+  for reply in [
+    [(300, held), (900, hurried)].list(),
+    [(300, held), (400, held), (900, held)].list(),
+  ] {
+    sing_timed(tab, reply)
+    expect report(tab)
+      == ["59 / 100", "Notes 1 of 3 in tune 33%", "Cracks 1 of 1 landed 100%", half_of_the_notes]
+    expect stars(tab) == "0 of 3 stars" and not tab.is_visible("Next lesson")
+    expect earned(tab, 1) == 0 and tab.stored(:local, "progress") == `{"bests":{"crack":59}}`
+  }
+
+  sing_timed(tab, [(300, held), (1000, held)])
+  expect report(tab) == ["83 / 100", "Notes 2 of 3 in tune 66%", "Cracks 1 of 1 landed 100%"]
+  expect stars(tab) == "2 of 3 stars" and tab.is_visible("Next lesson")
+
+  // Too few notes are only mentioned if they've lowered the score.
+  sing_timed(tab, [(300, held)])
+  expect report(tab) == ["16 / 100", "Notes 1 of 3 in tune 33%", "Cracks 0 of 1 landed 0%"]
+}
+
+test "two notes of four are enough for a star, even out of tune, and one isn't" {
+  set_time_limit(120s)
+  tab = open_call("There and back", [500, 1000, 500, 300])
+
+  // The pointer leans toward the tones, so this sings the C4 0.3 of a step sharp.
+  sing_timed(tab, [(500, hurried), (1000, hurried), (500, held), (340, held)])
+  expect report(tab) == ["73 / 100", "Notes 1 of 4 in tune 46%", "Cracks 2 of 2 landed 100%"]
+  expect stars(tab) == "1 of 3 stars"
+
+  sing_timed(tab, [(500, hurried), (1000, hurried), (500, held), (300, hurried)])
+  expect report(tab)
+    == ["59 / 100", "Notes 1 of 4 in tune 25%", "Cracks 2 of 2 landed 100%", half_of_the_notes]
+  expect stars(tab) == "0 of 3 stars" and not tab.is_visible("Next lesson")
+}
+
+test "a star that an earlier flick earned stays" {
+  tab = open_tab("/")
+  tab.store(:local, "progress", `{"bests":{"crack":66}}`)
+  tab.reload()
+  sing_timed(tab, [(300, held), (900, hurried)])
+  expect earned(tab, 1) == 1 and tab.stored(:local, "progress") == `{"bests":{"crack":66}}`
+}
