@@ -31,7 +31,7 @@ test "any breath gets advice, and praise only for full marks" (
   expect advise(call, verdict).starts_with("Juchhu!") == (verdict.score() == 100)
 }
 
-test "whichever notes of a call are hurried, the cracks that were right all land" {
+test "whichever notes of a call are hurried, its cracks all land, and a star takes half of the notes" {
   set_time_limit(120s)
   lesson = each(Lesson.all)
   for number in 0..lesson.call_count() {
@@ -43,7 +43,9 @@ test "whichever notes of a call are hurried, the cracks that were right all land
         sung.hold(if (hurried >> index) % 2 == 1 { 100 } else { 400 })
       }
 
-      expect judge_answer(call, sung).for_breaks == 100
+      verdict = judge_answer(call, sung)
+      expect verdict.for_breaks == 100
+      expect (stars(verdict.score()) > 0) == (2 * verdict.reply.notes.size >= call.syllables.size)
     }
   }
 }

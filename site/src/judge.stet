@@ -3,8 +3,8 @@ must not panic
 
 import ./align { Alignment, Pair, align, is_in_order, tuning }
 import ./marking {
-  aligns_breaks, aligns_notes, all_points, half_for_breaks, half_for_notes, has_the_registers,
-  is_best_for_breaks, is_best_for_notes, is_the_tune, lands,
+  aligns_breaks, aligns_notes, all_points, half_for_breaks, half_for_notes, has_half_of_the_tones, has_the_registers,
+  is_best_for_breaks, is_best_for_notes, is_same_tone, is_the_tune, lands,
 }
 import ./phrase { Break, Note, Phrase }
 
@@ -117,6 +117,16 @@ pub fn judge(call: Phrase, reply: Phrase) -> Verdict {
   // Neither the tune alone nor the cracks alone can earn a star.
   claim if reply.breaks.is_empty() and not call.breaks.is_empty() { stars(result.score()) == 0 }
   claim if reply.notes.is_empty() { stars(result.score()) == 0 }
+
+  // A star takes at least half of the call's notes on the right tone.
+  claim if stars(result.score()) > 0 {
+    has_half_of_the_tones(call.notes, reply.notes, result.note_pairs)
+  }
+
+  // So however they were paired, no star goes to someone who never sang most of the tune's tones.
+  claim if stars(result.score()) > 0 {
+    2 * call.notes.count(wanted => reply.notes.any(sung => is_same_tone(wanted, sung))) >= call.notes.size
+  }
 
   // Nor does it pay to crack everywhere, in the hope that some will land.
   claim result.for_breaks * reply.breaks.size <= 100 * call.breaks.size

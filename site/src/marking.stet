@@ -90,6 +90,21 @@ spec fn marks_at(call: [Note], reply: [Note], pair: Pair) -> Int {
   marks_for(wanted, sung)
 }
 
+// Halfway between two tones counts as the higher.
+pub spec fn is_same_tone(wanted: Note, sung: Note) -> Bool {
+  (wanted.pitch + 50) / 100 == (sung.pitch + 50) / 100
+}
+
+// A note is on the right tone if the one that's paired with it is, in tune or not, in any register.
+pub spec fn has_half_of_the_tones(call: [Note], reply: [Note], pairs: [Pair]) -> Bool {
+  2 * pairs.count(pair => is_same_tone_at(call, reply, pair)) >= call.size
+}
+
+pub spec fn is_same_tone_at(call: [Note], reply: [Note], pair: Pair) -> Bool {
+  (some(wanted), some(sung)) = (call.get(pair.call), reply.get(pair.reply)) else return false
+  is_same_tone(wanted, sung)
+}
+
 // The rest say what a perfect reply is, without a word about pairs or points.
 pub spec fn is_the_tune(call: [Note], reply: [Note]) -> Bool {
   reply.size == call.size
