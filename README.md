@@ -45,7 +45,7 @@ These are proved, for every input. Each says where its proof stops.
 **Calls**
 
 - **Every call is within the singer's range,** G3 to G5. The type of a pitch allows nothing else, and
-  making a call never panics.
+  making a call never panics. Each of its notes is exactly on a tone of the scale.
 - A call's registers are the ones that the singer's rule gives for its notes, vowels and efforts, and
   it has a break just where they change. That the teacher's glides between those notes add no crack
   is only tested, for every call.
@@ -67,13 +67,14 @@ These are proved, for every input. Each says where its proof stops.
   every matched note.
 - **No equally good pairing of the notes would land more cracks.**
 - The best alignment is found, and ties are settled, as "How a reply is aligned" says below. The
-  marks for notes and for cracks follow from it by the figures that are given there.
+  marks for notes and for cracks, and the score, follow from it by the figures that are given there.
+- **No reply earns a star with fewer than half of the call's notes on the right tone.** So however
+  the notes were paired, a star means that half of the call's tones were heard in the reply.
 - **A reply that's just the call scores 100,** even with each note a fifth of a step out. No other
   tune scores 100, and nor do any other cracks.
 - From the voice through to the score: a breath scores 100 if it jumps to each of the call's notes,
-  vowels and efforts at once, and stays still there for a fifth of a second. That's for a call on the
-  tones of the scale with no note twice running in one register, which every lesson's calls are
-  tested to be. What a breath scores if it glides, or changes its keys early or late, is only tested.
+  vowels and efforts at once, and stays still there for a fifth of a second. That's for a call with no
+  note twice running in one register, which every lesson's calls are tested to be. What a breath scores if it glides, or changes its keys early or late, is only tested.
 - Three stars take every crack and no stray one, in a call of up to eight cracks.
 - A reply with no notes earns no star. If the call has a break, nor does one with no breaks, or a
   breath that's held steady.
@@ -84,7 +85,7 @@ such proof, and nothing is proved of how it passes the player's presses to these
 
 These are only tested.
 
-- That a score is the average of its two halves, where the stars come, and the teacher's advice.
+- Where the stars come, and the teacher's advice.
 - That every crack lands if a lesson's call is traced exactly, whichever of its notes are hurried.
 - For every call that the lessons can make: it has a break, the teacher's own singing of it scores
   100, and it can get three stars with the keys a little early or late. In the last three lessons,
@@ -116,6 +117,12 @@ The marks on the stage, the report and Resi's advice all follow that one alignme
 The half of a score that's for notes is their marks, averaged over the call's notes, less 6 for each
 extra note. The half for cracks is the share that landed, of those that landed, were missed or
 strayed. So a crack's place means between which notes it falls, and not at what height.
+
+The score is the average of the two halves. But a star takes at least half of the call's notes on the
+right tone: 2 of 3, 2 of 4, 3 of 5. A note counts if the one that's paired with it is nearest to the
+same tone, in tune or not, in either register, and extra notes make no difference. With fewer, the
+score that's shown and saved is at most 59. The halves still show their own percentages, and the
+report gives the reason if the score was lowered.
 
 ## Where the brief was silent
 

@@ -1,7 +1,7 @@
 // Explains a verdict: a mark for each note and break, and the one thing most worth mending.
 import ./align { tuning }
 import ./call { Call }
-import ./judge { Verdict }
+import ./judge { Verdict, is_on_tone }
 import ./phrase { Note }
 import ./scale { nearest_tone }
 
@@ -17,7 +17,7 @@ fn answer(verdict: Verdict, index: Size) -> Note? {
 pub fn note_mark(call: Call, verdict: Verdict, index: Size) -> Mark {
   wanted = call.phrase().notes[index]
   sung = answer(verdict, index) else return :missed
-  if nearest_tone(sung.pitch) != nearest_tone(wanted.pitch) { return :missed }
+  if not is_on_tone(wanted, sung) { return :missed }
   if tuning(wanted, sung) == 100 { :hit } else { :near }
 }
 

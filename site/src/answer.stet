@@ -9,13 +9,12 @@ import ./scale { nearest_tone }
 
 part proofs/answer
 
-// Each syllable is on a tone, and sounds different from the one before it.
+// Each syllable sounds different from the one before it.
 spec fn is_clear(call: Call) -> Bool {
-  (every syllable in call.syllables { syllable.pose.pitch % scale.step == 0 })
-    and every i in 1..call.syllables.size {
-      call.syllables[i].pose.pitch != call.syllables[i - 1].pose.pitch
-        or call.syllables[i].register != call.syllables[i - 1].register
-    }
+  every i in 1..call.syllables.size {
+    call.syllables[i].pose.pitch != call.syllables[i - 1].pose.pitch
+      or call.syllables[i].register != call.syllables[i - 1].register
+  }
 }
 
 // It takes each of the call's poses in turn, and holds it for a fifth of a second or more.

@@ -1,6 +1,8 @@
 // A call is a few syllables for the teacher to sing and the player to sing back.
 import ./breath { Across, Breath }
+import ./marking { is_on_the_scale }
 import ./phrase { Note, Phrase, breaks_between }
+import ./scale
 import ./voice { Effort, Pose, Singer, Vowel }
 
 const note_ms = 480
@@ -15,9 +17,11 @@ pub type Call { pub readonly syllables: List<Singer> }
   claim every i in 1..@syllables.size {
     @syllables[i] == @syllables[i - 1].steered(@syllables[i].pose)
   }
+  // Each syllable is exactly on a tone, so there's no doubt about which is the right one.
+  claim every syllable in @syllables { syllable.pose.pitch % scale.step == 0 }
 
 pub fn Call.new(poses: [Pose]) -> Call {
-  proved require poses.size > 0
+  proved require poses.size > 0 and every pose in poses { pose.pitch % scale.step == 0 }
   claim result.syllables.map(syllable => syllable.pose) == poses
 
   var syllables = List<Singer>()
@@ -38,6 +42,8 @@ pub fn Call.breaks_before(self, index: Size) -> Bool {
 pub fn Call.phrase(self) -> Phrase {
   claim result.notes
     == @syllables.map(syllable => Note { pitch: syllable.pose.pitch, register: syllable.register })
+
+  claim is_on_the_scale(result.notes)
 
   // There's one break wherever the register changes, and no other.
   claim result.breaks == breaks_between(result.notes)

@@ -80,6 +80,23 @@ test "a note that's sung in both registers answers in the call's" {
   expect verdict.note_pairs == [Pair { call: 0, reply: 0 }, Pair { call: 1, reply: 2 }]
 }
 
+fn score(call: Str, reply: Str) -> Int { judge(written(call), written(reply)).score() }
+
+test "a star takes three notes of five on the right tone" {
+  expect score("100 300 500 700 ^ 1000", "100 300 ^") == 59
+  expect score("100 300 500 700 ^ 1000", "100 300 500 ^") == 80
+}
+
+test "a note is on the right tone if it's nearest to it, in tune or not, in either register" {
+  expect ["449", "450", "549", "550"].map(pitch => score("300 500 ^ 1000", "300 {pitch} ^"))
+    == [59, 77, 77, 59]
+  expect judge(written("300 700 ^ 1000"), written("300 ^ 700")).has_enough_notes
+}
+
+test "extra notes don't count against the half that a star takes" {
+  expect score("300 ^ 1000", "300 100 0 100 ^ 1200") == 66
+}
+
 test "silence gets nothing" { expect marks(there_and_back, "") == (0, 0) }
 
 test "stars come at 60, 80 and 95" {

@@ -114,3 +114,6 @@ pub spec fn is_the_tune(call: [Note], reply: [Note]) -> Bool {
 pub spec fn has_the_registers(call: [Note], reply: [Note]) -> Bool {
   reply.map(note => note.register) == call.map(note => note.register)
 }
+
+// Every note is exactly on a tone, as a Call's are.
+pub spec fn is_on_the_scale(notes: [Note]) -> Bool { every note in notes { note.pitch % 100 == 0 } }

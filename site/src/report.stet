@@ -21,6 +21,7 @@ pub view Report(call: Call, verdict: Verdict) {
     </p>
     <Half name="Notes" score={verdict.for_notes} detail={notes_detail(call, verdict)}/>
     <Half name="Cracks" score={verdict.for_breaks} detail={breaks_detail(call, verdict)}/>
+    if verdict.is_held_back() { <p>"A star takes at least half of the notes."</p> }
   </section>
 }
 

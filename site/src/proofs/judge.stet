@@ -100,3 +100,19 @@ proof fn only_the_same_breaks_all_land(
     }
   }
 }
+
+// Each pair has a note of the call to itself, so no tone is counted twice.
+proof fn paired_tones_were_sung(call: [Note], reply: [Note], pairs: [Pair]) {
+  require aligns_notes(call, reply, pairs)
+  decreases pairs.size
+  claim pairs.count(pair => is_same_tone_at(call, reply, pair))
+    <= call.count(wanted => reply.any(sung => is_same_tone(wanted, sung)))
+
+  if pairs.last() is some(last) {
+    (earlier, before) = (pairs[..pairs.size - 1], call[..last.call])
+    paired_tones_were_sung(before, reply, earlier)
+    prove earlier.count(pair => is_same_tone_at(call, reply, pair))
+      == earlier.count(pair => is_same_tone_at(before, reply, pair))
+    prove call == before + [call[last.call]] + call[last.call + 1..]
+  }
+}
