@@ -5,6 +5,7 @@ import { pageTest } from "./support/tab.mjs"
 
 const alerts = "[role=alert].warning"
 const notice = "This browser won't play sound here"
+const placeOfStage = () => document.querySelector("#stage").getBoundingClientRect().toJSON()
 
 const silentBrowsers = {
   "on plain http": { host: "insecure.test" },
@@ -38,13 +39,12 @@ for (const [where, browser] of Object.entries(silentBrowsers)) {
 // The notice comes at the first press, when a stage that moved would steer the voice.
 for (const [width, height] of [[360, 740], [768, 950], [900, 500], [1280, 800]]) {
   pageTest(`the notice doesn't move the stage, in a window ${width} wide`, async tab => {
-    const stage = () => document.querySelector("#stage").getBoundingClientRect().toJSON()
     await tab.resize(width, height)
     await tab.point(800)
-    const before = await tab.run(stage)
+    const before = await tab.run(placeOfStage)
     await tab.pointerDown()
     await tab.shows(alerts, [notice])
-    assert.deepEqual(await tab.run(stage), before)
+    assert.deepEqual(await tab.run(placeOfStage), before)
   }, silentBrowsers["with no Web Audio"])
 }
 
@@ -72,3 +72,22 @@ pageTest("the notice goes once a device that refused to play has played", async 
   await tab.hears("C5 in head")
   await tab.shows(alerts, [])
 })
+
+const notices = ".notice"
+const askForTap = "Tap once for sound"
+const phone = { touchScreen: [390, 844] }
+
+pageTest("a phone asks for a tap, and a first touch that's a breath is still scored", async tab => {
+  const before = await tab.run(placeOfStage)
+  await tab.shows(notices, [askForTap])
+  await tab.traceByFinger([300, 500, 1000])
+  await tab.shows(notices, [askForTap])
+  assert.deepEqual(await tab.run(placeOfStage), before)
+
+  await tab.fingerUp()
+  await tab.shows(".total", ["100 / 100"])
+  await tab.shows(notices, [])
+  await tab.traceByFinger([700])
+  await tab.hears("G4 in chest")
+  assert.deepEqual(await tab.run(placeOfStage), before)
+}, phone)

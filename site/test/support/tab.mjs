@@ -18,7 +18,8 @@ after(async () => {
 })
 
 // Runs a test in a fresh browser profile. `setUp` is a function to run in the tab before the page.
-export function pageTest(title, body, { host = "127.0.0.1", setUp = () => {} } = {}) {
+// With `touchScreen`, it's a phone whose screen has that width and height.
+export function pageTest(title, body, { host = "127.0.0.1", setUp = () => {}, touchScreen } = {}) {
   test(title, { timeout: 4 * patienceMs }, async t => {
     const { browserContextId } = await chromium.send("Target.createBrowserContext")
     t.after(() => chromium.send("Target.disposeBrowserContext", { browserContextId }))
@@ -29,6 +30,11 @@ export function pageTest(title, body, { host = "127.0.0.1", setUp = () => {} } =
     const tab = new Tab(sessionId)
     await tab.send("Page.enable")
     await tab.send("Emulation.setFocusEmulationEnabled", { enabled: true })
+    if (touchScreen) {
+      await tab.send("Emulation.setTouchEmulationEnabled", { enabled: true, maxTouchPoints: 5 })
+      await tab.resize(...touchScreen)
+    }
+
     await tab.send("Page.addScriptToEvaluateOnNewDocument", { source: `${rig}\n(${setUp})()` })
     await tab.send("Page.navigate", { url: `http://${host}:${site.port}/` })
     await tab.shows("h2", ["First crack"])
@@ -77,6 +83,8 @@ class Tab {
     }, selector, text, down)
   }
 
+  #placeOfPitch(pitch) { return this.#placeOf("#stage", "", (1520 - pitch) / 1640) }
+
   #mouse(type) {
     const button = type == "mouseMoved" ? {} : { button: "left", clickCount: 1 }
     return this.send("Input.dispatchMouseEvent", { type, ...this.place, ...button })
@@ -88,7 +96,7 @@ class Tab {
 
   // Points at a height of the stage, given as a pitch.
   async point(pitch) {
-    this.place = await this.#placeOf("#stage", "", (1520 - pitch) / 1640)
+    this.place = await this.#placeOfPitch(pitch)
     await this.#mouse("mouseMoved")
   }
 
@@ -110,11 +118,25 @@ class Tab {
     await this.pointerUp()
   }
 
+  #touch(type, ...touchPoints) { return this.send("Input.dispatchTouchEvent", { type, touchPoints }) }
+
   async tap(text) {
-    const touchPoints = [await this.#placeOf("button", text, 0.5)]
-    await this.send("Input.dispatchTouchEvent", { type: "touchStart", touchPoints })
-    await this.send("Input.dispatchTouchEvent", { type: "touchEnd", touchPoints: [] })
+    await this.#touch("touchStart", await this.#placeOf("button", text, 0.5))
+    await this.fingerUp()
   }
+
+  // Like `trace`, but with a finger, which stays down.
+  async traceByFinger(pitches) {
+    for (const [i, pitch] of pitches.entries()) {
+      await this.#touch(i == 0 ? "touchStart" : "touchMove", await this.#placeOfPitch(pitch))
+      await this.wait(300)
+    }
+  }
+
+  fingerUp() { return this.#touch("touchEnd") }
+
+  // Interrupts the touch, as an incoming call would.
+  cancelTouch() { return this.#touch("touchCancel") }
 
   keyDown(key) { return this.send("Input.dispatchKeyEvent", { type: "keyDown", ...keys[key] }) }
 
