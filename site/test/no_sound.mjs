@@ -91,3 +91,49 @@ pageTest("a phone asks for a tap, and a first touch that's a breath is still sco
   await tab.hears("G4 in chest")
   assert.deepEqual(await tab.run(placeOfStage), before)
 }, phone)
+
+// Each of these might come first on a phone, and some are presses that a browser doesn't count.
+const openings = {
+  "a tap on a button": { allows: true, act: tab => tab.tap("easy") },
+  "a key": { allows: true, act: tab => tab.press("s") },
+  "a mouse's click": { allows: true, act: tab => tab.click("Yodel") },
+  "Escape": {
+    allows: false,
+    act: async tab => {
+      await tab.press("escape")
+      await tab.becomes(() => rig.context?.state, "suspended")
+    },
+  },
+  "a touch that was interrupted": {
+    allows: false,
+    act: async tab => {
+      await tab.traceByFinger([500])
+      await tab.cancelTouch()
+    },
+  },
+}
+
+for (const [opening, { allows, act }] of Object.entries(openings)) {
+  pageTest(`after ${opening}, a finger is heard or else the page asks for a tap`, async tab => {
+    await act(tab)
+    await tab.traceByFinger([300])
+    if (!allows) {
+      await tab.shows(notices, [askForTap])
+      await tab.fingerUp()
+      await tab.traceByFinger([300])
+    }
+
+    await tab.hears("C4 in chest")
+    await tab.shows(notices, [])
+  }, phone)
+}
+
+for (const [where, browser] of Object.entries(silentBrowsers)) {
+  pageTest(`${where}, a phone stops asking for a tap and says that it has no sound`, async tab => {
+    const before = await tab.run(placeOfStage)
+    await tab.shows(notices, [askForTap])
+    await tab.tap("Listen")
+    await tab.shows(notices, [notice])
+    assert.deepEqual(await tab.run(placeOfStage), before)
+  }, { ...browser, ...phone })
+}
