@@ -21,7 +21,8 @@ go to be scored. There are six lessons, and then a valley for singing freely, wi
     stet release        # writes the site to site/dist
 
 Stet's pages are experimental, and this one has only been tried in Chromium. Its sound needs https or
-localhost, and it says so if it can't play any.
+localhost, and it says so if it can't play any. A browser only allows sound once a finger has been
+lifted, so a touch screen shows "Tap once for sound" on the mountain until then.
 
 ## The rules that it keeps
 
@@ -98,6 +99,8 @@ These are only tested.
 - The notice that the page can't play sound, in site/test/no_sound.mjs. It shows on plain http, with
   no Web Audio, and if the browser refuses or the synthesizer doesn't load, and the game can still be
   played. All but the first are staged by changing the browser's API.
+- The request for a tap, on a touch screen that Chromium emulates: it stays until sound is allowed or
+  that notice takes its place, blocks no touch, hides no note of any call, and doesn't move the mountain.
 - All that the page draws, its handling of the pointer, fingers and keys, and the saving of stars.
   site/test/hands.mjs tries the keys as other countries' keyboards report them.
 

@@ -13,6 +13,11 @@ var was_refused = false
 var has_no_synth = false
 pub live is_unavailable = @was_refused or @has_no_synth
 
+// A mouse or a key wakes the sound as its breath begins, but a finger's first breath is silent.
+var has_touch_screen = Window.matches_media("(any-pointer: coarse)")
+var was_allowed = false
+pub live needs_tap = @has_touch_screen and not @was_allowed
+
 live cue = Cue {
   singer: studio.sounding?.singer,
   stars: judge.stars(school.verdict?.score() else 0),
@@ -23,16 +28,20 @@ live cue = Cue {
 // A browser allows sound only after a press, so every press calls this. A finger's press counts
 // once it's lifted.
 pub fn wake() {
-  if not window.supports("AudioContext") {
-    @was_refused = true
-  } else if @audio is some(context) {
-    if context.state == :running { @was_refused = false } else { resume(context) }
+  if @audio is none and window.supports("AudioContext") { @audio = AudioContext() catch _ { none } }
+  if @audio is some(context) {
+    if context.state == :running { note_playing() } else { resume(context) }
   } else {
-    @audio = AudioContext() catch _ { none }
-    @was_refused = @audio is none
+    @was_refused = true
   }
 }
 
+fn note_playing() {
+  @was_refused = false
+  @was_allowed = true
+}
+
+// This goes on waiting for as long as the browser holds the sound back.
 action resume(context: AudioContext) {
   restart if running
 
@@ -41,7 +50,7 @@ action resume(context: AudioContext) {
     return
   }
 
-  @was_refused = false
+  note_playing()
 }
 
 task play {

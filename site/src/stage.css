@@ -108,8 +108,10 @@ polyline {
   font-weight: 600;
 }
 
-/* This comes at the start of a breath, so it lies over the stage, which it mustn't move. */
-.notice { bottom: 0.25rem; left: 2.4rem; margin: 0; background: var(--paper); }
+/* This can come or go during a breath, so it lies over the stage, which it mustn't move. Only a
+   call's first note is ever this low, so it keeps to the right. */
+.notice { right: 0.6rem; bottom: 0.25rem; margin: 0; background: var(--paper); }
+.notice.ask { color: var(--foreground); font-size: 0.85rem; }
 
 @keyframes burst { from { scale: 3; rotate: -50deg; } }
 

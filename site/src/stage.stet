@@ -1,4 +1,5 @@
 // The stage, where the pointer steers the singer over the landscape.
+import icons { Icon }
 import ./advice
 import ./breath { Breath }
 import ./faces { Face }
@@ -33,6 +34,10 @@ pub view Stage() {
     <Edges/>
     if speaker.is_unavailable {
       <p class="notice badge warning" role="alert">"This browser won't play sound here"</p>
+    } else if speaker.needs_tap {
+      <p class="notice badge ask" role="status">
+        <Icon name={icons.volume_2}/>"Tap once for sound"
+      </p>
     }
     <svg
       id="stage"
