@@ -1,6 +1,6 @@
 import test_tabs { BoundingBox, BrowserTab, css, open_blank_tab, open_tab, wait }
 import ./lessons { Lesson }
-import ./player { is_sounding }
+import ./player { is_sounding, readout }
 
 with test_tabs
 
@@ -65,4 +65,47 @@ test "the request for a tap lies on the mountain, clear of every note of every c
       }
     }
   }
+}
+
+fn is_within(box: BoundingBox, width: Int, height: Int) -> Bool {
+  0.0 <= box.x
+    and box.x + box.width <= F64(width)
+    and 0.0 <= box.y
+    and box.y + box.height <= F64(height)
+}
+
+// The mountain, its tones and the eight buttons are all in the window, and large enough to use.
+fn expect_playable(tab: BrowserTab, width: Int, height: Int) {
+  stage = tab.bounding_box(css("#stage"))
+  expect is_within(stage, width, height) and stage.height >= 240.0
+  tones = tab.bounding_boxes(css(".tone span"))
+  expect tones.size == 15 and tones.all(tone => is_within(tone, width, height))
+  buttons = tab.bounding_boxes(css(".keys button"))
+  expect buttons.size == 8
+  for button in buttons {
+    expect is_within(button, width, height) and not overlap(button, stage)
+    expect button.width >= 32.0 and button.height >= 32.0
+  }
+}
+
+test "a phone on its side can be played with two fingers" {
+  set_time_limit(120s)
+  (width, height) = each((844, 390), (667, 375), (640, 340))
+  tab = open_phone(width, height)
+  tab.set_frame_rate(10)
+  tab.tap(css("[role=tab]", showing: "The summit"))
+  expect_playable(tab, width, height)
+
+  before = tab.bounding_box(css("#stage"))
+  tab.finger_down(css("#stage"), 500.0, 820.0)
+  wait(400ms)
+  expect readout(tab) == "G4 in chest"
+  tab.finger_down("ee", 10.0, 10.0, finger: 2)
+  tab.finger_up(finger: 2)
+  wait(400ms)
+  expect readout(tab) == "G4 in head" and tab.bounding_box(css("#stage")) == before
+
+  tab.finger_up()
+  expect tab.is_visible(css(".report"))
+  expect_playable(tab, width, height)
 }
