@@ -109,7 +109,7 @@ test "no run of random steps makes the page panic" {
 // The pitch comes from where the pointer is on the stage, so a stage that moves steers the voice.
 test "the stage stays put through a breath, whatever the window and whatever came before" {
   set_time_limit(120s)
-  (width, height) = each((390, 844), (768, 950), (900, 500), (1280, 800))
+  (width, height) = each((390, 844), (640, 340), (768, 950), (900, 500), (1280, 800))
   tab = open_tab("/")
   tab.resize(width, height)
   tab.set_frame_rate(10)

@@ -1,6 +1,6 @@
 import test_tabs { BoundingBox, BrowserTab, css, open_blank_tab, open_tab, wait }
 import ./lessons { Lesson }
-import ./player { is_sounding, readout }
+import ./player { is_sounding, readout, sing }
 
 with test_tabs
 
@@ -108,4 +108,38 @@ test "a phone on its side can be played with two fingers" {
   tab.finger_up()
   expect tab.is_visible(css(".report"))
   expect_playable(tab, width, height)
+}
+
+// These are on both sides of each size at which the layout changes, and some way between.
+const widths = [640, 730, 820, 821, 930, 1040, 1041, 1100, 1101, 1280, 2560]
+const heights = [340, 390, 460, 543, 544, 575, 640, 800, 1440]
+
+test "any window from 640 by 340 up shows the mountain and the buttons together" {
+  set_time_limit(120s)
+  has_score = each(false, true)
+  tab = open_tab("/")
+  if has_score { sing(tab, [300, 500, 1000]) }
+  for width in widths {
+    for height in heights {
+      tab.resize(width, height)
+      expect_playable(tab, width, height)
+      expect not tab.overflows_horizontally(css("html"))
+    }
+  }
+}
+
+test "the tabs, Resi and the score are within reach on a phone's side" {
+  set_time_limit(120s)
+  (width, height) = each((844, 390), (640, 340))
+  tab = open_phone(width, height)
+  sing(tab, [300, 500, 1000])
+  for target in [
+    css(".speech"), css(".report"), "Next lesson", "How it works", css("[role=tab]:last-child"),
+  ] {
+    tab.hover(target)
+
+    // Scrolling goes by whole pixels, so it can leave a fraction of one out of sight.
+    box = tab.bounding_box(target)
+    expect is_within(BoundingBox { ..box, x: box.x + 0.5, y: box.y + 0.5 }, width + 1, height + 1)
+  }
 }
