@@ -20,6 +20,10 @@ go to be scored. There are six lessons, and then a valley for singing freely, wi
     stet test --scripts # the page tests and the scripts need Chromium
     stet release        # writes the site to site/dist
 
+In any window that's at least 640 wide and 340 high, such as a phone on its side, the whole mountain
+and all eight buttons show together. The mountain is at least 240 pixels high, and each button at
+least 32 each way. In a low window, Resi and the score scroll by themselves beside it.
+
 Stet's pages are experimental, and this one has only been tried in Chromium. Its sound needs https or
 localhost, and it says so if it can't play any. A browser only allows sound once a finger has been
 lifted, so a touch screen shows "Tap once for sound" on the mountain until then.
@@ -101,6 +105,8 @@ These are only tested.
   played. All but the first are staged by changing the browser's API.
 - The request for a tap, on a touch screen that Chromium emulates: it stays until sound is allowed or
   that notice takes its place, blocks no touch, hides no note of any call, and doesn't move the mountain.
+- That the mountain and the buttons fit together, in 99 windows from 640 by 340 up, with a mouse and
+  with a touch screen, at the browser's usual size of text.
 - All that the page draws, its handling of the pointer, fingers and keys, and the saving of stars.
   site/test/hands.mjs tries the keys as other countries' keyboards report them.
 

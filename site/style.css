@@ -54,3 +54,25 @@ h1 em { color: light-dark(#c93f1d, #ff8a66); }
   h1 { font-size: 1.4rem; }
   .lesson { grid-template: "stage" max(20rem, 56svh) "controls" "aside" / minmax(0, 1fr); }
 }
+
+/* A low window, such as a phone on its side. The page fits it, and the panel scrolls by itself. */
+@media (min-width: 640px) and (height < 34rem) {
+  .page { gap: 4px; height: 100dvh; min-height: 340px; padding: 0 0.5rem 4px; }
+  .page > header { flex-wrap: nowrap; }
+  h1 { padding-right: 0.5rem; font-size: 1.1rem; }
+  [role="tablist"] { order: 0; gap: 0.8rem; width: auto; }
+  [role="tab"] { gap: 0; padding-block: 0.1rem 0.25rem; font-size: 0.85rem; line-height: 1.2; }
+
+  .lesson {
+    grid-template-rows: minmax(240px, 1fr) auto;
+    grid-template-columns: minmax(0, 1fr) clamp(13.5rem, 32vw, 19.5rem);
+    grid-template-areas: "stage aside" "controls aside";
+    gap: 4px 0.6rem;
+  }
+}
+
+/* There's no room for the title beside the tabs, so it's left to screen readers. */
+@media (640px <= width <= 820px) and (height < 34rem) {
+  h1 { position: absolute; clip-path: inset(50%); }
+  [role="tablist"] { flex: 1; }
+}

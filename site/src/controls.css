@@ -40,3 +40,14 @@ button[aria-pressed="true"] kbd { border-color: #c2921a; color: inherit; }
   p, kbd { display: none; }
   button { padding: 0; font-size: 0.9rem; }
 }
+
+@media (min-width: 640px) and (height < 34rem) {
+  .controls { gap: 0.7rem; }
+  .keys { gap: 0.2rem; }
+  p { display: none; }
+  button { height: 40px; min-height: 0; padding: 0; font-size: 0.9rem; }
+}
+
+@media (height < 34rem) and (hover: none) {
+  kbd { display: none; }
+}

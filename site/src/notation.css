@@ -77,7 +77,7 @@ li.hit, li.near { background: var(--voice); color: white; }
 .mark.missed { background: var(--ink); }
 
 /* A phone has no keys, and a syllable already shows its vowel. */
-@media (max-width: 560px) {
+@media (max-width: 560px), (height < 34rem) and (hover: none) {
   .cap, .hint.vowel { display: none; }
   .mark { top: -0.65rem; right: -0.4rem; width: 0.9rem; border-width: 1px; font-size: 0.5rem; }
 }

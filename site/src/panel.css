@@ -48,12 +48,26 @@ h2 { margin: 0; font: 700 1.6rem / 1.2 var(--font-heading); }
 .how b { color: var(--foreground); }
 .how :global(svg) { fill: #ffd23e; color: var(--foreground); }
 
-/* Under the stage, what's needed after each try comes first. */
-@media (max-width: 820px) {
-  /* A panel that shrank as a breath began would pull the page back, and the stage from under the
-     finger. With a whole screen below the stage, that can't happen while any of it shows. */
-  aside { gap: 0.6rem; min-height: 100vh; overflow-y: visible; }
+/* Where there's little room, what's needed after each try comes first. */
+@media (max-width: 820px), (height < 34rem) {
+  aside { gap: 0.6rem; }
   header { order: 1; margin-top: 0.4rem; }
   .speech, .how { order: 2; }
   .speech { min-height: 0; }
+}
+
+@media (max-width: 820px) {
+  /* A panel that shrank as a breath began would pull the page back, and the stage from under the
+     finger. With a whole screen below the stage, that can't happen while any of it shows. */
+  aside { min-height: 100vh; overflow-y: visible; }
+}
+
+/* In a low window it's beside the stage again, and narrower. */
+@media (min-width: 640px) and (height < 34rem) {
+  aside { min-height: 0; overflow-y: auto; }
+  .portrait { width: 3.5rem; }
+  h2 { font-size: 1.25rem; }
+  .speech { font-size: 0.95rem; }
+  .actions { display: flex; flex-wrap: wrap; }
+  .actions button { flex: 1; }
 }

@@ -120,7 +120,7 @@ polyline {
   .crack { animation: none; }
 }
 
-@media (max-width: 560px) {
+@media (max-width: 560px), (640px <= width <= 960px) and (height < 34rem) {
   .tone { left: 1.7rem; }
   .tone span { left: -1.6rem; padding: 0 0.15rem; font-size: 0.6rem; }
   .crack { width: 1.4rem; }

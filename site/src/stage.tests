@@ -116,8 +116,10 @@ const heights = [340, 390, 460, 543, 544, 575, 640, 800, 1440]
 
 test "any window from 640 by 340 up shows the mountain and the buttons together" {
   set_time_limit(120s)
-  has_score = each(false, true)
-  tab = open_tab("/")
+
+  // The look makes text and buttons larger for a finger.
+  (has_touch_screen, has_score) = (each(false, true), each(false, true))
+  tab = if has_touch_screen { open_phone(1280, 800) } else { open_tab("/") }
   if has_score { sing(tab, [300, 500, 1000]) }
   for width in widths {
     for height in heights {
@@ -133,6 +135,7 @@ test "the tabs, Resi and the score are within reach on a phone's side" {
   (width, height) = each((844, 390), (640, 340))
   tab = open_phone(width, height)
   sing(tab, [300, 500, 1000])
+  expect not tab.overflows_horizontally(css("aside"))
   for target in [
     css(".speech"), css(".report"), "Next lesson", "How it works", css("[role=tab]:last-child"),
   ] {
