@@ -204,3 +204,21 @@ test "the band goes home when the player goes back to a lesson" {
   tab.click(css("[role=tab]", showing: "Echo valley"))
   expect not tab.is_checked("Oom-pah band")
 }
+
+fn chosen_keys(tab: BrowserTab) -> Text {
+  tab.texts(css("[aria-pressed=true] span:not(:empty)")).join(" ")
+}
+
+test "the valley's swing cracks after a lesson that belts, and later choices stay" {
+  tab = open_tab("/")
+  tab.click(css("[role=tab]", showing: "Belt and hush"))
+  tab.click(css("[role=tab]", showing: "Echo valley"))
+  sing(tab, [500, 1000, 500])
+  expect tab.count(css(".crack")) == 2 and chosen_keys(tab) == "oh easy"
+
+  tab.click("belt")
+  for _ in 0..2 {
+    sing(tab, [500, 1000])
+    expect chosen_keys(tab) == "oh belt"
+  }
+}
