@@ -1,5 +1,5 @@
 import test_tabs { BrowserTab, css, open_tab, role, wait }
-import ./player { heights, is_sounding, point, readout, sing, trace }
+import ./player { call_pitches, heights, is_sounding, point, readout, sing, trace }
 
 with test_tabs
 
@@ -221,4 +221,46 @@ test "the valley's swing cracks after a lesson that belts, and later choices sta
     sing(tab, [500, 1000])
     expect chosen_keys(tab) == "oh belt"
   }
+}
+
+type Arrival = by_its_tab | by_an_arrow | by_the_end_key | by_the_last_star | during_a_breath
+
+// Tries the summit's calls on a plain oh, until one of them earns a star.
+fn earn_the_last_star(tab: BrowserTab) {
+  tab.click(css("[role=tab]", showing: "The summit"))
+  while not tab.is_visible("To the valley") {
+    tab.click("New call")
+    tab.press("s")
+    sing(tab, call_pitches(tab))
+  }
+}
+
+test "however the player comes to the valley, and on whatever keys, it starts on an easy oh" {
+  set_time_limit(120s)
+  arrival = each(Arrival.all)
+  tab = open_tab("/")
+  tab.set_frame_rate(10)
+  if arrival == :by_the_last_star { earn_the_last_star(tab) }
+  if arrival == :during_a_breath { trace(tab, [300]) }
+  tab.press("g")
+  tab.press("1")
+  expect chosen_keys(tab) == "ee soft"
+
+  first_tab = css("[role=tab]", showing: "First crack")
+  match arrival {
+    :by_its_tab => tab.click(css("[role=tab]", showing: "Echo valley"))
+    :by_an_arrow | :during_a_breath => tab.press_in(first_tab, "left")
+    :by_the_end_key => tab.press_in(first_tab, "end")
+    :by_the_last_star => tab.click("To the valley")
+  }
+
+  wait(1s)
+  expect tab.texts(css("h2")) == ["Echo valley"] and chosen_keys(tab) == "oh easy"
+}
+
+test "pressing the valley's tab from within it isn't arriving" {
+  tab = in_valley()
+  tab.click("belt")
+  tab.click(css("[role=tab]", showing: "Echo valley"))
+  expect chosen_keys(tab) == "oh belt"
 }
