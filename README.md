@@ -142,6 +142,8 @@ report gives the reason if the score was lowered.
 - Half of a score is for notes, and half for where the reply breaks, as above.
 - Rhythm, vowels and effort aren't judged, so any way of placing a crack is fair. After each scored
   try, the vowel and the effort go back to the call's first.
+- Arriving in the valley, by any way, sets an easy oh. After that, the player's choices stay from
+  breath to breath.
 - A playback is sped up to 280 ms a syllable on average, but never over four times, and is never
   slowed down. It counts the notes, or the stretches between cracks if there are more of those.
 - A key counts as the letter or digit that's printed on it, with or without Shift.

@@ -6,6 +6,7 @@ import ./judge { Verdict }
 import ./lessons { Lesson }
 import ./progress { Progress }
 import ./studio
+import ./voice { Pose }
 
 // The valley is for singing freely, with no call and no score.
 pub type Place = lesson(Lesson) | valley
@@ -40,7 +41,7 @@ task finish_reply {
   score = @verdict?.score() else return
   answered = @lesson else return
   @saved.change(it => it.record(answered, score))
-  shape_mouth_for_call()
+  shape_mouth()
 }
 
 pub fn go_to(chosen: Place) {
@@ -65,16 +66,21 @@ pub fn choose_another_call() {
 }
 
 fn present_call() {
-  shape_mouth_for_call()
+  shape_mouth()
   listen()
 }
 
-// Each try starts afresh, and not on the vowel that the last one ended with.
-fn shape_mouth_for_call() {
-  if @call is some(call) {
-    studio.choose_vowel(call.syllables[0].pose.vowel)
-    studio.choose_effort(call.syllables[0].pose.effort)
+// Each try starts afresh, and not on the vowel that the last one ended with. The valley has no
+// call, and its tips are for an easy oh.
+fn shape_mouth() {
+  pose = if @call is some(call) {
+    call.syllables[0].pose
+  } else {
+    Pose { pitch: 0, vowel: :oh, effort: :easy }
   }
+
+  studio.choose_vowel(pose.vowel)
+  studio.choose_effort(pose.effort)
 }
 
 pub fn listen() {
