@@ -74,12 +74,14 @@ These are proved, for every input. Each says where its proof stops.
 - The best alignment is found, and ties are settled, as "How a reply is aligned" says below. The
   marks for notes and for cracks, and the score, follow from it by the figures that are given there.
 - **No reply earns a star with fewer than half of the call's notes on the right tone.** So however
-  the notes were paired, a star means that half of the call's tones were heard in the reply.
+  the notes were paired, a star means that the tones of at least half of the call's notes were heard
+  in the reply.
 - **A reply that's just the call scores 100,** even with each note a fifth of a step out. No other
   tune scores 100, and nor do any other cracks.
 - From the voice through to the score: a breath scores 100 if it jumps to each of the call's notes,
-  vowels and efforts at once, and stays still there for a fifth of a second. That's for a call with no
-  note twice running in one register, which every lesson's calls are tested to be. What a breath scores if it glides, or changes its keys early or late, is only tested.
+  vowels and efforts at once, and stays still there for a fifth of a second. That's for a call with
+  no note twice running in one register, which every lesson's calls are tested to be. What a breath
+  scores if it glides, or changes its keys early or late, is only tested.
 - Three stars take every crack and no stray one, in a call of up to eight cracks.
 - A reply with no notes earns no star. If the call has a break, nor does one with no breaks, or a
   breath that's held steady.
@@ -91,6 +93,7 @@ such proof, and nothing is proved of how it passes the player's presses to these
 These are only tested.
 
 - Where the stars come, and the teacher's advice.
+- That the page shows and saves the score that was judged, and gives the line about half of the notes.
 - That every crack lands if a lesson's call is traced exactly, whichever of its notes are hurried.
 - For every call that the lessons can make: it has a break, the teacher's own singing of it scores
   100, and it can get three stars with the keys a little early or late. In the last three lessons,
@@ -104,7 +107,8 @@ These are only tested.
   no Web Audio, and if the browser refuses or the synthesizer doesn't load, and the game can still be
   played. All but the first are staged by changing the browser's API.
 - The request for a tap, on a touch screen that Chromium emulates: it stays until sound is allowed or
-  that notice takes its place, blocks no touch, hides no note of any call, and doesn't move the mountain.
+  that notice takes its place, blocks no touch, hides no note of any call, and doesn't move the
+  mountain.
 - That the mountain and the buttons fit together, in 99 windows from 640 by 340 up, with a mouse and
   with a touch screen, at the browser's usual size of text.
 - All that the page draws, its handling of the pointer, fingers and keys, and the saving of stars.

@@ -156,7 +156,7 @@ pub fn judge(call: Phrase, reply: Phrase) -> Verdict {
     has_half_of_the_tones(call.notes, reply.notes, result.note_pairs)
   }
 
-  // So however they were paired, no star goes to someone who never sang most of the tune's tones.
+  // So however they were paired, whoever gets a star has sung at least half of the tune's tones.
   claim if stars(result.score()) > 0 {
     2 * call.notes.count(wanted => reply.notes.any(sung => is_same_tone(wanted, sung)))
       >= call.notes.size

@@ -116,4 +116,6 @@ pub spec fn has_the_registers(call: [Note], reply: [Note]) -> Bool {
 }
 
 // Every note is exactly on a tone, as a Call's are.
-pub spec fn is_on_the_scale(notes: [Note]) -> Bool { every note in notes { note.pitch % 100 == 0 } }
+pub spec fn is_on_the_scale(notes: [Note]) -> Bool {
+  every note in notes { note.pitch % 100 == 0 }
+}

@@ -28,7 +28,10 @@ live cue = Cue {
 // A browser allows sound only after a press, so every press calls this. A finger's press counts
 // once it's lifted.
 pub fn wake() {
-  if @audio is none and window.supports("AudioContext") { @audio = AudioContext() catch _ { none } }
+  if @audio is none and window.supports("AudioContext") {
+    @audio = AudioContext() catch _ { none }
+  }
+
   if @audio is some(context) {
     if context.state == :running { note_playing() } else { resume(context) }
   } else {

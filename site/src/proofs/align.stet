@@ -212,9 +212,13 @@ proof fn best_of_three(
   } by {
     pairing_is_best(call, reply, at, sung_at, rest, both, other)
 
-    // Whichever of the three it's no better than, it's no better than the best of them.
+    // It left out the call's item, and is no better than `down`.
     beating_is_an_order(other, down, best)
+
+    // Or it left out the reply's.
     beating_is_an_order(other, along, best)
+
+    // Or it paired the two.
     beating_is_an_order(other, both else best, best)
   }
 }

@@ -111,8 +111,5 @@ proof fn paired_tones_were_sung(call: [Note], reply: [Note], pairs: [Pair]) {
   if pairs.last() is some(last) {
     (earlier, before) = (pairs[..pairs.size - 1], call[..last.call])
     paired_tones_were_sung(before, reply, earlier)
-    prove earlier.count(pair => is_same_tone_at(call, reply, pair))
-      == earlier.count(pair => is_same_tone_at(before, reply, pair))
-    prove call == before + [call[last.call]] + call[last.call + 1..]
   }
 }
