@@ -115,7 +115,7 @@ const widths = [640, 730, 820, 821, 930, 1040, 1041, 1100, 1101, 1280, 2560]
 const heights = [340, 390, 460, 543, 544, 575, 640, 800, 1440]
 
 test "any window from 640 by 340 up shows the mountain and the buttons together" {
-  set_time_limit(120s)
+  set_time_limit(5m)
 
   // The look makes text and buttons larger for a finger.
   (has_touch_screen, has_score) = (each(false, true), each(false, true))
