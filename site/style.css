@@ -61,7 +61,7 @@ h1 em { color: light-dark(#c93f1d, #ff8a66); }
   .page > header { flex-wrap: nowrap; }
   h1 { padding-right: 0.5rem; font-size: 1.1rem; }
   [role="tablist"] { order: 0; gap: 0.8rem; width: auto; }
-  [role="tab"] { gap: 0; padding-block: 0.1rem 0.25rem; font-size: 0.85rem; line-height: 1.2; }
+  [role="tab"] { gap: 0; min-height: 0; padding-block: 0.1rem 0.25rem; font-size: 0.85rem; line-height: 1.2; }
 
   .lesson {
     grid-template-rows: minmax(240px, 1fr) auto;
