@@ -5,7 +5,8 @@ and place its cracks so that they make a yodel. The break is drawn as a cliff. G
 flips at the cliff's top, and coming down, at its foot.
 
 Resi, the teacher, sings a short call. Press on its first note, trace the rest in one breath, and let
-go to be scored. There are six lessons, and then a valley for singing freely, with an echo and a band.
+go to be scored. There are six lessons, then a village fair where whole songs are sung in time with a
+band, and then a valley for singing freely, with an echo.
 
 | To | Use |
 |-|-|
@@ -137,6 +138,33 @@ same tone, in tune or not, in either register, and extra notes make no differenc
 score that's shown and saved is at most 59. The halves still show their own percentages, and the
 report gives the reason if the score was lowered.
 
+## The village fair
+
+There are three waltzes of four lines each. A line is a call of three three-beat bars, with five to
+eight notes and at least one crack. Cowbells is all on an easy oh. No line of Edelweiss or Chamois
+cracks rightly on just one vowel and effort. The paces are Stroll, Walk and Dance, at 900, 600 and
+450 ms a beat.
+
+After an opening bar, each line goes: Resi's three bars, a bar's rest in which the mountain counts
+"3, 2, 1", the player's three bars, and a bar's rest. The band, the marker and the judging agree
+within 50 ms, even after the page stalls.
+
+- **A turn** is the player's three bars and both rests. It opens on the line's first vowel and effort.
+  Its first breath that holds a note is the reply, which ends with the turn at the latest. A press
+  after the reply or outside a turn stays silent, however long it's held. L, N and M do nothing.
+- **Time.** A sung note starts when the first hold that made it a note began. Each of the line's
+  notes gets marks from the sung note on its tone that starts nearest its beat, however they were
+  paired: 100 within a fifth of a beat, falling evenly to 0 at half a beat. Time is their average. A
+  note on the right tone that lost marks says "early" or "late", going by the note paired with it.
+- **A line** scores what its reply would in a lesson, times (100 + Time) / 200, or 0 with no reply. A
+  song scores the average of its lines. Every step rounds down.
+- **At the end** Resi advises on the worst line, the earliest if tied: on timing if Time is below both
+  Notes and Cracks, and otherwise as in a lesson. A best is saved for each song at each pace.
+- "Stop", picking another song, pace or tab, or leaving the window abandons the song and saves
+  nothing. With no song running, singing is free and unscored.
+
+In a lesson and at the fair, a cliff's label never overlaps a note.
+
 ## Where the brief was silent
 
 - A reply is one breath, of up to 30 seconds. A breath starts in chest voice unless it's above the
@@ -144,8 +172,8 @@ report gives the reason if the score was lowered.
 - A tone is a note once it's been held for a fifth of a second. The pointer leans toward the tones of
   C major, and glides between them.
 - Half of a score is for notes, and half for where the reply breaks, as above.
-- Rhythm, vowels and effort aren't judged, so any way of placing a crack is fair. After each scored
-  try, the vowel and the effort go back to the call's first.
+- Vowels and effort aren't judged, so any way of placing a crack is fair, and nor is rhythm in a
+  lesson. After each scored try there, the vowel and the effort go back to the call's first.
 - Arriving in the valley, by any way, sets an easy oh. After that, the player's choices stay from
   breath to breath.
 - A playback is sped up to 280 ms a syllable on average, but never over four times, and is never
