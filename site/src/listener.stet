@@ -44,6 +44,15 @@ pub spec fn notes_in(frames: [Frame]) -> [Sound] {
   }
 }
 
+// When each note started. That's not when it became a note, but when the hold that made it one began.
+pub spec fn starts_in(frames: [Frame]) -> [Int] {
+  last = frames.size - 1
+  if last < 0 { return [] }
+  earlier = starts_in(frames[..last])
+  if notes_in(frames).size == notes_in(frames[..last]).size { return earlier }
+  earlier + [frames[last].end - ms_held(frames)]
+}
+
 // Each flip is a break: the register that it goes into, and how many notes had been heard by then.
 pub spec fn breaks_in(frames: [Frame]) -> [(Register, Int)] {
   last = frames.size - 1

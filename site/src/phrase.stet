@@ -2,7 +2,7 @@
 must not panic
 
 import ./breath { Breath, Frame, Millis, flips_in }
-import ./listener { Sound, breaks_in, is_in_tune, ms_held, notes_in, tone_of }
+import ./listener { Sound, breaks_in, is_in_tune, ms_held, notes_in, starts_in, tone_of }
 import ./scale { Pitch, Tone, nearest_tone }
 import ./voice { Register }
 
@@ -44,7 +44,7 @@ pub spec fn breaks_between(notes: [Note]) -> [Break] {
 
 // Time spent near one tone, in one register. `drift` sums each frame's distance from the tone times
 // its length.
-data Stay { tone: Tone, register: Register, ms: Int = 0, drift: Int = 0 }
+data Stay { tone: Tone, register: Register, start: Millis, ms: Int = 0, drift: Int = 0 }
 
 fn stays_in(breath: Breath) -> List<Stay> {
   claim sums_up(result, breath.frames) and keeps_time(result, breath.frames)
@@ -58,7 +58,7 @@ fn stays_in(breath: Breath) -> List<Stay> {
     (pitch, register) = (frame.singer.pose.pitch, frame.singer.register)
     tone = nearest_tone(pitch)
     is_same = stays.last() is some(last) and last.tone == tone and last.register == register
-    if not is_same { stays.push(Stay { tone, register }) }
+    if not is_same { stays.push(Stay { tone, register, start: frame.start }) }
 
     edit stay = stays[stays.size - 1]
     stay.ms += frame.end - frame.start
@@ -68,6 +68,9 @@ fn stays_in(breath: Breath) -> List<Stay> {
 
   stays
 }
+
+// A phrase, and how far into the breath each of its notes started.
+pub data Hearing { phrase: Phrase, starts: List<Millis> }
 
 pub fn hear(breath: Breath) -> Phrase {
   // Every flip is heard as one break that goes the same way, in turn, and nothing else is.
@@ -86,6 +89,14 @@ pub fn hear(breath: Breath) -> Phrase {
   }
 
   claim result.notes.size * 200 <= breath.ms()
+
+  hear_in_time(breath).phrase
+}
+
+pub fn hear_in_time(breath: Breath) -> Hearing {
+  // A note starts when the first hold that made it a note began.
+  claim result.starts.size == result.phrase.notes.size
+  claim result.starts.map(start => Int(start)) == starts_in(breath.frames)
 
   stays = stays_in(breath)
   var held = List<Stay>()
@@ -113,7 +124,7 @@ pub fn hear(breath: Breath) -> Phrase {
     }
   }
 
-  Phrase { notes: held.map(note_of), breaks }
+  Hearing { phrase: Phrase { notes: held.map(note_of), breaks }, starts: held.map(it => it.start) }
 }
 
 fn note_of(stay: Stay) -> Note {

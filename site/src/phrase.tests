@@ -60,3 +60,18 @@ test "so is every flip that a vowel or an effort makes" (moves: List<(Move, Paus
   expect hear(sung).breaks.map(heard => heard.into)
     == sung.flips().map(flip => flip.singer.register)
 }
+
+fn starts(holds: [(Pitch, Millis)]) -> List<Millis> { hear_in_time(breath_of(holds)).starts }
+
+test "a note starts with its hold, and not with the glide before it or once it's long enough" {
+  expect starts([(300, 500), (400, 60), (480, 30), (500, 400)]) == [0, 560]
+}
+
+test "a note that slips keeps its start, unless it hadn't been held for long enough by then" {
+  expect starts([(1000, 400), (900, 100), (1000, 700)]) == [0]
+  expect starts([(1000, 110), (900, 100), (1000, 990)]) == [210]
+}
+
+test "a tone that's sung again after a break starts again" {
+  expect starts([(700, 300), (900, 20), (700, 300)]) == [0, 320]
+}

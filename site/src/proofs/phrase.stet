@@ -19,6 +19,14 @@ spec fn notes_of(stays: [Stay]) -> [Sound] {
   if stay.ms < shortest_note_ms or earlier.last() == now { earlier } else { earlier + [now] }
 }
 
+spec fn starts_of(stays: [Stay]) -> [Int] {
+  last = stays.size - 1
+  if last < 0 { return [] }
+  earlier = starts_of(stays[..last])
+  if notes_of(stays).size == notes_of(stays[..last]).size { return earlier }
+  earlier + [Int(stays[last].start)]
+}
+
 spec fn breaks_of(stays: [Stay]) -> [(Register, Int)] {
   last = stays.size - 1
   if last < 1 { return [] }
@@ -31,12 +39,14 @@ spec fn sums_up(stays: [Stay], frames: [Frame]) -> Bool {
   (stays.size == 0) == (frames.size == 0)
     and turns_in(stays) == flips_in(frames).map(flip => flip.singer.register)
     and notes_of(stays) == notes_in(frames)
+    and starts_of(stays) == starts_in(frames)
     and breaks_of(stays) == breaks_in(frames)
     and if stays.last() is some(stay) and frames.last() is some(frame) {
       stays[0].register == frames[0].singer.register
         and stay.tone == tone_of(frame)
         and stay.register == frame.singer.register
         and stay.ms == ms_held(frames)
+        and stay.start + stay.ms == frame.end
     }
 }
 
@@ -49,7 +59,13 @@ spec fn is_near_tone(stay: Stay) -> Bool {
 
 proof fn drift_stays_near(pitch: Pitch, ms: Millis) {
   spec tone = nearest_tone(pitch)
-  claim is_near_tone(Stay { tone, register: :chest, ms, drift: ms * (pitch - tone.pitch()) })
+  claim is_near_tone(Stay {
+    tone,
+    register: :chest,
+    start: 0,
+    ms,
+    drift: ms * (pitch - tone.pitch()),
+  })
 }
 
 spec fn has_no_drift(stays: [Stay]) -> Bool {
@@ -70,6 +86,7 @@ spec fn has_heard(stays: [Stay], held: [Stay], breaks: [Break]) -> Bool {
     and breaks.map(heard => (heard.into, Int(heard.notes_before))) == breaks_of(stays)
     and (every heard in breaks { heard.notes_before <= held.size })
     and held.size == notes.size
+    and held.map(note => Int(note.start)) == starts_of(stays)
     and (every i in 0..held.size {
       held[i].tone == notes[i].tone and held[i].register == notes[i].register
     })
