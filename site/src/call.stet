@@ -7,7 +7,7 @@ import ./voice { Effort, Pose, Singer, Vowel }
 
 const note_ms = 480
 const last_note_ms = 900
-const glide_ms = 100
+pub const glide_ms = 100
 const tick_ms = 10
 
 // The teacher's voice obeys the same rule as the player's. So nobody writes down where a call
@@ -96,7 +96,7 @@ pub fn Call.sung(self) -> Breath {
 }
 
 // Moves evenly to a pose and a place. The vowel and the effort change halfway there.
-fn travel(edit sung: Breath, to: Pose, across: Across, ms: Int) {
+pub fn travel(edit sung: Breath, to: Pose, across: Across, ms: Int) {
   start = sung.latest()
   from = start.singer.pose
   ticks = ms / tick_ms

@@ -1,4 +1,5 @@
 import ./breath { Across, Breath, Millis }
+import ./call { Call }
 import ./scale { Pitch, Tone }
 import ./phrase { Note, Phrase }
 import ./voice { Effort, Pose, Register, Vowel }
@@ -54,4 +55,23 @@ pub fn written(text: Str) -> Phrase {
   }
 
   phrase
+}
+
+// A person's two hands are never quite together, so this changes the keys before each leap or
+// after it. The leap itself takes its time, too.
+pub fn sung_by_hand(call: Call, are_keys_early: Bool) -> Breath {
+  var sung = Breath(call.syllables[0].pose, 0)
+  for syllable in call.syllables {
+    (from, to) = (sung.latest().singer.pose, syllable.pose)
+    for tenth in 0..=10 {
+      pitch = from.pitch + (to.pitch - from.pitch) * tenth / 10
+      sung.steer(Pose { ..if are_keys_early { to } else { from }, pitch }, 0)
+      sung.hold(30)
+    }
+
+    sung.steer(to, 0)
+    sung.hold(400)
+  }
+
+  sung
 }

@@ -1,5 +1,6 @@
 import ./answer { judge_answer }
 import ./breath { Breath }
+import ./helpers { sung_by_hand }
 import ./judge { stars }
 
 fn calls_of(lesson: Lesson) -> List<Call> {
@@ -51,25 +52,6 @@ test "the first three lessons need no keys" {
 test "the later lessons can't be mastered by the tune alone" {
   lesson = each(Lesson.all[3..])
   for call in calls_of(lesson) { expect stars(score(call, on_plain_oh(call).sung())) < 3 }
-}
-
-// A person's two hands are never quite together, so this changes the keys before each leap or
-// after it. The leap itself takes its time, too.
-fn sung_by_hand(call: Call, are_keys_early: Bool) -> Breath {
-  var sung = Breath(call.syllables[0].pose, 0)
-  for syllable in call.syllables {
-    (from, to) = (sung.latest().singer.pose, syllable.pose)
-    for tenth in 0..=10 {
-      pitch = from.pitch + (to.pitch - from.pitch) * tenth / 10
-      sung.steer(Pose { ..if are_keys_early { to } else { from }, pitch }, 0)
-      sung.hold(30)
-    }
-
-    sung.steer(to, 0)
-    sung.hold(400)
-  }
-
-  sung
 }
 
 test "every call can get three stars with the keys a little early or a little late" {
