@@ -1,7 +1,10 @@
 import ./breath { Across, Breath, Millis }
 import ./call { Call }
+import ./pace { Pace }
 import ./scale { Pitch, Tone }
 import ./phrase { Note, Phrase }
+import ./songs { Song }
+import ./timing { Grade, grade }
 import ./voice { Effort, Pose, Register, Vowel }
 
 // A breath on "oh" that holds each pitch for the time beside it.
@@ -74,4 +77,15 @@ pub fn sung_by_hand(call: Call, are_keys_early: Bool) -> Breath {
   }
 
   sung
+}
+
+// Grades a reply to the first song's first line, which jumps to each pitch at the time beside it.
+// Times are from the line's first beat.
+pub fn graded(jumps: [(Pitch, Int)], pace: Pace = :walk) -> Grade {
+  holds: List<(Pitch, Millis)> = List.filled_by(jumps.size, i => {
+    end = jumps.get(i + 1)?.1 else (9 * pace.beat_ms)
+    (jumps[i].0, end - jumps[i].1)
+  })
+
+  grade(Song.cowbells.line(0), pace, breath_of(holds), jumps[0].1)
 }
