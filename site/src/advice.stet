@@ -53,7 +53,7 @@ fn first_marked(call: Call, verdict: Verdict, mark: Mark) -> Size? {
   none
 }
 
-fn name(call: Call, index: Size) -> Text {
+pub fn name(call: Call, index: Size) -> Text {
   "“{call.word(index)}” on {nearest_tone(call.syllables[index].pose.pitch).label}"
 }
 
