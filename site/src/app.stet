@@ -36,6 +36,7 @@ view Page() {
           <span>{place.title()}</span>
           match place {
             :lesson(lesson) => <Stars score={school.progress.best(lesson)}/>
+            :fair => <small>"songs"</small>
             :valley => <small>"free play"</small>
           }
         }

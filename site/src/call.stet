@@ -66,6 +66,8 @@ pub fn Call.span(self, index: Size) -> Span {
   Span { from: 80 + slot * index + slot / 8, to: 80 + slot * (index + 1) - slot / 8 }
 }
 
+pub fn Call.spans(self) -> List<Span> { List.filled_by(@syllables.size, index => @span(index)) }
+
 pub fn Call.word(self, index: Size) -> Text {
   syllable = @syllables[index]
   consonant = if index == 0 { "y" } else if syllable.register == :head { "h" } else { "l" }

@@ -31,9 +31,11 @@ pub fn Line.beats_before(self, index: Size) -> Int { @beats[..index].sum() }
 pub fn across_at(ms: Int, pace: Pace) -> Int { first_beat_across + beat_width * ms / pace.beat_ms }
 
 // A note begins where its beat falls, so a longer one is wider.
-pub fn Line.span(self, index: Size) -> Span {
-  from = first_beat_across + beat_width * @beats_before(index)
-  Span { from, to: from + beat_width * @beats[index] - gap_width }
+pub fn Line.spans(self) -> List<Span> {
+  List.filled_by(@beats.size, index => {
+    from = first_beat_across + beat_width * @beats_before(index)
+    Span { from, to: from + beat_width * @beats[index] - gap_width }
+  })
 }
 
 // The line as the teacher sings it. She glides at the end of a note, to land on the next one's beat.

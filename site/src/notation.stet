@@ -1,57 +1,62 @@
 // The call, laid out on the stage for the player to trace.
 import icons { Icon }
 import ./advice { Mark }
-import ./call { Call }
+import ./call { Call, Span }
 import ./judge { Verdict }
 import ./keyboard { effort_key, vowel_key }
 import ./layout { percent_across, percent_down }
 import ./scale { nearest_tone }
 
+// A call, and where each of its syllables goes.
+pub data Sheet { call: Call, spans: List<Span> }
+
 // What has been answered `so_far` is lit, and once the reply `is_over` everything gets a mark.
-pub view Notation(call: Call, so_far: Verdict?, is_over: Bool) {
+pub view Notation(sheet: Sheet, so_far: Verdict?, is_over: Bool) {
+  call = sheet.call
+
   <svg
     class="route"
     viewBox="0 0 {layout.width} {layout.height}"
     preserveAspectRatio="none"
     aria-hidden="true"
   >
-    <polyline points={route(call)}/>
+    <polyline points={route(sheet)}/>
   </svg>
   <ol aria-label="The call">
     for index in 0..call.syllables.size {
       if call.breaks_before(index) {
         has_landed = so_far is some(verdict) and advice.has_landed(call, verdict, index)
         <BreakSign
-          call={call}
+          sheet={sheet}
           index={index}
           mark={if has_landed { :hit } else { :missed }}
           is_over={is_over}
         />
       }
       mark = so_far.map(verdict => advice.note_mark(call, verdict, index)) else :missed
-      <Syllable call={call} index={index} mark={mark} is_over={is_over}/>
+      <Syllable call={call} index={index} span={sheet.spans[index]} mark={mark} is_over={is_over}/>
     }
   </ol>
 }
 
-fn route(call: Call) -> Text {
+fn route(sheet: Sheet) -> Text {
   var points = List<Text>()
-  for index, syllable in call.syllables {
+  for index, syllable in sheet.call.syllables {
     y = layout.y_of(syllable.pose.pitch)
-    points.push("{call.span(index).from},{y} {call.span(index).to},{y}")
+    points.push("{sheet.spans[index].from},{y} {sheet.spans[index].to},{y}")
   }
 
   points.join(" ")
 }
 
-view Syllable(call: Call, index: Size, mark: Mark, is_over: Bool) {
+view Syllable(call: Call, index: Size, span: Span, mark: Mark, is_over: Bool) {
   live pose = call.syllables[index].pose
   live register = call.syllables[index].register
 
   <li
     class="note {@register.name} {mark.name}"
-    style.left="{percent_across(call.span(index).from)}%"
-    style.width="{percent_across(call.span(index).to - call.span(index).from)}%"
+    style.left="{percent_across(span.from)}%"
+    style.width="{percent_across(span.to - span.from)}%"
     style.top="{percent_down(@pose.pitch)}%"
   >
     <b>{call.word(index)}</b>
@@ -83,13 +88,13 @@ view Hint(kind: Literal, cap: Str, name: Str) {
 }
 
 // This stands halfway along the leap that leads to a syllable.
-view BreakSign(call: Call, index: Size, mark: Mark, is_over: Bool) {
-  (from, to) = (call.syllables[index - 1], call.syllables[index])
+view BreakSign(sheet: Sheet, index: Size, mark: Mark, is_over: Bool) {
+  (from, to) = (sheet.call.syllables[index - 1], sheet.call.syllables[index])
 
   <li
     class="sign {to.register.name} {mark.name}"
     aria-label="crack into {to.register.name}"
-    style.left="{percent_across((call.span(index - 1).to + call.span(index).from) / 2)}%"
+    style.left="{percent_across((sheet.spans[index - 1].to + sheet.spans[index].from) / 2)}%"
     style.top="{percent_down((from.pose.pitch + to.pose.pitch) / 2)}%"
   >
     <Icon name={icons.zap}/>

@@ -1,8 +1,10 @@
 // The teacher's corner, beside the stage.
 import icons { Icon }
 import ./advice
+import ./bandstand { Bandstand }
 import ./call { Call }
 import ./faces { Face }
+import ./fair
 import ./judge
 import ./report { Report }
 import ./school
@@ -13,6 +15,8 @@ live speech: Text = if school.call is some(call) and school.verdict is some(verd
   advice.advise(call, verdict)
 } else if school.was_too_short {
   "Keep holding! The voice only sounds while you press, and each note needs a moment."
+} else if school.place == :fair {
+  fair.song.teaching()
 } else {
   school.lesson?.teaching()
     else "No calls and no scores here. Press, sing what you like, and let go to hear the mountains answer."
@@ -26,6 +30,8 @@ pub view Panel() {
         <p>
           if school.lesson is some(lesson) {
             "Lesson {Int(lesson) + 1}, with Resi"
+          } else if school.place == :fair {
+            "With Resi and the band"
           } else {
             "After class"
           }
@@ -34,7 +40,13 @@ pub view Panel() {
       </hgroup>
     </header>
     <p class="speech" role="status">{@speech}</p>
-    if school.call is some(call) { <InLesson call={call}/> } else { <InValley/> }
+    if school.call is some(call) {
+      <InLesson call={call}/>
+    } else if school.place == :fair {
+      <Bandstand/>
+    } else {
+      <InValley/>
+    }
   </aside>
 }
 
@@ -63,7 +75,7 @@ view InLesson(call: Call) {
       <Encore/>
       if judge.stars(verdict.score()) > 0 {
         <button class="primary" on.click={school.go_on()}>
-          if school.lesson?.next() is none { "To the valley" } else { "Next lesson" }
+          if school.lesson?.next() is none { "To the fair" } else { "Next lesson" }
           <Icon name={icons.arrow_right}/>
         </button>
       }

@@ -1,5 +1,5 @@
 // What a player does, for the page tests to share.
-import test_tabs { BrowserTab, css, wait }
+import test_tabs { BrowserTab, css, open_tab, wait }
 
 // Points at a height of the stage, given as a pitch.
 pub fn point(tab: BrowserTab, pitch: Int, across: Int = 500) {
@@ -39,3 +39,18 @@ pub fn call_pitches(tab: BrowserTab) -> List<Int> {
   tab.texts(css(".note"))
     .map(note => 100 * (names.find_where(name => note.contains(name)) else panic("no tone")))
 }
+
+pub fn chosen_keys(tab: BrowserTab) -> Text {
+  tab.texts(css(".keys [aria-pressed=true] span:not(:empty)")).join(" ")
+}
+
+// A song's times don't depend on the frames, so a few will do.
+pub fn open_fair() -> BrowserTab {
+  tab = open_tab("/")
+  tab.set_frame_rate(4)
+  tab.click(css("[role=tab]", showing: "Village fair"))
+  tab
+}
+
+// Picks a song or a pace.
+pub fn pick(tab: BrowserTab, title: Str) { tab.click(css(".choices button", showing: title)) }

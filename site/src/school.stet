@@ -8,13 +8,18 @@ import ./progress { Progress }
 import ./studio
 import ./voice { Pose }
 
-// The valley is for singing freely, with no call and no score.
-pub type Place = lesson(Lesson) | valley
+// The fair is for whole songs, and the valley for singing freely, with no call and no score.
+pub type Place = lesson(Lesson) | fair | valley
 
-pub const places: List<Place> = Lesson.all.map(lesson => Place.lesson(lesson)) + [Place.valley]
+pub const places: List<Place> =
+  Lesson.all.map(lesson => Place.lesson(lesson)) + [Place.fair, Place.valley]
 
 pub fn Place.title(self) -> Str {
-  if self is :lesson(lesson) { lesson.title } else { "Echo valley" }
+  match self {
+    :lesson(lesson) => lesson.title
+    :fair => "Village fair"
+    :valley => "Echo valley"
+  }
 }
 
 pub var place = Place.lesson(:crack)
@@ -55,7 +60,7 @@ pub fn go_to(chosen: Place) {
 pub fn set_band(is_playing: Bool) { @has_band = is_playing }
 
 pub fn go_on() {
-  go_to(if @lesson?.next() is some(next) { :lesson(next) } else { :valley })
+  go_to(if @lesson?.next() is some(next) { :lesson(next) } else { :fair })
 }
 
 // Skipping ahead by less than the whole count never lands on the same call.
@@ -79,8 +84,7 @@ fn shape_mouth() {
     Pose { pitch: 0, vowel: :oh, effort: :easy }
   }
 
-  studio.choose_vowel(pose.vowel)
-  studio.choose_effort(pose.effort)
+  studio.shape_mouth(pose)
 }
 
 pub fn listen() {

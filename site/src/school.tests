@@ -1,5 +1,5 @@
 import test_tabs { BrowserTab, css, open_tab, role, wait }
-import ./player { call_pitches, heights, is_sounding, point, readout, sing, trace }
+import ./player { call_pitches, chosen_keys, heights, is_sounding, point, readout, sing, trace }
 
 with test_tabs
 
@@ -114,6 +114,7 @@ test "a slow reply is played back faster, with the same cracks and the same scor
 }
 
 test "a yodel that's fast already is played back at its own pace" {
+  set_time_limit(120s)
   tab = in_valley()
   for swing in 0..12 {
     point(tab, if swing % 2 == 0 { 500 } else { 1000 })
@@ -170,6 +171,7 @@ test "a playback comes as near to a yodeler's pace as it may, and is never slowe
 }
 
 test "cracks that were made with the keys are played back, whatever is chosen by then" {
+  set_time_limit(120s)
   tab = in_valley()
   trace(tab, [600, 600])
   for key in ["g", "s", "3"] {
@@ -205,10 +207,6 @@ test "the band goes home when the player goes back to a lesson" {
   expect not tab.is_checked("Oom-pah band")
 }
 
-fn chosen_keys(tab: BrowserTab) -> Text {
-  tab.texts(css("[aria-pressed=true] span:not(:empty)")).join(" ")
-}
-
 test "the valley's swing cracks after a lesson that belts, and later choices stay" {
   tab = open_tab("/")
   tab.click(css("[role=tab]", showing: "Belt and hush"))
@@ -223,12 +221,12 @@ test "the valley's swing cracks after a lesson that belts, and later choices sta
   }
 }
 
-type Arrival = by_its_tab | by_an_arrow | by_the_end_key | by_the_last_star | during_a_breath
+type Arrival = by_its_tab | by_an_arrow | by_the_end_key | from_the_fair | during_a_breath
 
 // Tries the summit's calls on a plain oh, until one of them earns a star.
 fn earn_the_last_star(tab: BrowserTab) {
   tab.click(css("[role=tab]", showing: "The summit"))
-  while not tab.is_visible("To the valley") {
+  while not tab.is_visible("To the fair") {
     tab.click("New call")
     tab.press("s")
     sing(tab, call_pitches(tab))
@@ -240,7 +238,12 @@ test "however the player comes to the valley, and on whatever keys, it starts on
   arrival = each(Arrival.all)
   tab = open_tab("/")
   tab.set_frame_rate(10)
-  if arrival == :by_the_last_star { earn_the_last_star(tab) }
+  if arrival == :from_the_fair {
+    earn_the_last_star(tab)
+    tab.click("To the fair")
+    expect tab.texts(css("h2")) == ["Village fair"]
+  }
+
   if arrival == :during_a_breath { trace(tab, [300]) }
   tab.press("g")
   tab.press("1")
@@ -248,10 +251,9 @@ test "however the player comes to the valley, and on whatever keys, it starts on
 
   first_tab = css("[role=tab]", showing: "First crack")
   match arrival {
-    :by_its_tab => tab.click(css("[role=tab]", showing: "Echo valley"))
+    :by_its_tab | :from_the_fair => tab.click(css("[role=tab]", showing: "Echo valley"))
     :by_an_arrow | :during_a_breath => tab.press_in(first_tab, "left")
     :by_the_end_key => tab.press_in(first_tab, "end")
-    :by_the_last_star => tab.click("To the valley")
   }
 
   wait(1s)

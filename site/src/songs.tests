@@ -54,7 +54,6 @@ test "the teacher sings a line's notes and cracks in just its three bars, from l
 }
 
 test "a note is drawn from its beat, and a longer one is wider" {
-  line = Song.cowbells.line(0)
-  expect List.filled_by(5, index => (line.span(index).from, line.span(index).to))
+  expect Song.cowbells.line(0).spans().map(span => (span.from, span.to))
     == [(80, 264), (280, 364), (380, 564), (580, 664), (680, 964)]
 }

@@ -3,9 +3,10 @@ import icons { Icon }
 import ./advice
 import ./breath { Breath }
 import ./faces { Face }
+import ./fair
 import ./keyboard
 import ./layout { percent_across, percent_down }
-import ./notation { Notation }
+import ./notation { Notation, Sheet }
 import ./scale { Tone, nearest_tone }
 import ./scenery { Landscape }
 import ./school
@@ -15,6 +16,12 @@ import ./trail { Wind }
 import ./voice { Register }
 
 live wind: Wind = if school.place == :valley { :blowing } else { :still }
+
+live sheet: Sheet? = if fair.line is some(line) {
+  Sheet { call: line.call, spans: line.spans() }
+} else {
+  school.call.map(call => Sheet { call, spans: call.spans() })
+}
 
 fn follow(event: PointerEvent) {
   if studio.is_held_by_another(event.id) { return }
@@ -60,8 +67,8 @@ pub view Stage() {
     >
       if studio.on_stage is some(breath) { <Ribbon breath={breath}/> }
     </svg>
-    if school.call is some(call) {
-      <Notation call={call} so_far={school.so_far} is_over={school.verdict is not none}/>
+    if @sheet is some(sheet) {
+      <Notation sheet={sheet} so_far={school.so_far} is_over={school.verdict is not none}/>
     }
     if studio.on_stage is some(breath) { <Cracks breath={breath}/> }
     <Performer/>

@@ -63,6 +63,12 @@ pub fn choose_effort(effort: Effort) {
   steer()
 }
 
+// Takes the vowel and the effort of a pose, and leaves the pitch to the pointer.
+pub fn shape_mouth(like: Pose) {
+  @pose = Pose { ..like, pitch: @pose.pitch }
+  steer()
+}
+
 pub fn is_held_by_another(pointer: Int) -> Bool { @holder is some(:pointer(id)) and id != pointer }
 
 pub fn start_singing(by: Holder) {
