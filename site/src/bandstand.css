@@ -12,3 +12,5 @@
 }
 
 .choices [aria-pressed="true"] { border-color: var(--primary); box-shadow: inset 0 0 0 1px var(--primary); }
+
+.start { flex: none; height: 2.6rem; }

@@ -1,10 +1,12 @@
 // The fair's part of the panel, where a song is picked and started.
+import icons { Icon }
 import ./fair
 import ./judge { Percent }
 import ./pace { Pace }
 import ./report { Stars }
 import ./school
 import ./songs { Song }
+import ./studio
 
 pub view Bandstand() {
   <div class="choices" role="group" aria-label="Song">
@@ -27,6 +29,17 @@ pub view Bandstand() {
       />
     }
   </div>
+  <button
+    class="start"
+    class.primary={not studio.is_in_song}
+    on.click={if studio.is_in_song { studio.clear() } else { fair.start() }}
+  >
+    if studio.is_in_song {
+      <Icon name={icons.square}/>"Stop"
+    } else {
+      <Icon name={icons.play}/>"Start"
+    }
+  </button>
 }
 
 view Choice(title: Str, best: Percent, is_picked: Bool, on.pick) {

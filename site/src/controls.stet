@@ -35,14 +35,20 @@ pub view Controls() {
   </div>
 }
 
-// A browser sends no click for a second finger, so this also answers to the press itself.
+// A browser sends no click for a second finger, so this also answers to the press itself. In a song
+// only the press counts, or a button that was let go late would undo the opening of a turn.
 view Key(name: Str, cap: Str, is_on: Bool, on.choose, children: view()) {
+  fn choose(event: PointerEvent) {
+    studio.catch_up(event.time_stamp)
+    on.choose()
+  }
+
   <button
     aria-label={name}
     aria-pressed={is_on}
     aria-keyshortcuts={cap}
-    on.pointerdown={on.choose()}
-    on.click={on.choose()}
+    on.pointerdown={choose(event)}
+    on.click={if event.click_count == 0 or not studio.is_in_song { choose(event) }}
   >
     children()
     <span>{name}</span>

@@ -1,9 +1,12 @@
 // The village fair: the song and the pace that are picked, and how the song went.
+import browser
 import ./line { Line }
-import ./pace { Pace }
+import ./pace { LineIndex, Pace }
+import ./performance { grade_reply }
 import ./school
 import ./songs { Song }
 import ./studio
+import ./timing { Grade }
 
 pub var song = Song.cowbells
 pub var pace = Pace.walk
@@ -11,13 +14,25 @@ pub var pace = Pace.walk
 live is_here = school.place == :fair
 
 // The line that's on the stage.
-pub live line: Line? = if @is_here { @song.line(0) } else { none }
+pub live index: LineIndex = studio.staged_song?.line_index() else 0
+pub live line: Line? = if @is_here { @song.line(@index) } else { none }
+
+// As in a lesson, a reply is graded as it goes, and marked once it's over.
+live reply = studio.staged_song?.reply()
+
+pub live so_far: Grade? = if @reply is none {
+  none
+} else {
+  grade_reply(@song, @pace, @index, @reply)
+}
+
+pub live marked: Grade? = if studio.is_singing { none } else { @so_far }
 
 task present_song {
   run while @is_here
   restart on @song
 
-  studio.shape_mouth(@song.line(0).call.syllables[0].pose)
+  studio.shape_mouth(@song.line(0).first_pose())
 }
 
 pub fn choose_song(chosen: Song) {
@@ -28,4 +43,9 @@ pub fn choose_song(chosen: Song) {
 pub fn choose_pace(chosen: Pace) {
   if chosen != @pace { studio.clear() }
   @pace = chosen
+}
+
+pub fn start() {
+  studio.start_song(@song, @pace, window.performance.now())
+  Window.focus("stage")
 }

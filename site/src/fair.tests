@@ -1,5 +1,5 @@
 import test_tabs { BrowserTab, css, open_tab, wait }
-import ./player { chosen_keys, is_sounding, open_fair, pick, sing }
+import ./player { Soloist, chosen_keys, is_sounding, open_fair, pick, readout, sing, start_song }
 
 with test_tabs
 
@@ -16,6 +16,7 @@ fn stars_on_choices(tab: BrowserTab) -> List<Int> {
 }
 
 test "the fair comes after the summit, and shows the first line with its longer notes wider" {
+  set_time_limit(120s)
   tab = open_fair()
   expect tab.texts(css("[role=tab] > span:first-child"))[5..]
     == ["The summit", "Village fair", "Echo valley"]
@@ -28,6 +29,7 @@ test "the fair comes after the summit, and shows the first line with its longer 
 }
 
 test "with no song running, singing is free and unscored" {
+  set_time_limit(120s)
   tab = open_fair()
   sing(tab, [300, 500, 1000, 500, 300])
   expect tab.count(css(".crack")) == 2 and tab.count(css(".hit, .mark, .report, .earned")) == 0
@@ -37,6 +39,7 @@ test "with no song running, singing is free and unscored" {
 }
 
 test "picking a song shows its first line, on its first vowel and effort" {
+  set_time_limit(120s)
   tab = open_fair()
   pick(tab, "Chamois")
   pick(tab, "Dance")
@@ -45,6 +48,7 @@ test "picking a song shows its first line, on its first vowel and effort" {
 }
 
 test "each song shows its stars at the picked pace, and each pace the picked song's" {
+  set_time_limit(120s)
   tab = open_fair()
   saved = `{"bests":{"cowbells walk":68,"cowbells dance":80,"chamois dance":95}}`
   tab.store(:local, "progress", saved)
@@ -52,4 +56,130 @@ test "each song shows its stars at the picked pace, and each pace the picked son
   pick(tab, "Dance")
   pick(tab, "Chamois")
   expect stars_on_choices(tab) == [2, 0, 3, 0, 0, 3]
+}
+
+fn speech(tab: BrowserTab) -> Text { tab.texts(css(".speech")).join("") }
+
+fn is_resi_singing(tab: BrowserTab) -> Bool { is_sounding(tab) and tab.count(css(".teacher")) == 1 }
+
+fn marker_is_at_note(tab: BrowserTab, index: Size) -> Bool {
+  marker = tab.bounding_box(css(".marker"))
+  (marker.x + marker.width / 2.0 - tab.bounding_boxes(css(".note"))[index].x).abs() < 1.0
+}
+
+test "Resi sings a line, the mountain counts, and the marker crosses the notes for both singers" {
+  set_time_limit(120s)
+  tab = open_fair()
+  var player = start_song(tab)
+  expect tab.is_focused(css("#stage"))
+  player.jump(1799, 0)
+  expect not is_sounding(tab)
+
+  var heard = List<Text>()
+  for index, ms in [1800, 3000, 3600, 4800, 5400] {
+    player.jump(ms, 0)
+    expect is_resi_singing(tab) and marker_is_at_note(tab, index)
+    heard.push(readout(tab))
+  }
+
+  expect heard == ["C4 in chest", "E4 in chest", "C5 in head", "E4 in chest", "C4 in chest"]
+  counts = [7199, 7200, 7799, 7800, 8399, 8400, 8999].map(ms => {
+    player.jump(ms, 0)
+    expect is_sounding(tab) == (ms < 7200)
+    tab.texts(css(".count")).join("")
+  })
+
+  expect counts == ["", "3", "3", "2", "2", "1", "1"]
+  for index, ms in [9000, 10_200, 10_800, 12_000, 12_600] {
+    player.jump(ms, 0)
+    expect marker_is_at_note(tab, index) and tab.count(css(".count")) == 0
+  }
+}
+
+test "a reply is marked on the mountain when it ends, and says which notes were early or late" {
+  set_time_limit(120s)
+  (late_ms, score, word) =
+    each((0, 100, ""), (-120, 100, ""), (120, 100, ""), (210, 75, "late"), (-210, 75, "early"))
+  tab = open_fair()
+  var player = start_song(tab)
+  player.trace_line(0, late_ms: late_ms)
+  expect tab.count(css(".note.hit")) == 4 and tab.count(css(".mark, .slip")) == 0
+  player.let_go(14_400)
+  expect speech(tab) == "Line one: that scores {score}." and tab.count(css(".mark.hit")) == 7
+  expect tab.texts(css(".slip")).join("") == word.repeat(5)
+}
+
+test "a press before the turn is silent however long it's held, and Resi sings on" {
+  set_time_limit(120s)
+  tab = open_fair()
+  var player = start_song(tab)
+  player.press(5000)
+  for key in ["l", "n", "m", "space"] { tab.press(key) }
+  expect is_resi_singing(tab) and readout(tab) == "E4 in chest"
+  for (ms, pitch) in [(9000, 300), (10_200, 500), (10_800, 1000), (12_000, 500), (12_600, 300)] {
+    player.jump(ms, pitch)
+    expect not is_sounding(tab)
+  }
+
+  player.let_go(14_400)
+  expect tab.count(css(".hit, .mark")) == 0
+}
+
+test "a tap doesn't use up the turn, and nothing after the reply sounds or changes it" {
+  set_time_limit(120s)
+  tab = open_fair()
+  var player = start_song(tab)
+  player.press(8000)
+  expect is_sounding(tab)
+  player.let_go(8100)
+  player.sing_line(0)
+  player.press(15_000)
+  for key in ["l", "n", "m", "space"] { tab.press(key) }
+  expect not is_sounding(tab)
+  player.let_go(15_500)
+  expect speech(tab) == "Line one: that scores 100."
+}
+
+test "a line can be sung with the keyboard alone, and its time goes by each key" {
+  set_time_limit(120s)
+  tab = open_fair()
+  var player = start_song(tab)
+  player.wait_until(9210)
+  tab.key_down("space")
+  for (ms, keys) in [
+    (10_200, "up up"), (10_800, "shift+up"), (12_000, "shift+down"), (12_600, "down down"),
+  ] {
+    player.wait_until(ms)
+    for key in keys.words() { tab.press(key) }
+  }
+
+  player.wait_until(12_800)
+  tab.key_up("space")
+  expect speech(tab) == "Line one: that scores 95." and tab.texts(css(".slip")) == ["late"]
+}
+
+test "a button that was pressed while Resi sang doesn't change how the turn opens" {
+  set_time_limit(120s)
+  tab = open_fair()
+  var player = start_song(tab)
+  player.wait_until(7000)
+  tab.point_at("ee", 10.0, 10.0)
+  tab.pointer_down()
+  player.let_go(7600)
+  expect chosen_keys(tab) == "oh easy"
+  tab.press_in("ah", "enter")
+  tab.click("belt")
+  expect chosen_keys(tab) == "ah belt"
+}
+
+test "a stall during Resi's line loses no time" {
+  set_time_limit(120s)
+  tab = open_fair()
+  var player = start_song(tab)
+  player.wait_until(17_000)
+  tab.set_frame_rate(1)
+  player.wait_until(20_000)
+  tab.set_frame_rate(4)
+  player.sing_line(1)
+  expect speech(tab) == "Line two: that scores 100."
 }

@@ -50,6 +50,7 @@ pub fn set_stage_pointed_at(is_so: Bool) { @is_stage_pointed_at = is_so }
 pub fn set_stage_focused(is_so: Bool) { @is_stage_focused = is_so }
 
 pub fn press(event: KeyEvent) {
+  studio.catch_up(event.time_stamp)
   if event.key == " " and (@is_stage_pointed_at or @is_stage_focused or studio.is_singing) {
     event.prevent_default()
     if not event.repeat { studio.start_singing(:space_bar) }
@@ -77,18 +78,21 @@ fn as_marked(event: KeyEvent) -> KeyEvent {
 pub fn release(event: KeyEvent) {
   if event.key == " " and studio.is_singing {
     event.prevent_default()
+    studio.catch_up(event.time_stamp)
     studio.let_go(:space_bar)
   }
 }
 
 // A slip of the finger mustn't throw away a breath, so only the voice's keys work during one.
+// The same goes for a song.
 fn run(chosen: Action) {
+  is_free = not studio.is_singing and not studio.is_in_song
   match chosen {
     :vowel(vowel) => studio.choose_vowel(vowel)
     :effort(effort) => studio.choose_effort(effort)
-    :listen if not studio.is_singing => school.listen()
-    :new_call if not studio.is_singing => school.choose_another_call()
-    :play_back if not studio.is_singing => studio.play_back()
+    :listen if is_free => school.listen()
+    :new_call if is_free => school.choose_another_call()
+    :play_back if is_free => studio.play_back()
     else => return
   }
 }
@@ -96,6 +100,7 @@ fn run(chosen: Action) {
 // The arrows stand in for the pointer. With Shift they leap a sixth, as yodelers like to.
 pub fn press_on_stage(event: KeyEvent) {
   if event.ctrl or event.meta or event.alt { return }
+  studio.catch_up(event.time_stamp)
   rise = if event.shift { 5 * scale.step } else { scale.step }
   match event.key {
     "ArrowUp" => nudge(rise, 0)

@@ -24,6 +24,8 @@ pub fn Line.new(notes: [(Pose, Beats)]) -> Line {
   Line { call: Call(notes.map(note => note.0)), beats: notes.map(note => note.1) }
 }
 
+pub fn Line.first_pose(self) -> Pose { @call.syllables[0].pose }
+
 // How many of the line's beats go by before this note is due.
 pub fn Line.beats_before(self, index: Size) -> Int { @beats[..index].sum() }
 
@@ -38,15 +40,18 @@ pub fn Line.spans(self) -> List<Span> {
   })
 }
 
-// The line as the teacher sings it. She glides at the end of a note, to land on the next one's beat.
+// The line as the teacher sings it. She glides at the end of a note, to land on the next one's
+// beat.
 pub fn Line.sung(self, pace: Pace) -> Breath {
-  var sung = Breath(@call.syllables[0].pose, first_beat_across)
+  var sung = Breath(@first_pose(), first_beat_across)
   for index, syllable in @call.syllables {
     end = @beats_before(index + 1) * pace.beat_ms
     next = @call.syllables.get(index + 1)
     held_until = if next is none { end } else { end - call.glide_ms }
     travel(edit sung, syllable.pose, across_at(held_until, pace), held_until - sung.ms())
-    if next is some(to) { travel(edit sung, to.pose, across_at(end, pace), call.glide_ms) }
+    if next is some(to) {
+      travel(edit sung, to.pose, across_at(end, pace), call.glide_ms)
+    }
   }
 
   sung

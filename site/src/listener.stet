@@ -44,7 +44,8 @@ pub spec fn notes_in(frames: [Frame]) -> [Sound] {
   }
 }
 
-// When each note started. That's not when it became a note, but when the hold that made it one began.
+// When each note started. That's not when it became a note, but when the hold that made it one
+// began.
 pub spec fn starts_in(frames: [Frame]) -> [Int] {
   last = frames.size - 1
   if last < 0 { return [] }

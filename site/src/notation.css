@@ -76,6 +76,17 @@ li.hit, li.near { background: var(--voice); color: white; }
 .mark.near { background: #a36a00; }
 .mark.missed { background: var(--ink); }
 
+.slip {
+  position: absolute;
+  bottom: calc(100% + 0.2rem);
+  left: -2px;
+  padding: 0.1rem 0.3rem;
+  border-radius: 0.35rem;
+  background: var(--ink);
+  color: white;
+  font: 600 clamp(0.6rem, 1.8cqw, 0.78rem) / 1.1 var(--font-sans);
+}
+
 /* A phone has no keys, and a syllable already shows its vowel. */
 @media (max-width: 560px), (height < 34rem) and (hover: none) {
   .cap, .hint.vowel { display: none; }

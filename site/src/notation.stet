@@ -6,12 +6,14 @@ import ./judge { Verdict }
 import ./keyboard { effort_key, vowel_key }
 import ./layout { percent_across, percent_down }
 import ./scale { nearest_tone }
+import ./timing { Slip }
 
 // A call, and where each of its syllables goes.
 pub data Sheet { call: Call, spans: List<Span> }
 
-// What has been answered `so_far` is lit, and once the reply `is_over` everything gets a mark.
-pub view Notation(sheet: Sheet, so_far: Verdict?, is_over: Bool) {
+// What has been answered `so_far` is lit, and once the reply `is_over` everything gets a mark. In a
+// song, `slips` says which notes were early or late.
+pub view Notation(sheet: Sheet, so_far: Verdict?, is_over: Bool, slips: [Slip?]) {
   call = sheet.call
 
   <svg
@@ -34,7 +36,14 @@ pub view Notation(sheet: Sheet, so_far: Verdict?, is_over: Bool) {
         />
       }
       mark = so_far.map(verdict => advice.note_mark(call, verdict, index)) else :missed
-      <Syllable call={call} index={index} span={sheet.spans[index]} mark={mark} is_over={is_over}/>
+      <Syllable
+        call={call}
+        index={index}
+        span={sheet.spans[index]}
+        mark={mark}
+        slip={slips.get(index) else none}
+        is_over={is_over}
+      />
     }
   </ol>
 }
@@ -49,7 +58,7 @@ fn route(sheet: Sheet) -> Text {
   points.join(" ")
 }
 
-view Syllable(call: Call, index: Size, span: Span, mark: Mark, is_over: Bool) {
+view Syllable(call: Call, index: Size, span: Span, mark: Mark, slip: Slip?, is_over: Bool) {
   live pose = call.syllables[index].pose
   live register = call.syllables[index].register
 
@@ -70,6 +79,7 @@ view Syllable(call: Call, index: Size, span: Span, mark: Mark, is_over: Bool) {
       }
     </span>
     if is_over { <Badge mark={mark}/> }
+    if slip is some(side) { <span class="slip">{side.name}</span> }
   </li>
 }
 

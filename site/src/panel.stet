@@ -7,14 +7,25 @@ import ./faces { Face }
 import ./fair
 import ./judge
 import ./report { Report }
+import ./scorecard { line_name }
 import ./school
 import ./studio
 import ./voice { Pose, Singer }
+
+live prompt: Text = if fair.marked is some(grade) {
+  "that scores {grade.score()}."
+} else if studio.recital?.turn() is none {
+  "listen, and watch the marker."
+} else {
+  "your turn! Come in after the count, and sing it in one breath."
+}
 
 live speech: Text = if school.call is some(call) and school.verdict is some(verdict) {
   advice.advise(call, verdict)
 } else if school.was_too_short {
   "Keep holding! The voice only sounds while you press, and each note needs a moment."
+} else if studio.is_in_song {
+  "{line_name(fair.index)}: {@prompt}"
 } else if school.place == :fair {
   fair.song.teaching()
 } else {

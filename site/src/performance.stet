@@ -1,7 +1,7 @@
 // One go at a song: how far it has got, whose turn it is, and what was sung in each turn.
 import ./breath { Across, Breath }
-import ./line { Line }
-import ./pace { LineIndex, Pace, beats_in_bar, beats_in_line, lines_in_song }
+import ./line
+import ./pace { LineIndex, Pace, beats_in_line, lines_in_song }
 import ./phrase { hear }
 import ./songs { Song }
 import ./timing { Grade }
@@ -124,7 +124,8 @@ pub fn Performance.advance(edit self, to_ms: Int) {
   }
 }
 
-pub fn Performance.line(self) -> read Line { @song.line(@line_index()) }
+// What the player is singing for this line, or else their reply to it.
+pub fn Performance.reply(self) -> Reply? { @singing else @replies[@line_index()] }
 
 // How far the teacher is into her line, while she sings it.
 pub fn Performance.call_ms(self) -> Int? {

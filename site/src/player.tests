@@ -1,5 +1,8 @@
 // What a player does, for the page tests to share.
 import test_tabs { BrowserTab, css, open_tab, wait }
+import ./keyboard { effort_key, vowel_key }
+import ./pace { LineIndex, Pace }
+import ./songs { Song }
 
 // Points at a height of the stage, given as a pitch.
 pub fn point(tab: BrowserTab, pitch: Int, across: Int = 500) {
@@ -54,3 +57,57 @@ pub fn open_fair() -> BrowserTab {
 
 // Picks a song or a pace.
 pub fn pick(tab: BrowserTab, title: Str) { tab.click(css(".choices button", showing: title)) }
+
+// A player who has started a song, and knows the time since the band's first beat.
+pub data Soloist { tab: BrowserTab, song: Song, pace: Pace, ms: Int = -250 }
+
+pub fn start_song(tab: BrowserTab, song: Song = :cowbells, pace: Pace = :walk) -> Soloist {
+  pick(tab, song.title)
+  pick(tab, pace.title)
+  tab.click("Start")
+  Soloist { tab, song, pace }
+}
+
+pub fn Soloist.wait_until(edit self, ms: Int) {
+  expect ms >= @ms
+  wait(Duration.from_ms(ms - @ms))
+  @ms = ms
+}
+
+// Jumps to a pitch at this time. The move also brings the page up to date, between two frames.
+pub fn Soloist.jump(edit self, ms: Int, pitch: Int) {
+  @wait_until(ms)
+  point(@tab, pitch, across: 100 + ms.floor_mod(797))
+}
+
+pub fn Soloist.press(edit self, ms: Int, pitch: Int = 300) {
+  @jump(ms, pitch)
+  @tab.pointer_down()
+}
+
+pub fn Soloist.let_go(edit self, ms: Int) {
+  @wait_until(ms)
+  @tab.pointer_up()
+}
+
+// Presses for a line's first note, takes each of them this late, and keeps the button down.
+pub fn Soloist.trace_line(edit self, index: LineIndex, late_ms: Int = 0) {
+  line = @song.line(index)
+  var beat = 15 + 24 * index
+  for at, syllable in line.call.syllables {
+    @jump(beat * @pace.beat_ms + late_ms, syllable.pose.pitch)
+    if at == 0 {
+      @tab.pointer_down()
+    } else {
+      if line.call.new_vowel(at) is some(vowel) { @tab.press(vowel_key(vowel)) }
+      if line.call.new_effort(at) is some(effort) { @tab.press(effort_key(effort)) }
+    }
+
+    beat += line.beats[at]
+  }
+}
+
+pub fn Soloist.sing_line(edit self, index: LineIndex, late_ms: Int = 0) {
+  @trace_line(index, late_ms: late_ms)
+  @let_go((24 + 24 * index) * @pace.beat_ms)
+}

@@ -27,7 +27,7 @@
   touch-action: none;
 }
 
-.tone, .edge, .crack, .singer, .readout, .notice { position: absolute; }
+.tone, .edge, .crack, .singer, .readout, .notice, .marker, .count { position: absolute; }
 
 .tone { left: 2.2rem; right: 0; border-top: 1px solid #26324018; }
 .tone.lit { border-color: #26324066; }
@@ -95,6 +95,30 @@ polyline {
 .crack.stray { background: var(--ink); }
 
 .singer { z-index: 2; width: clamp(3.2rem, 13cqh, 4.8rem); translate: -50% -50%; }
+
+.marker {
+  inset-block: 0;
+  width: 3px;
+  translate: -50%;
+  background: var(--ink);
+  box-shadow: 0 0 0 1px white;
+  opacity: 0.7;
+}
+
+/* No line starts this high, so the count hides no note. */
+.count {
+  top: 0.5rem;
+  left: 2.8rem;
+  display: grid;
+  place-items: center;
+  width: 1.4em;
+  height: 1.4em;
+  margin: 0;
+  border-radius: 50%;
+  background: var(--ink);
+  color: white;
+  font: 700 clamp(1.8rem, 11cqh, 4rem) / 1 var(--font-sans);
+}
 
 .readout {
   top: 0.6rem;

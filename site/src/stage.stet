@@ -23,7 +23,11 @@ live sheet: Sheet? = if fair.line is some(line) {
   school.call.map(call => Sheet { call, spans: call.spans() })
 }
 
+live so_far = fair.so_far?.verdict else school.so_far
+live verdict = fair.marked?.verdict else school.verdict
+
 fn follow(event: PointerEvent) {
+  studio.catch_up(event.time_stamp)
   if studio.is_held_by_another(event.id) { return }
   studio.move_to(layout.pitch_at(event.y / event.height), layout.across_at(event.x / event.width))
 }
@@ -32,6 +36,11 @@ fn press(event: PointerEvent) {
   if event.button != 0 { return }
   follow(event)
   studio.start_singing(:pointer(event.id))
+}
+
+fn release(event: PointerEvent) {
+  studio.catch_up(event.time_stamp)
+  studio.let_go(:pointer(event.id))
 }
 
 pub view Stage() {
@@ -56,8 +65,8 @@ pub view Stage() {
       tabindex="0"
       on.pointerdown={press(event)}
       on.pointermove={follow(event)}
-      on.pointerup={studio.let_go(:pointer(event.id))}
-      on.pointercancel={studio.let_go(:pointer(event.id))}
+      on.pointerup={release(event)}
+      on.pointercancel={release(event)}
       on.pointerenter={keyboard.set_stage_pointed_at(true)}
       on.pointerleave={keyboard.set_stage_pointed_at(false)}
       on.focus={keyboard.set_stage_focused(true)}
@@ -68,7 +77,18 @@ pub view Stage() {
       if studio.on_stage is some(breath) { <Ribbon breath={breath}/> }
     </svg>
     if @sheet is some(sheet) {
-      <Notation sheet={sheet} so_far={school.so_far} is_over={school.verdict is not none}/>
+      <Notation
+        sheet={sheet}
+        so_far={@so_far}
+        is_over={@verdict is not none}
+        slips={fair.marked?.slips else []}
+      />
+    }
+    if studio.recital?.marker() is some(across) {
+      <div class="marker" style.left="{percent_across(across)}%"></div>
+    }
+    if studio.recital?.count() is some(count) {
+      <p class="count" role="timer">{count}</p>
     }
     if studio.on_stage is some(breath) { <Cracks breath={breath}/> }
     <Performer/>
@@ -140,7 +160,7 @@ view Cracks(breath: Breath) {
   for i, flip in breath.flips() key i {
     <div
       class="crack"
-      class.stray={school.verdict is some(verdict) and advice.is_stray(verdict, i)}
+      class.stray={@verdict is some(verdict) and advice.is_stray(verdict, i)}
       style.left="{percent_across(@wind.carry(flip.across, flip.start, breath))}%"
       style.top="{percent_down(flip.singer.pose.pitch)}%"
     ></div>

@@ -1,7 +1,10 @@
 // Who is singing, and what. Only one voice sounds at a time.
 import ./breath { Across, Breath, Frame, Millis }
+import ./pace { Pace }
+import ./performance { Performance, lead_in_ms }
 import ./phrase { hear }
 import ./scale { Pitch }
+import ./songs { Song }
 import ./voice { Effort, Pose, Singer, Vowel }
 
 // How long each note lasts when a practiced yodeler sings it.
@@ -20,18 +23,39 @@ fn Playback.ms(self) -> Millis { (F64(@elapsed_ms) * @speed).to_int_clamped(0, @
 pub var pose = Pose { pitch: 300 }
 pub var across: Across = 75
 
-// The breath that the player is singing, or else their last one.
+// The breath that the player is singing, or else their last one. A song keeps its own.
 pub var sung: Breath? = none
 var holder: Holder? = none
 
 var playback: Playback? = none
 
+// The song that's running, or has run to its end, and when its first beat came on the page's clock.
+pub var recital: Performance? = none
+pub var first_beat = 0.0
+
+pub live is_in_song = @recital?.is_over() == false
+
+// A song that's over stays on the stage until the player sings again.
+pub live staged_song: Performance? = if @sung is none { @recital } else { none }
+
+live round = @recital.map(it => (it.song, it.pace, it.line_index()))
+live teachers_line = @round.map(((song, pace, index)) => song.line(index).sung(pace))
+
 pub live is_singing = @holder is not none
-pub live performer: Performer? = if @is_singing { :player } else { @playback?.by }
+
+pub live performer: Performer? = if @is_singing {
+  :player
+} else if @recital?.call_ms() is not none {
+  :teacher
+} else {
+  @playback?.by
+}
 
 // The breath to draw, as far as it has got.
 pub live on_stage: Breath? = if @playback is some(playback) {
   playback.breath.until(playback.ms())
+} else if @staged_song is some(song) {
+  if song.call_ms() is some(ms) { @teachers_line?.until(ms) } else { song.reply()?.breath }
 } else {
   @sung
 }
@@ -45,6 +69,7 @@ pub live singer_across = @sounding?.across else @across
 
 fn steer() {
   if @is_singing and edit @sung is some(sung) { sung.steer(@pose, @across) }
+  if edit @recital is some(song) { song.steer(@pose, @across) }
 }
 
 pub fn move_to(pitch: Pitch, to: Across) {
@@ -73,6 +98,11 @@ pub fn is_held_by_another(pointer: Int) -> Bool { @holder is some(:pointer(id)) 
 
 pub fn start_singing(by: Holder) {
   if @is_singing { return }
+  if @is_in_song and edit @recital is some(song) {
+    if song.press(@pose, @across) { @holder = by }
+    return
+  }
+
   @sung = Breath(@pose, @across)
   @holder = by
   @playback = none
@@ -97,14 +127,43 @@ pub fn play_back() {
   play(breath, :player, speed: (F64(breath.ms()) / F64(brisk_ms)).clamp(1.0, 4.0))
 }
 
+// A song goes on, since nothing interrupts the band or the teacher.
 pub fn hush() {
   @holder = none
   @playback = none
+  if edit @recital is some(song) { song.release() }
 }
 
 pub fn clear() {
   hush()
   @sung = none
+  @recital = none
+}
+
+pub fn start_song(song: Song, pace: Pace, now: F64) {
+  clear()
+  @recital = Performance(song, pace)
+  @first_beat = now + F64(lead_in_ms)
+}
+
+// Brings a song up to this time on the page's clock. It loses no time in a stall, since the band
+// doesn't. Each frame calls this, and so does each press or move, with the time that it was made.
+pub fn catch_up(now: F64) {
+  if not @is_in_song { return }
+  edit song = @recital else return
+  turn_before = song.turn()
+  song.advance((now - @first_beat).round().to_int_clamped(-lead_in_ms, song.pace.song_ms()))
+  if song.turn() == turn_before { return }
+
+  opening = song.turn().map(index => song.song.line(index).first_pose())
+  @holder = none
+  if opening is some(first) { shape_mouth(first) }
+}
+
+task follow_the_band {
+  run while @is_in_song
+
+  loop { catch_up(await Window.next_frame()) }
 }
 
 fn advance(ms: Int) {
@@ -123,7 +182,7 @@ fn ms_between(earlier: F64, later: F64) -> Int {
 }
 
 task keep_time {
-  run while @performer is not none
+  run while @performer is not none and not @is_in_song
 
   var last_frame = await Window.next_frame()
   loop {
@@ -134,10 +193,10 @@ task keep_time {
 }
 
 // A key or a button that's let go in another window is never reported, and a hidden tab would be
-// stuck on one note.
+// stuck on one note. A song is abandoned.
 task stop_on_leaving {
   loop {
     await Window.wait_for(["blur", "visibilitychange"])
-    hush()
+    if @is_in_song { clear() } else { hush() }
   }
 }

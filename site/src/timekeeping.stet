@@ -15,8 +15,8 @@ pub spec data Attempt { line: Line, beat_ms: Int, heard: Hearing, start: Int }
 
 // Halfway between two tones counts as the higher.
 pub spec fn Attempt.is_on_tone(self, wanted: Int, sung: Int) -> Bool {
-  (some(syllable), some(note)) = (@line.call.syllables.get(wanted), @heard.phrase.notes.get(sung))
-    else return false
+  (some(syllable), some(note)) =
+    (@line.call.syllables.get(wanted), @heard.phrase.notes.get(sung)) else return false
   (syllable.pose.pitch + 50) / 100 == (note.pitch + 50) / 100
 }
 
@@ -32,13 +32,16 @@ pub spec fn Attempt.earns(self, wanted: Int, marks: Int) -> Bool {
   count = @heard.phrase.notes.size
   (marks == 0 and every sung in 0..count { not @is_on_tone(wanted, sung) })
     or any nearest in 0..count {
-      @is_nearest(wanted, nearest) and marks == marks_when_off(@ms_late(wanted, nearest).abs(), @beat_ms)
+      @is_nearest(wanted, nearest)
+        and marks == marks_when_off(@ms_late(wanted, nearest).abs(), @beat_ms)
     }
 }
 
 pub spec fn Attempt.is_nearest(self, wanted: Int, sung: Int) -> Bool {
   @is_on_tone(wanted, sung) and every other in 0..@heard.phrase.notes.size {
-    if @is_on_tone(wanted, other) { @ms_late(wanted, sung).abs() <= @ms_late(wanted, other).abs() }
+    if @is_on_tone(wanted, other) {
+      @ms_late(wanted, sung).abs() <= @ms_late(wanted, other).abs()
+    }
   }
 }
 
