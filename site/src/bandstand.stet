@@ -4,6 +4,7 @@ import ./fair
 import ./judge { Percent }
 import ./pace { Pace }
 import ./report { Stars }
+import ./results { Results }
 import ./school
 import ./songs { Song }
 import ./studio
@@ -40,6 +41,7 @@ pub view Bandstand() {
       <Icon name={icons.play}/>"Start"
     }
   </button>
+  if fair.grades is some(grades) { <Results grades={grades}/> }
 }
 
 view Choice(title: Str, best: Percent, is_picked: Bool, on.pick) {

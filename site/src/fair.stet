@@ -4,6 +4,7 @@ import ./line { Line }
 import ./pace { LineIndex, Pace }
 import ./performance { grade_reply }
 import ./school
+import ./scorecard { Grades, song_score }
 import ./songs { Song }
 import ./studio
 import ./timing { Grade }
@@ -27,6 +28,21 @@ pub live so_far: Grade? = if @reply is none {
 }
 
 pub live marked: Grade? = if studio.is_singing { none } else { @so_far }
+
+// These are only there once a song has run to its end.
+pub live grades: Grades? = if studio.recital is some(sung) and sung.is_over() {
+  sung.grades()
+} else {
+  none
+}
+
+pub live score = @grades.map(grades => song_score(grades))
+
+task finish_song {
+  run while @score is not none
+
+  if @score is some(earned) { school.record_song(@song, @pace, earned) }
+}
 
 task present_song {
   run while @is_here

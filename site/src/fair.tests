@@ -1,19 +1,13 @@
 import test_tabs { BrowserTab, css, open_tab, wait }
-import ./player { Soloist, chosen_keys, is_sounding, open_fair, pick, readout, sing, start_song }
+import ./player {
+  Soloist, chosen_keys, is_sounding, open_fair, pick, readout, sing, stars_on_choices, start_song,
+}
 
 with test_tabs
 
 fn notes(tab: BrowserTab) -> List<Text> { tab.texts(css(".note")) }
 
 fn picked(tab: BrowserTab) -> List<Text> { tab.texts(css(".choices [aria-pressed=true]")) }
-
-// The stars on each song and then on each pace.
-fn stars_on_choices(tab: BrowserTab) -> List<Int> {
-  ["Song", "Pace"].flat_map(
-    group => [1, 2, 3].list()
-      .map(nth => tab.count(css("[aria-label={group}] button:nth-child({nth}) .earned")))
-  )
-}
 
 test "the fair comes after the summit, and shows the first line with its longer notes wider" {
   set_time_limit(120s)
@@ -98,14 +92,14 @@ test "Resi sings a line, the mountain counts, and the marker crosses the notes f
 
 test "a reply is marked on the mountain when it ends, and says which notes were early or late" {
   set_time_limit(120s)
-  (late_ms, score, word) =
+  (late_ms, earned, word) =
     each((0, 100, ""), (-120, 100, ""), (120, 100, ""), (210, 75, "late"), (-210, 75, "early"))
   tab = open_fair()
   var player = start_song(tab)
   player.trace_line(0, late_ms: late_ms)
   expect tab.count(css(".note.hit")) == 4 and tab.count(css(".mark, .slip")) == 0
   player.let_go(14_400)
-  expect speech(tab) == "Line one: that scores {score}." and tab.count(css(".mark.hit")) == 7
+  expect speech(tab) == "Line one: that scores {earned}." and tab.count(css(".mark.hit")) == 7
   expect tab.texts(css(".slip")).join("") == word.repeat(5)
 }
 

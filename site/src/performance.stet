@@ -3,6 +3,7 @@ import ./breath { Across, Breath }
 import ./line
 import ./pace { LineIndex, Pace, beats_in_line, lines_in_song }
 import ./phrase { hear }
+import ./scorecard { Grades }
 import ./songs { Song }
 import ./timing { Grade }
 import ./voice { Pose }
@@ -151,6 +152,24 @@ pub fn Performance.marker(self) -> Across? {
 }
 
 pub fn grade_reply(song: Song, pace: Pace, index: LineIndex, reply: Reply?) -> Grade {
+  claim if reply is none { result.score() == 0 }
+  claim if reply is some(sung) {
+    result == timing.grade(
+      song.line(index),
+      pace,
+      sung.breath,
+      sung.start - (15 + 24 * index) * pace.beat_ms,
+    )
+  }
+
   sung = reply else return timing.grade_silence(song.line(index))
   timing.grade(song.line(index), pace, sung.breath, sung.start - pace.reply_start(index))
+}
+
+pub fn Performance.grades(self) -> Grades {
+  claim every line in 0..lines_in_song {
+    result[line] == grade_reply(@song, @pace, line, @replies[line])
+  }
+
+  List.filled_by(lines_in_song, line => grade_reply(@song, @pace, line, @replies[line]))
 }

@@ -23,9 +23,7 @@ fn trace_first_line(edit song: Performance) {
   }
 }
 
-fn scores(song: Performance) -> List<Int> {
-  List.filled_by(4, line => grade_reply(song.song, song.pace, line, song.replies[line]).score())
-}
+fn scores(song: Performance) -> List<Int> { song.grades().map(grade => Int(grade.score())) }
 
 test "a tap doesn't use up the turn, and a press after the reply is refused" {
   var song = at_walk()

@@ -111,3 +111,11 @@ pub fn Soloist.sing_line(edit self, index: LineIndex, late_ms: Int = 0) {
   @trace_line(index, late_ms: late_ms)
   @let_go((24 + 24 * index) * @pace.beat_ms)
 }
+
+// The stars on each song and then on each pace.
+pub fn stars_on_choices(tab: BrowserTab) -> List<Int> {
+  ["Song", "Pace"].flat_map(
+    group => [1, 2, 3].list()
+      .map(nth => tab.count(css("[aria-label={group}] button:nth-child({nth}) .earned")))
+  )
+}

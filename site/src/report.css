@@ -4,8 +4,8 @@
 .stars :global(svg) { width: 1em; height: 1em; fill: currentColor; }
 
 .report { display: grid; gap: 0.7rem; padding: 0.85rem 1rem 1rem; border-radius: 0.9rem; background: var(--paper); }
-.report p { margin: 0; color: var(--muted-foreground); }
-.report b { color: var(--foreground); }
+.report p, .total { margin: 0; color: var(--muted-foreground); }
+.report b, .total b { color: var(--foreground); }
 
 .total { display: flex; align-items: center; justify-content: space-between; }
 .total .stars, .total b { font: 700 2.1rem / 1 var(--font-heading); }

@@ -14,11 +14,13 @@ pub view Stars(score: Percent) {
   </span>
 }
 
+pub view Total(score: Percent) {
+  <p class="total"><Stars score={score}/><span><b>{score}</b>" / 100"</span></p>
+}
+
 pub view Report(call: Call, verdict: Verdict) {
   <section class="report" aria-label="Your score">
-    <p class="total">
-      <Stars score={verdict.score()}/><span><b>{verdict.score()}</b>" / 100"</span>
-    </p>
+    <Total score={verdict.score()}/>
     <Half name="Notes" score={verdict.for_notes} detail={notes_detail(call, verdict)}/>
     <Half name="Cracks" score={verdict.for_breaks} detail={breaks_detail(call, verdict)}/>
     if verdict.is_held_back() { <p>"A star takes at least half of the notes."</p> }

@@ -2,9 +2,11 @@
 import storage
 import ./answer { judge_answer }
 import ./call { Call }
-import ./judge { Verdict }
+import ./judge { Percent, Verdict }
 import ./lessons { Lesson }
+import ./pace { Pace }
 import ./progress { Progress }
+import ./songs { Song }
 import ./studio
 import ./voice { Pose }
 
@@ -47,6 +49,10 @@ task finish_reply {
   answered = @lesson else return
   @saved.change(it => it.record(answered, score))
   shape_mouth()
+}
+
+pub fn record_song(song: Song, pace: Pace, score: Percent) {
+  @saved.change(it => it.record_song(song, pace, score))
 }
 
 pub fn go_to(chosen: Place) {

@@ -1,6 +1,7 @@
 // Connects the synthesizer to the browser's sound.
 import browser
 import sound
+import ./fair
 import ./judge
 import ./school
 import ./studio
@@ -20,7 +21,7 @@ pub live needs_tap = @has_touch_screen and not @was_allowed
 
 live cue = Cue {
   singer: studio.sounding?.singer,
-  stars: judge.stars(school.verdict?.score() else 0),
+  stars: judge.stars(fair.score else school.verdict?.score() else 0),
   is_in_valley: school.place == :valley,
   has_band: school.has_band,
 }
