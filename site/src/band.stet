@@ -35,7 +35,7 @@ pub fn Chord.under(self, tone: Tone) -> Chord {
   }
 }
 
-type Beat = Int where 0 <= it < 3
+pub type Beat = Int where 0 <= it < 3
 
 pub type Band { chord: Chord = :c, beat: Beat = 0, seconds_to_beat: F64 = 0.0 }
 
@@ -45,17 +45,20 @@ pub fn Band.play(edit self, seconds: F64, sung: Tone?, edit chimes: Chimes) {
   @seconds_to_beat -= seconds
   if @seconds_to_beat > 0.0 { return }
   @seconds_to_beat += beat_seconds
+  @strike(@beat, sung, edit chimes)
+  @beat = (@beat + 1) % 3
+}
 
+// The bass has a bar's first beat, and the zither the other two.
+pub fn Band.strike(edit self, beat: Beat, sung: Tone?, edit chimes: Chimes) {
   if sung is some(tone) { @chord = @chord.under(tone) }
-  if @beat == 0 {
+  if beat == 0 {
     chimes.pluck(scale.hertz(@chord.root.pitch()) / 2.0, 0.09, 0.3)
   } else {
     for string, tone in voicing(@chord) {
       chimes.pluck(scale.hertz(tone.pitch()), 0.025, 0.13, delay: 0.012 * F64(string))
     }
   }
-
-  @beat = (@beat + 1) % 3
 }
 
 expect [Tone.e5, Tone.g4, Tone.b4, Tone.f5, Tone.a4].map(tone => Chord.c.under(tone))

@@ -1,6 +1,7 @@
 // Connects the synthesizer to the browser's sound.
 import browser
 import sound
+import ./conductor { Booking }
 import ./fair
 import ./judge
 import ./school
@@ -19,11 +20,21 @@ var has_touch_screen = Window.matches_media("(any-pointer: coarse)")
 var was_allowed = false
 pub live needs_tap = @has_touch_screen and not @was_allowed
 
+live booking: Booking? = if studio.is_in_song {
+  Booking { song: fair.song, pace: fair.pace, first_beat: studio.first_beat }
+} else {
+  none
+}
+
+// During a song, the synthesizer's clock is set ten times a second.
+live tick = studio.recital.map(song => song.ms / 100)
+
 live cue = Cue {
-  singer: studio.sounding?.singer,
+  singer: if studio.is_in_song and not studio.is_singing { none } else { studio.sounding?.singer },
   stars: judge.stars(fair.score else school.verdict?.score() else 0),
   is_in_valley: school.place == :valley,
   has_band: school.has_band,
+  booking: @booking,
 }
 
 // A browser allows sound only after a press, so every press calls this. A finger's press counts
@@ -57,6 +68,12 @@ action resume(context: AudioContext) {
   note_playing()
 }
 
+// When the sound that's made next will leave the speaker, on the page's clock.
+fn next_heard(context: AudioContext) -> F64? {
+  leaving = context.get_output_timestamp()
+  (try leaving.performance_time) + 1000.0 * (context.current_time - try leaving.context_time)
+}
+
 task play {
   run while @audio is not none
 
@@ -69,8 +86,13 @@ task play {
 
   node.connect(context.destination)
   loop {
-    sent = @cue
-    await synth.run((edit it) => it.follow(sent))
-    await until @cue != sent
+    (sent, sent_at) = (@cue, @tick)
+    clock = if sent.booking is none { none } else { next_heard(context) }
+    await synth.run((edit it) => {
+      if clock is some(ms) { it.set_clock(ms) }
+      it.follow(sent)
+    })
+
+    await until @cue != sent or @tick != sent_at
   }
 }

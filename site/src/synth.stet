@@ -4,6 +4,7 @@ must not panic
 
 import ./band { Band, beat_seconds }
 import ./chimes { Chimes }
+import ./conductor { Booking, Conductor }
 import ./echo { Echo }
 import ./judge { Stars }
 import ./scale { nearest_tone }
@@ -14,12 +15,17 @@ import ./voice { Singer }
 const bell_hertz = [523.25, 659.25, 784.0]
 const seconds_between_bells = 0.16
 
-// What should be heard right now.
+// The page's reading of the sound's clock wavers by less than this.
+const clock_leeway_ms = 12.0
+
+// What should be heard right now. In a song, the teacher's voice isn't `singer`, but follows from
+// the `booking`.
 pub data Cue {
   singer: Singer? = none,
   stars: Stars = 0,
   is_in_valley: Bool = false,
   has_band: Bool = false,
+  booking: Booking? = none,
 }
 
 pub type Synth {
@@ -28,6 +34,10 @@ pub type Synth {
   throat: Throat,
   chimes: Chimes,
   band: Band = Band(),
+  conductor: Conductor = Conductor(),
+  teacher: Singer? = none,
+  // When the next block will be heard, on the page's clock.
+  clock_ms: F64 = 0.0,
   left: Echo,
   right: Echo,
   voice_samples: List<F64> = [],
@@ -46,13 +56,23 @@ pub fn Synth.new(rate: F64) -> Synth {
 }
 
 pub fn Synth.follow(edit self, cue: Cue) {
-  @throat.follow(cue.singer)
+  if cue.booking != @cue.booking {
+    @conductor = Conductor()
+    @teacher = none
+  }
+
+  @throat.follow(@teacher else cue.singer)
   if not cue.has_band { @band = Band() }
   for star in @cue.stars..max(cue.stars, @cue.stars) {
     @chimes.ring(bell_hertz[star], seconds_between_bells * F64(star))
   }
 
   @cue = cue
+}
+
+// The sound's clock drifts from the page's, and stands still if the browser holds the sound back.
+pub fn Synth.set_clock(edit self, ms: F64) {
+  if (ms - @clock_ms).abs() > clock_leeway_ms { @clock_ms = ms }
 }
 
 // The block's samples alternate between left and right.
@@ -68,6 +88,12 @@ pub fn Synth.fill(edit self, edit block: [F32]) {
     @band.play(F64(count) / @rate, sung, edit @chimes)
   }
 
+  if @cue.booking is some(booking) {
+    @teacher = @conductor.lead(booking, @clock_ms, edit @chimes)
+    @throat.follow(@teacher else @cue.singer)
+  }
+
+  @clock_ms += 1000.0 * F64(count) / @rate
   @throat.fill(edit @voice_samples)
   @chime_samples.fill(0.0)
   @chimes.mix_into(edit @chime_samples)

@@ -47,3 +47,22 @@ export function describe(stretch) {
   const purity = (loudnessAt(stretch, hertz) / whole) ** 2
   return `${tone} in ${purity > 0.75 ? "head" : "chest"}`
 }
+
+// The times at which the sound leaps in loudness, as it does on a beat. Each stretch has the time at
+// which it ends, in milliseconds.
+export function beatsIn(stretches) {
+  const size = 256
+  const levels = stretches.flatMap(({ samples, rate, end }) =>
+    Array.from({ length: samples.length / size }, (_, i) => ({
+      at: end - 1000 * (samples.length - i * size) / rate,
+      level: loudness(samples.subarray(i * size, (i + 1) * size)),
+    })))
+
+  const beats = []
+  levels.forEach(({ at, level }, i) => {
+    const before = Math.max(...levels.slice(Math.max(i - 12, 0), Math.max(i - 2, 0)).map(it => it.level))
+    if (level > 0.015 && level > 1.4 * before && !(at - beats.at(-1) < 200)) beats.push(at)
+  })
+
+  return beats
+}

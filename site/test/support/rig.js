@@ -3,7 +3,14 @@
 {
   const recorded = []
   const base64 = samples => btoa(String.fromCharCode.apply(null, new Uint8Array(samples.buffer)))
-  const rig = window.rig = { context: null, take: () => recorded.splice(0).map(base64) }
+  const rig = window.rig = { context: null, take: () => recorded.splice(0).map(base64), ends: [] }
+
+  // `ends` has the time on the page's real clock at which each stretch left the speaker.
+  function record({ samples, end }) {
+    const { contextTime, performanceTime } = rig.context.getOutputTimestamp()
+    recorded.push(samples)
+    rig.ends.push(performanceTime + 1000 * (end - contextTime))
+  }
 
   if (window.AudioWorklet) {
     const speaker = Object.getOwnPropertyDescriptor(BaseAudioContext.prototype, "destination").get
@@ -16,7 +23,7 @@
         wire = new GainNode(this, { channelCount: 2, channelCountMode: "explicit" })
         addModule.call(this.audioWorklet, "/recorder.js").then(() => {
           const recorder = new AudioWorkletNode(this, "recorder")
-          recorder.port.onmessage = ({ data }) => recorded.push(data)
+          recorder.port.onmessage = ({ data }) => record(data)
           wire.connect(recorder).connect(speaker.call(this))
         })
 
@@ -28,6 +35,7 @@
   let now = 0
   const onNextFrame = requestAnimationFrame.bind(window)
   window.requestAnimationFrame = run => onNextFrame(() => run(now))
+  rig.useRealClock = () => window.requestAnimationFrame = onNextFrame
 
   const frame = () => new Promise(resolve => onNextFrame(() => setTimeout(resolve)))
   rig.wait = async ms => {

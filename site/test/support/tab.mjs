@@ -177,16 +177,25 @@ class Tab {
       }
 
       this.rate ??= await this.run(() => rig.context.sampleRate)
-      const bytes = new Uint8Array(Buffer.from(this.#unheard.shift(), "base64"))
-      const both = new Float32Array(bytes.buffer)
-      const [left, right] = [both.subarray(0, both.length / 2), both.subarray(both.length / 2)]
-        .map(samples => ({ samples, rate: this.rate }))
+      const [left, right] = earsOf(this.#unheard.shift(), this.rate)
       stretches.push(left)
       heard.push([...new Set([left, right].map(describe))].join(" / "))
     }
 
     return stretches
   }
+
+  // All that the left ear has had since it last listened, with the time at which each stretch ended.
+  async recording() {
+    const [taken, ends, rate] = await this.run(() => [rig.take(), rig.ends, rig.context.sampleRate])
+    return taken.map((text, i) => ({ ...earsOf(text, rate)[0], end: ends.at(i - taken.length) }))
+  }
+}
+
+function earsOf(base64, rate) {
+  const both = new Float32Array(new Uint8Array(Buffer.from(base64, "base64")).buffer)
+  return [both.subarray(0, both.length / 2), both.subarray(both.length / 2)]
+    .map(samples => ({ samples, rate }))
 }
 
 const keys = {
