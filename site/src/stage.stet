@@ -1,4 +1,5 @@
 // The stage, where the pointer steers the singer over the landscape.
+import browser
 import icons { Icon }
 import ./advice
 import ./breath { Breath }
@@ -27,9 +28,26 @@ live so_far = fair.so_far?.verdict else school.so_far
 live verdict = fair.marked?.verdict else school.verdict
 
 fn follow(event: PointerEvent) {
-  studio.catch_up(event.time_stamp)
   if studio.is_held_by_another(event.id) { return }
+  studio.catch_up(event.time_stamp)
   studio.move_to(layout.pitch_at(event.y / event.height), layout.across_at(event.x / event.width))
+}
+
+// After a stall, a browser reports all the moves since as one. A song needs to know when each was.
+fn retrace(event: PointerEvent) {
+  if not studio.is_singing or not studio.has_stalled_by(event.time_stamp) { return }
+  merged = browser.event_of(event.handle)?.as<browser.PointerEvent>() else return
+  moves = merged.get_coalesced_events() catch _ { return }
+  for passed in moves {
+    x = event.x + F64(passed.client_x) - event.client_x
+    y = event.y + F64(passed.client_y) - event.client_y
+    follow(PointerEvent { ..event, x, y, time_stamp: passed.time_stamp })
+  }
+}
+
+fn move(event: PointerEvent) {
+  retrace(event)
+  follow(event)
 }
 
 fn press(event: PointerEvent) {
@@ -64,7 +82,7 @@ pub view Stage() {
       aria-label="The mountain. Hold Space to sing, and steer with the arrows"
       tabindex="0"
       on.pointerdown={press(event)}
-      on.pointermove={follow(event)}
+      on.pointermove={move(event)}
       on.pointerup={release(event)}
       on.pointercancel={release(event)}
       on.pointerenter={keyboard.set_stage_pointed_at(true)}

@@ -10,6 +10,9 @@ import ./voice { Effort, Pose, Singer, Vowel }
 // How long each note lasts when a practiced yodeler sings it.
 const brisk_note_ms = 280
 
+// A song's clock is never this far behind between two ordinary frames.
+const stall_ms = 40.0
+
 // What's keeping the breath going. Only that can end it, so a second finger does no harm.
 pub type Holder = pointer(id: Int) | space_bar
 
@@ -158,6 +161,10 @@ pub fn catch_up(now: F64) {
   opening = song.turn().map(index => song.song.line(index).first_pose())
   @holder = none
   if opening is some(first) { shape_mouth(first) }
+}
+
+pub fn has_stalled_by(now: F64) -> Bool {
+  @is_in_song and @recital is some(song) and now - @first_beat - F64(song.ms) > stall_ms
 }
 
 task follow_the_band {

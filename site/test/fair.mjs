@@ -1,6 +1,7 @@
 #!/usr/bin/env node
 // Plays a song on the built page in real time, and checks that the sound and the screen agree.
 import assert from "node:assert/strict"
+import { setTimeout as sleep } from "node:timers/promises"
 import { beatsIn, describe } from "./support/ear.mjs"
 import { pageTest } from "./support/tab.mjs"
 
@@ -87,4 +88,37 @@ pageTest("going to another window abandons a song, and the band stops", async ta
   await tab.shows(".start", ["Start"])
   await tab.recording()
   await tab.hears("silence", 20)
+}, realClock)
+
+pageTest("a reply on the beat loses nothing, though the page was frozen all through it", async tab => {
+  const firstBeat = await startSong(tab)
+  const origin = await tab.run(() => performance.timeOrigin)
+  const stage = await tab.run(() => document.querySelector("#stage").getBoundingClientRect().toJSON())
+  await tab.run(() => {
+    const speech = document.querySelector(".speech")
+    window.speeches = []
+    new MutationObserver(() => speeches.push(speech.textContent))
+      .observe(speech, { subtree: true, childList: true, characterData: true })
+  })
+
+  await tab.point(300)
+  await until(tab, firstBeat + 12 * beatMs)
+
+  // The browser hands the page all of the moves as one, once it can listen again.
+  const sent = [freezeUntil(tab, firstBeat + 26 * beatMs)]
+  for (const [type, beat, pitch] of [
+    ["mousePressed", 15, 300], ["mouseMoved", 17, 500], ["mouseMoved", 18, 1000],
+    ["mouseMoved", 20, 500], ["mouseMoved", 21, 300], ["mouseReleased", 22, 300],
+  ]) {
+    const time = origin + firstBeat + beat * beatMs
+    await sleep(time - Date.now())
+    const [x, y] = [stage.x + stage.width / 2, stage.y + stage.height * (1520 - pitch) / 1640]
+    const event = { type, x, y, button: "left", clickCount: 1, timestamp: time / 1000 }
+    sent.push(tab.send("Input.dispatchMouseEvent", event))
+  }
+
+  await Promise.all(sent)
+  await until(tab, firstBeat + 27 * beatMs)
+  const scores = await tab.run(() => speeches.filter(words => words.includes("scores")))
+  assert.deepEqual(scores, ["Line one: that scores 100."])
 }, realClock)
