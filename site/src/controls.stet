@@ -5,7 +5,7 @@ import ./studio
 import ./voice { Effort, Vowel }
 
 pub view Controls() {
-  <div class="controls">
+  <div id="controls" class="controls">
     <div class="keys vowels" role="group" aria-label="Vowel">
       <p><b>"Vowel"</b>" moves the cliff: open is high, closed is low"</p>
       for vowel in Vowel.all {

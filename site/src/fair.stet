@@ -63,5 +63,9 @@ pub fn choose_pace(chosen: Pace) {
 
 pub fn start() {
   studio.start_song(@song, @pace, window.performance.now())
+
+  // A phone may have been scrolled down to "Start", and there's no time to scroll back.
+  Window.scroll_into_view("controls")
+  Window.scroll_into_view("stage")
   Window.focus("stage")
 }

@@ -42,7 +42,8 @@ view Explanation() {
   </p>
   <p>
     "Half of your score is for the notes, and half for cracking between the right ones. "
-    "Rhythm and vowels aren't judged. Stars come at 60, 80 and 95."
+    "Vowels aren't judged, and rhythm only at the village fair, where it can cost up to half. "
+    "Stars come at 60, 80 and 95."
   </p>
   <p>
     "You can hold "

@@ -76,10 +76,11 @@ li.hit, li.near { background: var(--voice); color: white; }
 .mark.near { background: #a36a00; }
 .mark.missed { background: var(--ink); }
 
+/* On a narrow note this hangs to the left, clear of the mark. */
 .slip {
   position: absolute;
   bottom: calc(100% + 0.2rem);
-  left: -2px;
+  left: min(-2px, 100% - 3.8em);
   padding: 0.1rem 0.3rem;
   border-radius: 0.35rem;
   background: var(--ink);

@@ -62,7 +62,7 @@ const chamois: List<Line> = [
   ),
   Line(
     on(:oh, [(:d4, 1), (:g4, 2)], effort: :soft)
-      + on(:oh, [(:d4, 1), (:g4, 1), (:b4, 1)], effort: :belt)
+      + on(:oh, [(:d4, 1), (:b4, 1), (:g4, 1)], effort: :belt)
       + on(:ee, [(:c5, 3)], effort: :belt)
   ),
 ]

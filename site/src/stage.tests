@@ -1,6 +1,8 @@
 import test_tabs { BoundingBox, BrowserTab, css, open_blank_tab, open_tab, wait }
 import ./lessons { Lesson }
-import ./player { is_sounding, readout, sing }
+import ./notation { Sheet }
+import ./player { Soloist, chosen_keys, is_sounding, readout, sing, start_song }
+import ./songs { Song }
 
 with test_tabs
 
@@ -19,6 +21,39 @@ fn overlap(one: BoundingBox, other: BoundingBox) -> Bool {
     and other.x < one.x + one.width
     and one.y < other.y + other.height
     and other.y < one.y + one.height
+}
+
+fn sheets_of_calls() -> List<Sheet> {
+  Lesson.all
+    .flat_map(lesson => List.filled_by(lesson.call_count(), number => lesson.call(number)))
+    .map(call => Sheet { call, spans: call.spans() })
+}
+
+fn sheets_of_lines() -> List<Sheet> {
+  Song.all.flat_map(song => List.filled_by(4, index => Sheet {
+    call: song.line(index).call,
+    spans: song.line(index).spans(),
+  }))
+}
+
+// Where all the notes of these sheets would be drawn.
+fn places_of_notes(tab: BrowserTab, sheets: [Sheet]) -> List<BoundingBox> {
+  stage = tab.bounding_box(css("#stage"))
+  height = tab.bounding_boxes(css(".note"))[0].height
+  var places = List<BoundingBox>()
+  for sheet in sheets {
+    for index, span in sheet.spans {
+      pitch = sheet.call.syllables[index].pose.pitch
+      places.push(BoundingBox {
+        x: stage.x + stage.width * F64(span.from) / 1000.0,
+        y: stage.y + stage.height * F64(1520 - pitch) / 1640.0 - height / 2.0,
+        width: stage.width * F64(span.to - span.from) / 1000.0,
+        height,
+      })
+    }
+  }
+
+  places
 }
 
 test "a computer with only a mouse and keys is never asked for a tap" {
@@ -48,22 +83,8 @@ test "the request for a tap lies on the mountain, clear of every note of every c
   expect stage.x <= words.x and words.x + words.width <= stage.x + stage.width
   expect stage.y <= words.y and words.y + words.height <= stage.y + stage.height
 
-  note_height = tab.bounding_boxes(css(".note"))[0].height
-  for lesson in Lesson.all {
-    for number in 0..lesson.call_count() {
-      call = lesson.call(number)
-      for index, syllable in call.syllables {
-        span = call.span(index)
-        note = BoundingBox {
-          x: stage.x + stage.width * F64(span.from) / 1000.0,
-          y: stage.y + stage.height * F64(1520 - syllable.pose.pitch) / 1640.0 - note_height / 2.0,
-          width: stage.width * F64(span.to - span.from) / 1000.0,
-          height: note_height,
-        }
-
-        expect not overlap(note, words)
-      }
-    }
+  for note in places_of_notes(tab, sheets_of_calls() + sheets_of_lines()) {
+    expect not overlap(note, words)
   }
 }
 
@@ -114,13 +135,7 @@ test "a phone on its side can be played with two fingers" {
 const widths = [640, 730, 820, 821, 930, 1040, 1041, 1100, 1101, 1280, 2560]
 const heights = [340, 390, 460, 543, 544, 575, 640, 800, 1440]
 
-test "any window from 640 by 340 up shows the mountain and the buttons together" {
-  set_time_limit(5m)
-
-  // The look makes text and buttons larger for a finger.
-  (has_touch_screen, has_score) = (each(false, true), each(false, true))
-  tab = if has_touch_screen { open_phone(1280, 800) } else { open_tab("/") }
-  if has_score { sing(tab, [300, 500, 1000]) }
+fn expect_playable_in_every_window(tab: BrowserTab) {
   for width in widths {
     for height in heights {
       tab.resize(width, height)
@@ -128,6 +143,16 @@ test "any window from 640 by 340 up shows the mountain and the buttons together"
       expect not tab.overflows_horizontally(css("html"))
     }
   }
+}
+
+test "any window from 640 by 340 up shows the mountain and the buttons together" {
+  set_time_limit(5m)
+
+  // The look makes text and buttons larger for a finger.
+  (has_touch_screen, has_score) = (each(false, true), each(false, true))
+  tab = if has_touch_screen { open_phone(1280, 800) } else { open_tab("/") }
+  if has_score { sing(tab, [300, 500, 1000]) }
+  expect_playable_in_every_window(tab)
 }
 
 test "the tabs, Resi and the score are within reach on a phone's side" {
@@ -145,4 +170,59 @@ test "the tabs, Resi and the score are within reach on a phone's side" {
     box = tab.bounding_box(target)
     expect is_within(BoundingBox { ..box, x: box.x + 0.5, y: box.y + 0.5 }, width + 1, height + 1)
   }
+}
+
+fn go_to_fair(tab: BrowserTab) {
+  tab.set_frame_rate(1)
+  tab.click(css("[role=tab]", showing: "Village fair"))
+}
+
+test "on a phone, a song shows its count, opens each turn afresh, and never moves the mountain" {
+  set_time_limit(5m)
+  (width, height) = each((640, 340), (390, 844))
+  tab = open_phone(width, height)
+  go_to_fair(tab)
+  before = tab.bounding_box(css("#stage"))
+  var player = start_song(tab, song: :chamois)
+  for index, opening in ["ah belt", "ah easy", "ay easy", "oh soft"] {
+    player.wait_until(5000 + 14_400 * index)
+    tab.tap("oo")
+    tab.tap(if index == 0 { "soft" } else { "belt" })
+    player.jump(7200 + 14_400 * index, 0)
+    expect chosen_keys(tab) == opening
+    expect_playable(tab, width, height)
+    count = tab.bounding_box(css(".count"))
+    expect is_within(count, width, height)
+    for note in tab.bounding_boxes(css(".note")) { expect not overlap(note, count) }
+
+    player.sing_line(index)
+    expect tab.bounding_box(css("#stage")) == before
+  }
+
+  player.jump(59_400, 0)
+  expect tab.texts(css(".total")) == ["100 / 100"] and tab.bounding_box(css("#stage")) == before
+  expect not tab.overflows_horizontally(css("html, aside, .results > div"))
+}
+
+test "Start brings the mountain and the buttons back onto a phone that's been scrolled" {
+  set_time_limit(120s)
+  (width, height) = each((390, 844), (360, 560))
+  tab = open_phone(width, height)
+  go_to_fair(tab)
+  tab.scroll_by(css(".start"), 0.0, 200.0)
+  expect tab.bounding_box(css("#stage")).y < 0.0
+  tab.tap("Start")
+  expect_playable(tab, width, height)
+}
+
+test "any window from 640 by 340 up shows the mountain and the buttons at the fair too" {
+  set_time_limit(5m)
+  tab = if each(false, true) { open_phone(1280, 800) } else { open_tab("/") }
+  go_to_fair(tab)
+
+  // The panel is at its fullest once a song is over.
+  var player = start_song(tab, pace: :dance)
+  player.jump(44_550, 0)
+  expect tab.is_visible(css(".results"))
+  expect_playable_in_every_window(tab)
 }
