@@ -95,10 +95,12 @@ test "the lit edge of the cliff is the one that would flip the voice" {
   point(tab, 700)
   expect tab.count(css(".armed")) == 0
   tab.pointer_down()
-  expect tab.texts(css(".armed")) == ["↑ cracks into head"]
+  expect tab.count(css(".armed")) == 1 and tab.count(css(".armed.head")) == 1
+  expect tab.texts(css(".label")) == ["↑ cracks into head"]
   point(tab, 1000)
   point(tab, 700)
-  expect tab.texts(css(".armed")) == ["↓ cracks into chest"]
+  expect tab.count(css(".armed")) == 1 and tab.count(css(".armed.chest")) == 1
+  expect tab.texts(css(".label")) == ["↓ cracks into chest"]
 }
 
 test "no run of random steps makes the page panic" {

@@ -1,5 +1,7 @@
 import ./breath { Across, Breath, Millis }
 import ./call { Call }
+import ./lessons { Lesson }
+import ./notation { Sheet }
 import ./pace { Pace }
 import ./scale { Pitch, Tone }
 import ./phrase { Note, Phrase }
@@ -88,4 +90,17 @@ pub fn graded(jumps: [(Pitch, Int)], pace: Pace = :walk) -> Grade {
   })
 
   grade(Song.cowbells.line(0), pace, breath_of(holds), jumps[0].1)
+}
+
+pub fn sheets_of_calls() -> List<Sheet> {
+  Lesson.all
+    .flat_map(lesson => List.filled_by(lesson.call_count(), number => lesson.call(number)))
+    .map(call => Sheet { call, spans: call.spans() })
+}
+
+pub fn sheets_of_lines() -> List<Sheet> {
+  Song.all.flat_map(song => List.filled_by(4, index => Sheet {
+    call: song.line(index).call,
+    spans: song.line(index).spans(),
+  }))
 }

@@ -26,6 +26,7 @@ li {
   transition: background 120ms;
 }
 
+/* labels.stet has this height too. */
 .note {
   translate: 0 -50%;
   height: max(1.4rem, 5.6cqh);

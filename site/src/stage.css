@@ -56,19 +56,23 @@
 
 .edge.armed { border-top-style: solid; box-shadow: 0 0 0.6rem 1px var(--voice); }
 
-.edge span {
+/* This leaps when its edge slides, so that it never passes over a note. labels.stet has its size. */
+.label {
   position: absolute;
-  left: 2.4rem;
-  padding: 0.05rem 0.6rem;
+  max-width: 8.5rem;
+  height: 1.2rem;
+  overflow: hidden;
+  padding-inline: 0.5rem;
+  border-radius: 0 0 0.5rem 0.5rem;
   background: var(--voice);
   color: white;
   font-size: 0.72rem;
   font-weight: 600;
+  line-height: 1.2rem;
+  white-space: nowrap;
 }
 
-.edge.idle span { display: none; }
-.edge.head span { top: 0; border-radius: 0 0 0.5rem 0.5rem; }
-.edge.chest span { bottom: 0; border-radius: 0.5rem 0.5rem 0 0; }
+.label.above { translate: 0 -100%; border-radius: 0.5rem 0.5rem 0 0; }
 
 polyline {
   fill: none;
@@ -148,5 +152,5 @@ polyline {
   .tone { left: 1.7rem; }
   .tone span { left: -1.6rem; padding: 0 0.15rem; font-size: 0.6rem; }
   .crack { width: 1.4rem; }
-  .edge span { display: none; }
+  .label { display: none; }
 }

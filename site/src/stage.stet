@@ -6,6 +6,7 @@ import ./breath { Breath }
 import ./faces { Face }
 import ./fair
 import ./keyboard
+import ./labels { Room, place_label }
 import ./layout { percent_across, percent_down }
 import ./notation { Notation, Sheet }
 import ./scale { Tone, nearest_tone }
@@ -26,6 +27,18 @@ live sheet: Sheet? = if fair.line is some(line) {
 
 live so_far = fair.so_far?.verdict else school.so_far
 live verdict = fair.marked?.verdict else school.verdict
+
+var room = Room { width: 0, height: 0 }
+
+fn measure(stage: HTMLElement) {
+  box = stage.get_bounding_client_rect()
+  font_size = window.get_computed_style(document.document_element).get_property_value("font-size")
+  rem = font_size.strip_suffix("px")?.to_float() else panic("a computed size is in pixels")
+  @room = Room {
+    width: (100.0 * box.width / rem).to_int_clamped(0, 1_000_000),
+    height: (100.0 * box.height / rem).to_int_clamped(0, 1_000_000),
+  }
+}
 
 fn follow(event: PointerEvent) {
   if studio.is_held_by_another(event.id) { return }
@@ -62,7 +75,7 @@ fn release(event: PointerEvent) {
 }
 
 pub view Stage() {
-  <div class="stage">
+  <div class="stage" on.mount={ResizeObserver(_ => measure(element)).observe(element)}>
     <Landscape cliff={studio.singer.pose.cliff()} is_evening={school.place == :valley}/>
     <Staff lit={nearest_tone(studio.singer.pose.pitch)}/>
     <Edges/>
@@ -146,23 +159,32 @@ view Staff(lit: Tone) {
 
 // While the voice sounds, only one edge of the cliff can flip it, and that one is lit.
 view Edges() {
-  cliff = studio.singer.pose.cliff()
+  live cliff = studio.singer.pose.cliff()
 
-  <Edge into={:head} pitch={cliff.top} label="↑ cracks into head"/>
-  <Edge into={:chest} pitch={cliff.foot} label="↓ cracks into chest"/>
+  <Edge into={:head} pitch={@cliff.top} label="↑ cracks into head"/>
+  <Edge into={:chest} pitch={@cliff.foot} label="↓ cracks into chest"/>
 }
 
 view Edge(into: Register, pitch: Int, label: Str) {
   live is_sounding = studio.sounding is not none
+  live is_idle = @is_sounding and studio.singer.register == into
+  live spot = place_label(@sheet, @room, pitch, into)
 
   <div
     class="edge {into.name}"
-    class.armed={@is_sounding and studio.singer.register != into}
-    class.idle={@is_sounding and studio.singer.register == into}
+    class.armed={@is_sounding and not @is_idle}
     style.top="{percent_down(pitch)}%"
-  >
-    <span>{label}</span>
-  </div>
+  ></div>
+  if @spot is some(spot) and not @is_idle {
+    <span
+      class="label {into.name}"
+      class.above={spot.is_above}
+      style.left="{F64(spot.left) / 100.0}rem"
+      style.top="{percent_down(pitch)}%"
+    >
+      {label}
+    </span>
+  }
 }
 
 view Ribbon(breath: Breath) {

@@ -1,8 +1,7 @@
 import test_tabs { BoundingBox, BrowserTab, css, open_blank_tab, open_tab, wait }
-import ./lessons { Lesson }
+import ./helpers { sheets_of_calls, sheets_of_lines }
 import ./notation { Sheet }
 import ./player { Soloist, chosen_keys, is_sounding, readout, sing, start_song }
-import ./songs { Song }
 
 with test_tabs
 
@@ -21,19 +20,6 @@ fn overlap(one: BoundingBox, other: BoundingBox) -> Bool {
     and other.x < one.x + one.width
     and one.y < other.y + other.height
     and other.y < one.y + one.height
-}
-
-fn sheets_of_calls() -> List<Sheet> {
-  Lesson.all
-    .flat_map(lesson => List.filled_by(lesson.call_count(), number => lesson.call(number)))
-    .map(call => Sheet { call, spans: call.spans() })
-}
-
-fn sheets_of_lines() -> List<Sheet> {
-  Song.all.flat_map(song => List.filled_by(4, index => Sheet {
-    call: song.line(index).call,
-    spans: song.line(index).spans(),
-  }))
 }
 
 // Where all the notes of these sheets would be drawn.
