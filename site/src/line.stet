@@ -16,12 +16,15 @@ pub type Beats = Int where 1 <= it <= beats_in_line
 
 pub type Line { pub readonly call: Call, pub readonly beats: List<Beats> }
   claim @beats.size == @call.syllables.size and @beats.sum() == beats_in_line
+  claim 5 <= @beats.size <= 8 and not @call.phrase().breaks.is_empty()
 
 pub fn Line.new(notes: [(Pose, Beats)]) -> Line {
-  require notes.size > 0 and notes.all(note => note.0.pitch % scale.step == 0)
+  require 5 <= notes.size <= 8 and notes.all(note => note.0.pitch % scale.step == 0)
   require notes.map(note => note.1).sum() == beats_in_line
 
-  Line { call: Call(notes.map(note => note.0)), beats: notes.map(note => note.1) }
+  tune = Call(notes.map(note => note.0))
+  if tune.phrase().breaks.is_empty() { panic("a line needs a crack") }
+  Line { call: tune, beats: notes.map(note => note.1) }
 }
 
 pub fn Line.first_pose(self) -> Pose { @call.syllables[0].pose }
