@@ -3,7 +3,7 @@ import ./breath { Breath }
 import ./call { Call, Span, travel }
 import ./pace { Pace, beats_in_line }
 import ./scale
-import ./voice { Pose, Singer }
+import ./voice { Pose }
 
 // On the stage, a line's beats are evenly spaced from this far across.
 const first_beat_across = 80
@@ -31,16 +31,6 @@ pub fn Line.first_pose(self) -> Pose { @call.syllables[0].pose }
 
 // How many of the line's beats go by before this note is due.
 pub fn Line.beats_before(self, index: Size) -> Int { @beats[..index].sum() }
-
-// The syllable that's sung during this one of the line's beats.
-pub fn Line.syllable_on(self, beat: Int) -> Singer? {
-  if beat < 0 { return none }
-  for index, syllable in @call.syllables {
-    if beat < @beats_before(index + 1) { return syllable }
-  }
-
-  none
-}
 
 // How far across the stage the music has got, this long after the line's first beat.
 pub fn across_at(ms: Int, pace: Pace) -> Int { first_beat_across + beat_width * ms / pace.beat_ms }

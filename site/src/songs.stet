@@ -1,7 +1,8 @@
 // The three waltzes of the village fair.
+import ./conductor { Step }
 import ./line { Beats, Line }
-import ./pace { LineIndex }
-import ./scale { Tone }
+import ./pace { LineIndex, beats_in_bar, lines_in_song }
+import ./scale { Tone, nearest_tone }
 import ./voice { Effort, Pose, Vowel }
 
 pub table Song | title: Str {
@@ -76,4 +77,23 @@ pub fn Song.line(self, index: LineIndex) -> read Line {
     :edelweiss => edelweiss[index]
     :chamois => chamois[index]
   }
+}
+
+// The song a beat at a time, for the band. Its chords suit the line, whatever the player does sing.
+pub fn Song.steps(self) -> List<Step> {
+  rest = List.filled(beats_in_bar, Step {})
+  var steps = copy rest
+  for index in 0..lines_in_song {
+    line = @line(index)
+    for is_teacher in [true, false] {
+      for at, singer in line.call.syllables {
+        teacher = if is_teacher { singer } else { none }
+        steps.grow_by(line.beats[at], Step { tone: nearest_tone(singer.pose.pitch), teacher })
+      }
+
+      steps.extend(rest)
+    }
+  }
+
+  steps
 }

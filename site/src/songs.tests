@@ -53,6 +53,17 @@ test "the teacher sings a line's notes and cracks in just its three bars, from l
   }
 }
 
+test "the band's steps last as long as the song, and have each line where the judging expects it" {
+  (song, index) = (each(Song.all), each(0..4))
+  (steps, pace, line) = (song.steps(), Pace.walk, song.line(index))
+  expect steps.size * 600 == pace.song_ms()
+  for at, singer in line.call.syllables {
+    (beat, tone) = (line.beats_before(at), nearest_tone(singer.pose.pitch))
+    expect steps[pace.call_start(index) / 600 + beat] == Step { tone, teacher: singer }
+    expect steps[pace.reply_start(index) / 600 + beat] == Step { tone }
+  }
+}
+
 test "a note is drawn from its beat, and a longer one is wider" {
   expect Song.cowbells.line(0).spans().map(span => (span.from, span.to))
     == [(80, 264), (280, 364), (380, 564), (580, 664), (680, 964)]

@@ -21,7 +21,7 @@ var was_allowed = false
 pub live needs_tap = @has_touch_screen and not @was_allowed
 
 live booking: Booking? = if studio.is_in_song {
-  Booking { song: fair.song, pace: fair.pace, first_beat: studio.first_beat }
+  Booking { steps: fair.song.steps(), pace: fair.pace, first_beat: studio.first_beat }
 } else {
   none
 }
@@ -34,7 +34,6 @@ live cue = Cue {
   stars: judge.stars(fair.score else school.verdict?.score() else 0),
   is_in_valley: school.place == :valley,
   has_band: school.has_band,
-  booking: @booking,
 }
 
 // A browser allows sound only after a press, so every press calls this. A finger's press counts
@@ -86,13 +85,17 @@ task play {
 
   node.connect(context.destination)
   loop {
-    (sent, sent_at) = (@cue, @tick)
-    clock = if sent.booking is none { none } else { next_heard(context) }
-    await synth.run((edit it) => {
-      if clock is some(ms) { it.set_clock(ms) }
-      it.follow(sent)
-    })
+    booked = @booking
+    await synth.run((edit it) => it.book(booked))
+    while @booking == booked {
+      (sent, sent_at) = (@cue, @tick)
+      clock = if booked is none { none } else { next_heard(context) }
+      await synth.run((edit it) => {
+        if clock is some(ms) { it.set_clock(ms) }
+        it.follow(sent)
+      })
 
-    await until @cue != sent or @tick != sent_at
+      await until @cue != sent or @tick != sent_at or @booking != booked
+    }
   }
 }

@@ -19,13 +19,12 @@ const seconds_between_bells = 0.16
 const clock_leeway_ms = 12.0
 
 // What should be heard right now. In a song, the teacher's voice isn't `singer`, but follows from
-// the `booking`.
+// the song's booking.
 pub data Cue {
   singer: Singer? = none,
   stars: Stars = 0,
   is_in_valley: Bool = false,
   has_band: Bool = false,
-  booking: Booking? = none,
 }
 
 pub type Synth {
@@ -34,7 +33,7 @@ pub type Synth {
   throat: Throat,
   chimes: Chimes,
   band: Band = Band(),
-  conductor: Conductor = Conductor(),
+  conductor: Conductor? = none,
   teacher: Singer? = none,
   // When the next block will be heard, on the page's clock.
   clock_ms: F64 = 0.0,
@@ -56,11 +55,6 @@ pub fn Synth.new(rate: F64) -> Synth {
 }
 
 pub fn Synth.follow(edit self, cue: Cue) {
-  if cue.booking != @cue.booking {
-    @conductor = Conductor()
-    @teacher = none
-  }
-
   @throat.follow(@teacher else cue.singer)
   if not cue.has_band { @band = Band() }
   for star in @cue.stars..max(cue.stars, @cue.stars) {
@@ -68,6 +62,13 @@ pub fn Synth.follow(edit self, cue: Cue) {
   }
 
   @cue = cue
+}
+
+// None sends the band home.
+pub fn Synth.book(edit self, booking: Booking?) {
+  @conductor = booking.map(it => Conductor(it))
+  @teacher = none
+  @throat.follow(@cue.singer)
 }
 
 // The sound's clock drifts from the page's, and stands still if the browser holds the sound back.
@@ -88,8 +89,8 @@ pub fn Synth.fill(edit self, edit block: [F32]) {
     @band.play(F64(count) / @rate, sung, edit @chimes)
   }
 
-  if @cue.booking is some(booking) {
-    @teacher = @conductor.lead(booking, @clock_ms, edit @chimes)
+  if edit @conductor is some(conductor) {
+    @teacher = conductor.lead(@clock_ms, edit @chimes)
     @throat.follow(@teacher else @cue.singer)
   }
 

@@ -1,4 +1,5 @@
 import ./pace { Pace }
+import ./songs { Song }
 import ./voice { Pose }
 
 // The loudest sample in the next stretch of time.
@@ -62,7 +63,7 @@ test "the band keeps playing until it's sent home" {
 fn booked(pace: Pace) -> Synth {
   var synth = Synth(16_000.0)
   synth.set_clock(5000.0)
-  synth.follow(Cue { booking: Booking { song: :cowbells, pace, first_beat: 5100.0 } })
+  synth.book(Booking { steps: Song.cowbells.steps(), pace, first_beat: 5100.0 })
   synth
 }
 
@@ -119,7 +120,7 @@ test "the band and the teacher stop when a song is abandoned, and the band at it
   var synth = booked(:walk)
   _ = peak(edit synth, 2000)
   expect peak(edit synth, 200) > 0.15
-  synth.follow(Cue {})
+  synth.book(none)
   _ = peak(edit synth, 3000)
   expect peak(edit synth, 1000) < 0.001
 
