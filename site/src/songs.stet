@@ -1,8 +1,9 @@
 // The three waltzes of the village fair.
 import ./conductor { Step }
 import ./line { Beats, Line }
-import ./pace { LineIndex, beats_in_bar, lines_in_song }
+import ./pace { LineIndex, Pace, beats_in_bar, lines_in_song }
 import ./scale { Tone, nearest_tone }
+import ./timing { grade }
 import ./voice { Effort, Pose, Vowel }
 
 pub table Song | title: Str {
@@ -78,6 +79,18 @@ pub fn Song.line(self, index: LineIndex) -> read Line {
     :chamois => chamois[index]
   }
 }
+
+// The build works this out, by having her sing all twelve lines at each pace.
+const is_teacher_perfect: Bool = Song.all.all(song => Pace.all.all(pace => {
+  List
+    .filled_by(
+      lines_in_song,
+      index => grade(song.line(index), pace, song.line(index).sung(pace), 0),
+    )
+    .all(earned => earned.score() == 100)
+}))
+
+pub proof fn the_teacher_scores_100_at_every_pace() { claim is_teacher_perfect }
 
 // The song a beat at a time, for the band. Its chords suit the line, whatever the player does sing.
 pub fn Song.steps(self) -> List<Step> {

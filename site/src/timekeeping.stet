@@ -45,11 +45,13 @@ pub spec fn Attempt.is_nearest(self, wanted: Int, sung: Int) -> Bool {
   }
 }
 
-// This says what's in time without a word about marks.
-pub spec fn Attempt.is_in_time(self) -> Bool {
-  every wanted in 0..@line.beats.size {
-    any sung in 0..@heard.phrase.notes.size {
-      @is_on_tone(wanted, sung) and 5 * @ms_late(wanted, sung).abs() <= @beat_ms
-    }
+// These two say what's in time without a word about marks.
+pub spec fn Attempt.has_in_time(self, wanted: Int) -> Bool {
+  any sung in 0..@heard.phrase.notes.size {
+    @is_on_tone(wanted, sung) and 5 * @ms_late(wanted, sung).abs() <= @beat_ms
   }
+}
+
+pub spec fn Attempt.is_in_time(self) -> Bool {
+  every wanted in 0..@line.beats.size { @has_in_time(wanted) }
 }

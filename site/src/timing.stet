@@ -37,16 +37,43 @@ fn lateness(line: Line, pace: Pace, heard: Hearing, start: Int, index: Size) -> 
 
 fn mark_note(line: Line, pace: Pace, heard: Hearing, start: Int, index: Size) -> Percent {
   proved require index < line.beats.size and heard.starts.size == heard.phrase.notes.size
-  claim Attempt { line, beat_ms: pace.beat_ms, heard, start }.earns(index, result)
+  spec attempt = Attempt { line, beat_ms: pace.beat_ms, heard, start }
+  claim attempt.earns(index, result)
+  claim (result == 100) == attempt.has_in_time(index)
 
   tone = nearest_tone(line.call.syllables[index].pose.pitch)
-  var nearest: Int? = none
-  for at, late in lateness(line, pace, heard, start, index) {
-    if nearest_tone(heard.phrase.notes[at].pitch) != tone { continue }
-    nearest = min(late.abs(), nearest else late.abs())
+  late = lateness(line, pace, heard, start, index)
+  var nearest: Size? = none
+  for at, note in heard.phrase.notes {
+    invariant if nearest is some(best) { best < at and attempt.is_on_tone(index, best) }
+    invariant every other in 0..at {
+      if attempt.is_on_tone(index, other) {
+        nearest is some(best) and late[best].abs() <= late[other].abs()
+      }
+    }
+
+    if nearest_tone(note.pitch) != tone { continue }
+    if nearest is some(best) and late[best].abs() <= late[at].abs() { continue }
+    nearest = at
   }
 
-  if nearest is some(off_ms) { marks_for_time(off_ms, pace) } else { 0 }
+  if nearest is some(best) { marks_for_time(late[best].abs(), pace) } else { 0 }
+}
+
+fn average(marks: [Percent]) -> Percent {
+  proved require marks.size > 0
+  claim result == marks.sum() / marks.size
+  claim (result == 100) == every mark in marks { mark == 100 }
+
+  var total = 0
+  for at, mark in marks {
+    invariant total == marks[..at].sum() and 0 <= total <= 100 * at
+    invariant (total == 100 * at) == every earlier in 0..at { marks[earlier] == 100 }
+
+    total += mark
+  }
+
+  total / marks.size
 }
 
 // The breath began `start` ms after the line's first beat, which is negative if it came before.
@@ -73,7 +100,10 @@ pub fn grade(line: Line, pace: Pace, sung: Breath, start: Int) -> Grade {
     slip(line, verdict, index, lateness(line, pace, heard, start, index))
   })
 
-  Grade { verdict, marks, slips, for_time: marks.sum(it => Int(it)) / marks.size }
+  for_time = average(marks)
+  prove every index in 0..marks.size { (marks[index] == 100) == attempt.has_in_time(index) }
+  prove (for_time == 100) == attempt.is_in_time()
+  Grade { verdict, marks, slips, for_time }
 }
 
 // Which side of the beat the note that's paired with this one fell on, if it's on the right tone.
