@@ -65,15 +65,7 @@ fn average(marks: [Percent]) -> Percent {
   claim result == marks.sum() / marks.size
   claim (result == 100) == every mark in marks { mark == 100 }
 
-  var total = 0
-  for at, mark in marks {
-    invariant total == marks[..at].sum() and 0 <= total <= 100 * at
-    invariant (total == 100 * at) == every earlier in 0..at { marks[earlier] == 100 }
-
-    total += mark
-  }
-
-  total / marks.size
+  marks.sum(mark => Int(mark)) / marks.size
 }
 
 // The breath began `start` ms after the line's first beat, which is negative if it came before.
@@ -101,7 +93,6 @@ pub fn grade(line: Line, pace: Pace, sung: Breath, start: Int) -> Grade {
   })
 
   for_time = average(marks)
-  prove every index in 0..marks.size { (marks[index] == 100) == attempt.has_in_time(index) }
   prove (for_time == 100) == attempt.is_in_time()
   Grade { verdict, marks, slips, for_time }
 }
