@@ -11,6 +11,9 @@
   line-height: 1.2;
 }
 
-.choices [aria-pressed="true"] { border-color: var(--primary); box-shadow: inset 0 0 0 1px var(--primary); }
+.choices [aria-pressed="true"] {
+  border-color: var(--primary);
+  background: color-mix(in srgb, var(--primary) 22%, var(--paper));
+}
 
 .start { flex: none; height: 2.6rem; }

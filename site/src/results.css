@@ -1,4 +1,4 @@
-.results { display: grid; flex: none; grid-template-columns: minmax(0, 1fr); gap: 0.4rem; padding: 0.7rem 0.6rem 0.4rem; border-radius: 0.9rem; background: var(--paper); }
+.results { --background: var(--paper); display: grid; flex: none; grid-template-columns: minmax(0, 1fr); gap: 0.4rem; padding: 0.7rem 0.6rem 0.4rem; border-radius: 0.9rem; background: var(--paper); }
 .results :global(:is(th, td)) { height: auto; padding: 0.2rem 0.25rem; font-size: 0.85rem; }
 
 @media (min-width: 640px) and (height < 34rem) {

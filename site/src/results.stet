@@ -7,7 +7,8 @@ import ./scorecard { Grades, song_score }
 data Row { line: Int, notes: Int, cracks: Int, time: Int, score: Int }
 Row is fields.Fields
 
-pub view Results(grades: Grades) {
+// Only this needs the table's code, so that is fetched while the page is idle.
+pub lazy view Results(grades: Grades) {
   live rows = List.filled_by(grades.size, index => Row {
     line: index + 1,
     notes: grades[index].verdict.for_notes,
