@@ -35,11 +35,12 @@ fn notes_on(sheet: Sheet, room: Room) -> List<Patch> {
   })
 }
 
-// About where the notes' hints go, and the signs for cracks.
+// About where the notes' marks and hints go, and the signs for cracks.
 fn trimmings_on(sheet: Sheet, room: Room) -> List<Patch> {
   notes = notes_on(sheet, room)
   var patches = List<Patch>()
   for index, note in notes {
+    patches.push(Patch { ..note, right: note.right + 50, high: note.high + 120 })
     if sheet.call.new_vowel(index) is not none or sheet.call.new_effort(index) is not none {
       patches.push(Patch { ..note, low: note.low - 160 })
     }

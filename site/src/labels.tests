@@ -14,6 +14,13 @@ test "in a laptop's window, both labels have room whatever the call, the vowel a
   }
 }
 
+test "where there's room, a label also keeps off the marks above a note" {
+  // The first song starts on C4, just under the foot of the cliff on oo.
+  (sheet, room) = (sheets_of_lines()[0], Room { width: 5600, height: 4000 })
+  expect place_label(sheet, room, 750, :chest) == Spot { left: 240, is_above: true }
+  expect (place_label(sheet, room, 350, :chest)?.left else 0) > 240
+}
+
 // Returns how many labels there are.
 fn expect_clear(tab: BrowserTab) -> Int {
   if tab.count(css(".label")) == 0 { return 0 }
