@@ -14,7 +14,7 @@ band, and then a valley for singing freely, with an echo.
 | Glide | Move up and down, or use the arrows. With Shift they leap a sixth |
 | Choose a vowel, which moves the cliff | A S D F G, for ah, oh, ay, oo and ee |
 | Choose the effort, which raises the cliff and makes it taller | 1 2 3, for soft, easy and belt |
-| Listen, get a new call, or hear your own sped up | L, N and M |
+| Listen, get a new call, or hear your own sped up | L, N and M, except during a song |
 
     stet run --watch    # serves it at http://127.0.0.1:8080
     stet prove
@@ -23,7 +23,8 @@ band, and then a valley for singing freely, with an echo.
 
 In any window that's at least 640 wide and 340 high, such as a phone on its side, the whole mountain
 and all eight buttons show together. The mountain is at least 240 pixels high, and each button at
-least 32 each way. In a low window, Resi and the score scroll by themselves beside it.
+least 32 each way. In a low window, Resi and the score scroll by themselves beside it. That goes for
+the fair too, where "Start" brings the mountain and the buttons back if they've been scrolled away.
 
 Stet's pages are experimental, and this one has only been tried in Chromium. Its sound needs https or
 localhost, and it says so if it can't play any. A browser only allows sound once a finger has been
@@ -63,6 +64,7 @@ These are proved, for every input. Each says where its proof stops.
 - The notes that are heard are the tones that were held for a fifth of a second in one register, in
   order, and each break falls after the notes that had been heard by then. The same tone twice
   running is one note, unless the voice broke in between.
+- A note starts when the first hold that made it a note began.
 - A breath that's all exactly in tune is heard so. For any other, a note is proved to be on the right
   tone, and that its pitch is the average over time is only tested.
 
@@ -88,8 +90,26 @@ These are proved, for every input. Each says where its proof stops.
   breath that's held steady.
 - Recording a score never lowers the best score of its lesson, or changes any other's.
 
-Hearing and judging a breath never panic, and nor does the synthesizer. The rest of the page has no
-such proof, and nothing is proved of how it passes the player's presses to these rules.
+**Songs**
+
+- **Every line is within the singer's range,** and has five to eight notes in nine beats, and a crack.
+- **Resi's own singing of every line scores 100 at every pace.** The build works that out for the
+  breath that's drawn. What's heard of her takes the same notes on their beats, which is only tested.
+- **Time can only cost.** A line never scores more than its reply would in a lesson, and scores 100
+  only if each of its notes has one on the same tone that started within a fifth of a beat. Such a
+  reply loses nothing for time. The marks, Time, and the scores of a line and a song follow the
+  figures under "The village fair".
+- **A turn takes at most one reply, and nothing sung outside it counts for its line.** A press starts
+  a breath just when it's in a turn that has no reply and no breath under way. The first breath that
+  holds a note becomes the reply, lies wholly within the turn, and is never replaced. That's by the
+  song's own clock. That the band, the marker and the player's presses keep to that clock is only
+  tested.
+- The worst line is the one with the lowest score, and the earliest of those.
+- Recording a song's score never lowers its best at that pace, or changes any other song's, pace's or
+  lesson's. Nor does a lesson's score change a song's.
+
+Hearing a breath and judging it as in a lesson never panic, and nor does the synthesizer. The rest of
+the page has no such proof, and nothing is proved of how it passes the player's presses to these rules.
 
 These are only tested.
 
@@ -99,8 +119,17 @@ These are only tested.
 - For every call that the lessons can make: it has a break, the teacher's own singing of it scores
   100, and it can get three stars with the keys a little early or late. In the last three lessons,
   tracing just the tune on an easy oh can't.
+- For every line of the last two songs, and each vowel and effort: tracing it on just those gets its
+  cracks wrong. Every line can get three stars for notes and cracks with the keys early or late.
+- "Early" and "late", the count, the marker, how a turn opens, and that an abandoned song saves nothing.
+- That the band and the marker agree within 50 ms, in site/test/fair.mjs. It plays the built page in
+  real time, freezes it, and holds its sound back. It goes by the middle one of several beats, since
+  a busy machine drops some sound. The speaker's delay is allowed for as the browser reports it, but
+  no real speaker or wireless headphones were tried.
+- That a cliff's label covers no note as they're drawn, in four windows. The spot that's chosen for
+  it is proved clear of every note, but by sizes that are copied from the styles.
 - The synthesizer's pitch, loudness, vowels, cracks, echo and band, as measured from its samples.
-  Nobody has judged it by ear.
+  Nobody has judged it by ear, or the songs.
 - That the sound gets from the page to the speaker. site/test/sound.mjs plays the built page in
   Chromium and records what reaches the browser's output: the player's pitch and register, the
   teacher, a playback, the bells, the echo and the band.
@@ -108,10 +137,10 @@ These are only tested.
   no Web Audio, and if the browser refuses or the synthesizer doesn't load, and the game can still be
   played. All but the first are staged by changing the browser's API.
 - The request for a tap, on a touch screen that Chromium emulates: it stays until sound is allowed or
-  that notice takes its place, blocks no touch, hides no note of any call, and doesn't move the
+  that notice takes its place, blocks no touch, hides no note of any call or song, and doesn't move the
   mountain.
 - That the mountain and the buttons fit together, in 99 windows from 640 by 340 up, with a mouse and
-  with a touch screen, at the browser's usual size of text.
+  with a touch screen, in a lesson and at the fair, at the browser's usual size of text.
 - All that the page draws, its handling of the pointer, fingers and keys, and the saving of stars.
   site/test/hands.mjs tries the keys as other countries' keyboards report them.
 
@@ -163,7 +192,8 @@ within 50 ms, even after the page stalls.
 - "Stop", picking another song, pace or tab, or leaving the window abandons the song and saves
   nothing. With no song running, singing is free and unscored.
 
-In a lesson and at the fair, a cliff's label never overlaps a note.
+In a lesson and at the fair, a cliff's label never overlaps a note. It moves to the other side of its
+edge, or along it. If the mountain is so small that there's no room between the notes, it's left out.
 
 ## Where the brief was silent
 
@@ -179,6 +209,16 @@ In a lesson and at the fair, a cliff's label never overlaps a note.
 - A playback is sped up to 280 ms a syllable on average, but never over four times, and is never
   slowed down. It counts the notes, or the stretches between cracks if there are more of those.
 - A key counts as the letter or digit that's printed on it, with or without Shift.
+- The fair starts on Cowbells at Walk. Each song shows its stars at the pace that's picked, and each
+  pace the picked song's. With no song running, the mountain shows the first line, to practice on.
+- The band's first beat comes a quarter of a second after "Start", so that the speaker isn't late.
+- A line's marks stay on the mountain until Resi begins the next, so those of a reply that runs to the
+  end of its turn aren't seen. The last line's stay until the player sings, starts or picks again.
+- A line with no reply shows 0 for everything, and Resi says that she didn't hear its first note.
+  Advice on timing names the first of the notes that lost the most marks.
+- Opening the help ends a breath, but not a song. Nor does picking what's picked already.
+- In a song, a stall counts in full, and each press or move counts from when it was made. In a lesson
+  a stall still counts as a moment.
 - Stars come at 60, 80 and 95. Each lesson's best is kept in the browser, and no lesson is locked.
 
 ## The code
@@ -189,10 +229,11 @@ It's all in site/src, apart from the scripts in site/test, which play the built 
 |-|-|
 | The voice | scale, voice, breath |
 | Calls and judging | lessons, call, phrase, align, judge, answer, advice, progress |
-| What the proofs check against | listener for hearing, and marking for judging, with lemmas in proofs/ |
-| Sound | timbre, throat, echo, chimes, band, synth, and speaker, which joins them to the browser |
-| State | studio, school, keyboard |
-| Views | app, stage, scenery, notation, faces, controls, panel, report, help, with layout and trail for their geometry |
+| Songs and their time | songs, line, pace, timing, performance, scorecard |
+| What the proofs check against | listener for hearing, marking for judging and timekeeping for time, with lemmas in proofs/ |
+| Sound | timbre, throat, echo, chimes, band, conductor, synth, and speaker, which joins them to the browser |
+| State | studio, school, fair, keyboard |
+| Views | app, stage, scenery, notation, faces, controls, panel, report, bandstand, results, help, with layout, labels and trail for their geometry |
 
-It uses Stet's look, icons, tabs, dialog and shortcuts. Space and the arrows are handled by hand,
+It uses Stet's look, icons, tabs, dialog, shortcuts and data table. Space and the arrows are handled by hand,
 since widgets/shortcuts doesn't hear a key being let go, and the arrows belong to the mountain alone.
