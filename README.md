@@ -15,6 +15,7 @@ band, and then a valley for singing freely, with an echo.
 | Choose a vowel, which moves the cliff | A S D F G, for ah, oh, ay, oo and ee |
 | Choose the effort, which raises the cliff and makes it taller | 1 2 3, for soft, easy and belt |
 | Listen, get a new call, or hear your own sped up | L, N and M, except during a song |
+| Move a lesson's call a step lower or higher | J and K, except during a breath |
 
     stet run --watch    # serves it at http://127.0.0.1:8080
     stet prove
@@ -166,6 +167,21 @@ right tone: 2 of 3, 2 of 4, 3 of 5. A note counts if the one that's paired with 
 same tone, in tune or not, in either register, and extra notes make no difference. With fewer, the
 score that's shown and saved is at most 59. The halves still show their own percentages, and the
 report gives the reason if the score was lowered.
+
+## Moving a call
+
+In a lesson, "Lower" and "Higher" move every note of the call one step of the scale, up to two steps
+either way from where Resi first gave it. The notes keep their vowels and efforts, and the cliff stays
+where it is, so the call cracks wherever the voice now would.
+
+- Resi sings the moved call at once. The last reply and its score go, and the vowel and the effort go
+  back to the call's first. The page says how far the call has moved, as in "2 steps lower".
+- A button that can't move the call any further is disabled, and its key does nothing. That's at two
+  steps, or sooner if a note would leave the singer's range: a call with a G3 goes no lower, and one
+  with a G5 no higher. Neither button nor key works during a breath.
+- A reply to a moved call is marked, scored and advised on as usual, but never changes a best. Its
+  report says "Practice: not saved". A call that's been moved back counts again.
+- "Listen" and further tries keep the move. "New call", another tab or a reload forgets it.
 
 ## The village fair
 
