@@ -251,5 +251,7 @@ It's all in site/src, apart from the scripts in site/test, which play the built 
 | State | studio, school, fair, keyboard |
 | Views | app, stage, scenery, notation, faces, controls, panel, report, bandstand, results, help, with layout, labels and trail for their geometry |
 
-It uses Stet's look, icons, tabs, dialog, shortcuts and data table. Space and the arrows are handled by hand,
+It uses Stet's look, icons, tabs, dialog and shortcuts. Space and the arrows are handled by hand,
 since widgets/shortcuts doesn't hear a key being let go, and the arrows belong to the mountain alone.
+A song's results are a plain table. extra/data_table brings an opt-out from the checks against injected
+text, even with headers and rows of our own, and package.stet refuses that opt-out.

@@ -187,7 +187,7 @@ test "on a phone, a song shows its count, opens each turn afresh, and never move
 
   player.jump(59_400, 0)
   expect tab.texts(css(".total")) == ["100 / 100"] and tab.bounding_box(css("#stage")) == before
-  expect not tab.overflows_horizontally(css("html, aside, .results > div"))
+  expect not tab.overflows_horizontally(css("html, aside, .results, .results table"))
 }
 
 test "Start brings the mountain and the buttons back onto a phone that's been scrolled" {
