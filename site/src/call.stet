@@ -34,6 +34,23 @@ pub fn Call.new(poses: [Pose]) -> Call {
   Call { syllables }
 }
 
+// A call's poses settle its registers too, one syllable after another.
+pub proof fn same_poses_make_the_same_call(one: Call, other: Call) {
+  require one.syllables.size == other.syllables.size
+  require every i in 0..one.syllables.size { one.syllables[i].pose == other.syllables[i].pose }
+  claim one == other
+
+  agree_up_to(one, other, one.syllables.size)
+}
+
+proof fn agree_up_to(one: Call, other: Call, count: Size) {
+  require count <= one.syllables.size and count <= other.syllables.size
+  require every i in 0..count { one.syllables[i].pose == other.syllables[i].pose }
+  claim every i in 0..count { one.syllables[i] == other.syllables[i] }
+
+  if count > 0 { agree_up_to(one, other, count - 1) }
+}
+
 pub fn Call.breaks_before(self, index: Size) -> Bool {
   index > 0 and @syllables[index].register != @syllables[index - 1].register
 }

@@ -1,5 +1,6 @@
 import ./breath { Across, Breath, Millis }
 import ./call { Call }
+import ./exercise { Exercise, Way }
 import ./lessons { Lesson }
 import ./notation { Sheet }
 import ./pace { Pace }
@@ -90,6 +91,23 @@ pub fn graded(jumps: [(Pitch, Int)], pace: Pace = :walk) -> Grade {
   })
 
   grade(Song.cowbells.line(0), pace, breath_of(holds), jumps[0].1)
+}
+
+// Each of the lesson's calls, where it's given and everywhere that it can be moved to.
+pub fn exercises_of(lesson: Lesson) -> List<Exercise> {
+  var exercises = List<Exercise>()
+  for number in 0..lesson.call_count() {
+    exercises.push(Exercise(lesson.call(number)))
+    for way in Way.all {
+      var exercise = Exercise(lesson.call(number))
+      while exercise.can_move(way) {
+        exercise = exercise.moved(way)
+        exercises.push(exercise)
+      }
+    }
+  }
+
+  exercises
 }
 
 pub fn sheets_of_calls() -> List<Sheet> {
