@@ -42,6 +42,11 @@ h2 { margin: 0; font: 700 1.6rem / 1.2 var(--font-heading); }
 .actions button { height: 2.6rem; padding-inline: 0.4rem; }
 .actions label { align-self: center; white-space: nowrap; }
 
+/* The caption has its room even when it's empty, so that the buttons stay under the finger. */
+.moves { display: grid; grid-template-columns: auto minmax(0, 1fr) auto; gap: 0.3rem; align-items: center; margin-top: -0.3rem; }
+.moves button { height: 2.25rem; min-height: 0; padding-inline: 0.6rem; touch-action: manipulation; }
+.moves p { margin: 0; font-size: 0.88rem; font-weight: 600; line-height: 1.1; text-align: center; }
+
 .tip { margin: 0; color: var(--muted-foreground); text-align: center; }
 
 .how { display: grid; gap: 0.5rem; margin: 0.3rem 0 0; padding-left: 1.4rem; color: var(--muted-foreground); }
@@ -70,4 +75,5 @@ h2 { margin: 0; font: 700 1.6rem / 1.2 var(--font-heading); }
   .speech { font-size: 0.95rem; }
   .actions { display: flex; flex-wrap: wrap; }
   .actions button { flex: 1; }
+  .moves :global(svg) { display: none; }
 }

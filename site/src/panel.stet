@@ -2,7 +2,7 @@
 import icons { Icon }
 import ./advice
 import ./bandstand { Bandstand }
-import ./call { Call }
+import ./exercise { Exercise }
 import ./faces { Face }
 import ./fair
 import ./judge
@@ -53,8 +53,8 @@ pub view Panel() {
       </hgroup>
     </header>
     <p class="speech" role="status">{@speech}</p>
-    if school.call is some(call) {
-      <InLesson call={call}/>
+    if school.exercise is some(exercise) {
+      <InLesson exercise={exercise}/>
     } else if school.place == :fair {
       <Bandstand/>
     } else {
@@ -75,15 +75,24 @@ view Portrait() {
   </div>
 }
 
-view InLesson(call: Call) {
+view InLesson(exercise: Exercise) {
   <div class="actions">
     <button class.primary={school.verdict is none} on.click={school.listen()}>
       <Icon name={icons.play}/>"Listen"
     </button>
     <button on.click={school.choose_another_call()}><Icon name={icons.dices}/>"New call"</button>
   </div>
+  <div class="moves">
+    <button disabled={not exercise.can_move(:lower)} on.click={school.move_call(:lower)}>
+      <Icon name={icons.arrow_down}/>"Lower"
+    </button>
+    <p role="status">{exercise.caption()}</p>
+    <button disabled={not exercise.can_move(:higher)} on.click={school.move_call(:higher)}>
+      <Icon name={icons.arrow_up}/>"Higher"
+    </button>
+  </div>
   if school.verdict is some(verdict) {
-    <Report call={call} verdict={verdict}/>
+    <Report call={exercise.call} verdict={verdict} is_practice={exercise.is_moved()}/>
     <div class="actions">
       <Encore/>
       if judge.stars(verdict.score()) > 0 {
@@ -98,7 +107,7 @@ view InLesson(call: Call) {
     <ol class="how">
       <li><b>"Listen"</b>" to Resi's call."</li>
       <li><b>"Press and hold"</b>" on the first note, then trace the rest in one breath."</li>
-      if call.needs_keys() {
+      if exercise.call.needs_keys() {
         <li><b>"Switch"</b>" vowel or effort as you leap, with your other hand."</li>
       }
       <li><b>"Crack"</b>" at each " <Icon name={icons.zap}/> ", and nowhere else."</li>

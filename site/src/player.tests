@@ -119,3 +119,14 @@ pub fn stars_on_choices(tab: BrowserTab) -> List<Int> {
       .map(nth => tab.count(css("[aria-label={group}] button:nth-child({nth}) .earned")))
   )
 }
+
+// The call as it's written on the stage, such as "yo C4, lo E4, ho C5".
+pub fn written_call(tab: BrowserTab) -> Text {
+  tab.texts(css(".note")).map(note => note.words().list()[..2].join(" ")).join(", ")
+}
+
+// Opens a lesson, and asks for new calls until it has this one.
+pub fn find_call(tab: BrowserTab, lesson: Str, call: Str) {
+  tab.click(css("[role=tab]", showing: lesson))
+  while written_call(tab) != call { tab.click("New call") }
+}

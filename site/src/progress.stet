@@ -1,5 +1,6 @@
 // The best score that each lesson has had, and each song at each pace.
 import json { Json }
+import ./exercise { Exercise }
 import ./judge { Percent }
 import ./lessons { Lesson }
 import ./pace { Pace }
@@ -13,7 +14,9 @@ pub fn Progress.new() -> Progress { Progress {} }
 
 pub fn Progress.best(self, lesson: Lesson) -> Percent { @bests.get(lesson.name) else 0 }
 
-pub fn Progress.record(edit self, lesson: Lesson, score: Percent) {
+pub fn Progress.record(edit self, lesson: Lesson, answered: Exercise, score: Percent) {
+  // A reply to a moved call is only practice, so no caller may record one.
+  proved require answered.call == answered.given
   claim @best(lesson) == max((old self).best(lesson), score)
 
   // A bad try never takes away what was earned, here or in another lesson.

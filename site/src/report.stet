@@ -18,9 +18,10 @@ pub view Total(score: Percent) {
   <p class="total"><Stars score={score}/><span><b>{score}</b>" / 100"</span></p>
 }
 
-pub view Report(call: Call, verdict: Verdict) {
+pub view Report(call: Call, verdict: Verdict, is_practice: Bool) {
   <section class="report" aria-label="Your score">
     <Total score={verdict.score()}/>
+    if is_practice { <p><b>"Practice: not saved"</b></p> }
     <Half name="Notes" score={verdict.for_notes} detail={notes_detail(call, verdict)}/>
     <Half name="Cracks" score={verdict.for_breaks} detail={breaks_detail(call, verdict)}/>
     if verdict.is_held_back() { <p>"A star takes at least half of the notes."</p> }

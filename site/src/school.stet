@@ -2,6 +2,7 @@
 import storage
 import ./answer { judge_answer }
 import ./call { Call }
+import ./exercise { Exercise, Way }
 import ./judge { Percent, Verdict }
 import ./lessons { Lesson }
 import ./pace { Pace }
@@ -26,13 +27,14 @@ pub fn Place.title(self) -> Str {
 
 pub var place = Place.lesson(:crack)
 var call_number: Size = 0
+pub var exercise: Exercise? = Exercise(Lesson.crack.call(0))
 pub var has_band = false
 
 live saved = storage.slot("progress", Progress())
 pub live progress = @saved.value
 
 pub live lesson: Lesson? = if @place is :lesson(lesson) { lesson } else { none }
-pub live call: Call? = @lesson?.call(@call_number)
+pub live call: Call? = @exercise?.call
 
 // The reply is judged as it goes, so that its notes can light up. It's only scored once it's over.
 pub live so_far: Verdict? = judge_reply()
@@ -46,8 +48,9 @@ task finish_reply {
   run while @verdict is not none
 
   score = @verdict?.score() else return
-  answered = @lesson else return
-  @saved.change(it => it.record(answered, score))
+  taught = @lesson else return
+  answered = @exercise else return
+  if not answered.is_moved() { @saved.change(it => it.record(taught, answered, score)) }
   shape_mouth()
 }
 
@@ -60,7 +63,7 @@ pub fn go_to(chosen: Place) {
   @has_band = false
   studio.clear()
   if chosen is :lesson(lesson) { @call_number = Random.below(lesson.call_count()) }
-  present_call()
+  give_call()
 }
 
 pub fn set_band(is_playing: Bool) { @has_band = is_playing }
@@ -73,6 +76,19 @@ pub fn go_on() {
 pub fn choose_another_call() {
   count = @lesson?.call_count() else return
   @call_number = (@call_number + 1 + Random.below(count - 1)) % count
+  give_call()
+}
+
+fn give_call() {
+  @exercise = @lesson.map(lesson => Exercise(lesson.call(@call_number)))
+  present_call()
+}
+
+// A breath is scored against the call that it began with.
+pub fn move_call(way: Way) {
+  current = @exercise else return
+  if studio.is_singing or not current.can_move(way) { return }
+  @exercise = current.moved(way)
   present_call()
 }
 

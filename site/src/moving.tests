@@ -1,0 +1,173 @@
+import test_tabs { BrowserTab, css, open_tab, wait }
+import ./player {
+  chosen_keys, find_call, heights, is_sounding, point, readout, trace, written_call,
+}
+
+with test_tabs
+
+const first_call = "yo C4, lo E4, ho C5"
+const practice = "Practice: not saved"
+
+fn open_page() -> BrowserTab {
+  tab = open_tab("/")
+  tab.set_frame_rate(20)
+  tab
+}
+
+fn caption(tab: BrowserTab) -> Text { tab.texts(css(".moves p")).join("") }
+
+fn report(tab: BrowserTab) -> List<Text> { tab.texts(css(".report p")) }
+
+fn stars_on_tabs(tab: BrowserTab) -> Int { tab.count(css("[role=tab] .earned")) }
+
+fn is_resi_singing(tab: BrowserTab) -> Bool { tab.count(css(".teacher")) == 1 }
+
+// What Resi sings from now on, and how often she has cracked by the middle of each note.
+fn hear_resi(tab: BrowserTab) -> List<(Text, Int)> {
+  var heard = List<(Text, Int)>()
+  for _ in 0..tab.count(css(".note")) {
+    wait(300ms)
+    expect is_resi_singing(tab)
+    heard.push((readout(tab), tab.count(css(".crack"))))
+    wait(280ms)
+  }
+
+  wait(1s)
+  expect not is_sounding(tab)
+  heard
+}
+
+// Jumps from note to note, and holds each for half a second. A note's vowel is given by its key.
+fn reply(tab: BrowserTab, pitches: [Int], vowel_keys: Str = "") {
+  for index, pitch in pitches {
+    point(tab, pitch)
+    if index < vowel_keys.size { tab.press(vowel_keys[index..index + 1]) }
+    if index == 0 { tab.pointer_down() }
+    wait(500ms)
+  }
+
+  tab.pointer_up()
+}
+
+test "Resi sings a moved call at once, and replies are judged against it" {
+  set_time_limit(120s)
+  tab = open_page()
+  expect written_call(tab) == first_call and caption(tab) == ""
+  tab.click("Higher")
+  expect written_call(tab) == "yo D4, lo F4, ho D5" and caption(tab) == "1 step higher"
+  heard = hear_resi(tab)
+  expect heard == [("D4 in chest", 0), ("F4 in chest", 0), ("D5 in head", 1)]
+
+  reply(tab, [400, 600, 1100])
+  expect report(tab)[0] == "100 / 100"
+  reply(tab, [300, 500, 1000])
+  expect report(tab)
+    == ["50 / 100", practice, "Notes 0 of 3 in tune 0%", "Cracks 1 of 1 landed 100%"]
+  expect tab.texts(css(".speech")) == ["I sang “yo” on D4, and you sang C4."]
+
+  tab.click("Listen")
+  expect hear_resi(tab) == heard and caption(tab) == "1 step higher"
+}
+
+test "a moved call's syllables, colors and signs follow where the voice now cracks" {
+  set_time_limit(120s)
+  tab = open_page()
+  find_call(tab, "There and back", "yo C4, ho C5, lo E4, lo C4")
+  tab.click("Lower")
+  expect written_call(tab) == "yo B3, ho B4, lo D4, lo B3" and caption(tab) == "1 step lower"
+  expect heights(tab, ".note.head") == [900] and heights(tab, ".sign") == [550, 650]
+
+  for _ in 0..2 { tab.click("Higher") }
+  expect written_call(tab) == "yo D4, ho D5, ho F4, lo D4"
+  expect heights(tab, ".note.head") == [1100, 600] and heights(tab, ".sign") == [750, 500]
+  reply(tab, [400, 1100, 600, 400])
+  expect report(tab)[0] == "100 / 100"
+  reply(tab, [400, 1100, 600, 400], vowel_keys: "ssas")
+  expect report(tab)
+    == ["66 / 100", practice, "Notes 4 of 4 in tune 100%", "Cracks 1 of 2 landed, 1 stray 33%"]
+}
+
+test "a moved call keeps its vowels, and puts the player back on its first" {
+  set_time_limit(120s)
+  tab = open_page()
+  find_call(tab, "Yo-hee", "yo C4, hee G4, lo E4, hee G4")
+  wait(3s)
+  tab.click("ah")
+  tab.click("belt")
+  expect chosen_keys(tab) == "ah belt"
+  tab.click("Lower")
+  expect written_call(tab) == "yo B3, hee F4, lo D4, hee F4" and tab.count(css(".sign")) == 3
+  wait(3s)
+  expect not is_sounding(tab) and chosen_keys(tab) == "oh easy"
+
+  reply(tab, [200, 600, 400, 600], vowel_keys: "sgsg")
+  expect report(tab)[0] == "100 / 100" and chosen_keys(tab) == "oh easy"
+  reply(tab, [200, 600, 400, 600])
+  expect report(tab)[0] == "50 / 100"
+}
+
+test "a reply to a moved call isn't saved, and one counts again once it's been moved back" {
+  set_time_limit(120s)
+  tab = open_page()
+  tab.click("Higher")
+  reply(tab, [400, 600, 1100])
+  expect tab.name_of(css(".report .stars")) == "3 of 3 stars" and tab.is_visible(practice)
+  expect stars_on_tabs(tab) == 0
+
+  tab.click("Lower")
+  wait(3s)
+  expect report(tab).is_empty() and tab.count(css(".ribbon, .mark")) == 0
+  expect stars_on_tabs(tab) == 0 and tab.stored(:local, "progress") is none
+
+  reply(tab, [300, 500, 900])
+  expect report(tab)[0] == "83 / 100" and not tab.is_visible(practice) and stars_on_tabs(tab) == 2
+
+  // Nor does practice beat a best that's there, and a reload forgets the move.
+  tab.click("Lower")
+  reply(tab, [200, 400, 900])
+  expect report(tab)[..2] == ["100 / 100", practice]
+  tab.reload()
+  expect stars_on_tabs(tab) == 2 and tab.stored(:local, "progress") == `{"bests":{"crack":83}}`
+  expect written_call(tab) == first_call and caption(tab) == ""
+}
+
+test "a call that's moved clear of its crack is answered without one" {
+  tab = open_page()
+  for _ in 0..2 { tab.click("Lower") }
+  expect written_call(tab) == "yo A3, lo C4, lo A4" and tab.count(css(".sign")) == 0
+  expect caption(tab) == "2 steps lower" and tab.is_disabled("Lower")
+  reply(tab, [100, 300, 800])
+  expect report(tab)
+    == ["100 / 100", practice, "Notes 3 of 3 in tune 100%", "Cracks 0 of 0 landed 100%"]
+}
+
+test "a call with a note at an end of the singer's range can't be moved past it" {
+  set_time_limit(120s)
+  tab = open_page()
+  find_call(tab, "First crack", "yo G3, lo E4, ho C5")
+  expect tab.is_disabled("Lower") and tab.is_enabled("Higher")
+  tab.click("Higher")
+  expect tab.is_enabled("Lower")
+
+  find_call(tab, "Belt and hush", "yo E4, lo C5, ho G5, lo C4, ho G4")
+  expect tab.is_enabled("Lower") and tab.is_disabled("Higher")
+}
+
+test "a new call, or another tab, forgets the move" {
+  set_time_limit(120s)
+  tab = open_page()
+  for by_a_tab in [false, true] {
+    tab.click("Higher")
+    expect caption(tab) == "1 step higher"
+    if by_a_tab {
+      tab.click(css("[role=tab]", showing: "Echo valley"))
+      tab.click(css("[role=tab]", showing: "First crack"))
+    } else {
+      tab.click("New call")
+    }
+
+    // As they're given, this lesson's calls only have the tones of a C major chord.
+    expect caption(tab) == ""
+    expect heights(tab, ".note").all(pitch => [0, 300, 500, 1000, 1200].has(pitch))
+  }
+}
