@@ -1,12 +1,13 @@
 // What the keys do.
 import widgets/shortcuts { Command, Keys }
+import ./exercise { Way }
 import ./layout
 import ./scale { nearest_tone }
 import ./school
 import ./studio
 import ./voice { Effort, Vowel }
 
-pub type Action = vowel(Vowel) | effort(Effort) | listen | new_call | play_back
+pub type Action = vowel(Vowel) | effort(Effort) | listen | new_call | move_call(Way) | play_back
 
 // The vowels lie under the left hand, from the highest cliff to the lowest.
 pub table vowel_key(vowel: Vowel) -> Keys {
@@ -36,6 +37,8 @@ pub const commands: List<Command<Action>> = Vowel.all.map(vowel => Command {
   + [
     Command { id: Action.listen, label: "Listen to the call", keys: "l" },
     Command { id: Action.new_call, label: "New call", keys: "n" },
+    Command { id: Action.move_call(:lower), label: "Move the call lower", keys: "j" },
+    Command { id: Action.move_call(:higher), label: "Move the call higher", keys: "k" },
     Command { id: Action.play_back, label: "Hear mine, fast", keys: "m" },
   ]
 
@@ -92,6 +95,7 @@ fn run(chosen: Action) {
     :effort(effort) => studio.choose_effort(effort)
     :listen if is_free => school.listen()
     :new_call if is_free => school.choose_another_call()
+    :move_call(way) => school.move_call(way)
     :play_back if is_free => studio.play_back()
     else => return
   }

@@ -68,6 +68,8 @@ test "the help lists the keys, and closes" {
   tab = open_tab("/")
   tab.click("How it works")
   expect tab.has_text(role(:dialog), "Sing “ee”")
+  rows = tab.texts(css("dialog dl > *"))
+  expect rows.has("Move the call lower J") and rows.has("Move the call higher K")
   tab.press("escape")
   expect tab.count(role(:dialog)) == 0
 }

@@ -1,6 +1,7 @@
 import test_tabs { BrowserTab, css, open_tab, wait }
 import ./player {
-  chosen_keys, find_call, heights, is_sounding, point, readout, trace, written_call,
+  chosen_keys, find_call, heights, is_sounding, open_fair, point, readout, start_song, trace,
+  written_call,
 }
 
 with test_tabs
@@ -145,12 +146,14 @@ test "a call with a note at an end of the singer's range can't be moved past it"
   set_time_limit(120s)
   tab = open_page()
   find_call(tab, "First crack", "yo G3, lo E4, ho C5")
-  expect tab.is_disabled("Lower") and tab.is_enabled("Higher")
+  tab.press("j")
+  expect tab.is_disabled("Lower") and tab.is_enabled("Higher") and caption(tab) == ""
   tab.click("Higher")
   expect tab.is_enabled("Lower")
 
   find_call(tab, "Belt and hush", "yo E4, lo C5, ho G5, lo C4, ho G4")
-  expect tab.is_enabled("Lower") and tab.is_disabled("Higher")
+  tab.press("k")
+  expect tab.is_enabled("Lower") and tab.is_disabled("Higher") and caption(tab) == ""
 }
 
 test "a new call, or another tab, forgets the move" {
@@ -170,4 +173,89 @@ test "a new call, or another tab, forgets the move" {
     expect caption(tab) == ""
     expect heights(tab, ".note").all(pitch => [0, 300, 500, 1000, 1200].has(pitch))
   }
+}
+
+test "J and K move the call, and do nothing once it can go no further" {
+  set_time_limit(120s)
+  tab = open_page()
+  tab.click("Higher")
+  tab.press("k")
+  expect written_call(tab) == "yo E4, lo G4, ho E5" and caption(tab) == "2 steps higher"
+  expect tab.is_disabled("Higher")
+
+  reply(tab, [500, 700, 1200])
+  tab.press("a")
+  tab.press("k")
+  expect written_call(tab) == "yo E4, lo G4, ho E5" and report(tab)[0] == "100 / 100"
+  expect not is_sounding(tab) and chosen_keys(tab) == "ah easy"
+
+  for _ in 0..2 { tab.press("j") }
+  expect written_call(tab) == first_call and caption(tab) == "" and is_resi_singing(tab)
+}
+
+type Slip = of_a_key | of_a_second_finger | of_the_mouse
+
+test "neither a key nor a button moves the call during a breath" {
+  set_time_limit(120s)
+  slip = each(Slip.all)
+  tab = open_page()
+  tab.click("Higher")
+
+  // A finger holds the breath if another is to slip, and Space leaves the mouse free.
+  if slip == :of_a_second_finger {
+    tab.finger_down(css("#stage"), 500.0, 1120.0)
+  } else {
+    point(tab, 400)
+    tab.key_down("space")
+  }
+
+  wait(500ms)
+  match slip {
+    :of_a_key => tab.press("j")
+    :of_the_mouse => tab.click("Lower")
+    :of_a_second_finger => {
+      tab.finger_down("Lower", 10.0, 10.0, finger: 2)
+      tab.finger_up(finger: 2)
+    }
+  }
+
+  expect is_sounding(tab) and not is_resi_singing(tab) and caption(tab) == "1 step higher"
+  for pitch in [600, 1100] {
+    if slip == :of_a_second_finger {
+      tab.finger_move(css("#stage"), 500.0, F64(1520 - pitch))
+    } else {
+      point(tab, pitch)
+    }
+
+    wait(500ms)
+  }
+
+  if slip == :of_a_second_finger { tab.finger_up() } else { tab.key_up("space") }
+  expect report(tab)[..2] == ["100 / 100", practice] and caption(tab) == "1 step higher"
+}
+
+fn expect_no_moves(tab: BrowserTab) {
+  before = tab.screen()
+  expect not tab.is_visible("Lower") and not tab.is_visible("Higher")
+  for key in ["j", "k"] {
+    tab.press(key)
+    expect tab.screen() == before
+  }
+}
+
+test "the fair and the valley have no such buttons, and J and K change nothing there" {
+  set_time_limit(120s)
+  tab = open_fair()
+  tab.press("a")
+  expect_no_moves(tab)
+
+  var player = start_song(tab)
+  player.jump(2100, 0)
+  expect is_resi_singing(tab)
+  expect_no_moves(tab)
+
+  tab.click(css("[role=tab]", showing: "Echo valley"))
+  reply(tab, [500, 1000], vowel_keys: "sg")
+  expect_no_moves(tab)
+  expect tab.count(css(".crack")) == 1
 }

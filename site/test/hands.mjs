@@ -52,3 +52,11 @@ pageTest("a key with another mark, or one that's pressed with Ctrl, chooses noth
   await tab.strike({ key: "3", code: "Digit3" })
   await tab.shows(chosen, ["S", "3"])
 })
+
+pageTest("J still moves the call once the button that had the focus is disabled", async tab => {
+  await tab.click("Higher")
+  await tab.click("Higher")
+  await tab.shows(".moves :disabled", ["Higher"])
+  await tab.strike({ key: "j", code: "KeyJ" })
+  await tab.shows(".moves p", ["1 step higher"])
+})

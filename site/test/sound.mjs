@@ -38,6 +38,14 @@ pageTest("a finger wakes the sound, and the teacher is heard singing the call", 
   await tab.hears("silence")
 })
 
+pageTest("the teacher is heard singing a moved call at once", async tab => {
+  await tab.tap("Higher")
+  for (const sound of ["D4 in chest", "F4 in chest", "D5 in head"]) {
+    await tab.hears(sound)
+    await tab.wait(600)
+  }
+})
+
 // Each bell is known by an overtone that the voice doesn't have.
 async function bellsRung(tab) {
   const stretches = await tab.hears("silence", 20)
