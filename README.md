@@ -235,6 +235,10 @@ edge, or along it. If the mountain is so small that there's no room between the 
 - Opening the help ends a breath, but not a song. Nor does picking what's picked already.
 - In a song, a stall counts in full, and each press or move counts from when it was made. In a lesson
   a stall still counts as a moment.
+- Some moved calls have no crack at all. A reply with none then gets full marks for cracks.
+- Resi's singing and a playback don't count as a breath, so a call can be moved during them.
+- While a call is moved up past E5, the name of the note that's sung shows at the foot of the
+  mountain, so that it covers none of the call.
 - Stars come at 60, 80 and 95. Each lesson's best is kept in the browser, and no lesson is locked.
 
 ## The code

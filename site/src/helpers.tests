@@ -116,6 +116,12 @@ pub fn sheets_of_calls() -> List<Sheet> {
     .map(call => Sheet { call, spans: call.spans() })
 }
 
+pub fn sheets_of_moved_calls() -> List<Sheet> {
+  Lesson.all
+    .flat_map(lesson => exercises_of(lesson).filter(exercise => exercise.is_moved()))
+    .map(exercise => Sheet { call: exercise.call, spans: exercise.call.spans() })
+}
+
 pub fn sheets_of_lines() -> List<Sheet> {
   Song.all.flat_map(song => List.filled_by(4, index => Sheet {
     call: song.line(index).call,

@@ -1,5 +1,5 @@
 import test_tabs { BrowserTab, css, open_tab, wait }
-import ./helpers { sheets_of_calls, sheets_of_lines }
+import ./helpers { sheets_of_calls, sheets_of_lines, sheets_of_moved_calls }
 import ./player { pick }
 import ./voice { Effort, Pose, Vowel }
 
@@ -8,7 +8,7 @@ test "in a laptop's window, both labels have room whatever the call, the vowel a
   (vowel, effort) = (each(Vowel.all), each(Effort.all))
   cliff = Pose { pitch: 0, vowel, effort }.cliff()
   room = Room { width: 5600, height: 3500 }
-  for sheet in sheets_of_calls() + sheets_of_lines() {
+  for sheet in sheets_of_calls() + sheets_of_moved_calls() + sheets_of_lines() {
     expect place_label(sheet, room, cliff.top, :head) is not none
     expect place_label(sheet, room, cliff.foot, :chest) is not none
   }

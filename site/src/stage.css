@@ -136,8 +136,11 @@ polyline {
   font-weight: 600;
 }
 
-/* This can come or go during a breath, so it lies over the stage, which it mustn't move. Only a
-   call's first note is ever this low, so it keeps to the right. */
+.readout.low { top: auto; bottom: 0.6rem; }
+.notice ~ .readout.low { bottom: 2rem; }
+
+/* This can come or go during a breath, so it lies over the stage, which it mustn't move. Until a
+   call is moved, only its first note is ever this low, so it keeps to the right. */
 .notice { right: 0.6rem; bottom: 0.25rem; margin: 0; background: var(--paper); }
 .notice.ask { color: var(--foreground); font-size: 0.85rem; }
 

@@ -3,6 +3,7 @@ import browser
 import icons { Icon }
 import ./advice
 import ./breath { Breath }
+import ./exercise { Exercise }
 import ./faces { Face }
 import ./fair
 import ./keyboard
@@ -27,6 +28,13 @@ live sheet: Sheet? = if fair.line is some(line) {
 
 live so_far = fair.so_far?.verdict else school.so_far
 live verdict = fair.marked?.verdict else school.verdict
+
+// A call that's been moved up past E5 would run under the readout, and leaves room for it below.
+fn needs_the_top(exercise: Exercise) -> Bool {
+  exercise.steps > 0 and exercise.call.syllables.any(it => it.pose.pitch > Tone.e5.pitch())
+}
+
+live is_readout_low = school.exercise is some(exercise) and needs_the_top(exercise)
 
 var room = Room { width: 0, height: 0 }
 
@@ -123,7 +131,7 @@ pub view Stage() {
     }
     if studio.on_stage is some(breath) { <Cracks breath={breath}/> }
     <Performer/>
-    <p class="readout {studio.singer.register.name}">
+    <p class="readout {studio.singer.register.name}" class.low={@is_readout_low}>
       "{nearest_tone(studio.singer.pose.pitch).label} in {studio.singer.register.name}"
     </p>
   </div>

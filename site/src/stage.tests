@@ -1,7 +1,8 @@
 import test_tabs { BoundingBox, BrowserTab, css, open_blank_tab, open_tab, wait }
-import ./helpers { sheets_of_calls, sheets_of_lines }
+import ./helpers { exercises_of, sheets_of_calls, sheets_of_lines }
+import ./lessons { Lesson }
 import ./notation { Sheet }
-import ./player { Soloist, chosen_keys, is_sounding, readout, sing, start_song }
+import ./player { Soloist, chosen_keys, find_call, is_sounding, readout, sing, start_song }
 
 with test_tabs
 
@@ -155,6 +156,54 @@ test "the tabs, Resi and the score are within reach on a phone's side" {
     // Scrolling goes by whole pixels, so it can leave a fraction of one out of sight.
     box = tab.bounding_box(target)
     expect is_within(BoundingBox { ..box, x: box.x + 0.5, y: box.y + 0.5 }, width + 1, height + 1)
+  }
+}
+
+test "on a phone, Lower and Higher are in reach, and pressing them moves nothing but the call" {
+  set_time_limit(120s)
+  (width, height) = each((640, 340), (390, 844))
+  tab = open_phone(width, height)
+  tab.set_frame_rate(10)
+  stage = tab.bounding_box(css("#stage"))
+  buttons = tab.bounding_boxes(css(".moves button"))
+  expect buttons.size == 2
+  for button in buttons {
+    expect is_within(button, width, height) and button.width >= 32.0 and button.height >= 32.0
+  }
+
+  sing(tab, [300, 500, 1000])
+  for (button, caption) in [
+    ("Higher", "1 step higher"), ("Higher", "2 steps higher"), ("Lower", "1 step higher"),
+    ("Lower", ""), ("Lower", "1 step lower"), ("Lower", "2 steps lower"),
+  ] {
+    tab.tap(button)
+    expect tab.texts(css(".moves p")).join("") == caption
+    expect tab.bounding_box(css("#stage")) == stage
+    expect tab.bounding_boxes(css(".moves button")) == buttons
+    expect not tab.overflows_horizontally(css("html, aside, .moves p"))
+    expect_playable(tab, width, height)
+  }
+}
+
+test "the readout makes way for a call that's moved to the top of the mountain" {
+  set_time_limit(120s)
+  (width, height) = each((360, 560), (390, 844), (640, 340), (1280, 800))
+  tab = open_phone(width, height)
+  tab.set_frame_rate(1)
+  find_call(tab, "First crack", "yo C4, lo E4, ho E5")
+  tab.tap("Higher")
+  below = tab.bounding_box(css(".readout"))
+  tab.tap("Lower")
+  at_the_top = tab.bounding_box(css(".readout"))
+  expect below.y > at_the_top.y and is_within(below, width, height)
+
+  exercises = Lesson.all.flat_map(lesson => exercises_of(lesson))
+  for (is_low, box) in [(false, at_the_top), (true, below)] {
+    sheets = exercises
+      .filter(exercise => needs_the_top(exercise) == is_low)
+      .map(exercise => Sheet { call: exercise.call, spans: exercise.call.spans() })
+
+    expect not places_of_notes(tab, sheets).any(note => overlap(note, box))
   }
 }
 
