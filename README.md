@@ -57,6 +57,15 @@ These are proved, for every input. Each says where its proof stops.
 - A call's registers are the ones that the singer's rule gives for its notes, vowels and efforts, and
   it has a break just where they change. That the teacher's glides between those notes add no crack
   is only tested, for every call.
+- **A moved call is the same tune.** Every note has moved by just the number of steps in the caption,
+  and keeps its vowel and effort. That the page draws that call and that caption is only tested.
+- **Moving a call and moving it back gives exactly the call that it was,** cracks and all, and a move
+  can always be taken back.
+- A call can move a step unless it's gone two that way already, or has a note at that end of the
+  range. So a moved call is within the range too.
+- **No reply to a moved call changes a saved best.** All code that records a lesson's score has to
+  prove that its call is the one that was given. That the score is for that same call, since a move
+  clears the last reply and can't come during a breath, is only tested.
 
 **Hearing**
 
@@ -84,8 +93,8 @@ These are proved, for every input. Each says where its proof stops.
   tune scores 100, and nor do any other cracks.
 - From the voice through to the score: a breath scores 100 if it jumps to each of the call's notes,
   vowels and efforts at once, and stays still there for a fifth of a second. That's for a call with
-  no note twice running in one register, which every lesson's calls are tested to be. What a breath
-  scores if it glides, or changes its keys early or late, is only tested.
+  no note twice running in one register, which every lesson's calls are tested to be, moved or not.
+  What a breath scores if it glides, or changes its keys early or late, is only tested.
 - Three stars take every crack and no stray one, in a call of up to eight cracks.
 - A reply with no notes earns no star. If the call has a break, nor does one with no breaks, or a
   breath that's held steady.
@@ -116,10 +125,13 @@ These are only tested.
 
 - Where the stars come, and the teacher's advice.
 - That the page shows and saves the score that was judged, and gives the line about half of the notes.
-- That every crack lands if a lesson's call is traced exactly, whichever of its notes are hurried.
-- For every call that the lessons can make: it has a break, the teacher's own singing of it scores
+- That every crack lands if an unmoved call is traced exactly, whichever of its notes are hurried.
+- For every call that the lessons can give: it has a break, the teacher's own singing of it scores
   100, and it can get three stars with the keys a little early or late. In the last three lessons,
   tracing just the tune on an easy oh can't.
+- For every moved call, that the teacher's own singing of it scores 100. The rest of the line above
+  doesn't hold for them all: some have no crack, and a few in the last two lessons need the keys
+  changed in the middle of a leap, or with a jump.
 - For every line of the last two songs, and each vowel and effort: tracing it on just those gets its
   cracks wrong. Every line can get three stars for notes and cracks with the keys early or late.
 - "Early" and "late", the count, the marker, how a turn opens, and that an abandoned song saves nothing.
@@ -138,10 +150,12 @@ These are only tested.
   no Web Audio, and if the browser refuses or the synthesizer doesn't load, and the game can still be
   played. All but the first are staged by changing the browser's API.
 - The request for a tap, on a touch screen that Chromium emulates: it stays until sound is allowed or
-  that notice takes its place, blocks no touch, hides no note of any call or song, and doesn't move the
-  mountain.
+  that notice takes its place, blocks no touch, hides no note of any unmoved call or song, and doesn't
+  move the mountain.
 - That the mountain and the buttons fit together, in 99 windows from 640 by 340 up, with a mouse and
   with a touch screen, in a lesson and at the fair, at the browser's usual size of text.
+- That "Lower" and "Higher" are on the screen of a phone, upright or on its side, and don't move the
+  mountain.
 - All that the page draws, its handling of the pointer, fingers and keys, and the saving of stars.
   site/test/hands.mjs tries the keys as other countries' keyboards report them.
 
@@ -248,7 +262,7 @@ It's all in site/src, apart from the scripts in site/test, which play the built 
 | Part | Files |
 |-|-|
 | The voice | scale, voice, breath |
-| Calls and judging | lessons, call, phrase, align, judge, answer, advice, progress |
+| Calls and judging | lessons, call, exercise, phrase, align, judge, answer, advice, progress |
 | Songs and their time | songs, line, pace, timing, performance, scorecard |
 | What the proofs check against | listener for hearing, marking for judging and timekeeping for time, with lemmas in proofs/ |
 | Sound | timbre, throat, echo, chimes, band, conductor, synth, and speaker, which joins them to the browser |
