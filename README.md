@@ -130,8 +130,8 @@ These are only tested.
   100, and it can get three stars with the keys a little early or late. In the last three lessons,
   tracing just the tune on an easy oh can't.
 - For every moved call, that the teacher's own singing of it scores 100. The rest of the line above
-  doesn't hold for them all: some have no crack, and a few in the last two lessons need the keys
-  changed in the middle of a leap, or with a jump.
+  doesn't hold for them all: some have no crack, and about a tenth of those in the last two lessons
+  miss three stars if the keys are early, or else if they're late.
 - For every line of the last two songs, and each vowel and effort: tracing it on just those gets its
   cracks wrong. Every line can get three stars for notes and cracks with the keys early or late.
 - "Early" and "late", the count, the marker, how a turn opens, and that an abandoned song saves nothing.
