@@ -33,16 +33,20 @@ lifted, so a touch screen shows "Tap once for sound" on the mountain until then.
 
 ## The rules that it keeps
 
-These are proved, for every input. Each says where its proof stops.
+These are proved, for every input, except where a rule says that a part is only tested. They share one
+gap. It's only tested that the page hands your presses to the rules at the right times, draws and
+plays what the rules give, and keeps your bests in the browser.
+
+A *breath* is all that's sung from pressing to letting go. A *crack*, or *break*, is a flip between
+chest and head voice. A *step* is the distance from one tone of the scale to the next.
 
 **The voice**
 
-- **The singer is in exactly one register at a time.** A breath is a run of frames with no gap or
-  overlap, and each has one register. It's chest below the cliff and head above it, and on the cliff
-  it's whichever it was before.
+- **The singer is in exactly one register at a time.** At every moment of a breath, it's chest below
+  the cliff and head above it. On the cliff, it's whichever it was before.
 - **Holding steady never causes a flip.** While the pitch, the vowel and the effort stay the same, so
-  does the register. And once the voice has flipped, a tremble of up to two steps can't flip it back.
-  That the mountain stays put under a held pointer is only tested.
+  does the register. After a flip, it takes a new vowel, a new effort or a move of over two steps to
+  flip back. That the mountain stays put under a held pointer is only tested.
 - Only the vowel and the effort move the cliff. A more closed vowel lowers it, and more effort raises
   it and makes it taller. How far is only tested.
 - **A playback is the breath that was sung.** At any moment it has the same pitches, vowels, efforts
@@ -52,20 +56,19 @@ These are proved, for every input. Each says where its proof stops.
 
 **Calls**
 
-- **Every call is within the singer's range,** G3 to G5. The type of a pitch allows nothing else, and
-  making a call never panics. Each of its notes is exactly on a tone of the scale.
-- A call's registers are the ones that the singer's rule gives for its notes, vowels and efforts, and
-  it has a break just where they change. That the teacher's glides between those notes add no crack
-  is only tested, for every call.
+- **Every call is within the singer's range,** G3 to G5, and each of its notes is exactly on a tone of
+  the scale. Making a call never fails.
+- A call cracks just where your own voice would, on the same notes, vowels and efforts. That Resi's
+  glides between those notes add no crack is only tested, for every call.
 - **A moved call is the same tune.** Every note has moved by just the number of steps in the caption,
-  and keeps its vowel and effort. That the page draws that call and that caption is only tested.
+  and keeps its vowel and effort.
 - **Moving a call and moving it back gives exactly the call that it was,** cracks and all, and a move
   can always be taken back.
 - A call can move a step unless it's gone two that way already, or has a note at that end of the
   range. So a moved call is within the range too.
-- **No reply to a moved call changes a saved best.** All code that records a lesson's score has to
-  prove that its call is the one that was given. That the score is for that same call, since a move
-  clears the last reply and can't come during a breath, is only tested.
+- **No reply to a moved call changes a saved best.** What's proved is that a lesson's score can only
+  be recorded along with a call that isn't moved. It's only tested that the score was earned on that
+  call, and not before a move.
 
 **Hearing**
 
@@ -75,8 +78,8 @@ These are proved, for every input. Each says where its proof stops.
   order, and each break falls after the notes that had been heard by then. The same tone twice
   running is one note, unless the voice broke in between.
 - A note starts when the first hold that made it a note began.
-- A breath that's all exactly in tune is heard so. For any other, a note is proved to be on the right
-  tone, and that its pitch is the average over time is only tested.
+- A note is always heard on the tone that was held, and a breath that's exactly in tune throughout is
+  heard as in tune. How sharp or flat any other note is heard, which is its average, is only tested.
 
 **Judging**
 
@@ -89,12 +92,14 @@ These are proved, for every input. Each says where its proof stops.
 - **No reply earns a star with fewer than half of the call's notes on the right tone.** So however
   the notes were paired, a star means that the tones of at least half of the call's notes were heard
   in the reply.
-- **A reply that's just the call scores 100,** even with each note a fifth of a step out. No other
-  tune scores 100, and nor do any other cracks.
-- From the voice through to the score: a breath scores 100 if it jumps to each of the call's notes,
-  vowels and efforts at once, and stays still there for a fifth of a second. That's for a call with
-  no note twice running in one register, which every lesson's calls are tested to be, moved or not.
-  What a breath scores if it glides, or changes its keys early or late, is only tested.
+- **A reply that's heard as just the call scores 100,** even with each note a fifth of a step out. No
+  other tune scores 100, and nor do any other cracks.
+- **Singing a call back scores 100,** but that's proved only for an ideal breath. It jumps to each
+  note, vowel and effort in one instant, and doesn't move at all, even sideways, until the next, a
+  fifth of a second or more later. A real hand slides along the notes, glides between them, and
+  presses a key before or after its leap, and that this can score 100 is only tested. The proof also
+  needs a call with no note twice running in one register, which is tested for every lesson's calls,
+  moved or not.
 - Three stars take every crack and no stray one, in a call of up to eight cracks.
 - A reply with no notes earns no star. If the call has a break, nor does one with no breaks, or a
   breath that's held steady.
@@ -103,23 +108,25 @@ These are proved, for every input. Each says where its proof stops.
 **Songs**
 
 - **Every line is within the singer's range,** and has five to eight notes in nine beats, and a crack.
-- **Resi's own singing of every line scores 100 at every pace.** The build works that out for the
-  breath that's drawn. What's heard of her takes the same notes on their beats, which is only tested.
+- **Resi's own singing of every line scores 100 at every pace.** That's her singing as it's drawn. Her
+  sound is made separately, and it's only tested that it has the same notes on the same beats.
 - **Time can only cost.** A line never scores more than its reply would in a lesson, and scores 100
   only if each of its notes has one on the same tone that started within a fifth of a beat. Such a
   reply loses nothing for time. The marks, Time, and the scores of a line and a song follow the
   figures under "The village fair".
 - **A turn takes at most one reply, and nothing sung outside it counts for its line.** A press starts
-  a breath just when it's in a turn that has no reply and no breath under way. The first breath that
-  holds a note becomes the reply, lies wholly within the turn, and is never replaced. That's by the
-  song's own clock. That the band, the marker and the player's presses keep to that clock is only
-  tested.
+  a breath just when it's in a turn that has no reply and no breath under way. A reply lies wholly
+  within its turn, and is never replaced. That's by the song's own clock, and it's only tested that
+  the band and the marker keep to it.
+- The turn's first breath that holds a note becomes its reply. That's proved for a breath that you
+  end by letting go, and only partly for one that's cut off by the end of the turn. It's only tested
+  that a song's breath follows your pitch, vowel and effort, and keeps all that you sang.
 - The worst line is the one with the lowest score, and the earliest of those.
 - Recording a song's score never lowers its best at that pace, or changes any other song's, pace's or
   lesson's. Nor does a lesson's score change a song's.
 
-Hearing a breath and judging it as in a lesson never panic, and nor does the synthesizer. The rest of
-the page has no such proof, and nothing is proved of how it passes the player's presses to these rules.
+Hearing a breath and judging it as in a lesson never crash, and nor does the synthesizer. The rest of
+the page has no such proof.
 
 These are only tested.
 
