@@ -36,6 +36,8 @@
   const onNextFrame = requestAnimationFrame.bind(window)
   window.requestAnimationFrame = run => onNextFrame(() => run(now))
   rig.useRealClock = () => window.requestAnimationFrame = onNextFrame
+  rig.now = () => now
+  rig.leapTo = time => now = Math.max(now, time)
 
   const frame = () => new Promise(resolve => onNextFrame(() => setTimeout(resolve)))
   rig.wait = async ms => {

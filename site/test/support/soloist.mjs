@@ -1,0 +1,133 @@
+// Sings a song's line on a staged clock, while the page really freezes. The browser then merges and
+// reorders the events as it would for a player. Times are from the first beat of the player's bars.
+import { setTimeout as sleep } from "node:timers/promises"
+
+export const [C4, E4, G4, C5] = [300, 500, 700, 1000]
+
+// Each note is a pitch, the beat that it starts on, and a new vowel if it takes one.
+const firstLines = {
+  Cowbells: [[C4, 0], [E4, 2], [C5, 3], [E4, 5], [C4, 6]],
+  Edelweiss: [[C4, 0], [E4, 1], [G4, 2], [E4, 3], [G4, 4, "ee"], [E4, 6, "oh"]],
+}
+
+const beatMs = { Walk: 600, Dance: 450 }
+const keyOf = { ah: "a", oh: "s", ee: "g", soft: "1", easy: "2" }
+
+export const notesOf = (song, pace = "Walk") =>
+  firstLines[song].map(([pitch, beat, vowel]) => [pitch, beat * beatMs[pace], vowel])
+
+// What the hands do to sing these notes in one breath, sliding along each. `hand` steers, and holds
+// the breath too unless Space does. A finger taps the vowels' buttons, and a mouse has the keys.
+export function breath(notes, { hand = "mouse", bySpace = false, stepMs = 50, end } = {}) {
+  const [[first, start]] = notes
+  end ??= notes.at(-1)[1] + 400
+  const steps = [{ ms: start, hand, does: hand == "mouse" ? "move" : "down", pitch: first }]
+  if (hand == "mouse") steps.push({ ms: start, hand: bySpace ? "space" : hand, does: "down" })
+  for (const [i, [pitch, from, vowel]] of notes.entries()) {
+    for (let ms = from; ms < (notes[i + 1]?.[1] ?? end); ms += stepMs) {
+      if (ms > start) steps.push({ ms, hand, does: "move", pitch })
+      if (ms == from && vowel) steps.push({ ms, hand: hand == "mouse" ? "key" : "tap", name: vowel })
+    }
+  }
+
+  return [...steps, { ms: end, hand: bySpace ? "space" : hand, does: "up" }]
+}
+
+// The browser's stamps wander by a fraction of a millisecond, so these are rounded to the tens that
+// were sent.
+function stageTheClock() {
+  const stamp = Object.getOwnPropertyDescriptor(Event.prototype, "timeStamp").get
+  Object.defineProperty(Event.prototype, "timeStamp", {
+    get() { return 10 * Math.round(stamp.call(this) / 10) },
+  })
+
+  performance.now = () => rig.now()
+}
+
+export const withMouse = { setUp: stageTheClock }
+export const withFingers = { setUp: stageTheClock, touchScreen: [844, 390] }
+
+// Starts a song, takes the steps in a line's turn, and plays on to the end. Each of `freezes` is
+// the time at which one begins, and the time at which it ends.
+export async function perform(tab, steps, { song = "Cowbells", pace = "Walk", line = 0, freezes = [] }) {
+  for (const label of ["Village fair", song, pace, "Start"]) {
+    await tab.run(label => [...document.querySelectorAll("button")]
+      .find(button => button.textContent.startsWith(label)).click(), label)
+    await tab.wait(0)
+  }
+
+  const [origin, started] = await tab.run(() => [performance.timeOrigin, rig.now()])
+  const firstBeat = started + 250 + (15 + 24 * line) * beatMs[pace]
+  const leapTo = ms => tab.run(time => rig.leapTo(time), firstBeat + ms)
+  const hands = await handsOn(tab, ms => (origin + firstBeat + ms) / 1000)
+
+  const waiting = steps.toSorted((a, b) => a.ms - b.ms)
+  const takeUntil = ms => waiting.splice(0, waiting.filter(step => step.ms < ms).length)
+  async function playUntil(ms) {
+    for (const step of takeUntil(ms)) {
+      await leapTo(step.ms)
+      await hands(step)
+    }
+
+    await leapTo(ms)
+    await tab.wait(0)
+  }
+
+  for (const [from, to] of freezes) {
+    await playUntil(from)
+    const frozen = tab.run(time => {
+      for (const end = Date.now() + 300; Date.now() < end;);
+      rig.leapTo(time)
+    }, firstBeat + to)
+
+    await sleep(40)
+    await Promise.all([frozen, ...takeUntil(to).map(hands)])
+  }
+
+  await playUntil(11 * beatMs[pace])
+  const marks = await textsOf(tab, ".note, .sign")
+  const slips = await textsOf(tab, ".note:has(.slip)")
+  await playUntil(84 * beatMs[pace])
+  const figures = await textsOf(tab, `.results tbody tr:nth-child(${line + 1}) td`)
+  return { marks, slips, figures: figures.slice(-4).map(Number) }
+}
+
+const textsOf = (tab, selector) =>
+  tab.run(all => [...document.querySelectorAll(all)].map(it => it.textContent), selector)
+
+// Gives a function that takes one step, and stamps it with its time.
+async function handsOn(tab, stampOf) {
+  const boxes = await tab.run(() => Object.fromEntries(
+    [...document.querySelectorAll("#stage, .keys button")]
+      .map(it => [it.id || it.ariaLabel, it.getBoundingClientRect().toJSON()])
+  ))
+
+  const placeIn = ({ x, y, width, height }, across, down) =>
+    ({ x: x + width * across, y: y + height * down })
+
+  let place
+  return ({ ms, hand, does, pitch, name }) => {
+    const send = (kind, event) =>
+      tab.send(`Input.dispatch${kind}Event`, { ...event, timestamp: stampOf(ms) })
+
+    if (pitch != null) place = placeIn(boxes.stage, 0.3 + ms / 16_000, (1520 - pitch) / 1640)
+    switch (hand) {
+      case "mouse": {
+        const type = { down: "mousePressed", move: "mouseMoved", up: "mouseReleased" }[does]
+        return send("Mouse", { type, ...place, ...does != "move" && { button: "left", clickCount: 1 } })
+      }
+      case "finger": {
+        const type = { down: "touchStart", move: "touchMove", up: "touchEnd" }[does]
+        return send("Touch", { type, touchPoints: [{ ...place, id: 0 }] })
+      }
+      case "tap": {
+        const touchPoints = [{ ...placeIn(boxes[name], 0.5, 0.5), id: 1 }]
+        return Promise.all(["touchStart", "touchEnd"].map(type => send("Touch", { type, touchPoints })))
+      }
+      case "space":
+        return send("Key", { type: does == "down" ? "keyDown" : "keyUp", key: " ", code: "Space" })
+      case "key":
+        return Promise.all(["keyDown", "keyUp"].map(type => send("Key", { type, key: keyOf[name] ?? name })))
+    }
+  }
+}
