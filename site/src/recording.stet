@@ -1,0 +1,129 @@
+// All that the player has done in a song, in the order that they did it.
+//
+// After a stall, a browser reports each hand's gestures in order, but may put one hand's ahead of
+// another's, and a frame ahead of both. So a song is worked out from when each gesture was made,
+// and a frame only looks at it.
+import ./gesture { Gesture, Hand, Stance }
+import ./pace { Pace, lines_in_song }
+import ./performance { Performance }
+import ./songs { Song }
+
+// A gesture, and when it was made, from the band's first beat.
+pub data Input { ms: Int, by: Hand, gesture: Gesture }
+
+// Within one millisecond the pointers go first, so that Space starts on the note that's pointed at.
+fn Input.is_before(self, other: Input) -> Bool {
+  if @ms != other.ms { return @ms < other.ms }
+  :pointer(id) = @by else return false
+  :pointer(other_id) = other.by else return true
+  id < other_id
+}
+
+// The song and the singer at one moment.
+pub data Scene { song: Performance, stance: Stance }
+
+fn Scene.advance(edit self, to_ms: Int) {
+  from_ms = @song.ms
+  @song.advance(to_ms)
+  if @song.singing is none { @stance.holder = none }
+  for index in 0..lines_in_song {
+    if from_ms < @song.pace.turn_start(index) <= @song.ms {
+      @stance.shape_mouth(@song.song.line(index).first_pose())
+    }
+  }
+}
+
+fn Scene.play(edit self, input: Input) {
+  @advance(input.ms)
+  match input.gesture {
+    :steer(change) => {
+      @stance.steer(input.by, change)
+      @song.steer(@stance.pose, @stance.across)
+    }
+    :press => if @song.press(@stance.pose, @stance.across) { @stance.holder = input.by }
+    :let_go => if @stance.holder == input.by { @hush() }
+    :hush => @hush()
+  }
+}
+
+fn Scene.hush(edit self) {
+  @song.release()
+  @stance.holder = none
+}
+
+fn after_input(take scene: Scene, input: Input) -> Scene {
+  scene.play(input)
+  scene
+}
+
+fn after_waiting(take scene: Scene, until_ms: Int) -> Scene {
+  scene.advance(until_ms)
+  scene
+}
+
+spec fn replayed(start: Scene, inputs: [Input]) -> Scene {
+  last = inputs.size - 1
+  if last < 0 { start } else { after_input(replayed(start, inputs[..last]), inputs[last]) }
+}
+
+// The inputs with one more, which goes ahead of just those that were made after it.
+spec fn merged(inputs: [Input], input: Input) -> [Input] {
+  last = inputs.size - 1
+  if last < 0 or not input.is_before(inputs[last]) { return inputs + [input] }
+  merged(inputs[..last], input) + [inputs[last]]
+}
+
+// `latest` saves playing the first `played` inputs again for each frame.
+pub type Recording { start: Scene, inputs: List<Input> = [], played: Size = 0, latest: Scene }
+  claim every i in 1..@inputs.size { @inputs[i - 1].ms <= @inputs[i].ms }
+  claim @played <= @inputs.size and @latest == replayed(@start, @inputs[..@played])
+
+pub fn Recording.new(song: Song, pace: Pace, stance: Stance) -> Recording {
+  start = Scene { song: Performance(song, pace), stance }
+  Recording { start, latest: start }
+}
+
+pub fn Recording.add(edit self, input: Input) {
+  claim @inputs == merged(old @inputs, input) and @start == old @start
+
+  var at = @inputs.size
+  while at > 0 and input.is_before(@inputs[at - 1]) { at -= 1 }
+  proof merging_inserts(@inputs, input, at)
+  @inputs.insert(at, input)
+  if at < @played {
+    @played = 0
+    @latest = @start
+  }
+}
+
+proof fn merging_inserts(inputs: [Input], input: Input, at: Size) {
+  require at <= inputs.size and (at == 0 or not input.is_before(inputs[at - 1]))
+  require every i in at..inputs.size { input.is_before(inputs[i]) }
+  claim merged(inputs, input) == inputs[..at] + [input] + inputs[at..]
+
+  if at < inputs.size { merging_inserts(inputs[..inputs.size - 1], input, at) }
+}
+
+// How things stand at this time, or after the last input if that's later.
+pub fn Recording.scene_at(edit self, ms: Int) -> Scene {
+  // It follows from the inputs alone, and not from when they came or which frames were drawn.
+  claim result == after_waiting(replayed(@start, @inputs), ms)
+  claim @inputs == old @inputs and @start == old @start
+
+  while @played < @inputs.size {
+    @latest.play(@inputs[@played])
+    @played += 1
+  }
+
+  after_waiting(@latest, ms)
+}
+
+// Two inputs may come in either order, unless one hand made them both in the same millisecond.
+pub proof fn the_order_of_arrival_changes_nothing(inputs: [Input], one: Input, other: Input) {
+  require one.ms != other.ms or one.by != other.by
+  claim merged(merged(inputs, one), other) == merged(merged(inputs, other), one)
+
+  if inputs.size > 0 {
+    the_order_of_arrival_changes_nothing(inputs[..inputs.size - 1], one, other)
+  }
+}
