@@ -226,6 +226,9 @@ within 50 ms, even after the page stalls.
   song scores the average of its lines. Every step rounds down.
 - **At the end** Resi advises on the worst line, the earliest if tied: on timing if Time is below both
   Notes and Cracks, and otherwise as in a lesson. A best is saved for each song at each pace.
+- **A stall** counts in full, and every press, move, key and release counts from when it was made, with
+  any mix of mouse, fingers and keys. Within one millisecond, a pointer counts ahead of a key. In a
+  lesson, a stall only counts as a moment.
 - "Stop", picking another song, pace or tab, or leaving the window abandons the song and saves
   nothing. With no song running, singing is free and unscored.
 
@@ -254,8 +257,6 @@ edge, or along it. If the mountain is so small that there's no room between the 
 - A line with no reply shows 0 for everything, and Resi says that she didn't hear its first note.
   Advice on timing names the first of the notes that lost the most marks.
 - Opening the help ends a breath, but not a song. Nor does picking what's picked already.
-- In a song, a stall counts in full, and each press or move counts from when it was made. In a lesson
-  a stall still counts as a moment.
 - Some moved calls have no crack at all. A reply with none then gets full marks for cracks.
 - Resi's singing and a playback don't count as a breath, so a call can be moved during them.
 - While a call is moved up past E5, the name of the note that's sung shows at the foot of the
@@ -268,9 +269,9 @@ It's all in site/src, apart from the scripts in site/test, which play the built 
 
 | Part | Files |
 |-|-|
-| The voice | scale, voice, breath |
+| The voice | scale, voice, breath, gesture |
 | Calls and judging | lessons, call, exercise, phrase, align, judge, answer, advice, progress |
-| Songs and their time | songs, line, pace, timing, performance, scorecard |
+| Songs and their time | songs, line, pace, timing, performance, recording, scorecard |
 | What the proofs check against | listener for hearing, marking for judging and timekeeping for time, with lemmas in proofs/ |
 | Sound | timbre, throat, echo, chimes, band, conductor, synth, and speaker, which joins them to the browser |
 | State | studio, school, fair, keyboard |

@@ -1,5 +1,6 @@
 // The buttons for vowel and effort.
 import ./faces { Mouth }
+import ./gesture { Change }
 import ./keyboard { effort_key, vowel_key }
 import ./studio
 import ./voice { Effort, Vowel }
@@ -13,7 +14,7 @@ pub view Controls() {
           name={vowel.name}
           cap={vowel_key(vowel)}
           is_on={studio.singer.pose.vowel == vowel}
-          on.choose={studio.choose_vowel(vowel)}
+          change={:vowel(vowel)}
         >
           <svg class="lips" viewBox="-12 -2 24 24" aria-hidden="true"><Mouth vowel={vowel}/></svg>
         </Key>
@@ -26,7 +27,7 @@ pub view Controls() {
           name={effort.name}
           cap={effort_key(effort)}
           is_on={studio.singer.pose.effort == effort}
-          on.choose={studio.choose_effort(effort)}
+          change={:effort(effort)}
         >
           <span class="loudness {effort.name}"></span>
         </Key>
@@ -37,10 +38,9 @@ pub view Controls() {
 
 // A browser sends no click for a second finger, so this also answers to the press itself. In a song
 // only the press counts, or a button that was let go late would undo the opening of a turn.
-view Key(name: Str, cap: Str, is_on: Bool, on.choose, children: view()) {
+view Key(name: Str, cap: Str, is_on: Bool, change: Change, children: view()) {
   fn choose(event: PointerEvent) {
-    studio.catch_up(event.time_stamp)
-    on.choose()
+    studio.act(:pointer(event.id), event.time_stamp, :steer(change))
   }
 
   <button
@@ -48,7 +48,9 @@ view Key(name: Str, cap: Str, is_on: Bool, on.choose, children: view()) {
     aria-pressed={is_on}
     aria-keyshortcuts={cap}
     on.pointerdown={choose(event)}
-    on.click={if event.click_count == 0 or not studio.is_in_song { choose(event) }}
+    on.click={
+      if event.click_count == 0 or not studio.was_in_song(event.time_stamp) { choose(event) }
+    }
   >
     children()
     <span>{name}</span>

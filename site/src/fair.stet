@@ -40,6 +40,7 @@ pub live score = @grades.map(grades => song_score(grades))
 
 task finish_song {
   run while @score is not none
+  restart on @score
 
   if @score is some(earned) { school.record_song(@song, @pace, earned) }
 }

@@ -7,7 +7,10 @@ import ./voice { Effort, Pose, Vowel }
 pub type Hand = pointer(id: Int) | keyboard
 
 pub type Change =
-  point(pitch: Pitch, across: Across) | nudge(up: Int, right: Int) | vowel(Vowel) | effort(Effort)
+  | point(pitch: Pitch, across: Across)
+  | nudge(up: Int, right: Int)
+  | vowel(Vowel)
+  | effort(Effort)
 
 // A `hush` ends the breath, whichever hand is holding it.
 pub type Gesture = steer(Change) | press | let_go | hush

@@ -8,12 +8,12 @@ import ./studio
 pub view Help() {
   var is_open = false
 
-  fn open() {
-    studio.hush()
+  fn open(event: PointerEvent) {
+    studio.act(:pointer(event.id), event.time_stamp, :hush)
     @is_open = true
   }
 
-  <button class="ghost icon" aria-label="How it works" on.click={open()}>
+  <button class="ghost icon" aria-label="How it works" on.click={open(event)}>
     <Icon name={icons.circle_question_mark}/>
   </button>
   if @is_open {

@@ -1,8 +1,8 @@
 // What the keys do.
 import widgets/shortcuts { Command, Keys }
 import ./exercise { Way }
-import ./layout
-import ./scale { nearest_tone }
+import ./gesture { Gesture }
+import ./scale
 import ./school
 import ./studio
 import ./voice { Effort, Vowel }
@@ -52,13 +52,15 @@ pub fn set_stage_pointed_at(is_so: Bool) { @is_stage_pointed_at = is_so }
 
 pub fn set_stage_focused(is_so: Bool) { @is_stage_focused = is_so }
 
+fn act(event: KeyEvent, gesture: Gesture) { studio.act(:keyboard, event.time_stamp, gesture) }
+
 pub fn press(event: KeyEvent) {
-  studio.catch_up(event.time_stamp)
-  if event.key == " " and (@is_stage_pointed_at or @is_stage_focused or studio.is_singing) {
+  is_on_stage = @is_stage_pointed_at or @is_stage_focused
+  if event.key == " " and (is_on_stage or studio.is_singing) {
     event.prevent_default()
-    if not event.repeat { studio.start_singing(:space_bar) }
+    if is_on_stage and not event.repeat { act(event, :press) }
   } else if not event.repeat and @listener.press(as_marked(event), commands) is some(action) {
-    run(action)
+    run(event, action)
   }
 }
 
@@ -79,20 +81,18 @@ fn as_marked(event: KeyEvent) -> KeyEvent {
 }
 
 pub fn release(event: KeyEvent) {
-  if event.key == " " and studio.is_singing {
-    event.prevent_default()
-    studio.catch_up(event.time_stamp)
-    studio.let_go(:space_bar)
-  }
+  if event.key != " " { return }
+  if studio.is_singing { event.prevent_default() }
+  act(event, :let_go)
 }
 
 // A slip of the finger mustn't throw away a breath, so only the voice's keys work during one.
 // The same goes for a song.
-fn run(chosen: Action) {
+fn run(event: KeyEvent, chosen: Action) {
   is_free = not studio.is_singing and not studio.is_in_song
   match chosen {
-    :vowel(vowel) => studio.choose_vowel(vowel)
-    :effort(effort) => studio.choose_effort(effort)
+    :vowel(vowel) => act(event, :steer(:vowel(vowel)))
+    :effort(effort) => act(event, :steer(:effort(effort)))
     :listen if is_free => school.listen()
     :new_call if is_free => school.choose_another_call()
     :move_call(way) => school.move_call(way)
@@ -104,23 +104,15 @@ fn run(chosen: Action) {
 // The arrows stand in for the pointer. With Shift they leap a sixth, as yodelers like to.
 pub fn press_on_stage(event: KeyEvent) {
   if event.ctrl or event.meta or event.alt { return }
-  studio.catch_up(event.time_stamp)
   rise = if event.shift { 5 * scale.step } else { scale.step }
-  match event.key {
-    "ArrowUp" => nudge(rise, 0)
-    "ArrowDown" => nudge(-rise, 0)
-    "ArrowRight" => nudge(0, 50)
-    "ArrowLeft" => nudge(0, -50)
+  (up, right) = match event.key {
+    "ArrowUp" => (rise, 0)
+    "ArrowDown" => (-rise, 0)
+    "ArrowRight" => (0, 50)
+    "ArrowLeft" => (0, -50)
     else => return
   }
 
+  act(event, :steer(:nudge(up, right)))
   event.prevent_default()
-}
-
-fn nudge(up: Int, right: Int) {
-  pitch = nearest_tone(studio.pose.pitch).pitch() + up
-  studio.move_to(
-    pitch.clamp(scale.lowest, scale.highest),
-    (studio.across + right).clamp(0, layout.width),
-  )
 }

@@ -8,6 +8,9 @@ import ./pace { Pace, lines_in_song }
 import ./performance { Performance }
 import ./songs { Song }
 
+// Even with no stall, a gesture may come a few frames late. That mustn't cost a whole replay.
+const usual_delay_ms = 100
+
 // A gesture, and when it was made, from the band's first beat.
 pub data Input { ms: Int, by: Hand, gesture: Gesture }
 
@@ -73,14 +76,14 @@ spec fn merged(inputs: [Input], input: Input) -> [Input] {
   merged(inputs[..last], input) + [inputs[last]]
 }
 
-// `latest` saves playing the first `played` inputs again for each frame.
-pub type Recording { start: Scene, inputs: List<Input> = [], played: Size = 0, latest: Scene }
+// `settled` saves playing the first `played` inputs again for each frame.
+pub type Recording { start: Scene, inputs: List<Input> = [], played: Size = 0, settled: Scene }
   claim every i in 1..@inputs.size { @inputs[i - 1].ms <= @inputs[i].ms }
-  claim @played <= @inputs.size and @latest == replayed(@start, @inputs[..@played])
+  claim @played <= @inputs.size and @settled == replayed(@start, @inputs[..@played])
 
 pub fn Recording.new(song: Song, pace: Pace, stance: Stance) -> Recording {
   start = Scene { song: Performance(song, pace), stance }
-  Recording { start, latest: start }
+  Recording { start, settled: start }
 }
 
 pub fn Recording.add(edit self, input: Input) {
@@ -92,7 +95,7 @@ pub fn Recording.add(edit self, input: Input) {
   @inputs.insert(at, input)
   if at < @played {
     @played = 0
-    @latest = @start
+    @settled = @start
   }
 }
 
@@ -110,12 +113,19 @@ pub fn Recording.scene_at(edit self, ms: Int) -> Scene {
   claim result == after_waiting(replayed(@start, @inputs), ms)
   claim @inputs == old @inputs and @start == old @start
 
-  while @played < @inputs.size {
-    @latest.play(@inputs[@played])
+  while @played < @inputs.size and @inputs[@played].ms < ms - usual_delay_ms {
+    @settled.play(@inputs[@played])
     @played += 1
   }
 
-  after_waiting(@latest, ms)
+  var scene = @settled
+  for at in @played..@inputs.size {
+    invariant scene == replayed(@start, @inputs[..at])
+
+    scene.play(@inputs[at])
+  }
+
+  after_waiting(scene, ms)
 }
 
 // Two inputs may come in either order, unless one hand made them both in the same millisecond.

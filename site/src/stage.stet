@@ -6,6 +6,7 @@ import ./breath { Breath }
 import ./exercise { Exercise }
 import ./faces { Face }
 import ./fair
+import ./gesture { Gesture }
 import ./keyboard
 import ./labels { Room, place_label }
 import ./layout { percent_across, percent_down }
@@ -14,7 +15,7 @@ import ./scale { Tone, nearest_tone }
 import ./scenery { Landscape }
 import ./school
 import ./speaker
-import ./studio
+import ./studio { Made }
 import ./trail { Wind }
 import ./voice { Register }
 
@@ -48,39 +49,39 @@ fn measure(stage: HTMLElement) {
   }
 }
 
-fn follow(event: PointerEvent) {
-  if studio.is_held_by_another(event.id) { return }
-  studio.catch_up(event.time_stamp)
-  studio.move_to(layout.pitch_at(event.y / event.height), layout.across_at(event.x / event.width))
+fn pointing(event: PointerEvent) -> Gesture {
+  :steer(:point(layout.pitch_at(event.y / event.height), layout.across_at(event.x / event.width)))
 }
 
-// After a stall, a browser reports all the moves since as one. A song needs to know when each was.
-fn retrace(event: PointerEvent) {
-  if not studio.is_singing or not studio.has_stalled_by(event.time_stamp) { return }
-  merged = browser.event_of(event.handle)?.as<browser.PointerEvent>() else return
-  moves = merged.get_coalesced_events() catch _ { return }
-  for passed in moves {
-    x = event.x + F64(passed.client_x) - event.client_x
-    y = event.y + F64(passed.client_y) - event.client_y
-    follow(PointerEvent { ..event, x, y, time_stamp: passed.time_stamp })
-  }
+// A browser reports all the moves since the last frame as one. A song needs to know when each was.
+fn earlier_moves(event: PointerEvent) -> List<PointerEvent> {
+  if studio.recital is none { return [] }
+  merged = browser.event_of(event.handle)?.as<browser.PointerEvent>() else return []
+  var moves = merged.get_coalesced_events() catch _ { return [] }
+  _ = moves.pop()
+  moves.map(passed => PointerEvent {
+    ..event,
+    x: event.x + passed.client_x - event.client_x,
+    y: event.y + passed.client_y - event.client_y,
+    time_stamp: passed.time_stamp,
+  })
 }
 
 fn move(event: PointerEvent) {
-  retrace(event)
-  follow(event)
+  moves = earlier_moves(event) + [event]
+  studio.act_in_turn(
+    :pointer(event.id),
+    moves.map(it => Made { at: it.time_stamp, gesture: pointing(it) }),
+  )
 }
 
 fn press(event: PointerEvent) {
   if event.button != 0 { return }
-  follow(event)
-  studio.start_singing(:pointer(event.id))
+  studio.act(:pointer(event.id), event.time_stamp, pointing(event))
+  studio.act(:pointer(event.id), event.time_stamp, :press)
 }
 
-fn release(event: PointerEvent) {
-  studio.catch_up(event.time_stamp)
-  studio.let_go(:pointer(event.id))
-}
+fn release(event: PointerEvent) { studio.act(:pointer(event.id), event.time_stamp, :let_go) }
 
 pub view Stage() {
   <div class="stage" on.mount={ResizeObserver(_ => measure(element)).observe(element)}>

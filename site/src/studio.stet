@@ -1,20 +1,15 @@
 // Who is singing, and what. Only one voice sounds at a time.
-import ./breath { Across, Breath, Frame, Millis }
+import ./breath { Breath, Frame, Millis }
+import ./gesture { Gesture, Hand, Stance }
 import ./pace { Pace }
 import ./performance { Performance, lead_in_ms }
 import ./phrase { hear }
-import ./scale { Pitch }
+import ./recording { Input, Recording }
 import ./songs { Song }
-import ./voice { Effort, Pose, Singer, Vowel }
+import ./voice { Pose, Singer }
 
 // How long each note lasts when a practiced yodeler sings it.
 const brisk_note_ms = 280
-
-// A song's clock is never this far behind between two ordinary frames.
-const stall_ms = 40.0
-
-// What's keeping the breath going. Only that can end it, so a second finger does no harm.
-pub type Holder = pointer(id: Int) | space_bar
 
 pub type Performer = player | teacher
 
@@ -23,18 +18,19 @@ data Playback { breath: Breath, by: Performer, speed: F64, elapsed_ms: Int = 0 }
 // How far into the breath it has got.
 fn Playback.ms(self) -> Millis { (F64(@elapsed_ms) * @speed).to_int_clamped(0, @breath.ms()) }
 
-pub var pose = Pose { pitch: 300 }
-pub var across: Across = 75
+var stance = Stance {}
 
 // The breath that the player is singing, or else their last one. A song keeps its own.
 pub var sung: Breath? = none
-var holder: Holder? = none
 
 var playback: Playback? = none
 
 // The song that's running, or has run to its end, and when its first beat came on the page's clock.
 pub var recital: Performance? = none
 pub var first_beat = 0.0
+
+// What the recital is worked out from.
+var recording: Recording? = none
 
 pub live is_in_song = @recital?.is_over() == false
 
@@ -44,7 +40,7 @@ pub live staged_song: Performance? = if @sung is none { @recital } else { none }
 live round = @recital.map(it => (it.song, it.pace, it.line_index()))
 live teachers_line = @round.map(((song, pace, index)) => song.line(index).sung(pace))
 
-pub live is_singing = @holder is not none
+pub live is_singing = @stance.holder is not none
 
 pub live performer: Performer? = if @is_singing {
   :player
@@ -67,56 +63,56 @@ pub live on_stage: Breath? = if @playback is some(playback) {
 pub live sounding: Frame? = if @performer is none { none } else { @on_stage?.latest() }
 
 // The voice that's sounding. When none is, it's the one that the player would start with.
-pub live singer = @sounding?.singer else Singer(@pose)
-pub live singer_across = @sounding?.across else @across
+pub live singer = @sounding?.singer else Singer(@stance.pose)
+pub live singer_across = @sounding?.across else @stance.across
 
-fn steer() {
-  if @is_singing and edit @sung is some(sung) { sung.steer(@pose, @across) }
-  if edit @recital is some(song) { song.steer(@pose, @across) }
-}
+// A gesture, and when it was made on the page's clock.
+pub data Made { at: F64, gesture: Gesture }
 
-pub fn move_to(pitch: Pitch, to: Across) {
-  @pose.pitch = pitch
-  @across = to
-  steer()
-}
+pub fn act(by: Hand, at: F64, gesture: Gesture) { act_in_turn(by, [Made { at, gesture }]) }
 
-pub fn choose_vowel(vowel: Vowel) {
-  @pose.vowel = vowel
-  steer()
-}
-
-pub fn choose_effort(effort: Effort) {
-  @pose.effort = effort
-  steer()
-}
-
-// Takes the vowel and the effort of a pose, and leaves the pitch to the pointer.
-pub fn shape_mouth(like: Pose) {
-  @pose = Pose { ..like, pitch: @pose.pitch }
-  steer()
-}
-
-pub fn is_held_by_another(pointer: Int) -> Bool { @holder is some(:pointer(id)) and id != pointer }
-
-pub fn start_singing(by: Holder) {
-  if @is_singing { return }
-  if @is_in_song and edit @recital is some(song) {
-    if song.press(@pose, @across) { @holder = by }
-    return
+// A gesture that was made during a song counts from then, even if the song is over by now.
+pub fn act_in_turn(by: Hand, gestures: [Made]) {
+  last = gestures.last() else return
+  if edit @recording is some(recording) {
+    for made in gestures {
+      if was_in_song(made.at) {
+        recording.add(Input { ms: song_ms_at(made.at), by, gesture: made.gesture })
+      }
+    }
   }
 
-  @sung = Breath(@pose, @across)
-  @holder = by
-  @playback = none
+  if @is_in_song or was_in_song(gestures[0].at) { catch_up(last.at) }
+  if not was_in_song(last.at) { act_freely(by, last.gesture) }
 }
 
-pub fn let_go(by: Holder) {
-  if @holder == by { hush() }
+fn act_freely(by: Hand, gesture: Gesture) {
+  match gesture {
+    :steer(change) => {
+      @stance.steer(by, change)
+      steer_breath()
+    }
+    :press => if not @is_singing {
+      @sung = Breath(@stance.pose, @stance.across)
+      @stance.holder = by
+      @playback = none
+    }
+    :let_go => if @stance.holder == by { hush() }
+    :hush => hush()
+  }
+}
+
+fn steer_breath() {
+  if @is_singing and edit @sung is some(sung) { sung.steer(@stance.pose, @stance.across) }
+}
+
+pub fn shape_mouth(like: Pose) {
+  @stance.shape_mouth(like)
+  steer_breath()
 }
 
 pub fn play(take breath: Breath, by: Performer, speed: F64 = 1.0) {
-  @holder = none
+  @stance.holder = none
   @playback = Playback { breath, by, speed }
 }
 
@@ -130,41 +126,41 @@ pub fn play_back() {
   play(breath, :player, speed: (F64(breath.ms()) / F64(brisk_ms)).clamp(1.0, 4.0))
 }
 
-// A song goes on, since nothing interrupts the band or the teacher.
-pub fn hush() {
-  @holder = none
+fn hush() {
+  @stance.holder = none
   @playback = none
-  if edit @recital is some(song) { song.release() }
 }
 
 pub fn clear() {
   hush()
   @sung = none
   @recital = none
+  @recording = none
 }
 
 pub fn start_song(song: Song, pace: Pace, now: F64) {
   clear()
   @recital = Performance(song, pace)
+  @recording = Recording(song, pace, @stance)
   @first_beat = now + F64(lead_in_ms)
 }
 
-// Brings a song up to this time on the page's clock. It loses no time in a stall, since the band
-// doesn't. Each frame calls this, and so does each press or move, with the time that it was made.
-pub fn catch_up(now: F64) {
-  if not @is_in_song { return }
-  edit song = @recital else return
-  turn_before = song.turn()
-  song.advance((now - @first_beat).round().to_int_clamped(-lead_in_ms, song.pace.song_ms()))
-  if song.turn() == turn_before { return }
-
-  opening = song.turn().map(index => song.song.line(index).first_pose())
-  @holder = none
-  if opening is some(first) { shape_mouth(first) }
+// A song loses no time in a stall, since the band doesn't.
+fn song_ms_at(time: F64) -> Int {
+  (time - @first_beat).round().to_int_clamped(-lead_in_ms, Int.max_value())
 }
 
-pub fn has_stalled_by(now: F64) -> Bool {
-  @is_in_song and @recital is some(song) and now - @first_beat - F64(song.ms) > stall_ms
+pub fn was_in_song(time: F64) -> Bool {
+  @recital is some(song) and song_ms_at(time) < song.pace.song_ms()
+}
+
+// Shows the song as it stands at this time on the page's clock, or later if it had got further.
+fn catch_up(now: F64) {
+  shown_ms = @recital?.ms else return
+  edit gestures = @recording else return
+  scene = gestures.scene_at(max(song_ms_at(now), shown_ms))
+  if @is_in_song { @stance = scene.stance }
+  @recital = scene.song
 }
 
 task follow_the_band {
