@@ -14,7 +14,8 @@ function dice(seed) {
   }
 }
 
-// The notes are off their beats, a few are wrong, and some stray keys or taps come among them.
+// The notes are off their beats, a few are wrong, and some stray keys or taps come among them. A
+// mouse also wanders off the mountain.
 function drawSinging({ oneOf, tens }, song, hands) {
   const notes = notesOf(song, "Dance").map(([pitch, ms, vowel]) =>
     [pitch + oneOf([0, 0, 0, 0, 100, -100]), ms + tens(-150, 200), vowel])
@@ -26,7 +27,10 @@ function drawSinging({ oneOf, tens }, song, hands) {
   }))
 
   const arrow = { ms: tens(0, 3000), hand: "key", name: oneOf(["ArrowUp", "ArrowDown"]) }
-  return [...breath(notes, { ...hands, stepMs: 250 }), ...strays, arrow]
+  const asides = hands.hand == "finger" ? [] : [0, 1, 2].map(() =>
+    ({ ms: tens(0, 4000), hand: "mouse", does: "move", over: "ah" }))
+
+  return [...breath(notes, { ...hands, stepMs: 250 }), ...strays, arrow, ...asides]
 }
 
 function drawFreezes({ tens }) {

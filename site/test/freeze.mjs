@@ -41,3 +41,26 @@ for (const [hand, device] of [["mouse", withMouse], ["finger", withFingers]]) {
     assert.deepEqual(slips, ["ho C5 in head✓late"])
   }, device)
 }
+
+const mouse = (ms, does, place) => ({ ms, hand: "mouse", does, ...place })
+
+// A click on a button takes the focus from the mountain, so that Space goes by the pointer.
+const clickOnOh = [mouse(-900, "move", { over: "oh" }), mouse(-850, "down"), mouse(-800, "up")]
+
+for (const [focus, before] of [["the mountain", []], ["a button", clickOnOh]]) {
+  pageTest(`a mouse may end a freeze off the mountain, with the focus on ${focus}`, async tab => {
+    const singing = breath(notesOf("Cowbells"), { bySpace: true, stepMs: 200 })
+    const steps = [...before, ...singing, mouse(4200, "move", { over: "ah" })]
+    assertPerfect(await perform(tab, steps, { freezes: [[-200, 4400]] }))
+  }, withMouse)
+}
+
+pageTest("a mouse that's off the mountain in a freeze only steers if it's held", async tab => {
+  const away = mouse(2000, "move", { over: "ah" })
+  const sing = bySpace => [...breath(notesOf("Cowbells"), { bySpace, stepMs: 600 }), away]
+  assertPerfect(await perform(tab, sing(true), { freezes: [[1000, 3200]] }))
+
+  // Dragged below the mountain and back, the voice cracks twice more.
+  const { figures } = await perform(tab, sing(false), { freezes: [[1000, 3200]] })
+  assert.deepEqual(figures, [88, 50, 100, 69])
+}, withMouse)

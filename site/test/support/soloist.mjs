@@ -95,7 +95,8 @@ export async function perform(tab, steps, { song = "Cowbells", pace = "Walk", li
 const textsOf = (tab, selector) =>
   tab.run(all => [...document.querySelectorAll(all)].map(it => it.textContent), selector)
 
-// Gives a function that takes one step, and stamps it with its time.
+// Gives a function that takes one step, and stamps it with its time. A step may go to a `pitch` on
+// the mountain, or `over` a button.
 async function handsOn(tab, stampOf) {
   const boxes = await tab.run(() => Object.fromEntries(
     [...document.querySelectorAll("#stage, .keys button")]
@@ -105,16 +106,19 @@ async function handsOn(tab, stampOf) {
   const placeIn = ({ x, y, width, height }, across, down) =>
     ({ x: x + width * across, y: y + height * down })
 
-  let place
-  return ({ ms, hand, does, pitch, name }) => {
+  let place, isHeld = false
+  return ({ ms, hand, does, pitch, over, name }) => {
     const send = (kind, event) =>
       tab.send(`Input.dispatch${kind}Event`, { ...event, timestamp: stampOf(ms) })
 
     if (pitch != null) place = placeIn(boxes.stage, 0.3 + ms / 16_000, (1520 - pitch) / 1640)
+    if (over) place = placeIn(boxes[over], 0.5, 0.5)
     switch (hand) {
       case "mouse": {
         const type = { down: "mousePressed", move: "mouseMoved", up: "mouseReleased" }[does]
-        return send("Mouse", { type, ...place, ...does != "move" && { button: "left", clickCount: 1 } })
+        const button = isHeld || does == "down" ? "left" : "none"
+        if (does != "move") isHeld = does == "down"
+        return send("Mouse", { type, ...place, button, clickCount: does == "move" ? 0 : 1 })
       }
       case "finger": {
         const type = { down: "touchStart", move: "touchMove", up: "touchEnd" }[does]
