@@ -7,7 +7,7 @@ import ./exercise { Exercise }
 import ./faces { Face }
 import ./fair
 import ./gesture { Gesture }
-import ./keyboard
+import ./keyboard { Passing }
 import ./labels { Room, place_label }
 import ./layout { percent_across, percent_down }
 import ./notation { Notation, Sheet }
@@ -49,35 +49,45 @@ fn measure(stage: HTMLElement) {
   }
 }
 
-fn pointing(event: PointerEvent) -> Gesture {
-  :steer(:point(layout.pitch_at(event.y / event.height), layout.across_at(event.x / event.width)))
+// These are shares of the stage's width and height.
+fn pointing(across: F64, down: F64) -> Gesture {
+  :steer(:point(layout.pitch_at(down), layout.across_at(across)))
 }
 
-// A browser reports all the moves since the last frame as one. A song needs to know when each was.
-fn earlier_moves(event: PointerEvent) -> List<PointerEvent> {
-  if studio.recital is none { return [] }
-  merged = browser.event_of(event.handle)?.as<browser.PointerEvent>() else return []
-  var moves = merged.get_coalesced_events() catch _ { return [] }
-  _ = moves.pop()
-  moves.map(passed => PointerEvent {
-    ..event,
-    x: event.x + passed.client_x - event.client_x,
-    y: event.y + passed.client_y - event.client_y,
-    time_stamp: passed.time_stamp,
-  })
+fn follow(event: PointerEvent) {
+  gesture = pointing(event.x / event.width, event.y / event.height)
+  studio.act(:pointer(event.id), event.time_stamp, gesture)
 }
 
-fn move(event: PointerEvent) {
-  moves = earlier_moves(event) + [event]
-  studio.act_in_turn(
-    :pointer(event.id),
-    moves.map(it => Made { at: it.time_stamp, gesture: pointing(it) }),
-  )
+// A browser reports all the moves since the last frame as one, to whatever is under the last of
+// them. A song needs each of the earlier ones that the stage would have had by itself.
+fn retrace(stage: Element, merged: browser.PointerEvent) {
+  if studio.recital is none { return }
+  moves = merged.get_coalesced_events() catch _ { return }
+  target = merged.target?.as<Element>() else return
+  is_captured = target.has_pointer_capture(merged.pointer_id)
+  box = stage.get_bounding_client_rect()
+  var passings = List<Passing>(), gestures = List<Made>()
+  for index, move in moves {
+    (x, y, at) = (move.client_x, move.client_y, move.time_stamp)
+    is_on_stage =
+      stage.is_same_node(if is_captured { target } else { document.element_from_point(x, y) })
+    passings.push(Passing { at, is_on_stage })
+    if is_on_stage and index < moves.size - 1 {
+      gestures.push(Made {
+        at,
+        gesture: pointing((x - box.x) / box.width, (y - box.y) / box.height),
+      })
+    }
+  }
+
+  keyboard.set_passings(passings)
+  studio.record(:pointer(merged.pointer_id), gestures)
 }
 
 fn press(event: PointerEvent) {
   if event.button != 0 { return }
-  studio.act(:pointer(event.id), event.time_stamp, pointing(event))
+  follow(event)
   studio.act(:pointer(event.id), event.time_stamp, :press)
 }
 
@@ -103,8 +113,9 @@ pub view Stage() {
       role="application"
       aria-label="The mountain. Hold Space to sing, and steer with the arrows"
       tabindex="0"
+      on.mount={document.on_pointermove(merged => retrace(element, merged), capture: true)}
       on.pointerdown={press(event)}
-      on.pointermove={move(event)}
+      on.pointermove={follow(event)}
       on.pointerup={release(event)}
       on.pointercancel={release(event)}
       on.pointerenter={keyboard.set_stage_pointed_at(true)}

@@ -69,21 +69,26 @@ pub live singer_across = @sounding?.across else @stance.across
 // A gesture, and when it was made on the page's clock.
 pub data Made { at: F64, gesture: Gesture }
 
-pub fn act(by: Hand, at: F64, gesture: Gesture) { act_in_turn(by, [Made { at, gesture }]) }
+pub fn act(by: Hand, at: F64, gesture: Gesture) {
+  if was_in_song(at) {
+    record(by, [Made { at, gesture }])
+  } else {
+    if @is_in_song { catch_up(at) }
+    act_freely(by, gesture)
+  }
+}
 
-// A gesture that was made during a song counts from then, even if the song is over by now.
-pub fn act_in_turn(by: Hand, gestures: [Made]) {
-  last = gestures.last() else return
+// Those that were made during the song count from then, even if it's over by now.
+pub fn record(by: Hand, gestures: [Made]) {
+  in_song = gestures.filter(made => was_in_song(made.at))
+  last = in_song.last() else return
   if edit @recording is some(recording) {
-    for made in gestures {
-      if was_in_song(made.at) {
-        recording.add(Input { ms: song_ms_at(made.at), by, gesture: made.gesture })
-      }
+    for made in in_song {
+      recording.add(Input { ms: song_ms_at(made.at), by, gesture: made.gesture })
     }
   }
 
-  if @is_in_song or was_in_song(gestures[0].at) { catch_up(last.at) }
-  if not was_in_song(last.at) { act_freely(by, last.gesture) }
+  catch_up(last.at)
 }
 
 fn act_freely(by: Hand, gesture: Gesture) {
