@@ -64,3 +64,16 @@ pageTest("a mouse that's off the mountain in a freeze only steers if it's held",
   const { figures } = await perform(tab, sing(false), { freezes: [[1000, 3200]] })
   assert.deepEqual(figures, [88, 50, 100, 69])
 }, withMouse)
+
+// Left as it was when the page froze, the first of these would score more, and the second less.
+const lastLine = [[600, 0], [1100, 1200], [900, 1800], [400, 3000], [C4, 3600]]
+for (const [what, notes, from, best] of [
+  ["a stray crack", [...lastLine, [C5, 4500]], 4000, 20], ["the last notes", lastLine, 2500, 25],
+]) {
+  pageTest(`the best that's saved counts ${what}, in a freeze over the song's end`, async tab => {
+    const steps = breath(notes, { hand: "finger", stepMs: 300 })
+    await perform(tab, steps, { line: 3, freezes: [[from, 7500]] })
+    await tab.shows(".total", [`${best} / 100`])
+    await tab.becomes(() => localStorage.progress, `{"bests":{"cowbells walk":${best}}}`)
+  }, withFingers)
+}
