@@ -1,5 +1,6 @@
 // The village fair: the song and the pace that are picked, and how the song went.
 import browser
+import ./judge { Percent }
 import ./line { Line }
 import ./pace { LineIndex, Pace }
 import ./performance { grade_reply }
@@ -42,7 +43,15 @@ task finish_song {
   run while @score is not none
   restart on @score
 
-  if @score is some(earned) { school.record_song(@song, @pace, earned) }
+  if @score is some(earned) { save(@song, @pace, earned) }
+}
+
+// A best can't be taken back, so this waits for any singing that a stall has held up.
+action save(sung: Song, at: Pace, earned: Percent) {
+  restart if running
+
+  if studio.has_just_stalled { await sleep(Duration.from_ms(studio.backlog_ms)) }
+  school.record_song(sung, at, earned)
 }
 
 task present_song {

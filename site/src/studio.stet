@@ -11,6 +11,12 @@ import ./voice { Pose, Singer }
 // How long each note lasts when a practiced yodeler sings it.
 const brisk_note_ms = 280
 
+// A song's clock never leaps this far between two ordinary frames.
+const stall_ms = 40
+
+// After a stall, this is how long a browser is given to report what was done during it.
+pub const backlog_ms = 200
+
 pub type Performer = player | teacher
 
 data Playback { breath: Breath, by: Performer, speed: F64, elapsed_ms: Int = 0 }
@@ -31,6 +37,10 @@ pub var first_beat = 0.0
 
 // What the recital is worked out from.
 var recording: Recording? = none
+
+// How far into the song its last stall ended.
+var thawed_ms = 0
+pub live has_just_stalled = @recital is some(song) and song.ms - @thawed_ms < backlog_ms
 
 pub live is_in_song = @recital?.is_over() == false
 
@@ -147,6 +157,7 @@ pub fn start_song(song: Song, pace: Pace, now: F64) {
   clear()
   @recital = Performance(song, pace)
   @recording = Recording(song, pace, @stance)
+  @thawed_ms = 0
   @first_beat = now + F64(lead_in_ms)
 }
 
@@ -164,6 +175,7 @@ fn catch_up(now: F64) {
   shown_ms = @recital?.ms else return
   edit gestures = @recording else return
   scene = gestures.scene_at(max(song_ms_at(now), shown_ms))
+  if scene.song.ms - shown_ms > stall_ms { @thawed_ms = scene.song.ms }
   if @is_in_song { @stance = scene.stance }
   @recital = scene.song
 }

@@ -77,3 +77,11 @@ for (const [what, notes, from, best] of [
     await tab.becomes(() => localStorage.progress, `{"bests":{"cowbells walk":${best}}}`)
   }, withFingers)
 }
+
+pageTest("a song is saved if another tab is tapped after its end, in the same freeze", async tab => {
+  const steps = breath(lastLine, { hand: "finger", stepMs: 300 })
+  steps.push({ ms: 7400, hand: "tap", name: "first lesson" })
+  await perform(tab, steps, { line: 3, freezes: [[2500, 7500]] })
+  await tab.shows("h2", ["First crack"])
+  await tab.becomes(() => localStorage.progress, `{"bests":{"cowbells walk":25}}`)
+}, withFingers)

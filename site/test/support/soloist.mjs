@@ -98,10 +98,11 @@ const textsOf = (tab, selector) =>
 // Gives a function that takes one step, and stamps it with its time. A step may go to a `pitch` on
 // the mountain, or `over` a button.
 async function handsOn(tab, stampOf) {
-  const boxes = await tab.run(() => Object.fromEntries(
-    [...document.querySelectorAll("#stage, .keys button")]
-      .map(it => [it.id || it.ariaLabel, it.getBoundingClientRect().toJSON()])
-  ))
+  const boxes = await tab.run(() => Object.fromEntries([
+    ["stage", document.querySelector("#stage")],
+    ["first lesson", document.querySelector("[role=tab]")],
+    ...[...document.querySelectorAll(".keys button")].map(button => [button.ariaLabel, button]),
+  ].map(([name, element]) => [name, element.getBoundingClientRect().toJSON()])))
 
   const placeIn = ({ x, y, width, height }, across, down) =>
     ({ x: x + width * across, y: y + height * down })
