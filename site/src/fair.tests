@@ -177,3 +177,47 @@ test "a stall during Resi's line loses no time" {
   player.sing_line(1)
   expect speech(tab) == "Line two: that scores 100."
 }
+
+// At Dance, the player's first beat is at 6750.
+fn try_two_notes(edit player: Soloist) {
+  for (ms, pitch) in [(5550, 300), (6050, 500)] {
+    player.press(ms, pitch: pitch)
+    player.wait_until(ms + 300)
+    expect is_sounding(player.tab) and not is_resi_singing(player.tab)
+    player.let_go(ms + 300)
+    expect speech(player.tab).starts_with("Line one: your turn!")
+    expect player.tab.count(css(".hit, .mark, .slip, .ribbon")) == 0
+  }
+}
+
+test "notes that are tried during the count sound, get no marks, and leave the turn open" {
+  set_time_limit(120s)
+  tab = open_fair()
+  var player = start_song(tab, pace: :dance)
+  try_two_notes(edit player)
+  player.sing_line(0)
+  expect speech(tab) == "Line one: that scores 100."
+}
+
+test "a turn with only tries has no reply, and they leave the vowel and the effort as they are" {
+  set_time_limit(120s)
+  tab = open_fair()
+  var player = start_song(tab, pace: :dance)
+  player.wait_until(5500)
+  for key in ["a", "3"] { tab.press(key) }
+  try_two_notes(edit player)
+  expect chosen_keys(tab) == "ah belt"
+  tab.set_frame_rate(1)
+  player.jump(44_550, 0)
+  expect tab.texts(css(".results tr"))[1] == "1 0 0 0 0"
+}
+
+test "a breath that's held over the first beat is the reply, from its press" {
+  set_time_limit(120s)
+  tab = open_fair()
+  var player = start_song(tab)
+  player.press(8600)
+  player.let_go(9100)
+  player.press(9200)
+  expect speech(tab) == "Line one: that scores 5." and not is_sounding(tab)
+}

@@ -37,6 +37,25 @@ test "a tap doesn't use up the turn, and a press after the reply is refused" {
   expect scores(song) == [100, 0, 0, 0]
 }
 
+test "a breath that's let go before the first beat is a try, and one that's let go on it isn't" {
+  var song = at_walk()
+  expect press_at(edit song, 8600)
+  (let_go, is_try) = each((8999, true), (9000, false))
+  release_at(edit song, let_go)
+  expect press_at(edit song, 9000) == is_try
+}
+
+test "a note that's held into the reply from before the first beat is an extra one" {
+  var song = at_walk()
+  song.advance(8000)
+  expect song.press(Pose { pitch: 500 }, 0)
+  trace_first_line(edit song)
+  release_at(edit song, 14_400)
+  grade = song.grades()[0]
+  expect [grade.verdict.for_notes, grade.verdict.for_breaks, grade.for_time, grade.score()]
+    == [94, 100, 100, 97]
+}
+
 test "a press before the turn counts for nothing, however long it's held" {
   var song = at_walk()
   expect not press_at(edit song, each(-100, 5000, 7199))

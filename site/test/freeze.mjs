@@ -1,7 +1,7 @@
 #!/usr/bin/env node
 // Freezes the built page in the middle of a song's line, and checks what the singing earns.
 import assert from "node:assert/strict"
-import { C4, C5, breath, notesOf, perform, withFingers, withMouse } from "./support/soloist.mjs"
+import { C4, C5, E4, breath, notesOf, perform, withFingers, withMouse } from "./support/soloist.mjs"
 import { pageTest } from "./support/tab.mjs"
 
 // The figures are Notes, Cracks, Time and the line's score.
@@ -39,6 +39,18 @@ for (const [hand, device] of [["mouse", withMouse], ["finger", withFingers]]) {
     const { figures, slips } = await perform(tab, steps, { freezes: [[1000, 2500]] })
     assert.deepEqual(figures, [100, 100, 80, 90])
     assert.deepEqual(slips, ["ho C5 in head✓late"])
+  }, device)
+}
+
+for (const [hand, device] of [["mouse", withMouse], ["finger", withFingers]]) {
+  pageTest(`a ${hand}'s try is still one if it's let go in a freeze over the first beat`, async tab => {
+    const steps = [
+      ...breath([[C4, -1200]], { hand, end: -900 }),
+      ...breath([[E4, -700]], { hand, end: -400 }),
+      ...breath(notesOf("Cowbells", "Dance"), { hand, stepMs: 200 }),
+    ]
+
+    assertPerfect(await perform(tab, steps, { pace: "Dance", freezes: [[-600, 500]] }))
   }, device)
 }
 
