@@ -33,6 +33,10 @@ pub type Performance {
       @pace.turn_start(line) <= reply.start and reply.end() <= min(@pace.turn_end(line), @ms)
     }
   }
+  // Nor does a try, which is any breath that ended before the player's first beat.
+  claim every line in 0..lines_in_song {
+    if @replies[line] is some(reply) { reply.end() >= (15 + 24 * line) * @pace.beat_ms }
+  }
   // The player only sings in a turn that has no reply yet, and in step with the song's clock.
   claim if @singing is some(reply) {
     @pace.turn_at(@ms) is some(line)
