@@ -118,9 +118,11 @@ chest and head voice. A *step* is the distance from one tone of the scale to the
   a breath just when it's in a turn that has no reply and no breath under way. A reply lies wholly
   within its turn, and is never replaced. That's by the song's own clock, and it's only tested that
   the band and the marker keep to it.
-- The turn's first breath that holds a note becomes its reply. That's proved for a breath that you
-  end by letting go, and only partly for one that's cut off by the end of the turn. It's only tested
-  that a song's breath follows your pitch, vowel and effort, and keeps all that you sang.
+- **A try never counts for or against a line.** No reply ends before the player's first beat, and
+  letting go before it leaves the turn open and every reply as it was.
+- Any other breath that holds a note becomes its turn's reply. That's proved for a breath that you end
+  by letting go, and only partly for one that's cut off by the end of the turn. It's only tested that
+  a song's breath follows your pitch, vowel and effort, and keeps all that you sang.
 - The worst line is the one with the lowest score, and the earliest of those.
 - Recording a song's score never lowers its best at that pace, or changes any other song's, pace's or
   lesson's. Nor does a lesson's score change a song's.
@@ -216,8 +218,11 @@ After an opening bar, each line goes: Resi's three bars, a bar's rest in which t
 within 50 ms, even after the page stalls.
 
 - **A turn** is the player's three bars and both rests. It opens on the line's first vowel and effort.
-  Its first breath that holds a note is the reply, which ends with the turn at the latest. A press
-  after the reply or outside a turn stays silent, however long it's held. L, N and M do nothing.
+  Tries aside, its first breath that holds a note is the reply, which ends with the turn at the latest.
+  A press after the reply or outside a turn stays silent, however long it's held. L, N and M do nothing.
+- **A try** is a breath that's let go before the player's first beat. It sounds, gets no marks or score,
+  and leaves the turn open, and the vowel and the effort as they are. There can be any number. A breath
+  that's let go on that beat or later counts from its press, with all its notes.
 - **Time.** A sung note starts when the first hold that made it a note began. Each of the line's
   notes gets marks from the sung note on its tone that starts nearest its beat, however they were
   paired: 100 within a fifth of a beat, falling evenly to 0 at half a beat. Time is their average. A

@@ -94,15 +94,22 @@ pub fn Performance.steer(edit self, pose: Pose, across: Across) {
 pub fn Performance.release(edit self) {
   claim keeps_replies(old self, self) and @singing is none and @ms == old @ms
 
-  // The turn's first breath that holds a note is its reply, and any other is forgotten.
-  claim if old @singing is some(reply) and reply.holds_a_note() and @turn() is some(line) {
+  // A breath that holds a note is the turn's reply, unless it's let go before the first beat. Any
+  // other is forgotten, and leaves the song just as if it hadn't been sung.
+  claim if old @singing is some(reply)
+      and reply.holds_a_note()
+      and @turn() is some(line)
+      and @ms >= (15 + 24 * line) * @pace.beat_ms {
     @replies[line] == reply
   } else {
-    @replies == old @replies
+    identical(self, Performance { ..old self, singing: none })
   }
 
   line = @line_index()
-  if @singing.take() is some(reply) and reply.holds_a_note() { @replies[line] = reply }
+  is_try = @ms < @pace.reply_start(line)
+  if @singing.take() is some(reply) and not is_try and reply.holds_a_note() {
+    @replies[line] = reply
+  }
 }
 
 // Moves the clock on to this time, however far off that is. It never goes back, or past the end.

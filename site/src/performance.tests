@@ -45,6 +45,13 @@ test "a breath that's let go before the first beat is a try, and one that's let 
   expect press_at(edit song, 9000) == is_try
 }
 
+test "a tap on the first beat doesn't use up the turn either" {
+  var song = at_walk()
+  expect press_at(edit song, 8950)
+  release_at(edit song, 9050)
+  expect press_at(edit song, 9100)
+}
+
 test "a note that's held into the reply from before the first beat is an extra one" {
   var song = at_walk()
   song.advance(8000)
