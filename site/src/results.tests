@@ -115,3 +115,29 @@ test "picking what's picked already, or opening the help, leaves a song running"
   tab.press("escape")
   expect tab.is_visible("Stop") and tab.count(css(".teacher")) == 1
 }
+
+test "Resi speaks of a wrong note before timing, and of timing once the notes are right" {
+  set_time_limit(5m)
+  (third, row, words) = each(
+    (900, "1 80 100 76 79", "I sang “ho” on C5, and you sang B4."),
+    (
+      1000,
+      "1 100 100 96 98",
+      "Mind your timing! Your “lo” on C4 came late. Start each note just as the marker reaches it.",
+    ),
+  )
+
+  tab = open_fair()
+  tab.set_frame_rate(1)
+  var player = start_song(tab)
+  player.press(9000)
+  for (ms, pitch) in [(10_200, 500), (10_800, third), (12_000, 500), (12_750, 300)] {
+    player.jump(ms, pitch)
+  }
+
+  player.let_go(14_400)
+  for index in 1..4 { player.sing_line(index) }
+  player.jump(59_400, 0)
+  expect rows(tab)[1] == row
+  expect speech(tab) == "Line one: {words}"
+}
