@@ -2,6 +2,7 @@
 import ./advice
 import ./judge { Percent }
 import ./line { Line }
+import ./marking { is_same_tone_at }
 import ./pace { LineIndex, lines_in_song }
 import ./songs { Song }
 import ./timing { Grade }
@@ -49,6 +50,14 @@ pub fn advise(song: Song, grades: Grades) -> Text {
 
 // This speaks of the first note that lost the most marks.
 fn on_timing(line: Line, grade: Grade) -> Text {
+  // Resi never blames timing for a wrong note, so each of the line's was answered on its own tone.
+  proved require every note in 0..line.call.syllables.size {
+    any pair in grade.verdict.note_pairs {
+      pair.call == note
+        and is_same_tone_at(line.call.phrase().notes, grade.verdict.reply.notes, pair)
+    }
+  }
+
   index = grade.marks.find_where(marks => marks == grade.marks.min()) else panic("a line has notes")
   fault = match grade.slips[index] {
     some(slip) => "came {slip.name}"
