@@ -124,6 +124,8 @@ chest and head voice. A *step* is the distance from one tone of the scale to the
   by letting go, and only partly for one that's cut off by the end of the turn. It's only tested that
   a song's breath follows your pitch, vowel and effort, and keeps all that you sang.
 - The worst line is the one with the lowest score, and the earliest of those.
+- **Resi never blames timing for a wrong note.** She only gives her advice on timing if each of the
+  line's notes is paired with one that was sung on the same tone.
 - Recording a song's score never lowers its best at that pace, or changes any other song's, pace's or
   lesson's. Nor does a lesson's score change a song's.
 
@@ -229,8 +231,9 @@ within 50 ms, even after the page stalls.
   note on the right tone that lost marks says "early" or "late", going by the note paired with it.
 - **A line** scores what its reply would in a lesson, times (100 + Time) / 200, or 0 with no reply. A
   song scores the average of its lines. Every step rounds down.
-- **At the end** Resi advises on the worst line, the earliest if tied: on timing if Time is below both
-  Notes and Cracks, and otherwise as in a lesson. A best is saved for each song at each pace.
+- **At the end** Resi advises on the worst line, the earliest if tied: on timing if none of its notes
+  is marked as missed and Time is below both Notes and Cracks, and otherwise as in a lesson. A best is
+  saved for each song at each pace.
 - **A stall** counts in full, and every press, move, key and release counts from when it was made, with
   any mix of mouse, fingers and keys. Within one millisecond, a pointer counts ahead of a key. In a
   lesson, a stall only counts as a moment.

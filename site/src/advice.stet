@@ -21,6 +21,10 @@ pub fn note_mark(call: Call, verdict: Verdict, index: Size) -> Mark {
   if tuning(wanted, sung) == 100 { :hit } else { :near }
 }
 
+pub fn has_missed_note(call: Call, verdict: Verdict) -> Bool {
+  first_marked(call, verdict, :missed) is not none
+}
+
 // Whether the reply had the break that leads into this syllable.
 pub fn has_landed(call: Call, verdict: Verdict, index: Size) -> Bool {
   breaks = call.phrase().breaks

@@ -3,7 +3,7 @@ import ./call { Call }
 import ./exercise { Exercise, Way }
 import ./lessons { Lesson }
 import ./notation { Sheet }
-import ./pace { Pace }
+import ./pace { LineIndex, Pace }
 import ./scale { Pitch, Tone }
 import ./phrase { Note, Phrase }
 import ./songs { Song }
@@ -82,15 +82,15 @@ pub fn sung_by_hand(call: Call, are_keys_early: Bool) -> Breath {
   sung
 }
 
-// Grades a reply to the first song's first line, which jumps to each pitch at the time beside it.
+// Grades a reply to a line of the first song, which jumps to each pitch at the time beside it.
 // Times are from the line's first beat.
-pub fn graded(jumps: [(Pitch, Int)], pace: Pace = :walk) -> Grade {
+pub fn graded(jumps: [(Pitch, Int)], pace: Pace = :walk, line: LineIndex = 0) -> Grade {
   holds: List<(Pitch, Millis)> = List.filled_by(jumps.size, i => {
     end = jumps.get(i + 1)?.1 else (9 * pace.beat_ms)
     (jumps[i].0, end - jumps[i].1)
   })
 
-  grade(Song.cowbells.line(0), pace, breath_of(holds), jumps[0].1)
+  grade(Song.cowbells.line(line), pace, breath_of(holds), jumps[0].1)
 }
 
 // Each of the lesson's calls, where it's given and everywhere that it can be moved to.

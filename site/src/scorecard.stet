@@ -39,7 +39,8 @@ pub table line_name(index: LineIndex) -> Str {
 pub fn advise(song: Song, grades: Grades) -> Text {
   worst = worst_line(grades)
   (line, grade) = (song.line(worst), grades[worst])
-  words = if grade.for_time < min(grade.verdict.for_notes, grade.verdict.for_breaks) {
+  is_time_worst = grade.for_time < min(grade.verdict.for_notes, grade.verdict.for_breaks)
+  words = if is_time_worst and not advice.has_missed_note(line.call, grade.verdict) {
     on_timing(line, grade)
   } else {
     advice.advise(line.call, grade.verdict)
@@ -59,10 +60,6 @@ fn on_timing(line: Line, grade: Grade) -> Text {
   }
 
   index = grade.marks.find_where(marks => marks == grade.marks.min()) else panic("a line has notes")
-  fault = match grade.slips[index] {
-    some(slip) => "came {slip.name}"
-    none => "didn't come on its beat"
-  }
-
-  "Mind your timing! Your {advice.name(line.call, index)} {fault}. Start each note just as the marker reaches it."
+  slip = grade.slips[index] else panic("a right note that lost marks was early or late")
+  "Mind your timing! Your {advice.name(line.call, index)} came {slip.name}. Start each note just as the marker reaches it."
 }
