@@ -7,6 +7,7 @@ import ./player {
 with test_tabs
 
 const first_call = "yo C4, lo E4, ho C5"
+const no_crack = "Moved here, the call stays in chest and has no crack."
 const practice = "Practice: not saved"
 
 fn open_page() -> BrowserTab {
@@ -16,6 +17,8 @@ fn open_page() -> BrowserTab {
 }
 
 fn caption(tab: BrowserTab) -> Text { tab.texts(css(".moves p")).join("") }
+
+fn speech(tab: BrowserTab) -> Text { tab.texts(css(".speech")).join("") }
 
 fn report(tab: BrowserTab) -> List<Text> { tab.texts(css(".report p")) }
 
@@ -132,14 +135,50 @@ test "a reply to a moved call isn't saved, and one counts again once it's been m
   expect written_call(tab) == first_call and caption(tab) == ""
 }
 
-test "a call that's moved clear of its crack is answered without one" {
+test "a call that's moved clear of its crack is answered without one, and Resi says so" {
+  set_time_limit(120s)
   tab = open_page()
+  teaching = speech(tab)
   for _ in 0..2 { tab.click("Lower") }
   expect written_call(tab) == "yo A3, lo C4, lo A4" and tab.count(css(".sign")) == 0
   expect caption(tab) == "2 steps lower" and tab.is_disabled("Lower")
+  expect speech(tab) == no_crack
   reply(tab, [100, 300, 800])
   expect report(tab)
-    == ["100 / 100", practice, "Notes 3 of 3 in tune 100%", "Cracks 0 of 0 landed 100%"]
+    == ["100 / 100", practice, "Notes 3 of 3 in tune 100%", "Cracks none to land 100%"]
+  expect speech(tab) == "Juchhu! Every note true. {no_crack}"
+
+  tab.press("k")
+  expect written_call(tab) == "yo B3, lo D4, ho B4" and speech(tab) == teaching
+  reply(tab, [200, 400, 900])
+  expect report(tab)[3] == "Cracks 1 of 1 landed 100%"
+  expect speech(tab)
+    == "Juchhu! Every note true, and every crack in its place. The goats are jealous."
+}
+
+test "Resi's other advice on a call with no crack has no praise for cracks" {
+  set_time_limit(120s)
+  tab = open_page()
+  for _ in 0..2 { tab.press("j") }
+  reply(tab, [100, 300, 500, 800])
+  expect report(tab)[0] == "97 / 100"
+  expect speech(tab)
+    == "You also held 1 note that I didn't. Leap briskly, and rest only when you land."
+
+  // The pointer leans toward a tone, so this height sings two fifths of a step flat.
+  reply(tab, [100, 255, 800])
+  expect report(tab)[0] == "95 / 100"
+  expect speech(tab) == "Your “lo” on C4 was a little flat. Aim for the middle of the note."
+
+  trace(tab, [100, 300])
+  for (pitch, time) in [(1000, 60ms), (800, 500ms)] {
+    point(tab, pitch)
+    wait(time)
+  }
+
+  tab.pointer_up()
+  expect report(tab)[0] == "50 / 100" and report(tab)[3] == "Cracks none to land, 1 stray 0%"
+  expect speech(tab).starts_with("You cracked into head after your C4, which is one crack more")
 }
 
 test "a call with a note at an end of the singer's range can't be moved past it" {
