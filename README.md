@@ -206,6 +206,9 @@ where it is, so the call cracks wherever the voice now would.
   with a G5 no higher. Neither button nor key works during a breath.
 - A reply to a moved call is marked, scored and advised on as usual, but never changes a best. Its
   report says "Practice: not saved". A call that's been moved back counts again.
+- A moved call may have no crack. Resi then says "Moved here, the call stays in chest and has no crack."
+  in place of the lesson's teaching, and after a perfect reply. She never praises its cracks, and the
+  report says "none to land". A reply with none gets full marks for cracks.
 - "Listen" and further tries keep the move. "New call", another tab or a reload forgets it.
 
 ## The village fair
@@ -265,7 +268,6 @@ edge, or along it. If the mountain is so small that there's no room between the 
 - A line with no reply shows 0 for everything, and Resi says that she didn't hear its first note.
   Advice on timing names the first of the notes that lost the most marks.
 - Opening the help ends a breath, but not a song. Nor does picking what's picked already.
-- Some moved calls have no crack at all. A reply with none then gets full marks for cracks.
 - Resi's singing and a playback don't count as a breath, so a call can be moved during them.
 - While a call is moved up past E5, the name of the note that's sung shows at the foot of the
   mountain, so that it covers none of the call.

@@ -5,6 +5,8 @@ import ./judge { Verdict, is_on_tone }
 import ./phrase { Note }
 import ./scale { nearest_tone }
 
+pub const no_crack = "Moved here, the call stays in chest and has no crack."
+
 // A note that's `near` is on the right tone, but out of tune.
 pub type Mark = hit | near | missed
 
@@ -45,8 +47,8 @@ pub fn advise(call: Call, verdict: Verdict) -> Text {
     else on_missed_break(call, verdict)
     else on_stray_break(verdict)
     else on_tuning(call, verdict)
-    else on_extra_notes(verdict)
-    else "Juchhu! Every note true, and every crack in its place. The goats are jealous."
+    else on_extra_notes(call, verdict)
+    else on_perfect_reply(call)
 }
 
 fn first_marked(call: Call, verdict: Verdict, mark: Mark) -> Size? {
@@ -107,11 +109,26 @@ fn on_tuning(call: Call, verdict: Verdict) -> Text? {
   index = try first_marked(call, verdict, :near)
   sung = try answer(verdict, index)
   side = if sung.pitch > call.syllables[index].pose.pitch { "sharp" } else { "flat" }
-  "Good cracks! Your {name(call, index)} was a little {side}. Aim for the middle of the note."
+  praising_cracks(
+    call,
+    "Your {name(call, index)} was a little {side}. Aim for the middle of the note.",
+  )
 }
 
-fn on_extra_notes(verdict: Verdict) -> Text? {
+fn on_extra_notes(call: Call, verdict: Verdict) -> Text? {
   extras = extra_count(verdict)
   if extras == 0 { return none }
-  "Good cracks! You also held {extras.with_noun("note", "notes")} that I didn't. Leap briskly, and rest only when you land."
+  praising_cracks(
+    call,
+    "You also held {extras.with_noun("note", "notes")} that I didn't. Leap briskly, and rest only when you land.",
+  )
+}
+
+fn praising_cracks(call: Call, advice: Str) -> Text {
+  if call.has_crack() { "Good cracks! {advice}" } else { advice }
+}
+
+fn on_perfect_reply(call: Call) -> Text {
+  if not call.has_crack() { return "Juchhu! Every note true. {no_crack}" }
+  "Juchhu! Every note true, and every crack in its place. The goats are jealous."
 }

@@ -55,6 +55,9 @@ pub fn Call.breaks_before(self, index: Size) -> Bool {
   index > 0 and @syllables[index].register != @syllables[index - 1].register
 }
 
+// Only a call that's been moved can be without one.
+pub fn Call.has_crack(self) -> Bool { not @phrase().breaks.is_empty() }
+
 // What a perfect reply sounds like.
 pub fn Call.phrase(self) -> Phrase {
   claim result.notes

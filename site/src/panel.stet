@@ -24,6 +24,8 @@ live speech: Text = if school.call is some(call) and school.verdict is some(verd
   advice.advise(call, verdict)
 } else if school.was_too_short {
   "Keep holding! The voice only sounds while you press, and each note needs a moment."
+} else if school.call?.has_crack() == false {
+  advice.no_crack
 } else if fair.grades is some(grades) {
   scorecard.advise(fair.song, grades)
 } else if studio.is_in_song {

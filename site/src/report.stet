@@ -44,7 +44,12 @@ fn notes_detail(call: Call, verdict: Verdict) -> Text {
 }
 
 fn breaks_detail(call: Call, verdict: Verdict) -> Text {
-  landed = "{verdict.break_pairs.size} of {call.phrase().breaks.size} landed"
+  landed: Text = if call.has_crack() {
+    "{verdict.break_pairs.size} of {call.phrase().breaks.size} landed"
+  } else {
+    "none to land"
+  }
+
   strays = advice.stray_count(verdict)
   if strays == 0 { landed } else { "{landed}, {strays} stray" }
 }
