@@ -221,3 +221,16 @@ test "a breath that's held over the first beat is the reply, from its press" {
   player.press(9200)
   expect speech(tab) == "Line one: that scores 5." and not is_sounding(tab)
 }
+
+test "opening the help ends a song's breath, whatever is holding it" {
+  set_time_limit(120s)
+  tab = open_fair()
+  var player = start_song(tab)
+  player.jump(9000, 300)
+  tab.key_down("space")
+  player.wait_until(9500)
+  expect is_sounding(tab)
+  tab.click("How it works")
+  tab.press("escape")
+  expect not is_sounding(tab) and speech(tab) == "Line one: that scores 6."
+}

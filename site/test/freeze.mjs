@@ -97,3 +97,8 @@ pageTest("a song is saved if another tab is tapped after its end, in the same fr
   await tab.shows("h2", ["First crack"])
   await tab.becomes(() => localStorage.progress, `{"bests":{"cowbells walk":25}}`)
 }, withFingers)
+
+pageTest("on plain http, where merged moves can't be had back, an unfrozen line counts", async tab => {
+  assert.equal(await tab.run(() => "getCoalescedEvents" in PointerEvent.prototype), false)
+  assertPerfect(await perform(tab, breath(notesOf("Cowbells"), { stepMs: 200 }), {}))
+}, { ...withMouse, host: "insecure.test" })
