@@ -123,6 +123,11 @@ chest and head voice. A *step* is the distance from one tone of the scale to the
 - Any other breath that holds a note becomes its turn's reply. That's proved for a breath that you end
   by letting go, and only partly for one that's cut off by the end of the turn. It's only tested that
   a song's breath follows your pitch, vowel and effort, and keeps all that you sang.
+- **The same gestures at the same times earn the same.** A song follows from its recorded presses,
+  moves, keys and releases alone, taken in the order of their times. Neither the frames that were drawn
+  nor the order in which they were reported can change it, unless one hand made two in a millisecond.
+  It's only tested that the page records each with its own time and place, that it takes effect at
+  that time, and that the saved best waits for them all.
 - The worst line is the one with the lowest score, and the earliest of those.
 - **Resi never blames timing for a wrong note.** She only gives her advice on timing if each of the
   line's notes is paired with one that was sung on the same tone.
@@ -134,7 +139,8 @@ the page has no such proof.
 
 These are only tested.
 
-- Where the stars come, and the teacher's advice.
+- Where the stars come, and the rest of the teacher's advice. That she never praises the cracks of a
+  call that has none is tried on every such call, and so is that it stays in chest.
 - That the page shows and saves the score that was judged, and gives the line about half of the notes.
 - That every crack lands if an unmoved call is traced exactly, whichever of its notes are hurried.
 - For every call that the lessons can give: it has a break, the teacher's own singing of it scores
@@ -150,6 +156,9 @@ These are only tested.
   real time, freezes it, and holds its sound back. It goes by the middle one of several beats, since
   a busy machine drops some sound. The speaker's delay is allowed for as the browser reports it, but
   no real speaker or wireless headphones were tried.
+- That a freeze changes no marks, score or best, in site/test/freeze.mjs and any_freeze.mjs. They
+  freeze the built page under a mouse, keys and emulated fingers, on a staged clock. No real touch
+  screen was tried.
 - That a cliff's label covers no note as they're drawn, in four windows. The spot that's chosen for
   it is proved clear of every note, but by sizes that are copied from the styles.
 - The synthesizer's pitch, loudness, vowels, cracks, echo and band, as measured from its samples.
@@ -239,12 +248,26 @@ within 50 ms, even after the page stalls.
   saved for each song at each pace.
 - **A stall** counts in full, and every press, move, key and release counts from when it was made, with
   any mix of mouse, fingers and keys. Within one millisecond, a pointer counts ahead of a key. In a
-  lesson, a stall only counts as a moment.
+  lesson, a stall only counts as a moment. The limits are below.
 - "Stop", picking another song, pace or tab, or leaving the window abandons the song and saves
   nothing. With no song running, singing is free and unscored.
 
 In a lesson and at the fair, a cliff's label never overlaps a note. It moves to the other side of its
 edge, or along it. If the mountain is so small that there's no room between the notes, it's left out.
+It can still cover the hint under a note, as it does the "F oo" of Edelweiss's third line at 830 by 600.
+
+### What a stall can still change
+
+- A browser merges the moves that are made during a stall. Chromium gives each of them back, but only
+  on https or localhost. Elsewhere, or in a browser with no `getCoalescedEvents`, only the last one
+  counts, so the notes before it are lost. A browser that rounds its time stamps rounds the singing too.
+- If a song ends in a stall, its best is saved a fifth of a second after its score last changed.
+  Singing that's reported later still mends the score and can raise the best, but can't lower it.
+  Closing the page in that moment saves nothing.
+- "Stop", the other choices and leaving the window act when the page hears of them. So in a stall over
+  a song's end, they may abandon a song that had ended, or be too late for one that hadn't.
+- A key goes to whatever has the focus when it's reported. After a stall, that can be before a finger's
+  earlier tap has moved the focus, which matters for Space and the arrows.
 
 ## Where the brief was silent
 
@@ -259,9 +282,11 @@ edge, or along it. If the mountain is so small that there's no room between the 
   breath to breath.
 - A playback is sped up to 280 ms a syllable on average, but never over four times, and is never
   slowed down. It counts the notes, or the stretches between cracks if there are more of those.
-- A key counts as the letter or digit that's printed on it, with or without Shift.
+- A key counts as the letter or digit that's printed on it, with or without Shift. The limit is
+  a key that types an ASCII sign with Shift: on an Arabic layout, D and F choose nothing while it's down.
 - The fair starts on Cowbells at Walk. Each song shows its stars at the pace that's picked, and each
   pace the picked song's. With no song running, the mountain shows the first line, to practice on.
+  After "Stop", the vowel and the effort stay as they were, and may not be that line's.
 - The band's first beat comes a quarter of a second after "Start", so that the speaker isn't late.
 - A line's marks stay on the mountain until Resi begins the next, so those of a reply that runs to the
   end of its turn aren't seen. The last line's stay until the player sings, starts or picks again.
@@ -270,7 +295,10 @@ edge, or along it. If the mountain is so small that there's no room between the 
 - Opening the help ends a breath, but not a song. Nor does picking what's picked already.
 - Resi's singing and a playback don't count as a breath, so a call can be moved during them.
 - While a call is moved up past E5, the name of the note that's sung shows at the foot of the
-  mountain, so that it covers none of the call.
+  mountain, so that it covers none of the call. In a window as low as 640 by 340, the notice that the
+  page can't play sound can push it up over a note's hint.
+- Resi points out the first stray crack as "one crack more than I did", however many the report counts.
+- The valley's band plays on in a hidden tab, though all other sound stops.
 - Stars come at 60, 80 and 95. Each lesson's best is kept in the browser, and no lesson is locked.
 
 ## The code
