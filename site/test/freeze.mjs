@@ -90,6 +90,18 @@ for (const [what, notes, from, best] of [
   }, withFingers)
 }
 
+pageTest("the best still counts a stray crack if the results are slow to draw", async tab => {
+  await tab.run(() => new MutationObserver((_, observer) => {
+    if (!document.querySelector(".results")) return
+    observer.disconnect()
+    for (const end = Date.now() + 400; Date.now() < end;);
+  }).observe(document.body, { subtree: true, childList: true }))
+
+  const steps = breath([...lastLine, [C5, 4500]], { hand: "finger", stepMs: 300 })
+  await perform(tab, steps, { line: 3, freezes: [[4000, 7500]] })
+  await tab.becomes(() => localStorage.progress, `{"bests":{"cowbells walk":20}}`)
+}, withFingers)
+
 pageTest("a song is saved if another tab is tapped after its end, in the same freeze", async tab => {
   const steps = breath(lastLine, { hand: "finger", stepMs: 300 })
   steps.push({ ms: 7400, hand: "tap", name: "first lesson" })
