@@ -261,9 +261,9 @@ It can still cover the hint under a note, as it does the "F oo" of Edelweiss's t
 - A browser merges the moves that are made during a stall. Chromium gives each of them back, but only
   on https or localhost. Elsewhere, or in a browser with no `getCoalescedEvents`, only the last one
   counts, so the notes before it are lost. A browser that rounds its time stamps rounds the singing too.
-- If a song ends in a stall, its best is saved a fifth of a second after its score last changed.
-  Singing that's reported later still mends the score and can raise the best, but can't lower it.
-  Closing the page in that moment saves nothing.
+- If a song ends in a stall, its best is saved once the page has been awake for a fifth of a second
+  since its score last changed. Singing that's reported later still mends the score and can raise the
+  best, but can't lower it. Closing the page in that moment saves nothing.
 - "Stop", the other choices and leaving the window act when the page hears of them. So in a stall over
   a song's end, they may abandon a song that had ended, or be too late for one that hadn't.
 - A key goes to whatever has the focus when it's reported. After a stall, that can be before a finger's

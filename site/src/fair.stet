@@ -50,7 +50,7 @@ task finish_song {
 action save(sung: Song, at: Pace, earned: Percent) {
   restart if running
 
-  if studio.has_just_stalled { await sleep(Duration.from_ms(studio.backlog_ms)) }
+  if studio.has_just_stalled { await studio.wait_for_backlog() }
   school.record_song(sung, at, earned)
 }
 

@@ -15,7 +15,7 @@ const brisk_note_ms = 280
 const stall_ms = 40
 
 // After a stall, this is how long a browser is given to report what was done during it.
-pub const backlog_ms = 200
+const backlog_ms = 200
 
 pub type Performer = player | teacher
 
@@ -178,6 +178,11 @@ fn catch_up(now: F64) {
   if scene.song.ms - shown_ms > stall_ms { @thawed_ms = scene.song.ms }
   if @is_in_song { @stance = scene.stance }
   @recital = scene.song
+}
+
+// This takes many short naps, so that another stall can only use up one of them.
+pub fn wait_for_backlog() {
+  for _ in 0..backlog_ms by 10 { await sleep(10ms) }
 }
 
 task follow_the_band {
