@@ -1,13 +1,11 @@
 import test_tabs { BrowserTab, css, open_tab, wait }
-import ./player { heights, is_sounding, point, readout, sing }
+import ./player { down_to, heights, is_sounding, pitch_drawn_at, point, readout, sing, switch_to }
 
 with test_tabs
 
 // The pitch at which an edge of the cliff is drawn.
 fn edge(tab: BrowserTab, selector: Str) -> Int {
-  stage = tab.bounding_box(css("#stage"))
-  share = (tab.bounding_box(css(selector)).y + 1.0 - stage.y) / stage.height
-  ((1520.0 - share * 1640.0) / 10.0).round().to_int_clamped(-99, 999) * 10
+  pitch_drawn_at(tab.bounding_box(css("#stage")), tab.bounding_box(css(selector)).y + 1.0, 10)
 }
 
 test "the voice cracks at the top of the cliff going up, and at its foot coming down" {
@@ -70,8 +68,8 @@ test "the cliff is drawn where the voice flips" {
 
 test "a second finger can change the vowel, but can't steer the voice or stop it" {
   tab = open_tab("/")
-  tab.finger_down(css("#stage"), 500.0, 820.0)
-  tab.finger_down(css("#stage"), 200.0, 1400.0, finger: 2)
+  tab.finger_down(css("#stage"), 500.0, down_to(700))
+  tab.finger_down(css("#stage"), 200.0, down_to(120), finger: 2)
   tab.finger_up(finger: 2)
   expect is_sounding(tab) and readout(tab) == "G4 in chest"
   tab.finger_down("ee", 10.0, 10.0, finger: 2)
@@ -83,7 +81,7 @@ test "a second finger can change the vowel, but can't steer the voice or stop it
 test "the longest call and its score fit a phone" {
   tab = open_tab("/")
   tab.resize(360, 740)
-  tab.click(css("[role=tab]", showing: "The summit"))
+  switch_to(tab, "The summit")
   sing(tab, [300, 1000])
   expect tab.is_visible(css(".report")) and not tab.overflows_horizontally(css("html"))
   notes = tab.bounding_boxes(css(".note"))
@@ -115,7 +113,7 @@ test "the stage stays put through a breath, whatever the window and whatever cam
   tab = open_tab("/")
   tab.resize(width, height)
   tab.set_frame_rate(10)
-  tab.click(css("[role=tab]", showing: "The summit"))
+  switch_to(tab, "The summit")
 
   // These follow the teacher, a score, and the hint for a breath with no notes.
   for hold in [400ms, 0ms, 400ms] {

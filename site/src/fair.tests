@@ -1,11 +1,10 @@
 import test_tabs { BrowserTab, css, open_tab, wait }
 import ./player {
-  Soloist, chosen_keys, is_sounding, open_fair, pick, readout, sing, stars_on_choices, start_song,
+  Soloist, chosen_keys, is_resi_singing, is_sounding, notes, open_fair, pick, readout, sing, speech,
+  stars_on_choices, start_song,
 }
 
 with test_tabs
-
-fn notes(tab: BrowserTab) -> List<Text> { tab.texts(css(".note")) }
 
 fn picked(tab: BrowserTab) -> List<Text> { tab.texts(css(".choices [aria-pressed=true]")) }
 
@@ -51,10 +50,6 @@ test "each song shows its stars at the picked pace, and each pace the picked son
   pick(tab, "Chamois")
   expect stars_on_choices(tab) == [2, 0, 3, 0, 0, 3]
 }
-
-fn speech(tab: BrowserTab) -> Text { tab.texts(css(".speech")).join("") }
-
-fn is_resi_singing(tab: BrowserTab) -> Bool { is_sounding(tab) and tab.count(css(".teacher")) == 1 }
 
 fn marker_is_at_note(tab: BrowserTab, index: Size) -> Bool {
   marker = tab.bounding_box(css(".marker"))

@@ -1,5 +1,5 @@
 import test_tabs { css, open_tab, role, wait }
-import ./player { is_sounding, point, readout, trace }
+import ./player { is_sounding, point, readout, total, trace }
 
 with test_tabs
 
@@ -14,7 +14,7 @@ test "a call can be answered with the keyboard alone" {
 
   wait(300ms)
   tab.key_up("space")
-  expect tab.texts(css(".total")) == ["100 / 100"]
+  expect total(tab) == ["100 / 100"]
 }
 
 test "the vowel can change with a leap, while Shift is still down" {

@@ -1,6 +1,6 @@
 import test_tabs { BrowserTab, css, open_tab, wait }
 import ./helpers { sheets_of_calls, sheets_of_lines, sheets_of_moved_calls }
-import ./player { pick }
+import ./player { pick, switch_to }
 import ./voice { Effort, Pose, Vowel }
 
 test "in a laptop's window, both labels have room whatever the call, the vowel and the effort" {
@@ -53,7 +53,7 @@ test "no label overlaps a note as drawn, on any vowel and effort, down to the sm
   tab.set_frame_rate(1)
   tab.resize(width, height)
   for place in ["The summit", "Village fair"] {
-    tab.click(css("[role=tab]", showing: place))
+    switch_to(tab, place)
 
     // A click hushes Resi, whose singing would hide a label.
     if place == "Village fair" { pick(tab, "Edelweiss") } else { tab.click(css("#stage")) }

@@ -1,7 +1,7 @@
-import test_tabs { BrowserTab, css, open_tab, wait }
+import test_tabs { BrowserTab, css, wait }
 import ./player {
-  chosen_keys, find_call, heights, is_sounding, open_fair, point, readout, start_song, trace,
-  written_call,
+  chosen_keys, down_to, find_call, heights, is_resi_singing, is_sounding, open_fair, open_page,
+  point, readout, report, sing, speech, start_song, switch_to, written_call,
 }
 
 with test_tabs
@@ -10,21 +10,9 @@ const first_call = "yo C4, lo E4, ho C5"
 const no_crack = "Moved here, the call stays in chest and has no crack."
 const practice = "Practice: not saved"
 
-fn open_page() -> BrowserTab {
-  tab = open_tab("/")
-  tab.set_frame_rate(20)
-  tab
-}
-
 fn caption(tab: BrowserTab) -> Text { tab.texts(css(".moves p")).join("") }
 
-fn speech(tab: BrowserTab) -> Text { tab.texts(css(".speech")).join("") }
-
-fn report(tab: BrowserTab) -> List<Text> { tab.texts(css(".report p")) }
-
 fn stars_on_tabs(tab: BrowserTab) -> Int { tab.count(css("[role=tab] .earned")) }
-
-fn is_resi_singing(tab: BrowserTab) -> Bool { tab.count(css(".teacher")) == 1 }
 
 // What Resi sings from now on, and how often she has cracked by the middle of each note.
 fn hear_resi(tab: BrowserTab) -> List<(Text, Int)> {
@@ -41,18 +29,6 @@ fn hear_resi(tab: BrowserTab) -> List<(Text, Int)> {
   heard
 }
 
-// Jumps from note to note, and holds each for half a second. A note's vowel is given by its key.
-fn reply(tab: BrowserTab, pitches: [Int], vowel_keys: Str = "") {
-  for index, pitch in pitches {
-    point(tab, pitch)
-    if index < vowel_keys.size { tab.press(vowel_keys[index..index + 1]) }
-    if index == 0 { tab.pointer_down() }
-    wait(500ms)
-  }
-
-  tab.pointer_up()
-}
-
 test "Resi sings a moved call at once, and replies are judged against it" {
   set_time_limit(120s)
   tab = open_page()
@@ -62,12 +38,12 @@ test "Resi sings a moved call at once, and replies are judged against it" {
   heard = hear_resi(tab)
   expect heard == [("D4 in chest", 0), ("F4 in chest", 0), ("D5 in head", 1)]
 
-  reply(tab, [400, 600, 1100])
+  sing(tab, [400, 600, 1100])
   expect report(tab)[0] == "100 / 100"
-  reply(tab, [300, 500, 1000])
+  sing(tab, [300, 500, 1000])
   expect report(tab)
     == ["50 / 100", practice, "Notes 0 of 3 in tune 0%", "Cracks 1 of 1 landed 100%"]
-  expect tab.texts(css(".speech")) == ["I sang “yo” on D4, and you sang C4."]
+  expect speech(tab) == "I sang “yo” on D4, and you sang C4."
 
   tab.click("Listen")
   expect hear_resi(tab) == heard and caption(tab) == "1 step higher"
@@ -84,9 +60,9 @@ test "a moved call's syllables, colors and signs follow where the voice now crac
   for _ in 0..2 { tab.click("Higher") }
   expect written_call(tab) == "yo D4, ho D5, ho F4, lo D4"
   expect heights(tab, ".note.head") == [1100, 600] and heights(tab, ".sign") == [750, 500]
-  reply(tab, [400, 1100, 600, 400])
+  sing(tab, [400, 1100, 600, 400])
   expect report(tab)[0] == "100 / 100"
-  reply(tab, [400, 1100, 600, 400], vowel_keys: "ssas")
+  sing(tab, [400, 1100, 600, 400], vowel_keys: "ssas")
   expect report(tab)
     == ["66 / 100", practice, "Notes 4 of 4 in tune 100%", "Cracks 1 of 2 landed, 1 stray 33%"]
 }
@@ -104,9 +80,9 @@ test "a moved call keeps its vowels, and puts the player back on its first" {
   wait(3s)
   expect not is_sounding(tab) and chosen_keys(tab) == "oh easy"
 
-  reply(tab, [200, 600, 400, 600], vowel_keys: "sgsg")
+  sing(tab, [200, 600, 400, 600], vowel_keys: "sgsg")
   expect report(tab)[0] == "100 / 100" and chosen_keys(tab) == "oh easy"
-  reply(tab, [200, 600, 400, 600])
+  sing(tab, [200, 600, 400, 600])
   expect report(tab)[0] == "50 / 100"
 }
 
@@ -114,7 +90,7 @@ test "a reply to a moved call isn't saved, and one counts again once it's been m
   set_time_limit(120s)
   tab = open_page()
   tab.click("Higher")
-  reply(tab, [400, 600, 1100])
+  sing(tab, [400, 600, 1100])
   expect tab.name_of(css(".report .stars")) == "3 of 3 stars" and tab.is_visible(practice)
   expect stars_on_tabs(tab) == 0
 
@@ -123,12 +99,12 @@ test "a reply to a moved call isn't saved, and one counts again once it's been m
   expect report(tab).is_empty() and tab.count(css(".ribbon, .mark")) == 0
   expect stars_on_tabs(tab) == 0 and tab.stored(:local, "progress") is none
 
-  reply(tab, [300, 500, 900])
+  sing(tab, [300, 500, 900])
   expect report(tab)[0] == "83 / 100" and not tab.is_visible(practice) and stars_on_tabs(tab) == 2
 
   // Nor does practice beat a best that's there, and a reload forgets the move.
   tab.click("Lower")
-  reply(tab, [200, 400, 900])
+  sing(tab, [200, 400, 900])
   expect report(tab)[..2] == ["100 / 100", practice]
   tab.reload()
   expect stars_on_tabs(tab) == 2 and tab.stored(:local, "progress") == `{"bests":{"crack":83}}`
@@ -143,14 +119,14 @@ test "a call that's moved clear of its crack is answered without one, and Resi s
   expect written_call(tab) == "yo A3, lo C4, lo A4" and tab.count(css(".sign")) == 0
   expect caption(tab) == "2 steps lower" and tab.is_disabled("Lower")
   expect speech(tab) == no_crack
-  reply(tab, [100, 300, 800])
+  sing(tab, [100, 300, 800])
   expect report(tab)
     == ["100 / 100", practice, "Notes 3 of 3 in tune 100%", "Cracks none to land 100%"]
   expect speech(tab) == "Juchhu! Every note true. {no_crack}"
 
   tab.press("k")
   expect written_call(tab) == "yo B3, lo D4, ho B4" and speech(tab) == teaching
-  reply(tab, [200, 400, 900])
+  sing(tab, [200, 400, 900])
   expect report(tab)[3] == "Cracks 1 of 1 landed 100%"
   expect speech(tab)
     == "Juchhu! Every note true, and every crack in its place. The goats are jealous."
@@ -160,23 +136,17 @@ test "Resi's other advice on a call with no crack has no praise for cracks" {
   set_time_limit(120s)
   tab = open_page()
   for _ in 0..2 { tab.press("j") }
-  reply(tab, [100, 300, 500, 800])
+  sing(tab, [100, 300, 500, 800])
   expect report(tab)[0] == "97 / 100"
   expect speech(tab)
     == "You also held 1 note that I didn't. Leap briskly, and rest only when you land."
 
   // The pointer leans toward a tone, so this height sings two fifths of a step flat.
-  reply(tab, [100, 255, 800])
+  sing(tab, [100, 255, 800])
   expect report(tab)[0] == "95 / 100"
   expect speech(tab) == "Your “lo” on C4 was a little flat. Aim for the middle of the note."
 
-  trace(tab, [100, 300])
-  for (pitch, time) in [(1000, 60ms), (800, 500ms)] {
-    point(tab, pitch)
-    wait(time)
-  }
-
-  tab.pointer_up()
+  sing(tab, [100, 300, 1000, 800], holds: [300ms, 300ms, 60ms, 500ms])
   expect report(tab)[0] == "50 / 100" and report(tab)[3] == "Cracks none to land, 1 stray 0%"
   expect speech(tab).starts_with("You cracked into head after your C4, which is one crack more")
 }
@@ -202,8 +172,8 @@ test "a new call, or another tab, forgets the move" {
     tab.click("Higher")
     expect caption(tab) == "1 step higher"
     if by_a_tab {
-      tab.click(css("[role=tab]", showing: "Echo valley"))
-      tab.click(css("[role=tab]", showing: "First crack"))
+      switch_to(tab, "Echo valley")
+      switch_to(tab, "First crack")
     } else {
       tab.click("New call")
     }
@@ -222,7 +192,7 @@ test "J and K move the call, and do nothing once it can go no further" {
   expect written_call(tab) == "yo E4, lo G4, ho E5" and caption(tab) == "2 steps higher"
   expect tab.is_disabled("Higher")
 
-  reply(tab, [500, 700, 1200])
+  sing(tab, [500, 700, 1200])
   tab.press("a")
   tab.press("k")
   expect written_call(tab) == "yo E4, lo G4, ho E5" and report(tab)[0] == "100 / 100"
@@ -242,7 +212,7 @@ test "neither a key nor a button moves the call during a breath" {
 
   // A finger holds the breath if another is to slip, and Space leaves the mouse free.
   if slip == :of_a_second_finger {
-    tab.finger_down(css("#stage"), 500.0, 1120.0)
+    tab.finger_down(css("#stage"), 500.0, down_to(400))
   } else {
     point(tab, 400)
     tab.key_down("space")
@@ -261,7 +231,7 @@ test "neither a key nor a button moves the call during a breath" {
   expect is_sounding(tab) and not is_resi_singing(tab) and caption(tab) == "1 step higher"
   for pitch in [600, 1100] {
     if slip == :of_a_second_finger {
-      tab.finger_move(css("#stage"), 500.0, F64(1520 - pitch))
+      tab.finger_move(css("#stage"), 500.0, down_to(pitch))
     } else {
       point(tab, pitch)
     }
@@ -293,8 +263,8 @@ test "the fair and the valley have no such buttons, and J and K change nothing t
   expect is_resi_singing(tab)
   expect_no_moves(tab)
 
-  tab.click(css("[role=tab]", showing: "Echo valley"))
-  reply(tab, [500, 1000], vowel_keys: "sg")
+  switch_to(tab, "Echo valley")
+  sing(tab, [500, 1000], vowel_keys: "sg")
   expect_no_moves(tab)
   expect tab.count(css(".crack")) == 1
 }

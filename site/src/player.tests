@@ -1,45 +1,83 @@
-// What a player does, for the page tests to share.
-import test_tabs { BrowserTab, css, open_tab, wait }
+// What a player does and sees, for the page tests to share.
+import test_tabs { BoundingBox, BrowserTab, css, open_tab, wait }
 import ./keyboard { effort_key, vowel_key }
 import ./pace { LineIndex, Pace }
 import ./songs { Song }
 
+// The stage's drawing has a unit of height for each of pitch, from G3 at 0 to G5 at 1400, and 120
+// to spare at each end. These figures aren't taken from layout.stet, since they check it.
+const pitch_at_top = 1520
+pub const drawing_height = 1640.0
+
+// How far down the stage's drawing a pitch is.
+pub fn down_to(pitch: Int) -> F64 { F64(pitch_at_top - pitch) }
+
+// The pitch that's drawn this far down the window, to the nearest multiple of `unit`.
+pub fn pitch_drawn_at(stage: BoundingBox, y: F64, unit: Int) -> Int {
+  pitch = F64(pitch_at_top) - (y - stage.y) / stage.height * drawing_height
+  (pitch / F64(unit)).round().to_int_clamped(-999, 999) * unit
+}
+
 // Points at a height of the stage, given as a pitch.
 pub fn point(tab: BrowserTab, pitch: Int, across: Int = 500) {
-  tab.point_at(css("#stage"), F64(across), F64(1520 - pitch))
+  tab.point_at(css("#stage"), F64(across), down_to(pitch))
 }
 
 // The pitch at which the middle of each match is drawn, to the nearest half step.
 pub fn heights(tab: BrowserTab, selector: Str) -> List<Int> {
   stage = tab.bounding_box(css("#stage"))
-  tab.bounding_boxes(css(selector)).map(box => {
-    share = (box.y + box.height / 2.0 - stage.y) / stage.height
-    ((1520.0 - share * 1640.0) / 50.0).round().to_int_clamped(-99, 99) * 50
-  })
+  tab.bounding_boxes(css(selector)).map(box => pitch_drawn_at(stage, box.y + box.height / 2.0, 50))
 }
 
 pub fn readout(tab: BrowserTab) -> Text { tab.texts(css(".readout")).join("") }
 
 pub fn is_sounding(tab: BrowserTab) -> Bool { tab.count(css(".singer .halo")) == 1 }
 
-// Presses on the first pitch, holds each for a while, and keeps the button down.
-pub fn trace(tab: BrowserTab, pitches: [Int]) {
+pub fn is_resi_singing(tab: BrowserTab) -> Bool {
+  is_sounding(tab) and tab.count(css(".teacher")) == 1
+}
+
+pub fn speech(tab: BrowserTab) -> Text { tab.texts(css(".speech")).join("") }
+
+pub fn notes(tab: BrowserTab) -> List<Text> { tab.texts(css(".note")) }
+
+pub fn report(tab: BrowserTab) -> List<Text> { tab.texts(css(".report p")) }
+
+pub fn total(tab: BrowserTab) -> List<Text> { tab.texts(css(".total")) }
+
+const usual_holds: List<Duration> = [300ms]
+
+// Presses on the first pitch, jumps to each of the others, and keeps the button down. `holds` has
+// a time for each note, or one for them all. A note's vowel is given by its key.
+pub fn trace(
+  tab: BrowserTab,
+  pitches: [Int],
+  holds: [Duration] = usual_holds,
+  vowel_keys: Str = "",
+) {
   for index, pitch in pitches {
     point(tab, pitch, across: 100 + 80 * index)
+    if index < vowel_keys.size { tab.press(vowel_keys[index..index + 1]) }
     if index == 0 { tab.pointer_down() }
-    wait(300ms)
+    wait(holds[index % holds.size])
   }
 }
 
-pub fn sing(tab: BrowserTab, pitches: [Int]) {
-  trace(tab, pitches)
+// Traces the pitches, and lets go.
+pub fn sing(
+  tab: BrowserTab,
+  pitches: [Int],
+  holds: [Duration] = usual_holds,
+  vowel_keys: Str = "",
+) {
+  trace(tab, pitches, holds: holds, vowel_keys: vowel_keys)
   tab.pointer_up()
 }
 
 // The pitches of the call, as they're written on the stage.
 pub fn call_pitches(tab: BrowserTab) -> List<Int> {
   names = "G3 A3 B3 C4 D4 E4 F4 G4 A4 B4 C5 D5 E5 F5 G5".words().list()
-  tab.texts(css(".note"))
+  notes(tab)
     .map(note => 100 * (names.find_where(name => note.contains(name)) else panic("no tone")))
 }
 
@@ -47,11 +85,19 @@ pub fn chosen_keys(tab: BrowserTab) -> Text {
   tab.texts(css(".keys [aria-pressed=true] span:not(:empty)")).join(" ")
 }
 
+// Fewer frames make for a quicker test.
+pub fn open_page(frame_rate: Int = 20) -> BrowserTab {
+  tab = open_tab("/")
+  tab.set_frame_rate(frame_rate)
+  tab
+}
+
+pub fn switch_to(tab: BrowserTab, place: Str) { tab.click(css("[role=tab]", showing: place)) }
+
 // A song's times don't depend on the frames, so a few will do.
 pub fn open_fair() -> BrowserTab {
-  tab = open_tab("/")
-  tab.set_frame_rate(4)
-  tab.click(css("[role=tab]", showing: "Village fair"))
+  tab = open_page(frame_rate: 4)
+  switch_to(tab, "Village fair")
   tab
 }
 
@@ -122,11 +168,11 @@ pub fn stars_on_choices(tab: BrowserTab) -> List<Int> {
 
 // The call as it's written on the stage, such as "yo C4, lo E4, ho C5".
 pub fn written_call(tab: BrowserTab) -> Text {
-  tab.texts(css(".note")).map(note => note.words().list()[..2].join(" ")).join(", ")
+  notes(tab).map(note => note.words().list()[..2].join(" ")).join(", ")
 }
 
 // Opens a lesson, and asks for new calls until it has this one.
 pub fn find_call(tab: BrowserTab, lesson: Str, call: Str) {
-  tab.click(css("[role=tab]", showing: lesson))
+  switch_to(tab, lesson)
   while written_call(tab) != call { tab.click("New call") }
 }

@@ -1,13 +1,11 @@
 import test_tabs { BrowserTab, css, open_tab, role, wait }
-import ./player { call_pitches, point, sing, trace }
+import ./player {
+  call_pitches, find_call, open_page, point, report, sing, speech, switch_to, trace,
+}
 
 with test_tabs
 
-fn report(tab: BrowserTab) -> List<Text> { tab.texts(css(".report p")) }
-
 fn stars(tab: BrowserTab) -> Text { tab.name_of(css(".report .stars")) }
-
-fn speech(tab: BrowserTab) -> Text { tab.texts(css(".speech")).join("") }
 
 test "a true reply gets three stars" {
   tab = open_tab("/")
@@ -53,7 +51,7 @@ test "a click that's too short to be a note gets a hint and no score" {
 
 test "a small leap cracks if the vowel changes with it" {
   tab = open_tab("/")
-  tab.click(css("[role=tab]", showing: "Yo-hee"))
+  switch_to(tab, "Yo-hee")
   words = tab.texts(css(".note b"))
   for index, pitch in call_pitches(tab) {
     point(tab, pitch)
@@ -121,43 +119,24 @@ test "saved progress that makes no sense is set aside" {
 const held = 400ms
 const hurried = 100ms
 
-// Opens a lesson, and asks for new calls until it has the one with these pitches.
-fn open_call(title: Str, pitches: [Int]) -> BrowserTab {
-  tab = open_tab("/")
-  tab.set_frame_rate(20)
-  tab.click(css("[role=tab]", showing: title))
-  while call_pitches(tab) != pitches { tab.click("New call") }
-  tab
-}
-
-// Jumps to each pitch, stays there for the time beside it, and then lets go.
-fn sing_timed(tab: BrowserTab, notes: [(Int, Duration)]) {
-  for index, (pitch, time) in notes {
-    point(tab, pitch)
-    if index == 0 { tab.pointer_down() }
-    wait(time)
-  }
-
-  tab.pointer_up()
-}
-
 test "cracks that were right land, though the notes before them were hurried" {
   set_time_limit(120s)
-  tab = open_call("There and back", [500, 1000, 500, 300])
-  sing_timed(tab, [(500, hurried), (1000, hurried), (500, held), (300, held)])
+  tab = open_page()
+  find_call(tab, "There and back", "yo E4, ho C5, lo E4, lo C4")
+  sing(tab, [500, 1000, 500, 300], holds: [hurried, hurried, held, held])
   expect report(tab) == ["75 / 100", "Notes 2 of 4 in tune 50%", "Cracks 2 of 2 landed 100%"]
   expect stars(tab) == "1 of 3 stars" and speech(tab).starts_with("I didn't hear “yo” on E4.")
   expect tab.texts(css(".note .mark")) == ["✕", "✕", "✓", "✓"]
   expect tab.texts(css(".sign .mark")) == ["✓", "✓"] and tab.count(css(".crack.stray")) == 0
 
-  sing_timed(tab, [(500, held), (1000, hurried), (500, hurried), (300, held)])
+  sing(tab, [500, 1000, 500, 300], holds: [held, hurried, hurried, held])
   expect report(tab) == ["75 / 100", "Notes 2 of 4 in tune 50%", "Cracks 2 of 2 landed 100%"]
   expect tab.texts(css(".note .mark")) == ["✓", "✕", "✕", "✓"]
 }
 
 test "of two notes that were swapped, the one that lands the crack counts" {
   tab = open_tab("/")
-  sing_timed(tab, [(300, held), (1000, held), (500, held)])
+  sing(tab, [300, 1000, 500], holds: [held])
   expect report(tab)
     == ["55 / 100", "Notes 2 of 3 in tune, 1 extra 60%", "Cracks 1 of 1 landed, 1 stray 50%"]
 }
@@ -166,36 +145,37 @@ const half_of_the_notes = "A star takes at least half of the notes."
 
 test "one note and a blind flick earn no star, and the report says why" {
   tab = open_tab("/")
-  for reply in [
-    [(300, held), (900, hurried)].list(),
-    [(300, held), (400, held), (900, held)].list(),
+  for (pitches, holds) in [
+    ([300, 900].list(), [held, hurried].list()),
+    ([300, 400, 900].list(), [held].list()),
   ] {
-    sing_timed(tab, reply)
+    sing(tab, pitches, holds: holds)
     expect report(tab)
       == ["59 / 100", "Notes 1 of 3 in tune 33%", "Cracks 1 of 1 landed 100%", half_of_the_notes]
     expect stars(tab) == "0 of 3 stars" and not tab.is_visible("Next lesson")
     expect earned(tab, 1) == 0 and tab.stored(:local, "progress") == `{"bests":{"crack":59}}`
   }
 
-  sing_timed(tab, [(300, held), (1000, held)])
+  sing(tab, [300, 1000], holds: [held])
   expect report(tab) == ["83 / 100", "Notes 2 of 3 in tune 66%", "Cracks 1 of 1 landed 100%"]
   expect stars(tab) == "2 of 3 stars" and tab.is_visible("Next lesson")
 
   // Too few notes are only mentioned if they've lowered the score.
-  sing_timed(tab, [(300, held)])
+  sing(tab, [300], holds: [held])
   expect report(tab) == ["16 / 100", "Notes 1 of 3 in tune 33%", "Cracks 0 of 1 landed 0%"]
 }
 
 test "two notes of four are enough for a star, even out of tune, and one isn't" {
   set_time_limit(120s)
-  tab = open_call("There and back", [500, 1000, 500, 300])
+  tab = open_page()
+  find_call(tab, "There and back", "yo E4, ho C5, lo E4, lo C4")
 
   // The pointer leans toward the tones, so this sings the C4 0.3 of a step sharp.
-  sing_timed(tab, [(500, hurried), (1000, hurried), (500, held), (340, held)])
+  sing(tab, [500, 1000, 500, 340], holds: [hurried, hurried, held, held])
   expect report(tab) == ["73 / 100", "Notes 1 of 4 in tune 46%", "Cracks 2 of 2 landed 100%"]
   expect stars(tab) == "1 of 3 stars"
 
-  sing_timed(tab, [(500, hurried), (1000, hurried), (500, held), (300, hurried)])
+  sing(tab, [500, 1000, 500, 300], holds: [hurried, hurried, held, hurried])
   expect report(tab)
     == ["59 / 100", "Notes 1 of 4 in tune 25%", "Cracks 2 of 2 landed 100%", half_of_the_notes]
   expect stars(tab) == "0 of 3 stars" and not tab.is_visible("Next lesson")
@@ -205,6 +185,6 @@ test "a star that an earlier flick earned stays" {
   tab = open_tab("/")
   tab.store(:local, "progress", `{"bests":{"crack":66}}`)
   tab.reload()
-  sing_timed(tab, [(300, held), (900, hurried)])
+  sing(tab, [300, 900], holds: [held, hurried])
   expect earned(tab, 1) == 1 and tab.stored(:local, "progress") == `{"bests":{"crack":66}}`
 }

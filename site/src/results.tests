@@ -1,13 +1,11 @@
 import test_tabs { BrowserTab, css, wait }
-import ./player { Soloist, is_sounding, open_fair, pick, sing, stars_on_choices, start_song }
+import ./player {
+  is_sounding, open_fair, pick, sing, speech, stars_on_choices, start_song, switch_to, total,
+}
 
 with test_tabs
 
-fn speech(tab: BrowserTab) -> Text { tab.texts(css(".speech")).join("") }
-
 fn rows(tab: BrowserTab) -> List<Text> { tab.texts(css(".results tr")) }
-
-fn total(tab: BrowserTab) -> List<Text> { tab.texts(css(".total")) }
 
 test "a song's end shows each line and Resi's advice, and its best is saved for that pace" {
   set_time_limit(5m)
@@ -37,7 +35,7 @@ test "a song's end shows each line and Resi's advice, and its best is saved for 
 
   tab.reload()
   tab.set_frame_rate(1)
-  tab.click(css("[role=tab]", showing: "Village fair"))
+  switch_to(tab, "Village fair")
   expect stars_on_choices(tab) == [1, 0, 0, 0, 1, 0] and tab.count(css("[role=tab] .earned")) == 2
 
   player = start_song(tab)
@@ -87,13 +85,13 @@ test "a song that's abandoned saves nothing, and the next one starts afresh" {
     :by_stop => tab.click("Stop")
     :by_a_pace => pick(tab, "Dance")
     :by_a_song => pick(tab, "Edelweiss")
-    :by_a_tab => tab.click(css("[role=tab]", showing: "The ledge"))
+    :by_a_tab => switch_to(tab, "The ledge")
     :by_hiding => tab.hide()
   }
 
   wait(3s)
   if leaving == :by_hiding { tab.show() }
-  tab.click(css("[role=tab]", showing: "Village fair"))
+  switch_to(tab, "Village fair")
   wait(2s)
   expect tab.stored(:local, "progress") is none and total(tab).is_empty()
 

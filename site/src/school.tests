@@ -1,9 +1,10 @@
 import test_tabs { BrowserTab, css, open_tab, role, wait }
-import ./player { call_pitches, chosen_keys, heights, is_sounding, point, readout, sing, trace }
+import ./player {
+  call_pitches, chosen_keys, drawing_height, heights, is_sounding, notes, point, readout, sing,
+  switch_to, total, trace,
+}
 
 with test_tabs
-
-fn notes(tab: BrowserTab) -> List<Text> { tab.texts(css(".note")) }
 
 test "the first call is shown, with its crack, and Resi sings it on request" {
   tab = open_tab("/")
@@ -28,7 +29,11 @@ test "each note of the call is drawn where the pointer sings it" {
   stage = tab.bounding_box(css("#stage"))
   var sung = List<Text>()
   for box in tab.bounding_boxes(css(".note")) {
-    tab.point_at(css("#stage"), 500.0, (box.y + box.height / 2.0 - stage.y) * 1640.0 / stage.height)
+    tab.point_at(
+      css("#stage"),
+      500.0,
+      (box.y + box.height / 2.0 - stage.y) * drawing_height / stage.height,
+    )
     sung.push(readout(tab))
   }
 
@@ -49,10 +54,10 @@ test "a new call is never the one before" {
 test "a lesson shows which keys to press, and starts the player on its first one" {
   tab = open_tab("/")
   tab.click("ee")
-  tab.click(css("[role=tab]", showing: "Belt and hush"))
+  switch_to(tab, "Belt and hush")
   expect tab.texts(css(".hint")) == ["3 belt", "1 soft"]
   wait(6s)
-  expect tab.texts(css("[aria-pressed=true] span:not(:empty)")) == ["oh", "belt"]
+  expect chosen_keys(tab) == "oh belt"
 }
 
 test "singing interrupts the teacher" {
@@ -77,7 +82,7 @@ test "hiding the tab stops the singing" {
 
 fn in_valley() -> BrowserTab {
   tab = open_tab("/")
-  tab.click(css("[role=tab]", showing: "Echo valley"))
+  switch_to(tab, "Echo valley")
   tab
 }
 
@@ -110,7 +115,7 @@ test "a slow reply is played back faster, with the same cracks and the same scor
 
   expect heard == ["C4 in chest", "E4 in chest", "C5 in head"]
   wait(200ms)
-  expect not is_sounding(tab) and tab.texts(css(".total")) == ["100 / 100"]
+  expect not is_sounding(tab) and total(tab) == ["100 / 100"]
 }
 
 test "a yodel that's fast already is played back at its own pace" {
@@ -184,8 +189,7 @@ test "cracks that were made with the keys are played back, whatever is chosen by
   tab.click("Hear mine, fast")
   var heard = List<(Text, Text, Int)>()
   while is_sounding(tab) {
-    keys = tab.texts(css("[aria-pressed=true] span:not(:empty)")).join(" ")
-    now = (readout(tab), keys, tab.count(css(".crack")))
+    now = (readout(tab), chosen_keys(tab), tab.count(css(".crack")))
     if heard.last() != now { heard.push(now) }
     wait(100ms)
   }
@@ -202,15 +206,15 @@ test "the band goes home when the player goes back to a lesson" {
   tab = in_valley()
   tab.click("Oom-pah band")
   expect tab.is_checked("Oom-pah band")
-  tab.click(css("[role=tab]", showing: "The ledge"))
-  tab.click(css("[role=tab]", showing: "Echo valley"))
+  switch_to(tab, "The ledge")
+  switch_to(tab, "Echo valley")
   expect not tab.is_checked("Oom-pah band")
 }
 
 test "the valley's swing cracks after a lesson that belts, and later choices stay" {
   tab = open_tab("/")
-  tab.click(css("[role=tab]", showing: "Belt and hush"))
-  tab.click(css("[role=tab]", showing: "Echo valley"))
+  switch_to(tab, "Belt and hush")
+  switch_to(tab, "Echo valley")
   sing(tab, [500, 1000, 500])
   expect tab.count(css(".crack")) == 2 and chosen_keys(tab) == "oh easy"
 
@@ -225,7 +229,7 @@ type Arrival = by_its_tab | by_an_arrow | by_the_end_key | from_the_fair | durin
 
 // Tries the summit's calls on a plain oh, until one of them earns a star.
 fn earn_the_last_star(tab: BrowserTab) {
-  tab.click(css("[role=tab]", showing: "The summit"))
+  switch_to(tab, "The summit")
   while not tab.is_visible("To the fair") {
     tab.click("New call")
     tab.press("s")
@@ -251,7 +255,7 @@ test "however the player comes to the valley, and on whatever keys, it starts on
 
   first_tab = css("[role=tab]", showing: "First crack")
   match arrival {
-    :by_its_tab | :from_the_fair => tab.click(css("[role=tab]", showing: "Echo valley"))
+    :by_its_tab | :from_the_fair => switch_to(tab, "Echo valley")
     :by_an_arrow | :during_a_breath => tab.press_in(first_tab, "left")
     :by_the_end_key => tab.press_in(first_tab, "end")
   }
@@ -263,6 +267,6 @@ test "however the player comes to the valley, and on whatever keys, it starts on
 test "pressing the valley's tab from within it isn't arriving" {
   tab = in_valley()
   tab.click("belt")
-  tab.click(css("[role=tab]", showing: "Echo valley"))
+  switch_to(tab, "Echo valley")
   expect chosen_keys(tab) == "oh belt"
 }

@@ -2,7 +2,10 @@ import test_tabs { BoundingBox, BrowserTab, css, open_blank_tab, open_tab, wait 
 import ./helpers { exercises_of, sheets_of_calls, sheets_of_lines }
 import ./lessons { Lesson }
 import ./notation { Sheet }
-import ./player { Soloist, chosen_keys, find_call, is_sounding, readout, sing, start_song }
+import ./player {
+  chosen_keys, down_to, drawing_height, find_call, is_sounding, readout, sing, start_song,
+  switch_to, total,
+}
 
 with test_tabs
 
@@ -16,13 +19,6 @@ fn open_phone(width: Int, height: Int) -> BrowserTab {
   tab
 }
 
-fn overlap(one: BoundingBox, other: BoundingBox) -> Bool {
-  one.x < other.x + other.width
-    and other.x < one.x + one.width
-    and one.y < other.y + other.height
-    and other.y < one.y + one.height
-}
-
 // Where all the notes of these sheets would be drawn.
 fn places_of_notes(tab: BrowserTab, sheets: [Sheet]) -> List<BoundingBox> {
   stage = tab.bounding_box(css("#stage"))
@@ -33,7 +29,7 @@ fn places_of_notes(tab: BrowserTab, sheets: [Sheet]) -> List<BoundingBox> {
       pitch = sheet.call.syllables[index].pose.pitch
       places.push(BoundingBox {
         x: stage.x + stage.width * F64(span.from) / 1000.0,
-        y: stage.y + stage.height * F64(1520 - pitch) / 1640.0 - height / 2.0,
+        y: stage.y + stage.height * down_to(pitch) / drawing_height - height / 2.0,
         width: stage.width * F64(span.to - span.from) / 1000.0,
         height,
       })
@@ -58,7 +54,7 @@ test "a finger sings through the request for a tap" {
   (stage, words) = (tab.bounding_box(css("#stage")), tab.bounding_box(css(".notice")))
   across = (words.x + words.width / 2.0 - stage.x) / stage.width
   down = (words.y + words.height / 2.0 - stage.y) / stage.height
-  tab.finger_down(css("#stage"), 1000.0 * across, 1640.0 * down)
+  tab.finger_down(css("#stage"), 1000.0 * across, drawing_height * down)
   expect is_sounding(tab) and tab.is_visible(ask_for_tap)
 }
 
@@ -71,7 +67,7 @@ test "the request for a tap lies on the mountain, clear of every note of every c
   expect stage.y <= words.y and words.y + words.height <= stage.y + stage.height
 
   for note in places_of_notes(tab, sheets_of_calls() + sheets_of_lines()) {
-    expect not overlap(note, words)
+    expect not note.overlaps(words)
   }
 }
 
@@ -91,7 +87,7 @@ fn expect_playable(tab: BrowserTab, width: Int, height: Int) {
   buttons = tab.bounding_boxes(css(".keys button"))
   expect buttons.size == 8
   for button in buttons {
-    expect is_within(button, width, height) and not overlap(button, stage)
+    expect is_within(button, width, height) and not button.overlaps(stage)
     expect button.width >= 32.0 and button.height >= 32.0
   }
 }
@@ -105,7 +101,7 @@ test "a phone on its side can be played with two fingers" {
   expect_playable(tab, width, height)
 
   before = tab.bounding_box(css("#stage"))
-  tab.finger_down(css("#stage"), 500.0, 820.0)
+  tab.finger_down(css("#stage"), 500.0, down_to(700))
   wait(400ms)
   expect readout(tab) == "G4 in chest"
   tab.finger_down("ee", 10.0, 10.0, finger: 2)
@@ -203,20 +199,16 @@ test "the readout makes way for a call that's moved to the top of the mountain" 
       .filter(exercise => needs_the_top(exercise) == is_low)
       .map(exercise => Sheet { call: exercise.call, spans: exercise.call.spans() })
 
-    expect not places_of_notes(tab, sheets).any(note => overlap(note, box))
+    expect not places_of_notes(tab, sheets).any(note => note.overlaps(box))
   }
-}
-
-fn go_to_fair(tab: BrowserTab) {
-  tab.set_frame_rate(1)
-  tab.click(css("[role=tab]", showing: "Village fair"))
 }
 
 test "on a phone, a song shows its count, opens each turn afresh, and never moves the mountain" {
   set_time_limit(5m)
   (width, height) = each((640, 340), (390, 844))
   tab = open_phone(width, height)
-  go_to_fair(tab)
+  tab.set_frame_rate(1)
+  switch_to(tab, "Village fair")
   before = tab.bounding_box(css("#stage"))
   var player = start_song(tab, song: :chamois)
   for index, opening in ["ah belt", "ah easy", "ay easy", "oh soft"] {
@@ -228,14 +220,14 @@ test "on a phone, a song shows its count, opens each turn afresh, and never move
     expect_playable(tab, width, height)
     count = tab.bounding_box(css(".count"))
     expect is_within(count, width, height)
-    for note in tab.bounding_boxes(css(".note")) { expect not overlap(note, count) }
+    for note in tab.bounding_boxes(css(".note")) { expect not note.overlaps(count) }
 
     player.sing_line(index)
     expect tab.bounding_box(css("#stage")) == before
   }
 
   player.jump(59_400, 0)
-  expect tab.texts(css(".total")) == ["100 / 100"] and tab.bounding_box(css("#stage")) == before
+  expect total(tab) == ["100 / 100"] and tab.bounding_box(css("#stage")) == before
   expect not tab.overflows_horizontally(css("html, aside, .results, .results table"))
 }
 
@@ -243,7 +235,8 @@ test "Start brings the mountain and the buttons back onto a phone that's been sc
   set_time_limit(120s)
   (width, height) = each((390, 844), (360, 560))
   tab = open_phone(width, height)
-  go_to_fair(tab)
+  tab.set_frame_rate(1)
+  switch_to(tab, "Village fair")
   tab.scroll_by(css(".start"), 0.0, 200.0)
   expect tab.bounding_box(css("#stage")).y < 0.0
   tab.tap("Start")
@@ -253,7 +246,8 @@ test "Start brings the mountain and the buttons back onto a phone that's been sc
 test "any window from 640 by 340 up shows the mountain and the buttons at the fair too" {
   set_time_limit(5m)
   tab = if each(false, true) { open_phone(1280, 800) } else { open_tab("/") }
-  go_to_fair(tab)
+  tab.set_frame_rate(1)
+  switch_to(tab, "Village fair")
 
   // The panel is at its fullest once a song is over.
   var player = start_song(tab, pace: :dance)
