@@ -1,4 +1,5 @@
 import test_tabs { BrowserTab, css, open_tab, wait }
+import ./helpers { first_line }
 import ./player {
   Soloist, chosen_keys, is_resi_singing, is_sounding, notes, open_fair, pick, readout, sing, speech,
   stars_on_choices, start_song,
@@ -65,7 +66,7 @@ test "Resi sings a line, the mountain counts, and the marker crosses the notes f
   expect not is_sounding(tab)
 
   var heard = List<Text>()
-  for index, ms in [1800, 3000, 3600, 4800, 5400] {
+  for index, (_, ms) in first_line(from: 1800) {
     player.jump(ms, 0)
     expect is_resi_singing(tab) and marker_is_at_note(tab, index)
     heard.push(readout(tab))
@@ -79,7 +80,7 @@ test "Resi sings a line, the mountain counts, and the marker crosses the notes f
   })
 
   expect counts == ["", "3", "3", "2", "2", "1", "1"]
-  for index, ms in [9000, 10_200, 10_800, 12_000, 12_600] {
+  for index, (_, ms) in first_line(from: 9000) {
     player.jump(ms, 0)
     expect marker_is_at_note(tab, index) and tab.count(css(".count")) == 0
   }
@@ -105,7 +106,7 @@ test "a press before the turn is silent however long it's held, and Resi sings o
   player.press(5000)
   for key in ["l", "n", "m", "space"] { tab.press(key) }
   expect is_resi_singing(tab) and readout(tab) == "E4 in chest"
-  for (ms, pitch) in [(9000, 300), (10_200, 500), (10_800, 1000), (12_000, 500), (12_600, 300)] {
+  for (pitch, ms) in first_line(from: 9000) {
     player.jump(ms, pitch)
     expect not is_sounding(tab)
   }

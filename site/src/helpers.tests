@@ -82,6 +82,18 @@ pub fn sung_by_hand(call: Call, are_keys_early: Bool) -> Breath {
   sung
 }
 
+// Cowbells' first line is C4 E4 C5 E4 C4. This gives each pitch, and when it starts if the first
+// beat is at `from`. Each of the first notes may be `late` by so many ms, and the `third` off pitch.
+pub fn first_line(
+  from: Int = 0,
+  beat_ms: Int = 600,
+  late: [Int] = [],
+  third: Pitch = 1000,
+) -> List<(Pitch, Int)> {
+  notes: List<(Pitch, Int)> = [(300, 0), (500, 2), (third, 3), (500, 5), (300, 6)]
+  List.filled_by(5, i => (notes[i].0, from + notes[i].1 * beat_ms + (late.get(i) else 0)))
+}
+
 // Grades a reply to a line of the first song, which jumps to each pitch at the time beside it.
 // Times are from the line's first beat.
 pub fn graded(jumps: [(Pitch, Int)], pace: Pace = :walk, line: LineIndex = 0) -> Grade {

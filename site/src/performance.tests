@@ -1,8 +1,5 @@
+import ./helpers { first_line }
 import ./scale { Pitch, Tone }
-
-const first_line: List<(Pitch, Int)> = [
-  (300, 9000), (500, 10_200), (1000, 10_800), (500, 12_000), (300, 12_600),
-]
 
 fn at_walk() -> Performance { Performance(:cowbells, :walk) }
 
@@ -17,7 +14,7 @@ fn release_at(edit song: Performance, ms: Int) {
 }
 
 fn trace_first_line(edit song: Performance) {
-  for (pitch, ms) in first_line {
+  for (pitch, ms) in first_line(from: 9000) {
     song.advance(ms)
     song.steer(Pose { pitch }, 0)
   }

@@ -2,6 +2,7 @@
 import test_tabs { BoundingBox, BrowserTab, css, open_tab, wait }
 import ./keyboard { effort_key, vowel_key }
 import ./pace { LineIndex, Pace }
+import ./scale { Pitch }
 import ./songs { Song }
 
 // The stage's drawing has a unit of height for each of pitch, from G3 at 0 to G5 at 1400, and 120
@@ -134,6 +135,11 @@ pub fn Soloist.press(edit self, ms: Int, pitch: Int = 300) {
 pub fn Soloist.let_go(edit self, ms: Int) {
   @wait_until(ms)
   @tab.pointer_up()
+}
+
+// Jumps to each pitch at the time beside it.
+pub fn Soloist.jump_through(edit self, jumps: [(Pitch, Int)]) {
+  for (pitch, ms) in jumps { @jump(ms, pitch) }
 }
 
 // Presses for a line's first note, takes each of them this late, and keeps the button down.

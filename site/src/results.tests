@@ -1,4 +1,5 @@
 import test_tabs { BrowserTab, css, wait }
+import ./helpers { first_line }
 import ./player {
   is_sounding, open_fair, pick, sing, speech, stars_on_choices, start_song, switch_to, total,
 }
@@ -129,10 +130,7 @@ test "Resi speaks of a wrong note before timing, and of timing once the notes ar
   tab.set_frame_rate(1)
   var player = start_song(tab)
   player.press(9000)
-  for (ms, pitch) in [(10_200, 500), (10_800, third), (12_000, 500), (12_750, 300)] {
-    player.jump(ms, pitch)
-  }
-
+  player.jump_through(first_line(from: 9000, late: [0, 0, 0, 0, 150], third: third))
   player.let_go(14_400)
   for index in 1..4 { player.sing_line(index) }
   player.jump(59_400, 0)

@@ -1,9 +1,7 @@
-import ./helpers { graded }
+import ./helpers { first_line, graded }
 import ./timing { grade_silence }
 
-fn late_by(ms: Int, third: Int = 1000) -> Grade {
-  graded([(300, ms), (500, 1200 + ms), (third, 1800 + ms), (500, 3000 + ms), (300, 3600 + ms)])
-}
+fn late_by(ms: Int, third: Int = 1000) -> Grade { graded(first_line(from: ms, third: third)) }
 
 fn on_first_line(grade: Grade) -> Text {
   advise(:cowbells, [grade, late_by(0), late_by(0), late_by(0)])
@@ -30,7 +28,7 @@ test "a wrong or missing note gets a lesson's advice, whatever the Time" {
 
   // With a G4, Time is 40 and Cracks are 0.
   expect on_first_line(late_by(210, third: 700)) == "Line one: I sang “ho” on C5, and you sang G4."
-  expect on_first_line(graded([(300, 210), (500, 1410), (1000, 2010), (500, 3210)]))
+  expect on_first_line(graded(first_line(from: 210)[..4]))
     .starts_with("Line one: I didn't hear “lo” on C4.")
 }
 
@@ -40,9 +38,9 @@ test "with no wrong note, the advice is on timing only if Time is below both Not
   expect on_first_line(late_by(130, third: 960)).starts_with("Line one: Mind your timing!")
 
   // With a flick up to C5 in the first note, Notes are 100 and Cracks 50. Time is 50, and then 40.
-  (last_ms, words) = each((3810, "You cracked into head"), (3900, "Mind your timing!"))
-  flicked =
-    graded([(300, 210), (1000, 1350), (500, 1410), (1000, 2010), (500, 3210), (300, last_ms)])
+  (last_late_ms, words) = each((0, "You cracked into head"), (90, "Mind your timing!"))
+  notes = first_line(from: 210, late: [0, 0, 0, 0, last_late_ms])
+  flicked = graded(notes[..1] + [(1000, 1350)] + notes[1..])
   expect on_first_line(flicked).starts_with("Line one: {words}")
 }
 
@@ -53,7 +51,7 @@ test "however a line is sung, timing is only blamed for a note that was right an
   misses: [Miss; 5],
   offsets: [Offset; 5],
 ) {
-  notes = [(300, 0), (500, 1200), (1000, 1800), (500, 3000), (300, 3600)]
+  notes = first_line()
   words = on_first_line(
     graded(List.filled_by(5, i => (notes[i].0 + 100 * misses[i], notes[i].1 + offsets[i])))
   )
@@ -63,6 +61,6 @@ test "however a line is sung, timing is only blamed for a note that was right an
 }
 
 test "advice on timing names the note that was furthest off" {
-  expect on_first_line(graded([(300, -150), (500, 1200), (1000, 2050), (500, 3000), (300, 3600)]))
+  expect on_first_line(graded(first_line(late: [-150, 0, 250])))
     .starts_with("Line one: Mind your timing! Your “ho” on C5 came late.")
 }

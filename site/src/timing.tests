@@ -1,5 +1,5 @@
 import ./advice
-import ./helpers { Move, Pause, breath_from, graded }
+import ./helpers { Move, Pause, breath_from, first_line, graded }
 import ./songs { Song }
 
 fn figures(earned: Grade) -> List<Int> {
@@ -9,8 +9,7 @@ fn figures(earned: Grade) -> List<Int> {
 fn words(earned: Grade) -> Text { earned.slips.map(it => it?.name else "-").join(" ") }
 
 fn shifted(pace: Pace, ms: Int) -> Grade {
-  notes = [(300, 0), (500, 2), (1000, 3), (500, 5), (300, 6)]
-  graded(notes.map(((pitch, beat)) => (pitch, beat * pace.beat_ms + ms)), pace: pace)
+  graded(first_line(from: ms, beat_ms: pace.beat_ms), pace: pace)
 }
 
 test "notes within a fifth of a beat lose nothing, and a millisecond more does" {
@@ -31,19 +30,19 @@ test "being 210 ms late costs more at a faster pace, and a whole beat costs half
 }
 
 test "pressing early costs the first note alone" {
-  earned = graded([(300, -1000), (500, 1200), (1000, 1800), (500, 3000), (300, 3600)])
+  earned = graded(first_line(late: [-1000]))
   expect figures(earned) == [100, 100, 80, 90] and words(earned) == "early - - - -"
 }
 
 test "a wrong tone gets no marks for time, and isn't called early or late" {
-  with_b4 = graded([(300, 0), (500, 1200), (900, 1800), (500, 3000), (300, 3600)])
+  with_b4 = graded(first_line(third: 900))
   expect figures(with_b4) == [80, 100, 80, 81] and words(with_b4) == "- - - - -"
-  with_g4 = graded([(300, 0), (500, 1200), (700, 1800), (500, 3000), (300, 3600)])
+  with_g4 = graded(first_line(third: 700))
   expect figures(with_g4) == [80, 0, 80, 36]
 }
 
 fn slipping(from: Int, to: Int) -> Grade {
-  graded([(300, 0), (500, 1200), (1000, 1800), (900, from), (1000, to), (500, 3000), (300, 3600)])
+  graded(first_line()[..3] + [(900, from), (1000, to)] + first_line()[3..])
 }
 
 test "a slip moves a note's start only if it comes before the note was held" {
