@@ -38,7 +38,7 @@ test "the cliff stays where it is, so a crack can change its place or go" {
   expect exercise.moved(:lower).moved(:lower).call.phrase() == written("100 800 300 100")
 }
 
-test "wherever a call is moved, the teacher's own singing of it gets full marks" {
+test "the teacher's own singing of every call gets full marks, moved or not" {
   set_time_limit(120s)
   for exercise in exercises_of(each(Lesson.all)) {
     expect judge_answer(exercise.call, exercise.call.sung()).score() == 100
@@ -46,9 +46,10 @@ test "wherever a call is moved, the teacher's own singing of it gets full marks"
 }
 
 // The proof that singing a call back scores 100 is for calls like these.
-test "wherever a call is moved, no syllable sounds like the one before it" {
+test "every call, moved or not, is on the scale, and no syllable sounds like the one before it" {
   for exercise in exercises_of(each(Lesson.all)) {
     notes = exercise.call.phrase().notes
+    expect notes.all(note => note.pitch % 100 == 0)
     for i in 1..notes.size { expect notes[i] != notes[i - 1] }
   }
 }

@@ -23,21 +23,6 @@ test "every call is short, stays between G3 and G5, and has a break" {
   }
 }
 
-test "the teacher's own singing of every call gets full marks" {
-  lesson = each(Lesson.all)
-  for call in calls_of(lesson) { expect score(call, call.sung()) == 100 }
-}
-
-// The proof that singing a call back scores 100 is for calls like these.
-test "every call is on the tones of the scale, and no syllable sounds like the one before it" {
-  lesson = each(Lesson.all)
-  for call in calls_of(lesson) {
-    notes = call.phrase().notes
-    expect notes.all(note => note.pitch % 100 == 0)
-    for i in 1..notes.size { expect notes[i] != notes[i - 1] }
-  }
-}
-
 test "a lesson's calls are all different" {
   lesson = each(Lesson.all)
   calls = calls_of(lesson)
