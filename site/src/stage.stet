@@ -31,7 +31,7 @@ live so_far = fair.so_far?.verdict else school.so_far
 live verdict = fair.marked?.verdict else school.verdict
 
 // A call that's been moved up past E5 would run under the readout, and leaves room for it below.
-fn needs_the_top(exercise: Exercise) -> Bool {
+pub fn needs_the_top(exercise: Exercise) -> Bool {
   exercise.steps > 0 and exercise.call.syllables.any(it => it.pose.pitch > Tone.e5.pitch())
 }
 
