@@ -7,7 +7,7 @@ import { pageTest } from "./support/tab.mjs"
 
 const beatMs = 450
 const median = numbers => numbers.toSorted((a, b) => a - b)[numbers.length >> 1]
-const realClock = { setUp: () => rig.useRealClock() }
+const realClock = { inRealTime: true }
 
 // Starts the first song at Dance, and returns when its first beat came, going by the marker.
 async function startSong(tab) {

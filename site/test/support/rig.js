@@ -1,5 +1,4 @@
-// Runs in the tab before the page does. It records what reaches the speaker, and stops the page's
-// clock, so that a slow machine can't change what's sung.
+// Runs in the tab before the page does. It records what reaches the speaker.
 {
   const recorded = []
   const base64 = samples => btoa(String.fromCharCode.apply(null, new Uint8Array(samples.buffer)))
@@ -30,18 +29,5 @@
         return wire
       },
     })
-  }
-
-  let now = 0
-  const onNextFrame = requestAnimationFrame.bind(window)
-  window.requestAnimationFrame = run => onNextFrame(() => run(now))
-  rig.useRealClock = () => window.requestAnimationFrame = onNextFrame
-  rig.now = () => now
-  rig.leapTo = time => now = Math.max(now, time)
-
-  const frame = () => new Promise(resolve => onNextFrame(() => setTimeout(resolve)))
-  rig.wait = async ms => {
-    await frame()
-    for (const end = now + ms; now < end; await frame()) now = Math.min(now + 100, end)
   }
 }

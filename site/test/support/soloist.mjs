@@ -33,19 +33,8 @@ export function breath(notes, { hand = "mouse", bySpace = false, stepMs = 50, en
   return [...steps, { ms: end, hand: bySpace ? "space" : hand, does: "up" }]
 }
 
-// The browser's stamps wander by a fraction of a millisecond, so these are rounded to the tens that
-// were sent.
-function stageTheClock() {
-  const stamp = Object.getOwnPropertyDescriptor(Event.prototype, "timeStamp").get
-  Object.defineProperty(Event.prototype, "timeStamp", {
-    get() { return 10 * Math.round(stamp.call(this) / 10) },
-  })
-
-  performance.now = () => rig.now()
-}
-
-export const withMouse = { setUp: stageTheClock }
-export const withFingers = { setUp: stageTheClock, touchScreen: [844, 390] }
+export const withMouse = {}
+export const withFingers = { touchScreen: [844, 390] }
 
 // Starts a song, takes the steps in a line's turn, and plays on to the end. Each of `freezes` is
 // the time at which one begins, and the time at which it ends.
@@ -56,9 +45,9 @@ export async function perform(tab, steps, { song = "Cowbells", pace = "Walk", li
     await tab.wait(0)
   }
 
-  const [origin, started] = await tab.run(() => [performance.timeOrigin, rig.now()])
+  const [origin, started] = await tab.run(() => [performance.timeOrigin, performance.now()])
   const firstBeat = started + 250 + (15 + 24 * line) * beatMs[pace]
-  const leapTo = ms => tab.run(time => rig.leapTo(time), firstBeat + ms)
+  const leapTo = ms => tab.run(time => clock.leapTo(time), firstBeat + ms)
   const hands = await handsOn(tab, ms => (origin + firstBeat + ms) / 1000)
 
   const waiting = steps.toSorted((a, b) => a.ms - b.ms)
@@ -77,7 +66,7 @@ export async function perform(tab, steps, { song = "Cowbells", pace = "Walk", li
     await playUntil(from)
     const frozen = tab.run(time => {
       for (const end = Date.now() + 300; Date.now() < end;);
-      rig.leapTo(time)
+      clock.leapTo(time)
     }, firstBeat + to)
 
     await sleep(40)

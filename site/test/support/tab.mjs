@@ -7,7 +7,7 @@ import { isDeepStrictEqual } from "node:util"
 import { serveSite, startChromium } from "./chromium.mjs"
 import { describe } from "./ear.mjs"
 
-const rig = readFileSync(new URL("rig.js", import.meta.url), "utf8")
+const sourceOf = file => readFileSync(new URL(file, import.meta.url), "utf8")
 const patienceMs = 30_000
 
 let site, chromium
@@ -18,8 +18,10 @@ after(async () => {
 })
 
 // Runs a test in a fresh browser profile. `setUp` is a function to run in the tab before the page.
-// With `touchScreen`, it's a phone whose screen has that width and height.
-export function pageTest(title, body, { host = "127.0.0.1", setUp = () => {}, touchScreen } = {}) {
+// With `touchScreen`, it's a phone whose screen has that width and height. The page's clock is
+// staged, unless the test is `inRealTime`.
+export function pageTest(title, body, options = {}) {
+  const { host = "127.0.0.1", setUp = () => {}, touchScreen, inRealTime = false } = options
   test(title, { timeout: 4 * patienceMs }, async t => {
     const { browserContextId } = await chromium.send("Target.createBrowserContext")
     t.after(() => chromium.send("Target.disposeBrowserContext", { browserContextId }))
@@ -35,7 +37,8 @@ export function pageTest(title, body, { host = "127.0.0.1", setUp = () => {}, to
       await tab.resize(...touchScreen)
     }
 
-    await tab.send("Page.addScriptToEvaluateOnNewDocument", { source: `${rig}\n(${setUp})()` })
+    const scripts = [sourceOf("rig.js"), inRealTime ? "" : sourceOf("clock.js"), `(${setUp})()`]
+    await tab.send("Page.addScriptToEvaluateOnNewDocument", { source: scripts.join("\n") })
     await tab.send("Page.navigate", { url: `http://${host}:${site.port}/` })
     await tab.shows("h2", ["First crack"])
     await body(tab)
@@ -59,7 +62,7 @@ class Tab {
   }
 
   // Lets this much time pass on the page's clock.
-  wait(ms) { return this.run(ms => rig.wait(ms), ms) }
+  wait(ms) { return this.run(ms => clock.wait(ms), ms) }
 
   // Waits until a function in the tab gives this answer.
   async becomes(code, wanted, ...values) {
