@@ -26,7 +26,7 @@ function drawSinging({ oneOf, tens }, song, hands) {
     name: oneOf(["ah", "ee", "soft", "easy"]),
   }))
 
-  const arrow = { ms: tens(0, 3000), hand: "key", name: oneOf(["ArrowUp", "ArrowDown"]) }
+  const arrow = { ms: tens(0, 3000), hand: "key", name: oneOf(["up", "down"]) }
   const asides = hands.hand == "finger" ? [] : [0, 1, 2].map(() =>
     ({ ms: tens(0, 4000), hand: "mouse", does: "move", over: "ah" }))
 

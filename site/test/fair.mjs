@@ -3,6 +3,8 @@
 import assert from "node:assert/strict"
 import { setTimeout as sleep } from "node:timers/promises"
 import { beatsIn, describe } from "./support/ear.mjs"
+import { placeOfPitch } from "./support/places.mjs"
+import { notesOf } from "./support/soloist.mjs"
 import { pageTest } from "./support/tab.mjs"
 
 const beatMs = 450
@@ -92,8 +94,7 @@ pageTest("going to another window abandons a song, and the band stops", async ta
 
 pageTest("a reply on the beat loses nothing, though the page was frozen all through it", async tab => {
   const firstBeat = await startSong(tab)
-  const origin = await tab.run(() => performance.timeOrigin)
-  const stage = await tab.run(() => document.querySelector("#stage").getBoundingClientRect().toJSON())
+  const stage = await tab.boxOf("#stage")
   await tab.run(() => {
     const speech = document.querySelector(".speech")
     window.speeches = []
@@ -106,15 +107,11 @@ pageTest("a reply on the beat loses nothing, though the page was frozen all thro
 
   // The browser hands the page all of the moves as one, once it can listen again.
   const sent = [freezeUntil(tab, firstBeat + 26 * beatMs)]
-  for (const [type, beat, pitch] of [
-    ["mousePressed", 15, 300], ["mouseMoved", 17, 500], ["mouseMoved", 18, 1000],
-    ["mouseMoved", 20, 500], ["mouseMoved", 21, 300], ["mouseReleased", 22, 300],
-  ]) {
-    const time = origin + firstBeat + beat * beatMs
-    await sleep(time - Date.now())
-    const [x, y] = [stage.x + stage.width / 2, stage.y + stage.height * (1520 - pitch) / 1640]
-    const event = { type, x, y, button: "left", clickCount: 1, timestamp: time / 1000 }
-    sent.push(tab.send("Input.dispatchMouseEvent", event))
+  const moves = notesOf("Cowbells", "Dance").map(([pitch, ms], i) => [i == 0 ? "down" : "move", pitch, ms])
+  for (const [does, pitch, ms] of [...moves, ["up", 300, 7 * beatMs]]) {
+    const at = firstBeat + 15 * beatMs + ms
+    await sleep(tab.timeOrigin + at - Date.now())
+    sent.push(tab.mouse(does, { place: placeOfPitch(stage, pitch), at }))
   }
 
   await Promise.all(sent)

@@ -5,12 +5,12 @@ import { pageTest } from "./support/tab.mjs"
 pageTest("sliding along a note stays on it, after scrolling down to read a score", async tab => {
   await tab.resize(768, 950)
   await tab.trace([300, 500, 1000])
-  await tab.pointerUp()
+  await tab.mouse("up")
   await tab.shows(".total", ["100 / 100"])
   await tab.run(() => scrollBy(0, 300))
 
   await tab.point(700)
-  await tab.pointerDown()
+  await tab.mouse("down")
   await tab.wait(100)
   await tab.slide(20)
   await tab.wait(100)
@@ -39,17 +39,17 @@ for (const [keyboard, { typed, codes = usual, modifiers = 0 }] of Object.entries
   pageTest(`each vowel and effort is chosen by the key that it shows, on ${keyboard}`, async tab => {
     await tab.trace([300])
     for (const [i, cap] of [..."ASDFG123"].entries()) {
-      await tab.strike({ key: typed[i], code: codes[i], modifiers })
+      await tab.press({ key: typed[i], code: codes[i], modifiers })
       await tab.shows(chosen, i < 5 ? [cap, "2"] : ["G", cap])
     }
   })
 }
 
 pageTest("a key with another mark, or one that's pressed with Ctrl, chooses nothing", async tab => {
-  await tab.strike({ key: "q", code: "KeyA" })
-  await tab.strike({ key: "-", code: "KeyD" })
-  await tab.strike({ key: "G", code: "KeyG", modifiers: ctrl + shift })
-  await tab.strike({ key: "3", code: "Digit3" })
+  await tab.press({ key: "q", code: "KeyA" })
+  await tab.press({ key: "-", code: "KeyD" })
+  await tab.press({ key: "G", code: "KeyG", modifiers: ctrl + shift })
+  await tab.press({ key: "3", code: "Digit3" })
   await tab.shows(chosen, ["S", "3"])
 })
 
@@ -57,6 +57,6 @@ pageTest("J still moves the call once the button that had the focus is disabled"
   await tab.click("Higher")
   await tab.click("Higher")
   await tab.shows(".moves :disabled", ["Higher"])
-  await tab.strike({ key: "j", code: "KeyJ" })
+  await tab.press({ key: "j", code: "KeyJ" })
   await tab.shows(".moves p", ["1 step higher"])
 })

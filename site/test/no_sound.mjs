@@ -5,7 +5,6 @@ import { pageTest } from "./support/tab.mjs"
 
 const alerts = "[role=alert].warning"
 const notice = "This browser won't play sound here"
-const placeOfStage = () => document.querySelector("#stage").getBoundingClientRect().toJSON()
 
 const silentBrowsers = {
   "on plain http": { host: "insecure.test" },
@@ -30,7 +29,7 @@ for (const [where, browser] of Object.entries(silentBrowsers)) {
     await tab.shows(".readout", ["G4 in head"])
     await tab.press("s")
     await tab.trace([300, 500, 1000])
-    await tab.pointerUp()
+    await tab.mouse("up")
     await tab.shows(".total", ["100 / 100"])
     await tab.shows(alerts, [notice])
   }, browser)
@@ -41,10 +40,10 @@ for (const [width, height] of [[360, 740], [768, 950], [900, 500], [1280, 800]])
   pageTest(`the notice doesn't move the stage, in a window ${width} wide`, async tab => {
     await tab.resize(width, height)
     await tab.point(800)
-    const before = await tab.run(placeOfStage)
-    await tab.pointerDown()
+    const before = await tab.boxOf("#stage")
+    await tab.mouse("down")
     await tab.shows(alerts, [notice])
-    assert.deepEqual(await tab.run(placeOfStage), before)
+    assert.deepEqual(await tab.boxOf("#stage"), before)
   }, silentBrowsers["with no Web Audio"])
 }
 
@@ -65,7 +64,7 @@ pageTest("the notice goes once a device that refused to play has played", async 
     rig.context.resume = async () => { throw new DOMException("It's busy", "InvalidStateError") }
   })
 
-  await tab.pointerUp()
+  await tab.mouse("up")
   await tab.shows(alerts, [notice])
   await tab.run(() => delete rig.context.resume)
   await tab.trace([1000])
@@ -78,18 +77,18 @@ const askForTap = "Tap once for sound"
 const phone = { touchScreen: [390, 844] }
 
 pageTest("a phone asks for a tap, and a first touch that's a breath is still scored", async tab => {
-  const before = await tab.run(placeOfStage)
+  const before = await tab.boxOf("#stage")
   await tab.shows(notices, [askForTap])
   await tab.traceByFinger([300, 500, 1000])
   await tab.shows(notices, [askForTap])
-  assert.deepEqual(await tab.run(placeOfStage), before)
+  assert.deepEqual(await tab.boxOf("#stage"), before)
 
-  await tab.fingerUp()
+  await tab.touch("up")
   await tab.shows(".total", ["100 / 100"])
   await tab.shows(notices, [])
   await tab.traceByFinger([700])
   await tab.hears("G4 in chest")
-  assert.deepEqual(await tab.run(placeOfStage), before)
+  assert.deepEqual(await tab.boxOf("#stage"), before)
 }, phone)
 
 // Each of these might come first on a phone, and some are presses that a browser doesn't count.
@@ -108,7 +107,7 @@ const openings = {
     allows: false,
     act: async tab => {
       await tab.traceByFinger([500])
-      await tab.cancelTouch()
+      await tab.touch("cancel")
     },
   },
 }
@@ -119,7 +118,7 @@ for (const [opening, { allows, act }] of Object.entries(openings)) {
     await tab.traceByFinger([300])
     if (!allows) {
       await tab.shows(notices, [askForTap])
-      await tab.fingerUp()
+      await tab.touch("up")
       await tab.traceByFinger([300])
     }
 
@@ -130,10 +129,10 @@ for (const [opening, { allows, act }] of Object.entries(openings)) {
 
 for (const [where, browser] of Object.entries(silentBrowsers)) {
   pageTest(`${where}, a phone stops asking for a tap and says that it has no sound`, async tab => {
-    const before = await tab.run(placeOfStage)
+    const before = await tab.boxOf("#stage")
     await tab.shows(notices, [askForTap])
     await tab.tap("Listen")
     await tab.shows(notices, [notice])
-    assert.deepEqual(await tab.run(placeOfStage), before)
+    assert.deepEqual(await tab.boxOf("#stage"), before)
   }, { ...browser, ...phone })
 }

@@ -6,21 +6,21 @@ import { pageTest } from "./support/tab.mjs"
 
 pageTest("the pointer is heard at its pitch and in its register, until it's let go", async tab => {
   await tab.point(300)
-  await tab.pointerDown()
+  await tab.mouse("down")
   await tab.hears("C4 in chest")
   for (const [pitch, sound] of [[700, "G4 in chest"], [1000, "C5 in head"], [700, "G4 in head"]]) {
     await tab.point(pitch)
     await tab.hears(sound)
   }
 
-  await tab.pointerUp()
+  await tab.mouse("up")
   await tab.hears("silence")
   await tab.shows("[role=alert].warning", [])
 })
 
 pageTest("a key wakes the sound too, and a vowel's crack is heard", async tab => {
   await tab.point(700)
-  await tab.keyDown("space")
+  await tab.key("down", "space")
   await tab.hears("G4 in chest")
   await tab.press("g")
   await tab.press("s")
@@ -58,7 +58,7 @@ pageTest("a bell rings for each star, and a playback is heard with its crack", a
   for (const [pitches, stars] of [[[300, 1200, 500, 1000], 1], [[300, 500, 1000], 3]]) {
     await tab.trace(pitches)
     await tab.hears("C5 in head")
-    await tab.pointerUp()
+    await tab.mouse("up")
     assert.equal(await bellsRung(tab), stars)
   }
 
@@ -74,9 +74,9 @@ pageTest("a bell rings for each star, and a playback is heard with its crack", a
 // How loud it is about a quarter of a second after a long note has ended.
 async function echoOfNote(tab) {
   await tab.point(1000)
-  await tab.pointerDown()
+  await tab.mouse("down")
   await tab.hears("C5 in head", 9)
-  await tab.pointerUp()
+  await tab.mouse("up")
   const levels = (await tab.hears("silence", 20)).map(stretch => loudness(stretch.samples))
   const end = levels.findLastIndex(level => level > 0.07)
   return Math.max(...levels.slice(end + 5, end + 8))

@@ -1,6 +1,7 @@
 // Sings a song's line on a staged clock, while the page really freezes. The browser then merges and
 // reorders the events as it would for a player. Times are from the first beat of the player's bars.
 import { setTimeout as sleep } from "node:timers/promises"
+import { placeIn, placeOfPitch } from "./places.mjs"
 
 export const [C4, E4, G4, C5] = [300, 500, 700, 1000]
 
@@ -45,10 +46,10 @@ export async function perform(tab, steps, { song = "Cowbells", pace = "Walk", li
     await tab.wait(0)
   }
 
-  const [origin, started] = await tab.run(() => [performance.timeOrigin, performance.now()])
+  const started = await tab.run(() => performance.now())
   const firstBeat = started + 250 + (15 + 24 * line) * beatMs[pace]
   const leapTo = ms => tab.run(time => clock.leapTo(time), firstBeat + ms)
-  const hands = await handsOn(tab, ms => (origin + firstBeat + ms) / 1000)
+  const hands = await handsOn(tab, firstBeat)
 
   const waiting = steps.toSorted((a, b) => a.ms - b.ms)
   const takeUntil = ms => waiting.splice(0, waiting.filter(step => step.ms < ms).length)
@@ -74,54 +75,31 @@ export async function perform(tab, steps, { song = "Cowbells", pace = "Walk", li
   }
 
   await playUntil(11 * beatMs[pace])
-  const marks = await textsOf(tab, ".note, .sign")
-  const slips = await textsOf(tab, ".note:has(.slip)")
+  const marks = await tab.textsOf(".note, .sign")
+  const slips = await tab.textsOf(".note:has(.slip)")
   await playUntil(84 * beatMs[pace])
-  const figures = await textsOf(tab, `.results tbody tr:nth-child(${line + 1}) td`)
+  const figures = await tab.textsOf(`.results tbody tr:nth-child(${line + 1}) td`)
   return { marks, slips, figures: figures.slice(-4).map(Number) }
 }
 
-const textsOf = (tab, selector) =>
-  tab.run(all => [...document.querySelectorAll(all)].map(it => it.textContent), selector)
+// Gives a function that takes one step, whose time is from `firstBeat`. A step may go to a `pitch`
+// on the mountain, or `over` a button.
+async function handsOn(tab, firstBeat) {
+  const boxes = { stage: await tab.boxOf("#stage"), "first lesson": await tab.boxOf("[role=tab]") }
+  for (const name in keyOf) boxes[name] = await tab.boxOf(`.keys [aria-label=${name}]`)
 
-// Gives a function that takes one step, and stamps it with its time. A step may go to a `pitch` on
-// the mountain, or `over` a button.
-async function handsOn(tab, stampOf) {
-  const boxes = await tab.run(() => Object.fromEntries([
-    ["stage", document.querySelector("#stage")],
-    ["first lesson", document.querySelector("[role=tab]")],
-    ...[...document.querySelectorAll(".keys button")].map(button => [button.ariaLabel, button]),
-  ].map(([name, element]) => [name, element.getBoundingClientRect().toJSON()])))
-
-  const placeIn = ({ x, y, width, height }, across, down) =>
-    ({ x: x + width * across, y: y + height * down })
-
-  let place, isHeld = false
   return ({ ms, hand, does, pitch, over, name }) => {
-    const send = (kind, event) =>
-      tab.send(`Input.dispatch${kind}Event`, { ...event, timestamp: stampOf(ms) })
-
-    if (pitch != null) place = placeIn(boxes.stage, 0.3 + ms / 16_000, (1520 - pitch) / 1640)
-    if (over) place = placeIn(boxes[over], 0.5, 0.5)
+    const at = firstBeat + ms
+    let place
+    if (pitch != null) place = placeOfPitch(boxes.stage, pitch, 0.3 + ms / 16_000)
+    if (over) place = placeIn(boxes[over])
     switch (hand) {
-      case "mouse": {
-        const type = { down: "mousePressed", move: "mouseMoved", up: "mouseReleased" }[does]
-        const button = isHeld || does == "down" ? "left" : "none"
-        if (does != "move") isHeld = does == "down"
-        return send("Mouse", { type, ...place, button, clickCount: does == "move" ? 0 : 1 })
-      }
-      case "finger": {
-        const type = { down: "touchStart", move: "touchMove", up: "touchEnd" }[does]
-        return send("Touch", { type, touchPoints: [{ ...place, id: 0 }] })
-      }
-      case "tap": {
-        const touchPoints = [{ ...placeIn(boxes[name], 0.5, 0.5), id: 1 }]
-        return Promise.all(["touchStart", "touchEnd"].map(type => send("Touch", { type, touchPoints })))
-      }
-      case "space":
-        return send("Key", { type: does == "down" ? "keyDown" : "keyUp", key: " ", code: "Space" })
-      case "key":
-        return Promise.all(["keyDown", "keyUp"].map(type => send("Key", { type, key: keyOf[name] ?? name })))
+      case "mouse": return tab.mouse(does, { place, at })
+      case "finger": return tab.touch(does, { place, at })
+      case "space": return tab.key(does, "space", { at })
+      case "key": return tab.press(keyOf[name] ?? name, { at })
+      case "tap": return Promise.all(["down", "up"].map(does =>
+        tab.touch(does, { finger: 1, place: placeIn(boxes[name]), at })))
     }
   }
 }

@@ -6,6 +6,7 @@ import { setTimeout as sleep } from "node:timers/promises"
 import { isDeepStrictEqual } from "node:util"
 import { serveSite, startChromium } from "./chromium.mjs"
 import { describe } from "./ear.mjs"
+import { placeIn, placeOfPitch } from "./places.mjs"
 
 const sourceOf = file => readFileSync(new URL(file, import.meta.url), "utf8")
 const patienceMs = 30_000
@@ -41,12 +42,16 @@ export function pageTest(title, body, options = {}) {
     await tab.send("Page.addScriptToEvaluateOnNewDocument", { source: scripts.join("\n") })
     await tab.send("Page.navigate", { url: `http://${host}:${site.port}/` })
     await tab.shows("h2", ["First crack"])
+    tab.timeOrigin = await tab.run(() => performance.timeOrigin)
     await body(tab)
   })
 }
 
 class Tab {
   #unheard = []
+  #mousePlace
+  #heldButton = "none"
+  #fingerPlaces = []
 
   constructor(sessionId) {
     this.send = (method, params) => chromium.send(method, params, sessionId)
@@ -72,41 +77,15 @@ class Tab {
     assert.deepEqual(await read(), wanted)
   }
 
-  shows(selector, texts) {
-    const textsOf = all => [...document.querySelectorAll(all)].map(it => it.textContent)
-    return this.becomes(textsOf, texts, selector)
-  }
+  textsOf(selector) { return this.run(textsOf, selector) }
 
-  #placeOf(selector, text, down) {
-    return this.run((selector, text, down) => {
-      const box = [...document.querySelectorAll(selector)]
-        .find(it => it.textContent.includes(text))
-        .getBoundingClientRect()
-      return { x: box.x + box.width / 2, y: box.y + box.height * down }
-    }, selector, text, down)
-  }
+  shows(selector, texts) { return this.becomes(textsOf, texts, selector) }
 
-  #placeOfPitch(pitch) { return this.#placeOf("#stage", "", (1520 - pitch) / 1640) }
-
-  #mouse(type) {
-    const button = type == "mouseMoved" ? {} : { button: "left", clickCount: 1 }
-    return this.send("Input.dispatchMouseEvent", { type, ...this.place, ...button })
-  }
-
-  pointerDown() { return this.#mouse("mousePressed") }
-
-  pointerUp() { return this.#mouse("mouseReleased") }
-
-  // Points at a height of the stage, given as a pitch.
-  async point(pitch) {
-    this.place = await this.#placeOfPitch(pitch)
-    await this.#mouse("mouseMoved")
-  }
-
-  // Moves the pointer sideways, at the same height of the screen.
-  slide(pixels) {
-    this.place.x += pixels
-    return this.#mouse("mouseMoved")
+  // The box of the first match that has this text in it.
+  boxOf(selector, text = "") {
+    return this.run((selector, text) => [...document.querySelectorAll(selector)]
+      .find(it => it.textContent.includes(text))
+      .getBoundingClientRect().toJSON(), selector, text)
   }
 
   resize(width, height) {
@@ -114,52 +93,72 @@ class Tab {
     return this.send("Emulation.setDeviceMetricsOverride", metrics)
   }
 
-  async click(text) {
-    this.place = await this.#placeOf("h1, button, label, [role=tab]", text, 0.5)
-    await this.#mouse("mouseMoved")
-    await this.pointerDown()
-    await this.pointerUp()
+  // All input goes through `mouse`, `touch` and `key`. They ask the page nothing, so they work while
+  // it's frozen. With `at`, an event is stamped with that time on the page's clock.
+  #dispatch(device, event, at) {
+    const timestamp = at == null ? undefined : (this.timeOrigin + at) / 1000
+    return this.send(`Input.dispatch${device}Event`, { ...event, timestamp })
   }
 
-  #touch(type, ...touchPoints) { return this.send("Input.dispatchTouchEvent", { type, touchPoints }) }
+  // With no `place`, the mouse stays where it is.
+  mouse(does, { place = this.#mousePlace, button = "left", at } = {}) {
+    const type = { down: "mousePressed", move: "mouseMoved", up: "mouseReleased" }[does]
+    const buttons = does == "move" ? { button: this.#heldButton } : { button, clickCount: 1 }
+    if (does != "move") this.#heldButton = does == "down" ? button : "none"
+    this.#mousePlace = place
+    return this.#dispatch("Mouse", { type, ...place, ...buttons }, at)
+  }
+
+  // To "cancel" interrupts every touch, as an incoming call would.
+  touch(does, { finger = 0, place = this.#fingerPlaces[finger], at } = {}) {
+    const type = { down: "touchStart", move: "touchMove", up: "touchEnd", cancel: "touchCancel" }[does]
+    const touchPoints = does == "cancel" ? [] : [{ ...place, id: finger }]
+    this.#fingerPlaces[finger] = place
+    return this.#dispatch("Touch", { type, touchPoints }, at)
+  }
+
+  // A key is one of the names in `keys`, or else is given as some keyboard would report it.
+  key(does, key, { at } = {}) {
+    const type = { down: "keyDown", up: "keyUp" }[does]
+    const reported = typeof key == "string" ? keys[key] ?? assert.fail(`no key is called ${key}`) : key
+    return this.#dispatch("Key", { type, ...reported }, at)
+  }
+
+  press(key, when) { return Promise.all(["down", "up"].map(does => this.key(does, key, when))) }
+
+  // Points at a height of the stage, given as a pitch.
+  async point(pitch) {
+    await this.mouse("move", { place: placeOfPitch(await this.boxOf("#stage"), pitch) })
+  }
+
+  // Moves the pointer sideways, at the same height of the screen.
+  slide(pixels) {
+    return this.mouse("move", { place: { ...this.#mousePlace, x: this.#mousePlace.x + pixels } })
+  }
+
+  async click(text) {
+    const place = placeIn(await this.boxOf("h1, button, label, [role=tab]", text))
+    for (const does of ["move", "down", "up"]) await this.mouse(does, { place })
+  }
 
   async tap(text) {
-    await this.#touch("touchStart", await this.#placeOf("button", text, 0.5))
-    await this.fingerUp()
+    await this.touch("down", { place: placeIn(await this.boxOf("button", text)) })
+    await this.touch("up")
   }
 
   // Like `trace`, but with a finger, which stays down.
   async traceByFinger(pitches) {
     for (const [i, pitch] of pitches.entries()) {
-      await this.#touch(i == 0 ? "touchStart" : "touchMove", await this.#placeOfPitch(pitch))
+      const place = placeOfPitch(await this.boxOf("#stage"), pitch)
+      await this.touch(i == 0 ? "down" : "move", { place })
       await this.wait(300)
     }
-  }
-
-  fingerUp() { return this.#touch("touchEnd") }
-
-  // Interrupts the touch, as an incoming call would.
-  cancelTouch() { return this.#touch("touchCancel") }
-
-  keyDown(key) { return this.send("Input.dispatchKeyEvent", { type: "keyDown", ...keys[key] }) }
-
-  keyUp(key) { return this.send("Input.dispatchKeyEvent", { type: "keyUp", ...keys[key] }) }
-
-  async press(key) {
-    await this.keyDown(key)
-    await this.keyUp(key)
-  }
-
-  // Presses a key as some keyboard would report it.
-  async strike(event) {
-    await this.send("Input.dispatchKeyEvent", { type: "keyDown", ...event })
-    await this.send("Input.dispatchKeyEvent", { type: "keyUp", ...event })
   }
 
   // Holds each pitch for long enough to be a note, and keeps the button down.
   async trace(pitches) {
     await this.point(pitches[0])
-    await this.pointerDown()
+    await this.mouse("down")
     for (const pitch of pitches) {
       await this.point(pitch)
       await this.wait(300)
@@ -195,6 +194,8 @@ class Tab {
   }
 }
 
+const textsOf = selector => [...document.querySelectorAll(selector)].map(it => it.textContent)
+
 function earsOf(base64, rate) {
   const both = new Float32Array(new Uint8Array(Buffer.from(base64, "base64")).buffer)
   return [both.subarray(0, both.length / 2), both.subarray(both.length / 2)]
@@ -204,6 +205,11 @@ function earsOf(base64, rate) {
 const keys = {
   space: { key: " ", code: "Space", windowsVirtualKeyCode: 32 },
   escape: { key: "Escape", code: "Escape", windowsVirtualKeyCode: 27 },
+  up: { key: "ArrowUp", code: "ArrowUp" },
+  down: { key: "ArrowDown", code: "ArrowDown" },
+  a: { key: "a", code: "KeyA", windowsVirtualKeyCode: 65 },
   g: { key: "g", code: "KeyG", windowsVirtualKeyCode: 71 },
   s: { key: "s", code: "KeyS", windowsVirtualKeyCode: 83 },
+  1: { key: "1", code: "Digit1", windowsVirtualKeyCode: 49 },
+  2: { key: "2", code: "Digit2", windowsVirtualKeyCode: 50 },
 }
