@@ -2,7 +2,7 @@
 // Makes up some singing with each mix of hands, and checks that it earns the same on the built page
 // with and without freezes, wherever they fall.
 import assert from "node:assert/strict"
-import { breath, notesOf, perform, withFingers, withMouse } from "./support/soloist.mjs"
+import { breath, notesOf, startSong, withFingers, withMouse } from "./support/soloist.mjs"
 import { pageTest } from "./support/tab.mjs"
 
 // The same seed always gives the same draws.
@@ -50,10 +50,15 @@ for (const [mix, [hands, device]] of Object.entries(mixes)) {
     const draw = dice(++seed)
     pageTest(`freezes change nothing that's earned with ${mix}, by seed ${seed}`, async tab => {
       const steps = drawSinging(draw, song, hands)
-      const unfrozen = await perform(tab, steps, { song, pace: "Dance" })
+      async function earnedWith(freezes) {
+        const soloist = await startSong(tab, { song, pace: "Dance" })
+        await soloist.sing(steps, freezes)
+        return soloist.results()
+      }
+
+      const unfrozen = await earnedWith([])
       assert.ok(unfrozen.figures[0] > 0, "some notes were heard")
-      const freezes = drawFreezes(draw)
-      assert.deepEqual(await perform(tab, steps, { song, pace: "Dance", freezes }), unfrozen)
+      assert.deepEqual(await earnedWith(drawFreezes(draw)), unfrozen)
     }, device)
   }
 }

@@ -12,7 +12,7 @@ const median = numbers => numbers.toSorted((a, b) => a - b)[numbers.length >> 1]
 const realClock = { inRealTime: true }
 
 // Starts the first song at Dance, and returns when its first beat came, going by the marker.
-async function startSong(tab) {
+async function startAndWatch(tab) {
   await tab.click("Village fair")
   await tab.hears("silence")
   await tab.click("Dance")
@@ -54,7 +54,7 @@ function assertOnTheBeat(beats, firstBeat, from, to) {
 }
 
 pageTest("the band, Resi and the marker keep together through a stall, until Stop", async tab => {
-  const firstBeat = await startSong(tab)
+  const firstBeat = await startAndWatch(tab)
   const at = beat => firstBeat + beat * beatMs
   await freezeUntil(tab, at(8))
   await until(tab, at(22))
@@ -73,7 +73,7 @@ pageTest("the band, Resi and the marker keep together through a stall, until Sto
 }, realClock)
 
 pageTest("the band finds the beat again after the browser has held the sound back", async tab => {
-  const firstBeat = await startSong(tab)
+  const firstBeat = await startAndWatch(tab)
   await tab.run(async () => {
     await rig.context.suspend()
     await new Promise(resolve => setTimeout(resolve, 670))
@@ -85,7 +85,7 @@ pageTest("the band finds the beat again after the browser has held the sound bac
 }, realClock)
 
 pageTest("going to another window abandons a song, and the band stops", async tab => {
-  await startSong(tab)
+  await startAndWatch(tab)
   await tab.run(() => dispatchEvent(new Event("blur")))
   await tab.shows(".start", ["Start"])
   await tab.recording()
@@ -93,7 +93,7 @@ pageTest("going to another window abandons a song, and the band stops", async ta
 }, realClock)
 
 pageTest("a reply on the beat loses nothing, though the page was frozen all through it", async tab => {
-  const firstBeat = await startSong(tab)
+  const firstBeat = await startAndWatch(tab)
   const stage = await tab.boxOf("#stage")
   await tab.run(() => {
     const speech = document.querySelector(".speech")

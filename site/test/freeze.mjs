@@ -1,7 +1,7 @@
 #!/usr/bin/env node
 // Freezes the built page in the middle of a song's line, and checks what the singing earns.
 import assert from "node:assert/strict"
-import { C4, C5, E4, breath, notesOf, perform, withFingers, withMouse } from "./support/soloist.mjs"
+import { C4, C5, E4, breath, notesOf, startSong, withFingers, withMouse } from "./support/soloist.mjs"
 import { pageTest } from "./support/tab.mjs"
 
 // The figures are Notes, Cracks, Time and the line's score.
@@ -12,7 +12,9 @@ function assertPerfect({ figures, slips }) {
 for (const [pace, freeze] of [["Walk", [2200, 4000]], ["Dance", [1500, 2000]]]) {
   pageTest(`a vowel's key counts from when it was pressed, in a freeze at ${pace}`, async tab => {
     const steps = breath(notesOf("Edelweiss", pace))
-    assertPerfect(await perform(tab, steps, { song: "Edelweiss", pace, freezes: [freeze] }))
+    const soloist = await startSong(tab, { song: "Edelweiss", pace })
+    await soloist.sing(steps, [freeze])
+    assertPerfect(await soloist.results())
   }, withMouse)
 }
 
@@ -20,7 +22,9 @@ for (const thaw of [800, 1800]) {
   pageTest(`Space counts from when it was pressed, in a freeze until ${thaw} ms`, async tab => {
     const aiming = { ms: -150, hand: "mouse", does: "move", pitch: C4 }
     const steps = [aiming, ...breath(notesOf("Cowbells"), { bySpace: true })]
-    assertPerfect(await perform(tab, steps, { freezes: [[-200, thaw]] }))
+    const soloist = await startSong(tab)
+    await soloist.sing(steps, [[-200, thaw]])
+    assertPerfect(await soloist.results())
   }, withMouse)
 }
 
@@ -29,14 +33,18 @@ for (const [song, freeze] of [
 ]) {
   pageTest(`what fingers sing of ${song} counts, in a freeze from ${freeze[0]} ms`, async tab => {
     const steps = breath(notesOf(song), { hand: "finger" })
-    assertPerfect(await perform(tab, steps, { song, freezes: [freeze] }))
+    const soloist = await startSong(tab, { song })
+    await soloist.sing(steps, [freeze])
+    assertPerfect(await soloist.results())
   }, withFingers)
 }
 
 for (const [hand, device] of [["mouse", withMouse], ["finger", withFingers]]) {
   pageTest(`a freeze doesn't forgive a ${hand}'s late note`, async tab => {
     const steps = breath(notesOf("Cowbells").with(2, [C5, 2150]), { hand })
-    const { figures, slips } = await perform(tab, steps, { freezes: [[1000, 2500]] })
+    const soloist = await startSong(tab)
+    await soloist.sing(steps, [[1000, 2500]])
+    const { figures, slips } = await soloist.results()
     assert.deepEqual(figures, [100, 100, 80, 90])
     assert.deepEqual(slips, ["ho C5 in head✓late"])
   }, device)
@@ -50,7 +58,9 @@ for (const [hand, device] of [["mouse", withMouse], ["finger", withFingers]]) {
       ...breath(notesOf("Cowbells", "Dance"), { hand, stepMs: 200 }),
     ]
 
-    assertPerfect(await perform(tab, steps, { pace: "Dance", freezes: [[-600, 500]] }))
+    const soloist = await startSong(tab, { pace: "Dance" })
+    await soloist.sing(steps, [[-600, 500]])
+    assertPerfect(await soloist.results())
   }, device)
 }
 
@@ -63,17 +73,25 @@ for (const [focus, before] of [["the mountain", []], ["a button", clickOnOh]]) {
   pageTest(`a mouse may end a freeze off the mountain, with the focus on ${focus}`, async tab => {
     const singing = breath(notesOf("Cowbells"), { bySpace: true, stepMs: 200 })
     const steps = [...before, ...singing, mouse(4200, "move", { over: "ah" })]
-    assertPerfect(await perform(tab, steps, { freezes: [[-200, 4400]] }))
+    const soloist = await startSong(tab)
+    await soloist.sing(steps, [[-200, 4400]])
+    assertPerfect(await soloist.results())
   }, withMouse)
 }
 
 pageTest("a mouse that's off the mountain in a freeze only steers if it's held", async tab => {
   const away = mouse(2000, "move", { over: "ah" })
-  const sing = bySpace => [...breath(notesOf("Cowbells"), { bySpace, stepMs: 600 }), away]
-  assertPerfect(await perform(tab, sing(true), { freezes: [[1000, 3200]] }))
+  async function earned({ bySpace }) {
+    const singing = breath(notesOf("Cowbells"), { bySpace, stepMs: 600 })
+    const soloist = await startSong(tab)
+    await soloist.sing([...singing, away], [[1000, 3200]])
+    return soloist.results()
+  }
+
+  assertPerfect(await earned({ bySpace: true }))
 
   // Dragged below the mountain and back, the voice cracks twice more.
-  const { figures } = await perform(tab, sing(false), { freezes: [[1000, 3200]] })
+  const { figures } = await earned({ bySpace: false })
   assert.deepEqual(figures, [88, 50, 100, 69])
 }, withMouse)
 
@@ -84,7 +102,9 @@ for (const [what, notes, from, best] of [
 ]) {
   pageTest(`the best that's saved counts ${what}, in a freeze over the song's end`, async tab => {
     const steps = breath(notes, { hand: "finger", stepMs: 300 })
-    await perform(tab, steps, { line: 3, freezes: [[from, 7500]] })
+    const soloist = await startSong(tab, { line: 3 })
+    await soloist.sing(steps, [[from, 7500]])
+    await soloist.playToTheEnd()
     await tab.shows(".total", [`${best} / 100`])
     await tab.becomes(() => localStorage.progress, `{"bests":{"cowbells walk":${best}}}`)
   }, withFingers)
@@ -98,19 +118,25 @@ pageTest("the best still counts a stray crack if the results are slow to draw", 
   }).observe(document.body, { subtree: true, childList: true }))
 
   const steps = breath([...lastLine, [C5, 4500]], { hand: "finger", stepMs: 300 })
-  await perform(tab, steps, { line: 3, freezes: [[4000, 7500]] })
+  const soloist = await startSong(tab, { line: 3 })
+  await soloist.sing(steps, [[4000, 7500]])
+  await soloist.playToTheEnd()
   await tab.becomes(() => localStorage.progress, `{"bests":{"cowbells walk":20}}`)
 }, withFingers)
 
 pageTest("a song is saved if another tab is tapped after its end, in the same freeze", async tab => {
   const steps = breath(lastLine, { hand: "finger", stepMs: 300 })
   steps.push({ ms: 7400, hand: "tap", name: "first lesson" })
-  await perform(tab, steps, { line: 3, freezes: [[2500, 7500]] })
+  const soloist = await startSong(tab, { line: 3 })
+  await soloist.sing(steps, [[2500, 7500]])
+  await soloist.playToTheEnd()
   await tab.shows("h2", ["First crack"])
   await tab.becomes(() => localStorage.progress, `{"bests":{"cowbells walk":25}}`)
 }, withFingers)
 
 pageTest("on plain http, where merged moves can't be had back, an unfrozen line counts", async tab => {
   assert.equal(await tab.run(() => "getCoalescedEvents" in PointerEvent.prototype), false)
-  assertPerfect(await perform(tab, breath(notesOf("Cowbells"), { stepMs: 200 }), {}))
+  const soloist = await startSong(tab)
+  await soloist.sing(breath(notesOf("Cowbells"), { stepMs: 200 }))
+  assertPerfect(await soloist.results())
 }, { ...withMouse, host: "insecure.test" })

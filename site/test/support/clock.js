@@ -17,6 +17,12 @@
   window.clock = {
     leapTo(time) { now = Math.max(now, time) },
 
+    // The page really is frozen for a while, so that the browser holds its input back.
+    freezeUntil(time) {
+      for (const end = Date.now() + 300; Date.now() < end;);
+      clock.leapTo(time)
+    },
+
     // Lets this much time pass, at ten frames a second.
     async wait(ms) {
       await frame()

@@ -1,6 +1,5 @@
 // Sings a song's line on a staged clock, while the page really freezes. The browser then merges and
 // reorders the events as it would for a player. Times are from the first beat of the player's bars.
-import { setTimeout as sleep } from "node:timers/promises"
 import { placeIn, placeOfPitch } from "./places.mjs"
 
 export const [C4, E4, G4, C5] = [300, 500, 700, 1000]
@@ -37,59 +36,64 @@ export function breath(notes, { hand = "mouse", bySpace = false, stepMs = 50, en
 export const withMouse = {}
 export const withFingers = { touchScreen: [844, 390] }
 
-// Starts a song, takes the steps in a line's turn, and plays on to the end. Each of `freezes` is
-// the time at which one begins, and the time at which it ends.
-export async function perform(tab, steps, { song = "Cowbells", pace = "Walk", line = 0, freezes = [] }) {
+// Starts a song, and gives the player of one of its lines.
+export async function startSong(tab, { song = "Cowbells", pace = "Walk", line = 0 } = {}) {
   for (const label of ["Village fair", song, pace, "Start"]) {
     await tab.run(label => [...document.querySelectorAll("button")]
       .find(button => button.textContent.startsWith(label)).click(), label)
     await tab.wait(0)
   }
 
-  const started = await tab.run(() => performance.now())
-  const firstBeat = started + 250 + (15 + 24 * line) * beatMs[pace]
-  const leapTo = ms => tab.run(time => clock.leapTo(time), firstBeat + ms)
-  const hands = await handsOn(tab, firstBeat)
-
-  const waiting = steps.toSorted((a, b) => a.ms - b.ms)
-  const takeUntil = ms => waiting.splice(0, waiting.filter(step => step.ms < ms).length)
-  async function playUntil(ms) {
-    for (const step of takeUntil(ms)) {
-      await leapTo(step.ms)
-      await hands(step)
-    }
-
-    await leapTo(ms)
-    await tab.wait(0)
-  }
-
-  for (const [from, to] of freezes) {
-    await playUntil(from)
-    const frozen = tab.run(time => {
-      for (const end = Date.now() + 300; Date.now() < end;);
-      clock.leapTo(time)
-    }, firstBeat + to)
-
-    await sleep(40)
-    await Promise.all([frozen, ...takeUntil(to).map(hands)])
-  }
-
-  await playUntil(11 * beatMs[pace])
-  const marks = await tab.textsOf(".note, .sign")
-  const slips = await tab.textsOf(".note:has(.slip)")
-  await playUntil(84 * beatMs[pace])
-  const figures = await tab.textsOf(`.results tbody tr:nth-child(${line + 1}) td`)
-  return { marks, slips, figures: figures.slice(-4).map(Number) }
-}
-
-// Gives a function that takes one step, whose time is from `firstBeat`. A step may go to a `pitch`
-// on the mountain, or `over` a button.
-async function handsOn(tab, firstBeat) {
+  // A frozen page can't be measured, so that's done now.
   const boxes = { stage: await tab.boxOf("#stage"), "first lesson": await tab.boxOf("[role=tab]") }
   for (const name in keyOf) boxes[name] = await tab.boxOf(`.keys [aria-label=${name}]`)
 
-  return ({ ms, hand, does, pitch, over, name }) => {
-    const at = firstBeat + ms
+  // The band comes in after 250 ms, and the player 15 beats later, and then every 24.
+  const firstBeat = await tab.now() + 250 + (15 + 24 * line) * beatMs[pace]
+  return new Soloist({ tab, boxes, line, firstBeat, beatMs: beatMs[pace] })
+}
+
+class Soloist {
+  constructor(parts) { Object.assign(this, parts) }
+
+  // Takes the steps, and plays on to the last beat of the turn. Each of `freezes` is the time at
+  // which one begins, and the time at which it ends.
+  async sing(steps, freezes = []) {
+    const inOrder = steps.toSorted((a, b) => a.ms - b.ms)
+    const takeUntil = ms => inOrder.splice(0, inOrder.filter(step => step.ms < ms).length)
+    for (const [from, to] of freezes) {
+      await this.#playUntil(from, takeUntil(from))
+      await this.tab.freeze(this.firstBeat + to, () => takeUntil(to).map(step => this.#take(step)))
+    }
+
+    await this.#playUntil(11 * this.beatMs, takeUntil(11 * this.beatMs))
+  }
+
+  playToTheEnd() { return this.#playUntil(84 * this.beatMs) }
+
+  // The line's marks as they're on the mountain now, and its figures once the song has ended.
+  async results() {
+    const marks = await this.tab.textsOf(".note, .sign")
+    const slips = await this.tab.textsOf(".note:has(.slip)")
+    await this.playToTheEnd()
+    const figures = await this.tab.textsOf(`.results tbody tr:nth-child(${this.line + 1}) td`)
+    return { marks, slips, figures: figures.slice(-4).map(Number) }
+  }
+
+  async #playUntil(ms, steps = []) {
+    for (const step of steps) {
+      await this.tab.leapTo(this.firstBeat + step.ms)
+      await this.#take(step)
+    }
+
+    await this.tab.leapTo(this.firstBeat + ms)
+    await this.tab.wait(0)
+  }
+
+  // A step may go to a `pitch` on the mountain, or `over` a button.
+  #take({ ms, hand, does, pitch, over, name }) {
+    const { tab, boxes } = this
+    const at = this.firstBeat + ms
     let place
     if (pitch != null) place = placeOfPitch(boxes.stage, pitch, 0.3 + ms / 16_000)
     if (over) place = placeIn(boxes[over])

@@ -69,6 +69,17 @@ class Tab {
   // Lets this much time pass on the page's clock.
   wait(ms) { return this.run(ms => clock.wait(ms), ms) }
 
+  now() { return this.run(() => performance.now()) }
+
+  leapTo(time) { return this.run(time => clock.leapTo(time), time) }
+
+  // Freezes the page until this time on its staged clock. `meanwhile` gives a list of what it sent.
+  async freeze(until, meanwhile) {
+    const frozen = this.run(time => clock.freezeUntil(time), until)
+    await sleep(40)
+    await Promise.all([frozen, ...meanwhile()])
+  }
+
   // Waits until a function in the tab gives this answer.
   async becomes(code, wanted, ...values) {
     const deadline = Date.now() + patienceMs
