@@ -1,8 +1,8 @@
 import test_tabs { BrowserTab, css, open_tab, wait }
 import ./helpers { first_line }
 import ./player {
-  Soloist, chosen_keys, is_resi_singing, is_sounding, notes, open_fair, pick, readout, sing, speech,
-  stars_on_choices, start_song,
+  Soloist, call_pitches, chosen_keys, is_resi_singing, is_sounding, notes, open_fair, pick, readout,
+  sing, speech, stars_on_choices, start_song,
 }
 
 with test_tabs
@@ -229,4 +229,51 @@ test "opening the help ends a song's breath, whatever is holding it" {
   tab.click("How it works")
   tab.press("escape")
   expect not is_sounding(tab) and speech(tab) == "Line one: that scores 6."
+}
+
+test "only the hand that began a song's breath can end it" {
+  set_time_limit(120s)
+  tab = open_fair()
+  var player = start_song(tab)
+  player.press(9000)
+  player.jump_through(first_line(from: 9000)[..2])
+  player.wait_until(10_500)
+  tab.press("space")
+  expect is_sounding(tab)
+  player.jump_through(first_line(from: 9000)[2..])
+  player.let_go(14_400)
+  expect speech(tab) == "Line one: that scores 100."
+
+  player.jump(23_400, 400)
+  tab.key_down("space")
+  player.jump(24_600, 600)
+  player.press(24_900, pitch: 600)
+  player.let_go(24_900)
+  expect is_sounding(tab)
+  player.jump_through([(900, 25_200), (600, 26_400), (400, 27_000)])
+  player.wait_until(28_800)
+  tab.key_up("space")
+  expect speech(tab) == "Line two: that scores 100."
+}
+
+test "Stop shows the first line again, and only another song resets the vowel and the effort" {
+  set_time_limit(120s)
+  tab = open_fair()
+  tab.set_frame_rate(1)
+  var player = start_song(tab, song: :chamois, pace: :dance)
+  player.jump(13_000, 0)
+  expect is_resi_singing(tab) and speech(tab) == "Line two: listen, and watch the marker."
+  player.jump(38_300, 0)
+  expect tab.texts(css(".count")) == ["2"]
+
+  tab.click("Stop")
+  expect call_pitches(tab) == [700, 1000, 500, 1000, 700] and chosen_keys(tab) == "oh soft"
+  expect speech(tab).starts_with("Belt, hush and leap like a chamois!")
+  wait(10s)
+  expect tab.stored(:local, "progress") is none
+
+  pick(tab, "Walk")
+  expect chosen_keys(tab) == "oh soft"
+  pick(tab, "Cowbells")
+  expect chosen_keys(tab) == "oh easy"
 }

@@ -1,4 +1,4 @@
-import test_tabs { css, open_tab, role, wait }
+import test_tabs { BrowserTab, css, open_tab, role, wait }
 import ./player { is_sounding, point, readout, total, trace }
 
 with test_tabs
@@ -72,4 +72,21 @@ test "the help lists the keys, and closes" {
   expect rows.has("Move the call lower J") and rows.has("Move the call higher K")
   tab.press("escape")
   expect tab.count(role(:dialog)) == 0
+}
+
+fn stands_at(tab: BrowserTab, across: Str) -> Bool {
+  tab.attribute(css(".singer"), "style")?.contains("left: {across};") == true
+}
+
+test "the arrows walk the singer as far as the edge, and do nothing with Ctrl" {
+  tab = open_tab("/")
+  tab.focus(css("#stage"))
+  expect stands_at(tab, "7.5%")
+  for (key, across) in [("right", "12.5%"), ("left", "7.5%"), ("left", "2.5%"), ("left", "0%")] {
+    tab.press(key)
+    expect stands_at(tab, across)
+  }
+
+  tab.press("ctrl+up")
+  expect readout(tab) == "C4 in chest"
 }

@@ -268,3 +268,13 @@ test "the fair and the valley have no such buttons, and J and K change nothing t
   expect_no_moves(tab)
   expect tab.count(css(".crack")) == 1
 }
+
+test "the hint for a short breath comes before the word that a call has no crack" {
+  tab = open_page()
+  for _ in 0..2 { tab.press("j") }
+  tab.click(css("#stage"))
+  expect speech(tab)
+    == "Keep holding! The voice only sounds while you press, and each note needs a moment."
+  tab.click("Listen")
+  expect speech(tab) == no_crack
+}

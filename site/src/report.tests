@@ -1,6 +1,6 @@
 import test_tabs { BrowserTab, css, open_tab, role, wait }
 import ./player {
-  call_pitches, find_call, open_page, point, report, sing, speech, switch_to, trace,
+  call_pitches, find_call, open_page, point, report, sing, speech, switch_to, total, trace,
 }
 
 with test_tabs
@@ -187,4 +187,30 @@ test "a star that an earlier flick earned stays" {
   tab.reload()
   sing(tab, [300, 900], holds: [held, hurried])
   expect earned(tab, 1) == 1 and tab.stored(:local, "progress") == `{"bests":{"crack":66}}`
+}
+
+test "Resi says which edge of the cliff a missed crack is at, and counts the extra notes" {
+  set_time_limit(120s)
+  tab = open_page()
+  tab.press("3")
+  sing(tab, [300, 500, 1000], holds: [500ms])
+  expect total(tab) == ["50 / 100"]
+  expect speech(tab)
+    == "I missed the crack on the way to “ho” on C5. With “oh” and easy, that leap is the one that takes you over the top of the cliff."
+
+  sing(tab, [300, 400, 500, 700, 1000], holds: [500ms])
+  expect total(tab) == ["94 / 100"]
+  expect speech(tab)
+    == "Good cracks! You also held 2 notes that I didn't. Leap briskly, and rest only when you land."
+
+  find_call(tab, "There and back", "yo C4, ho C5, lo E4, lo C4")
+  sing(
+    tab,
+    [300, 1000, 1000, 500, 300],
+    holds: [500ms, 250ms, 250ms, 500ms, 500ms],
+    vowel_keys: "ssd",
+  )
+  expect total(tab) == ["66 / 100"]
+  expect speech(tab)
+    == "I missed the crack on the way to “lo” on E4. With “oh” and easy, that leap is the one that takes you past the foot of the cliff."
 }

@@ -1,7 +1,8 @@
 import test_tabs { BrowserTab, css, wait }
 import ./helpers { first_line }
 import ./player {
-  is_sounding, open_fair, pick, sing, speech, stars_on_choices, start_song, switch_to, total,
+  call_pitches, is_sounding, open_fair, pick, readout, sing, speech, stars_on_choices, start_song,
+  switch_to, total,
 }
 
 with test_tabs
@@ -136,4 +137,33 @@ test "Resi speaks of a wrong note before timing, and of timing once the notes ar
   player.jump(59_400, 0)
   expect rows(tab)[1] == row
   expect speech(tab) == "Line one: {words}"
+}
+
+test "a song's last line stays until the player sings, and its results until the next start" {
+  set_time_limit(5m)
+  tab = open_fair()
+  tab.set_frame_rate(1)
+  var player = start_song(tab, pace: :dance)
+  player.sing_line(0)
+  player.jump(44_550, 0)
+  expect total(tab) == ["25 / 100"] and call_pitches(tab) == [600, 1100, 900, 400, 300]
+  tab.press("m")
+  expect not is_sounding(tab)
+
+  tab.set_frame_rate(20)
+  wait(1s)
+  sing(tab, [300, 1000], holds: [500ms])
+  expect total(tab) == ["25 / 100"] and call_pitches(tab) == [300, 500, 1000, 500, 300]
+  tab.press("m")
+  expect is_sounding(tab) and readout(tab) == "C4 in chest"
+  wait(450ms)
+  expect is_sounding(tab) and readout(tab) == "C5 in head"
+
+  for button in ["Start", "Stop"] {
+    tab.click(button)
+    wait(1s)
+    expect total(tab).is_empty() and rows(tab).is_empty()
+  }
+
+  expect tab.stored(:local, "progress") == `{"bests":{"cowbells dance":25}}`
 }

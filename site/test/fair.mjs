@@ -86,7 +86,7 @@ pageTest("the band finds the beat again after the browser has held the sound bac
 
 pageTest("going to another window abandons a song, and the band stops", async tab => {
   await startAndWatch(tab)
-  await tab.run(() => dispatchEvent(new Event("blur")))
+  await tab.leaveWindow()
   await tab.shows(".start", ["Start"])
   await tab.recording()
   await tab.hears("silence", 20)

@@ -1,7 +1,10 @@
 #!/usr/bin/env node
-// Freezes the built page in the middle of a song's line, and checks what the singing earns.
+// Freezes the built page in the middle of some singing, and checks what that earns.
 import assert from "node:assert/strict"
-import { C4, C5, E4, breath, notesOf, startSong, withFingers, withMouse } from "./support/soloist.mjs"
+import { placeOfPitch } from "./support/places.mjs"
+import {
+  C4, C5, E4, G4, breath, notesOf, startSong, withFingers, withMouse,
+} from "./support/soloist.mjs"
 import { pageTest } from "./support/tab.mjs"
 
 // The figures are Notes, Cracks, Time and the line's score.
@@ -140,3 +143,13 @@ pageTest("on plain http, where merged moves can't be had back, an unfrozen line 
   await soloist.sing(breath(notesOf("Cowbells"), { stepMs: 200 }))
   assertPerfect(await soloist.results())
 }, { ...withMouse, host: "insecure.test" })
+
+pageTest("in a lesson, a freeze doesn't turn a passing tone into a note", async tab => {
+  const stage = await tab.boxOf("#stage")
+  await tab.trace([C4, E4], 500)
+  await tab.point(G4)
+  await tab.freeze(await tab.now() + 1000, () => [tab.mouse("move", { place: placeOfPitch(stage, C5) })])
+  await tab.wait(500)
+  await tab.mouse("up")
+  await tab.shows(".report p", ["100 / 100", "Notes 3 of 3 in tune 100%", "Cracks 1 of 1 landed 100%"])
+}, withMouse)

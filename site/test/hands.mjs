@@ -1,5 +1,6 @@
 #!/usr/bin/env node
 // Plays the built page in ways that the page tests can't, such as by places on the screen.
+import { C4, startSong } from "./support/soloist.mjs"
 import { pageTest } from "./support/tab.mjs"
 
 pageTest("sliding along a note stays on it, after scrolling down to read a score", async tab => {
@@ -15,6 +16,36 @@ pageTest("sliding along a note stays on it, after scrolling down to read a score
   await tab.slide(20)
   await tab.wait(100)
   await tab.shows(".readout", ["G4 in chest"])
+})
+
+// The singer has a halo, which has no text, while the voice sounds.
+const showsVoice = (tab, isSounding) => tab.shows(".singer .halo", isSounding ? [""] : [])
+
+async function holdEachButton(tab) {
+  await tab.point(C4)
+  for (const button of ["right", "left"]) {
+    await tab.mouse("down", { button, at: await tab.now() })
+    await tab.wait(500)
+    await showsVoice(tab, button == "left")
+    await tab.mouse("up", { button, at: await tab.now() })
+  }
+}
+
+pageTest("only the mouse's left button sings in a lesson", holdEachButton)
+
+pageTest("only the mouse's left button sings in a song's turn", async tab => {
+  const { firstBeat } = await startSong(tab)
+  await tab.leapTo(firstBeat)
+  await holdEachButton(tab)
+})
+
+pageTest("leaving the window ends a lesson's breath, which is scored and saved", async tab => {
+  await tab.trace([300, 500], 500)
+  await showsVoice(tab, true)
+  await tab.leaveWindow()
+  await showsVoice(tab, false)
+  await tab.shows(".total", ["33 / 100"])
+  await tab.becomes(() => localStorage.progress, `{"bests":{"crack":33}}`)
 })
 
 // What the keys that are marked A S D F G 1 2 3 type, and where they are if that's not the usual.

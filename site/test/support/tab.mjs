@@ -104,6 +104,8 @@ class Tab {
     return this.send("Emulation.setDeviceMetricsOverride", metrics)
   }
 
+  leaveWindow() { return this.run(() => dispatchEvent(new Event("blur"))) }
+
   // All input goes through `mouse`, `touch` and `key`. They ask the page nothing, so they work while
   // it's frozen. With `at`, an event is stamped with that time on the page's clock.
   #dispatch(device, event, at) {
@@ -167,12 +169,12 @@ class Tab {
   }
 
   // Holds each pitch for long enough to be a note, and keeps the button down.
-  async trace(pitches) {
+  async trace(pitches, holdMs = 300) {
     await this.point(pitches[0])
     await this.mouse("down")
     for (const pitch of pitches) {
       await this.point(pitch)
-      await this.wait(300)
+      await this.wait(holdMs)
     }
   }
 
