@@ -12,10 +12,9 @@ pub type Change =
   | vowel(Vowel)
   | effort(Effort)
 
-// A `hush` ends the breath, whichever hand is holding it.
 pub type Gesture = steer(Change) | press | let_go | hush
 
-// The `holder` keeps the breath going. Only it can let go, so a second finger does no harm.
+// The `holder` keeps the breath going.
 pub data Stance { pose: Pose = Pose { pitch: 300 }, across: Across = 75, holder: Hand? = none }
 
 pub fn Stance.steer(edit self, by: Hand, change: Change) {
@@ -32,6 +31,12 @@ pub fn Stance.steer(edit self, by: Hand, change: Change) {
     :vowel(vowel) => @pose.vowel = vowel
     :effort(effort) => @pose.effort = effort
   }
+}
+
+// Only the holder can let go, so a second finger does no harm. A `hush` ends the breath, whichever
+// hand is holding it.
+pub fn Stance.ends_breath(self, by: Hand, gesture: Gesture) -> Bool {
+  gesture == :hush or (gesture == :let_go and @holder == by)
 }
 
 // Takes the vowel and the effort of a pose, and leaves the pitch to the pointer.

@@ -83,7 +83,8 @@ pub fn sung_by_hand(call: Call, are_keys_early: Bool) -> Breath {
 }
 
 // Cowbells' first line is C4 E4 C5 E4 C4. This gives each pitch, and when it starts if the first
-// beat is at `from`. Each of the first notes may be `late` by so many ms, and the `third` off pitch.
+// beat is at `from`. Each of the first notes may be `late` by so many ms, and the `third` off
+// pitch.
 pub fn first_line(
   from: Int = 0,
   beat_ms: Int = 600,

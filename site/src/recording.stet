@@ -44,14 +44,11 @@ fn Scene.play(edit self, input: Input) {
       @song.steer(@stance.pose, @stance.across)
     }
     :press => if @song.press(@stance.pose, @stance.across) { @stance.holder = input.by }
-    :let_go => if @stance.holder == input.by { @hush() }
-    :hush => @hush()
+    :let_go | :hush => if @stance.ends_breath(input.by, input.gesture) {
+      @song.release()
+      @stance.holder = none
+    }
   }
-}
-
-fn Scene.hush(edit self) {
-  @song.release()
-  @stance.holder = none
 }
 
 fn after_input(take scene: Scene, input: Input) -> Scene {

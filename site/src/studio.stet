@@ -112,8 +112,7 @@ fn act_freely(by: Hand, gesture: Gesture) {
       @stance.holder = by
       @playback = none
     }
-    :let_go => if @stance.holder == by { hush() }
-    :hush => hush()
+    :let_go | :hush => if @stance.ends_breath(by, gesture) { hush() }
   }
 }
 
