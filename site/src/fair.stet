@@ -10,17 +10,20 @@ import ./songs { Song }
 import ./studio
 import ./timing { Grade }
 
+// After a stall, this is how long a browser is given to report what was done during it.
+const backlog_ms = 200
+
 pub var song = Song.cowbells
 pub var pace = Pace.walk
 
 live is_here = school.place == :fair
 
 // The line that's on the stage.
-pub live index: LineIndex = studio.staged_song?.line_index() else 0
+pub live index: LineIndex = studio.staged_performance?.line_index() else 0
 pub live line: Line? = if @is_here { @song.line(@index) } else { none }
 
 // As in a lesson, a reply is graded as it goes, and marked once it's over.
-live reply = studio.staged_song?.reply()
+live reply = studio.staged_performance?.reply()
 
 pub live so_far: Grade? = if @reply is none {
   none
@@ -31,8 +34,8 @@ pub live so_far: Grade? = if @reply is none {
 pub live marked: Grade? = if studio.is_singing { none } else { @so_far }
 
 // These are only there once a song has run to its end.
-pub live grades: Grades? = if studio.recital is some(sung) and sung.is_over() {
-  sung.grades()
+pub live grades: Grades? = if studio.performance is some(performance) and performance.is_over() {
+  performance.grades()
 } else {
   none
 }
@@ -50,7 +53,11 @@ task finish_song {
 action save(sung: Song, at: Pace, earned: Percent) {
   restart if running
 
-  if studio.has_just_stalled { await studio.wait_for_backlog() }
+  if studio.recital?.ms_since_stall() is some(ms) and ms < backlog_ms {
+    // It takes many short naps, so that another stall can only use up one of them.
+    for _ in 0..backlog_ms by 10 { await sleep(10ms) }
+  }
+
   school.record_song(sung, at, earned)
 }
 

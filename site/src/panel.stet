@@ -14,7 +14,7 @@ import ./voice { Pose, Singer }
 
 live prompt: Text = if fair.marked is some(grade) {
   "that scores {grade.score()}."
-} else if studio.recital?.turn() is none {
+} else if studio.performance?.turn() is none {
   "listen, and watch the marker."
 } else {
   "your turn! Come in after the count, and sing it in one breath."

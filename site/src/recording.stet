@@ -23,15 +23,15 @@ fn Input.is_before(self, other: Input) -> Bool {
 }
 
 // The song and the singer at one moment.
-pub data Scene { song: Performance, stance: Stance }
+pub data Scene { performance: Performance, stance: Stance }
 
 fn Scene.advance(edit self, to_ms: Int) {
-  from_ms = @song.ms
-  @song.advance(to_ms)
-  if @song.singing is none { @stance.holder = none }
+  from_ms = @performance.ms
+  @performance.advance(to_ms)
+  if @performance.singing is none { @stance.holder = none }
   for index in 0..lines_in_song {
-    if from_ms < @song.pace.turn_start(index) <= @song.ms {
-      @stance.shape_mouth(@song.song.line(index).first_pose())
+    if from_ms < @performance.pace.turn_start(index) <= @performance.ms {
+      @stance.shape_mouth(@performance.song.line(index).first_pose())
     }
   }
 }
@@ -41,11 +41,11 @@ fn Scene.play(edit self, input: Input) {
   match input.gesture {
     :steer(change) => {
       @stance.steer(input.by, change)
-      @song.steer(@stance.pose, @stance.across)
+      @performance.steer(@stance.pose, @stance.across)
     }
-    :press => if @song.press(@stance.pose, @stance.across) { @stance.holder = input.by }
+    :press => if @performance.press(@stance.pose, @stance.across) { @stance.holder = input.by }
     :let_go | :hush => if @stance.ends_breath(input.by, input.gesture) {
-      @song.release()
+      @performance.release()
       @stance.holder = none
     }
   }
@@ -79,7 +79,7 @@ pub type Recording { start: Scene, inputs: List<Input> = [], played: Size = 0, s
   claim @played <= @inputs.size and @settled == replayed(@start, @inputs[..@played])
 
 pub fn Recording.new(song: Song, pace: Pace, stance: Stance) -> Recording {
-  start = Scene { song: Performance(song, pace), stance }
+  start = Scene { performance: Performance(song, pace), stance }
   Recording { start, settled: start }
 }
 

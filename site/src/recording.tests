@@ -21,13 +21,13 @@ fn recorded(song: Song, inputs: [Input]) -> Recording {
 test "keys that come after all of the moves, and after the turn's end, count from their times" {
   moves = [(9000, 300), (9600, 500), (10_200, 700), (10_800, 500), (11_400, 700), (12_600, 500)]
   var recording = recorded(:edelweiss, moves.map(((ms, pitch)) => pointing(ms, pitch)))
-  expect recording.scene_at(20_000).song.grades()[0].score() == 0
+  expect recording.scene_at(20_000).performance.grades()[0].score() == 0
 
   recording.add(key(9000, :press))
   recording.add(key(11_400, :steer(:vowel(:ee))))
   recording.add(key(12_600, :steer(:vowel(:oh))))
   recording.add(key(14_400, :let_go))
-  expect recording.scene_at(20_000).song.grades()[0].score() == 100
+  expect recording.scene_at(20_000).performance.grades()[0].score() == 100
 }
 
 test "a second finger only steers once the first has let go" {

@@ -20,14 +20,17 @@ var has_touch_screen = Window.matches_media("(any-pointer: coarse)")
 var was_allowed = false
 pub live needs_tap = @has_touch_screen and not @was_allowed
 
-live booking: Booking? = if studio.is_in_song {
-  Booking { steps: fair.song.steps(), pace: fair.pace, first_beat: studio.first_beat }
+// The recital changes at every frame, and this keeps the booking from being made afresh each time.
+live first_beat = studio.recital?.first_beat
+
+live booking: Booking? = if studio.is_in_song and @first_beat is some(first_beat) {
+  Booking { steps: fair.song.steps(), pace: fair.pace, first_beat }
 } else {
   none
 }
 
 // During a song, the synthesizer's clock is set ten times a second.
-live tick = studio.recital.map(song => song.ms / 100)
+live tick = studio.performance.map(performance => performance.ms / 100)
 
 live cue = Cue {
   singer: if studio.is_in_song and not studio.is_singing { none } else { studio.sounding?.singer },

@@ -11,11 +11,12 @@ import ./keyboard { Passing }
 import ./labels { Room, place_label }
 import ./layout { percent_across, percent_down }
 import ./notation { Notation, Sheet }
+import ./recording { Input }
 import ./scale { Tone, nearest_tone }
 import ./scenery { Landscape }
 import ./school
 import ./speaker
-import ./studio { Made }
+import ./studio
 import ./trail { Wind }
 import ./voice { Register }
 
@@ -67,22 +68,22 @@ fn retrace(stage: Element, merged: browser.PointerEvent) {
   target = merged.target?.as<Element>() else return
   is_captured = target.has_pointer_capture(merged.pointer_id)
   box = stage.get_bounding_client_rect()
-  var passings = List<Passing>(), gestures = List<Made>()
+  var passings = List<Passing>(), inputs = List<Input>()
   for index, move in moves {
     (x, y, at) = (move.client_x, move.client_y, move.time_stamp)
     is_on_stage =
       stage.is_same_node(if is_captured { target } else { document.element_from_point(x, y) })
     passings.push(Passing { at, is_on_stage })
     if is_on_stage and index < moves.size - 1 {
-      gestures.push(Made {
-        at,
-        gesture: pointing((x - box.x) / box.width, (y - box.y) / box.height),
-      })
+      gesture = pointing((x - box.x) / box.width, (y - box.y) / box.height)
+      if studio.recital?.input(:pointer(merged.pointer_id), at, gesture) is some(input) {
+        inputs.push(input)
+      }
     }
   }
 
   keyboard.set_passings(passings)
-  studio.record(:pointer(merged.pointer_id), gestures)
+  studio.record(inputs)
 }
 
 fn press(event: PointerEvent) {
@@ -135,10 +136,10 @@ pub view Stage() {
         slips={fair.marked?.slips else []}
       />
     }
-    if studio.recital?.marker() is some(across) {
+    if studio.performance?.marker() is some(across) {
       <div class="marker" style.left="{percent_across(across)}%"></div>
     }
-    if studio.recital?.count() is some(count) {
+    if studio.performance?.count() is some(count) {
       <p class="count" role="timer">{count}</p>
     }
     if studio.on_stage is some(breath) { <Cracks breath={breath}/> }

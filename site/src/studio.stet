@@ -2,20 +2,15 @@
 import ./breath { Breath, Frame, Millis }
 import ./gesture { Gesture, Hand, Stance }
 import ./pace { Pace }
-import ./performance { Performance, lead_in_ms }
+import ./performance { Performance }
 import ./phrase { hear }
-import ./recording { Input, Recording }
+import ./recital { Recital }
+import ./recording { Input }
 import ./songs { Song }
 import ./voice { Pose, Singer }
 
 // How long each note lasts when a practiced yodeler sings it.
 const brisk_note_ms = 280
-
-// A song's clock never leaps this far between two ordinary frames.
-const stall_ms = 40
-
-// After a stall, this is how long a browser is given to report what was done during it.
-const backlog_ms = 200
 
 pub type Performer = player | teacher
 
@@ -31,30 +26,22 @@ pub var sung: Breath? = none
 
 var playback: Playback? = none
 
-// The song that's running, or has run to its end, and when its first beat came on the page's clock.
-pub var recital: Performance? = none
-pub var first_beat = 0.0
-
-// What the recital is worked out from.
-var recording: Recording? = none
-
-// How far into the song its last stall ended.
-var thawed_ms = 0
-pub live has_just_stalled = @recital is some(song) and song.ms - @thawed_ms < backlog_ms
-
-pub live is_in_song = @recital?.is_over() == false
+// The song that's running, or has run to its end.
+pub var recital: Recital? = none
+pub live performance: Performance? = @recital?.performance
+pub live is_in_song = @performance?.is_over() == false
 
 // A song that's over stays on the stage until the player sings again.
-pub live staged_song: Performance? = if @sung is none { @recital } else { none }
+pub live staged_performance: Performance? = if @sung is none { @performance } else { none }
 
-live round = @recital.map(it => (it.song, it.pace, it.line_index()))
+live round = @performance.map(it => (it.song, it.pace, it.line_index()))
 live teachers_line = @round.map(((song, pace, index)) => song.line(index).sung(pace))
 
 pub live is_singing = @stance.holder is not none
 
 pub live performer: Performer? = if @is_singing {
   :player
-} else if @recital?.call_ms() is not none {
+} else if @performance?.call_ms() is not none {
   :teacher
 } else {
   @playback?.by
@@ -63,8 +50,12 @@ pub live performer: Performer? = if @is_singing {
 // The breath to draw, as far as it has got.
 pub live on_stage: Breath? = if @playback is some(playback) {
   playback.breath.until(playback.ms())
-} else if @staged_song is some(song) {
-  if song.call_ms() is some(ms) { @teachers_line?.until(ms) } else { song.reply()?.breath }
+} else if @staged_performance is some(performance) {
+  if performance.call_ms() is some(ms) {
+    @teachers_line?.until(ms)
+  } else {
+    performance.reply()?.breath
+  }
 } else {
   @sung
 }
@@ -76,29 +67,18 @@ pub live sounding: Frame? = if @performer is none { none } else { @on_stage?.lat
 pub live singer = @sounding?.singer else Singer(@stance.pose)
 pub live singer_across = @sounding?.across else @stance.across
 
-// A gesture, and when it was made on the page's clock.
-pub data Made { at: F64, gesture: Gesture }
-
+// The gesture was made `at` this time on the page's clock.
 pub fn act(by: Hand, at: F64, gesture: Gesture) {
-  if was_in_song(at) {
-    record(by, [Made { at, gesture }])
+  if @recital?.input(by, at, gesture) is some(input) {
+    record([input])
   } else {
     if @is_in_song { catch_up(at) }
     act_freely(by, gesture)
   }
 }
 
-// Those that were made during the song count from then, even if it's over by now.
-pub fn record(by: Hand, gestures: [Made]) {
-  in_song = gestures.filter(made => was_in_song(made.at))
-  last = in_song.last() else return
-  if edit @recording is some(recording) {
-    for made in in_song {
-      recording.add(Input { ms: song_ms_at(made.at), by, gesture: made.gesture })
-    }
-  }
-
-  catch_up(last.at)
+pub fn record(inputs: [Input]) {
+  if inputs.last() is some(last) { update_song(last.ms, inputs) }
 }
 
 fn act_freely(by: Hand, gesture: Gesture) {
@@ -149,39 +129,28 @@ pub fn clear() {
   hush()
   @sung = none
   @recital = none
-  @recording = none
 }
 
 pub fn start_song(song: Song, pace: Pace, now: F64) {
   clear()
-  @recital = Performance(song, pace)
-  @recording = Recording(song, pace, @stance)
-  @thawed_ms = 0
-  @first_beat = now + F64(lead_in_ms)
+  @recital = Recital(song, pace, @stance, now)
 }
 
-// A song loses no time in a stall, since the band doesn't.
-fn song_ms_at(time: F64) -> Int {
-  (time - @first_beat).round().to_int_clamped(-lead_in_ms, Int.max_value())
-}
+pub fn was_in_song(time: F64) -> Bool { @recital?.was_running_at(time) == true }
 
-pub fn was_in_song(time: F64) -> Bool {
-  @recital is some(song) and song_ms_at(time) < song.pace.song_ms()
-}
-
-// Shows the song as it stands at this time on the page's clock, or later if it had got further.
 fn catch_up(now: F64) {
-  shown_ms = @recital?.ms else return
-  edit gestures = @recording else return
-  scene = gestures.scene_at(max(song_ms_at(now), shown_ms))
-  if scene.song.ms - shown_ms > stall_ms { @thawed_ms = scene.song.ms }
-  if @is_in_song { @stance = scene.stance }
-  @recital = scene.song
+  if @recital?.ms_at(now) is some(ms) { update_song(ms, []) }
 }
 
-// This takes many short naps, so that another stall can only use up one of them.
-pub fn wait_for_backlog() {
-  for _ in 0..backlog_ms by 10 { await sleep(10ms) }
+// Once a song has ended, a gesture that's reported late mends its score but leaves the singer be.
+fn update_song(ms: Int, inputs: [Input]) {
+  // Reading this after the edit would copy the breath, which slows a song with many moves.
+  was_running = @is_in_song
+  if edit @recital is some(recital) {
+    recital.record(inputs)
+    stance_by_then = recital.catch_up(ms)
+    if was_running { @stance = stance_by_then }
+  }
 }
 
 task follow_the_band {
