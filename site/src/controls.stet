@@ -2,6 +2,7 @@
 import ./faces { Mouth }
 import ./gesture { Change }
 import ./keyboard { effort_key, vowel_key }
+import ./pointer
 import ./studio
 import ./voice { Effort, Vowel }
 
@@ -39,18 +40,19 @@ pub view Controls() {
 // A browser sends no click for a second finger, so this also answers to the press itself. In a song
 // only the press counts, or a button that was let go late would undo the opening of a turn.
 view Key(name: Str, cap: Str, is_on: Bool, change: Change, children: view()) {
-  fn choose(event: PointerEvent) {
-    studio.act(:pointer(event.id), event.time_stamp, :steer(change))
+  fn click(event: PointerEvent) {
+    // A click that's made by Enter, Space or a screen reader has no count, and no press before it.
+    had_press = event.click_count > 0
+    if had_press and studio.was_in_song(event.time_stamp) { return }
+    pointer.act(event, :steer(change))
   }
 
   <button
     aria-label={name}
     aria-pressed={is_on}
     aria-keyshortcuts={cap}
-    on.pointerdown={choose(event)}
-    on.click={
-      if event.click_count == 0 or not studio.was_in_song(event.time_stamp) { choose(event) }
-    }
+    on.pointerdown={pointer.act(event, :steer(change))}
+    on.click={click(event)}
   >
     children()
     <span>{name}</span>

@@ -3,13 +3,13 @@ import icons { Icon }
 import widgets/dialog
 import widgets/shortcuts
 import ./keyboard
-import ./studio
+import ./pointer
 
 pub view Help() {
   var is_open = false
 
   fn open(event: PointerEvent) {
-    studio.act(:pointer(event.id), event.time_stamp, :hush)
+    pointer.act(event, :hush)
     @is_open = true
   }
 

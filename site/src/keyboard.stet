@@ -2,6 +2,7 @@
 import widgets/shortcuts { Command, Keys }
 import ./exercise { Way }
 import ./gesture { Gesture }
+import ./pointer
 import ./scale
 import ./school
 import ./studio
@@ -45,29 +46,14 @@ pub const commands: List<Command<Action>> = Vowel.all.map(vowel => Command {
 var listener = shortcuts.Listener()
 
 // Space sings while the stage has the pointer or the focus. Otherwise it presses buttons as usual.
-var is_stage_pointed_at = false
 var is_stage_focused = false
-
-// Where the pointer was at each of the moves that were last reported together.
-pub data Passing { at: F64, is_on_stage: Bool }
-var passings: List<Passing> = []
-
-pub fn set_passings(take moves: List<Passing>) { @passings = moves }
-
-// After a stall, a key is reported behind moves that were made later.
-fn was_stage_pointed_at(time: F64) -> Bool {
-  if @passings.all(move => move.at <= time) { return @is_stage_pointed_at }
-  @passings.last_where(move => move.at <= time)?.is_on_stage else @is_stage_pointed_at
-}
-
-pub fn set_stage_pointed_at(is_so: Bool) { @is_stage_pointed_at = is_so }
 
 pub fn set_stage_focused(is_so: Bool) { @is_stage_focused = is_so }
 
 fn act(event: KeyEvent, gesture: Gesture) { studio.act(:keyboard, event.time_stamp, gesture) }
 
 pub fn press(event: KeyEvent) {
-  is_on_stage = was_stage_pointed_at(event.time_stamp) or @is_stage_focused
+  is_on_stage = pointer.was_on_stage(event.time_stamp) or @is_stage_focused
   if event.key == " " and (is_on_stage or studio.is_singing) {
     event.prevent_default()
     if is_on_stage and not event.repeat { act(event, :press) }

@@ -1,4 +1,4 @@
-// The stage, where the pointer steers the singer over the landscape.
+// Draws the stage: the landscape, the call and the singer.
 import browser
 import icons { Icon }
 import ./advice
@@ -6,16 +6,16 @@ import ./breath { Breath }
 import ./exercise { Exercise }
 import ./faces { Face }
 import ./fair
-import ./gesture { Gesture }
-import ./keyboard { Passing }
-import ./labels { Room, place_label }
+import ./keyboard
+import ./labels { place_label }
 import ./layout { percent_across, percent_down }
 import ./notation { Notation, Sheet }
-import ./recording { Input }
+import ./pointer
 import ./scale { Tone, nearest_tone }
 import ./scenery { Landscape }
 import ./school
 import ./speaker
+import ./stage_size
 import ./studio
 import ./trail { Wind }
 import ./voice { Register }
@@ -38,64 +38,8 @@ pub fn needs_the_top(exercise: Exercise) -> Bool {
 
 live is_readout_low = school.exercise is some(exercise) and needs_the_top(exercise)
 
-var room = Room { width: 0, height: 0 }
-
-fn measure(stage: HTMLElement) {
-  box = stage.get_bounding_client_rect()
-  font_size = window.get_computed_style(document.document_element).get_property_value("font-size")
-  rem = font_size.strip_suffix("px")?.to_float() else panic("a computed size is in pixels")
-  @room = Room {
-    width: (100.0 * box.width / rem).to_int_clamped(0, 1_000_000),
-    height: (100.0 * box.height / rem).to_int_clamped(0, 1_000_000),
-  }
-}
-
-// These are shares of the stage's width and height.
-fn pointing(across: F64, down: F64) -> Gesture {
-  :steer(:point(layout.pitch_at(down), layout.across_at(across)))
-}
-
-fn follow(event: PointerEvent) {
-  gesture = pointing(event.x / event.width, event.y / event.height)
-  studio.act(:pointer(event.id), event.time_stamp, gesture)
-}
-
-// A browser reports all the moves since the last frame as one, to whatever is under the last of
-// them. A song needs each of the earlier ones that the stage would have had by itself.
-fn retrace(stage: Element, merged: browser.PointerEvent) {
-  if studio.recital is none { return }
-  moves = merged.get_coalesced_events() catch _ { return }
-  target = merged.target?.as<Element>() else return
-  is_captured = target.has_pointer_capture(merged.pointer_id)
-  box = stage.get_bounding_client_rect()
-  var passings = List<Passing>(), inputs = List<Input>()
-  for index, move in moves {
-    (x, y, at) = (move.client_x, move.client_y, move.time_stamp)
-    is_on_stage =
-      stage.is_same_node(if is_captured { target } else { document.element_from_point(x, y) })
-    passings.push(Passing { at, is_on_stage })
-    if is_on_stage and index < moves.size - 1 {
-      gesture = pointing((x - box.x) / box.width, (y - box.y) / box.height)
-      if studio.recital?.input(:pointer(merged.pointer_id), at, gesture) is some(input) {
-        inputs.push(input)
-      }
-    }
-  }
-
-  keyboard.set_passings(passings)
-  studio.record(inputs)
-}
-
-fn press(event: PointerEvent) {
-  if event.button != 0 { return }
-  follow(event)
-  studio.act(:pointer(event.id), event.time_stamp, :press)
-}
-
-fn release(event: PointerEvent) { studio.act(:pointer(event.id), event.time_stamp, :let_go) }
-
 pub view Stage() {
-  <div class="stage" on.mount={ResizeObserver(_ => measure(element)).observe(element)}>
+  <div class="stage" on.mount={ResizeObserver(_ => stage_size.measure(element)).observe(element)}>
     <Landscape cliff={studio.singer.pose.cliff()} is_evening={school.place == :valley}/>
     <Staff lit={nearest_tone(studio.singer.pose.pitch)}/>
     <Edges/>
@@ -114,13 +58,13 @@ pub view Stage() {
       role="application"
       aria-label="The mountain. Hold Space to sing, and steer with the arrows"
       tabindex="0"
-      on.mount={document.on_pointermove(merged => retrace(element, merged), capture: true)}
-      on.pointerdown={press(event)}
-      on.pointermove={follow(event)}
-      on.pointerup={release(event)}
-      on.pointercancel={release(event)}
-      on.pointerenter={keyboard.set_stage_pointed_at(true)}
-      on.pointerleave={keyboard.set_stage_pointed_at(false)}
+      on.mount={document.on_pointermove(merged => pointer.retrace(element, merged), capture: true)}
+      on.pointerdown={pointer.press(event)}
+      on.pointermove={pointer.follow(event)}
+      on.pointerup={pointer.release(event)}
+      on.pointercancel={pointer.release(event)}
+      on.pointerenter={pointer.set_on_stage(true)}
+      on.pointerleave={pointer.set_on_stage(false)}
       on.focus={keyboard.set_stage_focused(true)}
       on.blur={keyboard.set_stage_focused(false)}
       on.keydown={keyboard.press_on_stage(event)}
@@ -189,7 +133,7 @@ view Edges() {
 view Edge(into: Register, pitch: Int, label: Str) {
   live is_sounding = studio.sounding is not none
   live is_idle = @is_sounding and studio.singer.register == into
-  live spot = place_label(@sheet, @room, pitch, into)
+  live spot = place_label(@sheet, stage_size.room, pitch, into)
 
   <div
     class="edge {into.name}"
