@@ -1,10 +1,11 @@
 import widgets/tabs
+import ./bests
 import ./controls { Controls }
 import ./help { Help }
 import ./keyboard
 import ./panel { Panel }
+import ./places
 import ./report { Stars }
-import ./school
 import ./speaker
 import ./stage { Stage }
 
@@ -28,14 +29,14 @@ view Page() {
       <tabs.Tabs
         id="lessons"
         aria-label="Lessons"
-        items={school.places}
-        selected={school.place}
-        on.select={school.go_to(value)}
+        items={places.in_order}
+        selected={places.current}
+        on.select={places.go_to(value)}
       >
         view label(place) {
           <span>{place.title()}</span>
           match place {
-            :lesson(lesson) => <Stars score={school.progress.best(lesson)}/>
+            :lesson(lesson) => <Stars score={bests.progress.best(lesson)}/>
             :fair => <small>"songs"</small>
             :valley => <small>"free play"</small>
           }

@@ -1,11 +1,11 @@
 // The fair's part of the panel, where a song is picked and started.
 import icons { Icon }
+import ./bests
 import ./fair
 import ./judge { Percent }
 import ./pace { Pace }
 import ./report { Stars }
 import ./results { Results }
-import ./school
 import ./songs { Song }
 import ./studio
 
@@ -14,7 +14,7 @@ pub view Bandstand() {
     for song in Song.all {
       <Choice
         title={song.title}
-        best={school.progress.best_at(song, fair.pace)}
+        best={bests.progress.best_at(song, fair.pace)}
         is_picked={song == fair.song}
         on.pick={fair.choose_song(song)}
       />
@@ -24,7 +24,7 @@ pub view Bandstand() {
     for pace in Pace.all {
       <Choice
         title={pace.title}
-        best={school.progress.best_at(fair.song, pace)}
+        best={bests.progress.best_at(fair.song, pace)}
         is_picked={pace == fair.pace}
         on.pick={fair.choose_pace(pace)}
       />

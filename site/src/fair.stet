@@ -1,10 +1,11 @@
 // The village fair: the song and the pace that are picked, and how the song went.
 import browser
+import ./bests
 import ./judge { Percent }
 import ./line { Line }
 import ./pace { LineIndex, Pace }
 import ./performance { grade_reply }
-import ./school
+import ./places
 import ./scorecard { Grades, song_score }
 import ./songs { Song }
 import ./studio
@@ -16,7 +17,7 @@ const backlog_ms = 200
 pub var song = Song.cowbells
 pub var pace = Pace.walk
 
-live is_here = school.place == :fair
+live is_here = places.current == :fair
 
 // The line that's on the stage.
 pub live index: LineIndex = studio.staged_performance?.line_index() else 0
@@ -58,19 +59,16 @@ action save(sung: Song, at: Pace, earned: Percent) {
     for _ in 0..backlog_ms by 10 { await sleep(10ms) }
   }
 
-  school.record_song(sung, at, earned)
+  bests.record_song(sung, at, earned)
 }
 
-task present_song {
-  run while @is_here
-  restart on @song
-
-  studio.shape_mouth(@song.line(0).first_pose())
-}
+pub fn present_song() { studio.shape_mouth(@song.line(0).first_pose()) }
 
 pub fn choose_song(chosen: Song) {
-  if chosen != @song { studio.clear() }
+  if chosen == @song { return }
+  studio.clear()
   @song = chosen
+  present_song()
 }
 
 pub fn choose_pace(chosen: Pace) {

@@ -6,10 +6,13 @@ import ./exercise { Exercise }
 import ./faces { Face }
 import ./fair
 import ./judge
+import ./lessons { Lesson }
+import ./places
 import ./report { Report }
 import ./scorecard { line_name }
 import ./school
 import ./studio
+import ./valley
 import ./voice { Pose, Singer }
 
 live prompt: Text = if fair.marked is some(grade) {
@@ -20,7 +23,7 @@ live prompt: Text = if fair.marked is some(grade) {
   "your turn! Come in after the count, and sing it in one breath."
 }
 
-live speech: Text = if school.call is some(call) and school.verdict is some(verdict) {
+live speech: Text = if school.call is some(call) and school.marked is some(verdict) {
   advice.advise(call, verdict)
 } else if school.was_too_short {
   "Keep holding! The voice only sounds while you press, and each note needs a moment."
@@ -30,7 +33,7 @@ live speech: Text = if school.call is some(call) and school.verdict is some(verd
   scorecard.advise(fair.song, grades)
 } else if studio.is_in_song {
   "{line_name(fair.index)}: {@prompt}"
-} else if school.place == :fair {
+} else if places.current == :fair {
   fair.song.teaching()
 } else {
   school.lesson?.teaching()
@@ -45,22 +48,20 @@ pub view Panel() {
         <p>
           if school.lesson is some(lesson) {
             "Lesson {Int(lesson) + 1}, with Resi"
-          } else if school.place == :fair {
+          } else if places.current == :fair {
             "With Resi and the band"
           } else {
             "After class"
           }
         </p>
-        <h2>{school.place.title()}</h2>
+        <h2>{places.current.title()}</h2>
       </hgroup>
     </header>
     <p class="speech" role="status">{@speech}</p>
-    if school.exercise is some(exercise) {
-      <InLesson exercise={exercise}/>
-    } else if school.place == :fair {
-      <Bandstand/>
-    } else {
-      <InValley/>
+    match places.current {
+      :lesson(lesson) => <InLesson lesson={lesson} exercise={school.exercise}/>
+      :fair => <Bandstand/>
+      :valley => <InValley/>
     }
   </aside>
 }
@@ -77,9 +78,9 @@ view Portrait() {
   </div>
 }
 
-view InLesson(exercise: Exercise) {
+view InLesson(lesson: Lesson, exercise: Exercise) {
   <div class="actions">
-    <button class.primary={school.verdict is none} on.click={school.listen()}>
+    <button class.primary={school.marked is none} on.click={school.listen()}>
       <Icon name={icons.play}/>"Listen"
     </button>
     <button on.click={school.choose_another_call()}><Icon name={icons.dices}/>"New call"</button>
@@ -93,13 +94,13 @@ view InLesson(exercise: Exercise) {
       <Icon name={icons.arrow_up}/>"Higher"
     </button>
   </div>
-  if school.verdict is some(verdict) {
+  if school.marked is some(verdict) {
     <Report call={exercise.call} verdict={verdict} is_practice={exercise.is_moved()}/>
     <div class="actions">
       <Encore/>
       if judge.stars(verdict.score()) > 0 {
-        <button class="primary" on.click={school.go_on()}>
-          if school.lesson?.next() is none { "To the fair" } else { "Next lesson" }
+        <button class="primary" on.click={places.go_on_from(lesson)}>
+          if lesson.next() is none { "To the fair" } else { "Next lesson" }
           <Icon name={icons.arrow_right}/>
         </button>
       }
@@ -125,8 +126,8 @@ view InValley() {
       <input
         type="checkbox"
         role="switch"
-        checked={school.has_band}
-        on.change={school.set_band(checked)}
+        checked={valley.has_band}
+        on.change={valley.set_band(checked)}
       />
       "Oom-pah band"
     </label>

@@ -4,9 +4,11 @@ import sound
 import ./conductor { Booking }
 import ./fair
 import ./judge
+import ./places
 import ./school
 import ./studio
 import ./synth { Cue, Synth }
+import ./valley
 
 var audio: AudioContext? = none
 
@@ -34,9 +36,9 @@ live tick = studio.performance.map(performance => performance.ms / 100)
 
 live cue = Cue {
   singer: if studio.is_in_song and not studio.is_singing { none } else { studio.sounding?.singer },
-  stars: judge.stars(fair.score else school.verdict?.score() else 0),
-  is_in_valley: school.place == :valley,
-  has_band: school.has_band,
+  stars: judge.stars(fair.score else school.marked?.score() else 0),
+  is_in_valley: places.current == :valley,
+  has_band: valley.has_band,
 }
 
 // A browser allows sound only after a press, so every press calls this. A finger's press counts

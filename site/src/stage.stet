@@ -10,6 +10,7 @@ import ./keyboard
 import ./labels { place_label }
 import ./layout { percent_across, percent_down }
 import ./notation { Notation, Sheet }
+import ./places
 import ./pointer
 import ./scale { Tone, nearest_tone }
 import ./scenery { Landscape }
@@ -20,7 +21,7 @@ import ./studio
 import ./trail { Wind }
 import ./voice { Register }
 
-live wind: Wind = if school.place == :valley { :blowing } else { :still }
+live wind: Wind = if places.current == :valley { :blowing } else { :still }
 
 live sheet: Sheet? = if fair.line is some(line) {
   Sheet { call: line.call, spans: line.spans() }
@@ -29,18 +30,18 @@ live sheet: Sheet? = if fair.line is some(line) {
 }
 
 live so_far = fair.so_far?.verdict else school.so_far
-live verdict = fair.marked?.verdict else school.verdict
+live verdict = fair.marked?.verdict else school.marked
 
 // A call that's been moved up past E5 would run under the readout, and leaves room for it below.
 pub fn needs_the_top(exercise: Exercise) -> Bool {
   exercise.steps > 0 and exercise.call.syllables.any(it => it.pose.pitch > Tone.e5.pitch())
 }
 
-live is_readout_low = school.exercise is some(exercise) and needs_the_top(exercise)
+live is_readout_low = school.call is not none and needs_the_top(school.exercise)
 
 pub view Stage() {
   <div class="stage" on.mount={ResizeObserver(_ => stage_size.measure(element)).observe(element)}>
-    <Landscape cliff={studio.singer.pose.cliff()} is_evening={school.place == :valley}/>
+    <Landscape cliff={studio.singer.pose.cliff()} is_evening={places.current == :valley}/>
     <Staff lit={nearest_tone(studio.singer.pose.pitch)}/>
     <Edges/>
     if speaker.is_unavailable {

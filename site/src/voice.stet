@@ -25,6 +25,9 @@ pub table Effort | foot_lift: Int | top_lift: Int {
 // All that the player controls.
 pub data Pose { pitch: Pitch, vowel: Vowel = :oh, effort: Effort = :easy }
 
+// The vowel and the effort that a singer starts from. It's for where the pitch doesn't matter.
+pub const easy_oh = Pose { pitch: scale.lowest, vowel: :oh, effort: :easy }
+
 // The voice flips to head above the top, and to chest below the foot. In between, it stays as it
 // is.
 pub data Cliff { foot: Pitch, top: Pitch }

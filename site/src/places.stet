@@ -1,0 +1,36 @@
+// Where the player is, and going from one place to another.
+import ./fair
+import ./lessons { Lesson }
+import ./school
+import ./studio
+import ./valley
+
+pub type Place = lesson(Lesson) | fair | valley
+
+pub const in_order: List<Place> =
+  Lesson.all.map(lesson => Place.lesson(lesson)) + [Place.fair, Place.valley]
+
+pub fn Place.title(self) -> Str {
+  match self {
+    :lesson(lesson) => lesson.title
+    :fair => "Village fair"
+    :valley => "Echo valley"
+  }
+}
+
+pub var current = Place.lesson(:crack)
+
+pub fn go_to(chosen: Place) {
+  @current = chosen
+  valley.set_band(false)
+  studio.clear()
+  match chosen {
+    :lesson(lesson) => school.begin(lesson)
+    :fair => fair.present_song()
+    :valley => valley.arrive()
+  }
+}
+
+pub fn go_on_from(lesson: Lesson) {
+  go_to(if lesson.next() is some(next) { :lesson(next) } else { :fair })
+}

@@ -1,0 +1,10 @@
+// The valley, which is for singing freely, with no call and no score.
+import ./studio
+import ./voice { easy_oh }
+
+pub var has_band = false
+
+pub fn set_band(is_playing: Bool) { @has_band = is_playing }
+
+// The valley's tips are for an easy oh.
+pub fn arrive() { studio.shape_mouth(easy_oh) }
