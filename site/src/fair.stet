@@ -1,12 +1,11 @@
 // The village fair: the song and the pace that are picked, and how the song went.
 import browser
 import ./bests
+import ./display { Display, Sheet }
 import ./judge { Percent }
-import ./line { Line }
 import ./pace { LineIndex, Pace }
 import ./performance { grade_reply }
-import ./places
-import ./scorecard { Grades, song_score }
+import ./scorecard { Grades, line_name, song_score }
 import ./songs { Song }
 import ./studio
 import ./timing { Grade }
@@ -17,22 +16,16 @@ const backlog_ms = 200
 pub var song = Song.cowbells
 pub var pace = Pace.walk
 
-live is_here = places.current == :fair
-
 // The line that's on the stage.
-pub live index: LineIndex = studio.staged_performance?.line_index() else 0
-pub live line: Line? = if @is_here { @song.line(@index) } else { none }
+live index: LineIndex = studio.staged_performance?.line_index() else 0
+live sheet = Sheet { call: @song.line(@index).call, spans: @song.line(@index).spans() }
 
 // As in a lesson, a reply is graded as it goes, and marked once it's over.
 live reply = studio.staged_performance?.reply()
 
-pub live so_far: Grade? = if @reply is none {
-  none
-} else {
-  grade_reply(@song, @pace, @index, @reply)
-}
+live so_far: Grade? = if @reply is none { none } else { grade_reply(@song, @pace, @index, @reply) }
 
-pub live marked: Grade? = if studio.is_singing { none } else { @so_far }
+live marked: Grade? = if studio.is_singing { none } else { @so_far }
 
 // These are only there once a song has run to its end.
 pub live grades: Grades? = if studio.performance is some(performance) and performance.is_over() {
@@ -41,7 +34,35 @@ pub live grades: Grades? = if studio.performance is some(performance) and perfor
   none
 }
 
-pub live score = @grades.map(grades => song_score(grades))
+live score = @grades.map(grades => song_score(grades))
+
+pub fn display() -> Display {
+  Display {
+    heading: "With Resi and the band",
+    speech: @speech,
+    sheet: @sheet,
+    so_far: @so_far?.verdict,
+    marked: @marked?.verdict,
+    slips: @marked?.slips else [],
+    score: @score,
+  }
+}
+
+live speech: Text = if @grades is some(grades) {
+  scorecard.advise(@song, grades)
+} else if studio.is_in_song {
+  "{line_name(@index)}: {@prompt}"
+} else {
+  @song.teaching()
+}
+
+live prompt: Text = if @marked is some(grade) {
+  "that scores {grade.score()}."
+} else if studio.performance?.turn() is none {
+  "listen, and watch the marker."
+} else {
+  "your turn! Come in after the count, and sing it in one breath."
+}
 
 task finish_song {
   run while @score is not none

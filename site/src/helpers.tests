@@ -1,8 +1,8 @@
 import ./breath { Across, Breath, Millis }
 import ./call { Call }
+import ./display { Sheet }
 import ./exercise { Exercise, Way }
 import ./lessons { Lesson }
-import ./notation { Sheet }
 import ./pace { LineIndex, Pace }
 import ./scale { Pitch, Tone }
 import ./phrase { Note, Phrase }

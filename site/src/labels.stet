@@ -1,7 +1,7 @@
 // Finds room along an edge of the cliff for its label, clear of the notes. The sizes here follow
 // stage.css and notation.css.
+import ./display { Sheet }
 import ./layout
-import ./notation { Sheet }
 import ./voice { Register }
 
 // The stage's size, in hundredths of a rem.

@@ -2,14 +2,12 @@
 import icons { Icon }
 import ./advice { Mark }
 import ./call { Call, Span }
+import ./display { Sheet }
 import ./judge { Verdict }
 import ./keyboard { effort_key, vowel_key }
 import ./layout { percent_across, percent_down }
 import ./scale { nearest_tone }
 import ./timing { Slip }
-
-// A call, and where each of its syllables goes.
-pub data Sheet { call: Call, spans: List<Span> }
 
 // What has been answered `so_far` is lit, and once the reply `is_over` everything gets a mark. In a
 // song, `slips` says which notes were early or late.

@@ -1,63 +1,27 @@
 // The teacher's corner, beside the stage.
 import icons { Icon }
-import ./advice
 import ./bandstand { Bandstand }
 import ./exercise { Exercise }
 import ./faces { Face }
-import ./fair
 import ./judge
 import ./lessons { Lesson }
 import ./places
 import ./report { Report }
-import ./scorecard { line_name }
 import ./school
 import ./studio
 import ./valley
 import ./voice { Pose, Singer }
-
-live prompt: Text = if fair.marked is some(grade) {
-  "that scores {grade.score()}."
-} else if studio.performance?.turn() is none {
-  "listen, and watch the marker."
-} else {
-  "your turn! Come in after the count, and sing it in one breath."
-}
-
-live speech: Text = if school.call is some(call) and school.marked is some(verdict) {
-  advice.advise(call, verdict)
-} else if school.was_too_short {
-  "Keep holding! The voice only sounds while you press, and each note needs a moment."
-} else if school.call?.has_crack() == false {
-  advice.no_crack
-} else if fair.grades is some(grades) {
-  scorecard.advise(fair.song, grades)
-} else if studio.is_in_song {
-  "{line_name(fair.index)}: {@prompt}"
-} else if places.current == :fair {
-  fair.song.teaching()
-} else {
-  school.lesson?.teaching()
-    else "No calls and no scores here. Press, sing what you like, and let go to hear the mountains answer."
-}
 
 pub view Panel() {
   <aside>
     <header>
       <Portrait/>
       <hgroup>
-        <p>
-          if school.lesson is some(lesson) {
-            "Lesson {Int(lesson) + 1}, with Resi"
-          } else if places.current == :fair {
-            "With Resi and the band"
-          } else {
-            "After class"
-          }
-        </p>
+        <p>{places.display.heading}</p>
         <h2>{places.current.title()}</h2>
       </hgroup>
     </header>
-    <p class="speech" role="status">{@speech}</p>
+    <p class="speech" role="status">{places.display.speech}</p>
     match places.current {
       :lesson(lesson) => <InLesson lesson={lesson} exercise={school.exercise}/>
       :fair => <Bandstand/>

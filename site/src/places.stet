@@ -1,4 +1,5 @@
-// Where the player is, and going from one place to another.
+// Where the player is, what's shown there, and going from one place to another.
+import ./display { Display }
 import ./fair
 import ./lessons { Lesson }
 import ./school
@@ -19,6 +20,13 @@ pub fn Place.title(self) -> Str {
 }
 
 pub var current = Place.lesson(:crack)
+pub live is_in_valley = @current == :valley
+
+pub live display: Display = match @current {
+  :lesson(lesson) => school.display(lesson)
+  :fair => fair.display()
+  :valley => valley.display()
+}
 
 pub fn go_to(chosen: Place) {
   @current = chosen

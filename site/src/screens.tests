@@ -1,13 +1,13 @@
 // How the page fits phones, touch screens and windows of all sizes.
 import test_tabs { BoundingBox, BrowserTab, css, open_blank_tab, open_tab, wait }
+import ./display { Sheet }
 import ./helpers { exercises_of, sheets_of_calls, sheets_of_lines }
 import ./lessons { Lesson }
-import ./notation { Sheet }
 import ./player {
   chosen_keys, down_to, drawing_height, find_call, is_sounding, readout, sing, start_song,
   switch_to, total,
 }
-import ./stage { needs_the_top }
+import ./school { needs_the_top }
 
 with test_tabs
 

@@ -5,7 +5,6 @@ import ./conductor { Booking }
 import ./fair
 import ./judge
 import ./places
-import ./school
 import ./studio
 import ./synth { Cue, Synth }
 import ./valley
@@ -34,10 +33,13 @@ live booking: Booking? = if studio.is_in_song and @first_beat is some(first_beat
 // During a song, the synthesizer's clock is set ten times a second.
 live tick = studio.performance.map(performance => performance.ms / 100)
 
+// In a song, the synthesizer sings the teacher's lines by itself, from the booking.
+live is_teacher_booked = studio.is_in_song and not studio.is_singing
+
 live cue = Cue {
-  singer: if studio.is_in_song and not studio.is_singing { none } else { studio.sounding?.singer },
-  stars: judge.stars(fair.score else school.marked?.score() else 0),
-  is_in_valley: places.current == :valley,
+  singer: if @is_teacher_booked { none } else { studio.sounding?.singer },
+  stars: judge.stars(places.display.score else 0),
+  is_in_valley: places.is_in_valley,
   has_band: valley.has_band,
 }
 

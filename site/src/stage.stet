@@ -3,45 +3,31 @@ import browser
 import icons { Icon }
 import ./advice
 import ./breath { Breath }
-import ./exercise { Exercise }
 import ./faces { Face }
-import ./fair
 import ./keyboard
 import ./labels { place_label }
 import ./layout { percent_across, percent_down }
-import ./notation { Notation, Sheet }
+import ./notation { Notation }
 import ./places
 import ./pointer
 import ./scale { Tone, nearest_tone }
 import ./scenery { Landscape }
-import ./school
 import ./speaker
 import ./stage_size
 import ./studio
 import ./trail { Wind }
 import ./voice { Register }
 
-live wind: Wind = if places.current == :valley { :blowing } else { :still }
+live wind: Wind = if places.is_in_valley { :blowing } else { :still }
 
-live sheet: Sheet? = if fair.line is some(line) {
-  Sheet { call: line.call, spans: line.spans() }
-} else {
-  school.call.map(call => Sheet { call, spans: call.spans() })
-}
-
-live so_far = fair.so_far?.verdict else school.so_far
-live verdict = fair.marked?.verdict else school.marked
-
-// A call that's been moved up past E5 would run under the readout, and leaves room for it below.
-pub fn needs_the_top(exercise: Exercise) -> Bool {
-  exercise.steps > 0 and exercise.call.syllables.any(it => it.pose.pitch > Tone.e5.pitch())
-}
-
-live is_readout_low = school.call is not none and needs_the_top(school.exercise)
+// With a value for each part, a change to one doesn't draw the others again.
+live sheet = places.display.sheet
+live so_far = places.display.so_far
+live marked = places.display.marked
 
 pub view Stage() {
   <div class="stage" on.mount={ResizeObserver(_ => stage_size.measure(element)).observe(element)}>
-    <Landscape cliff={studio.singer.pose.cliff()} is_evening={places.current == :valley}/>
+    <Landscape cliff={studio.singer.pose.cliff()} is_evening={places.is_in_valley}/>
     <Staff lit={nearest_tone(studio.singer.pose.pitch)}/>
     <Edges/>
     if speaker.is_unavailable {
@@ -77,8 +63,8 @@ pub view Stage() {
       <Notation
         sheet={sheet}
         so_far={@so_far}
-        is_over={@verdict is not none}
-        slips={fair.marked?.slips else []}
+        is_over={@marked is not none}
+        slips={places.display.slips}
       />
     }
     if studio.performance?.marker() is some(across) {
@@ -89,7 +75,7 @@ pub view Stage() {
     }
     if studio.on_stage is some(breath) { <Cracks breath={breath}/> }
     <Performer/>
-    <p class="readout {studio.singer.register.name}" class.low={@is_readout_low}>
+    <p class="readout {studio.singer.register.name}" class.low={places.display.is_readout_low}>
       "{nearest_tone(studio.singer.pose.pitch).label} in {studio.singer.register.name}"
     </p>
   </div>
@@ -166,7 +152,7 @@ view Cracks(breath: Breath) {
   for i, flip in breath.flips() key i {
     <div
       class="crack"
-      class.stray={@verdict is some(verdict) and advice.is_stray(verdict, i)}
+      class.stray={@marked is some(verdict) and advice.is_stray(verdict, i)}
       style.left="{percent_across(@wind.carry(flip.across, flip.start, breath))}%"
       style.top="{percent_down(flip.singer.pose.pitch)}%"
     ></div>
