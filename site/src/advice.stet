@@ -10,17 +10,25 @@ pub const no_crack = "Moved here, the call stays in chest and has no crack."
 // A note that's `near` is on the right tone, but out of tune.
 pub type Mark = hit | near | missed
 
-// The reply's note that was paired with this one of the call.
+// Which of the reply's notes was paired with this one of the call.
+fn paired_with(verdict: Verdict, index: Size) -> Size? {
+  verdict.note_pairs.first_where(pair => pair.call == index)?.reply
+}
+
+// The same, but only if it's on the tone that's wanted.
+pub fn paired_on_tone(verdict: Verdict, index: Size, wanted: Note) -> Size? {
+  at = try paired_with(verdict, index)
+  if is_on_tone(wanted, verdict.reply.notes[at]) { at } else { none }
+}
+
 fn answer(verdict: Verdict, index: Size) -> Note? {
-  pair = try verdict.note_pairs.first_where(pair => pair.call == index)
-  verdict.reply.notes[pair.reply]
+  verdict.reply.notes[try paired_with(verdict, index)]
 }
 
 pub fn note_mark(call: Call, verdict: Verdict, index: Size) -> Mark {
   wanted = call.phrase().notes[index]
-  sung = answer(verdict, index) else return :missed
-  if not is_on_tone(wanted, sung) { return :missed }
-  if tuning(wanted, sung) == 100 { :hit } else { :near }
+  at = paired_on_tone(verdict, index, wanted) else return :missed
+  if tuning(wanted, verdict.reply.notes[at]) == 100 { :hit } else { :near }
 }
 
 pub fn has_missed_note(call: Call, verdict: Verdict) -> Bool {

@@ -3,7 +3,7 @@ import ./breath { Across, Breath }
 import ./marking { is_on_the_scale }
 import ./phrase { Note, Phrase, breaks_between }
 import ./scale
-import ./voice { Effort, Pose, Singer, Vowel }
+import ./voice { Effort, Pose, Singer, Vowel, easy_oh }
 
 const note_ms = 480
 const last_note_ms = 900
@@ -55,7 +55,7 @@ pub fn Call.breaks_before(self, index: Size) -> Bool {
   index > 0 and @syllables[index].register != @syllables[index - 1].register
 }
 
-// Only a call that's been moved can be without one.
+// Of the calls that the page gives, only one that's been moved can be without one.
 pub fn Call.has_crack(self) -> Bool { not @phrase().breaks.is_empty() }
 
 // What a perfect reply sounds like.
@@ -143,9 +143,9 @@ pub fn Call.new_effort(self, index: Size) -> Effort? {
 }
 
 pub fn Call.needs_keys(self) -> Bool {
-  @syllables.any(syllable => syllable.pose != Pose { pitch: syllable.pose.pitch })
+  @syllables.any(syllable => syllable.pose != Pose { ..easy_oh, pitch: syllable.pose.pitch })
 }
 
 fn Call.pose_before(self, index: Size) -> Pose {
-  if index == 0 { Pose { pitch: 0 } } else { @syllables[index - 1].pose }
+  if index == 0 { easy_oh } else { @syllables[index - 1].pose }
 }

@@ -13,7 +13,7 @@ import ./scale { nearest_tone }
 part proofs/judge
 
 pub type Percent = Int where 0 <= it <= 100
-pub type Stars = Int where 0 <= it <= 3
+pub type StarCount = Int where 0 <= it <= 3
 
 // Each note that's held beyond the call's comes off the score for notes.
 const extra_note_cost = 6
@@ -39,7 +39,7 @@ pub fn Verdict.score(self) -> Percent {
 // Whether having too few notes on the right tone has lowered the score.
 pub fn Verdict.is_held_back(self) -> Bool { @score() < @average() }
 
-pub table stars(score: Percent) -> Stars {
+pub table stars(score: Percent) -> StarCount {
   0..=59  => 0
   60..=79 => 1
   80..=94 => 2

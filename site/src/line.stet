@@ -23,7 +23,7 @@ pub fn Line.new(notes: [(Pose, Beats)]) -> Line {
   require notes.map(note => note.1).sum() == beats_in_line
 
   tune = Call(notes.map(note => note.0))
-  if tune.phrase().breaks.is_empty() { panic("a line needs a crack") }
+  if not tune.has_crack() { panic("a line needs a crack") }
   Line { call: tune, beats: notes.map(note => note.1) }
 }
 

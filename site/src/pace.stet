@@ -48,7 +48,7 @@ pub fn Pace.turn_at(self, ms: Int) -> LineIndex? {
   if @turn_start(line) <= ms < @turn_end(line) { line } else { none }
 }
 
-test "at Walk, the first line comes when the ticket says, and the song ends at 59.4" {
+test "at Walk, the teacher comes in at 1.8 s and the player at 9, and the song ends at 59.4" {
   pace = Pace.walk
   expect [pace.call_start(0), pace.turn_start(0), pace.reply_start(0), pace.turn_end(0)]
     == [1800, 7200, 9000, 16_200]

@@ -10,7 +10,7 @@ import ./report { Report }
 import ./school
 import ./studio
 import ./valley
-import ./voice { Pose, Singer }
+import ./voice { Singer, easy_oh }
 
 pub view Panel() {
   <aside>
@@ -35,7 +35,7 @@ view Portrait() {
 
   <div class="portrait">
     <Face
-      singer={if @is_singing { studio.singer } else { Singer(Pose { pitch: 0 }) }}
+      singer={if @is_singing { studio.singer } else { Singer(easy_oh) }}
       is_singing={@is_singing}
       is_teacher
     />

@@ -18,6 +18,10 @@ fn Reply.end(self) -> Int { @start + @breath.ms() }
 
 fn Reply.holds_a_note(self) -> Bool { not hear(@breath).notes.is_empty() }
 
+// When the player's bars begin: after the opening bar's 3 beats, the teacher's 9 and a rest of 3,
+// and 24 beats later for each line. The claims have their own figures, so as to check pace.stet's.
+spec fn players_first_beat(pace: Pace, line: Int) -> Int { (15 + 24 * line) * pace.beat_ms }
+
 // `singing` is the breath that's under way, and `replies` has a place for each line.
 pub type Performance {
   pub readonly song: Song,
@@ -35,7 +39,7 @@ pub type Performance {
   }
   // Nor does a try, which is any breath that ended before the player's first beat.
   claim every line in 0..lines_in_song {
-    if @replies[line] is some(reply) { reply.end() >= (15 + 24 * line) * @pace.beat_ms }
+    if @replies[line] is some(reply) { reply.end() >= players_first_beat(@pace, line) }
   }
   // The player only sings in a turn that has no reply yet, and in step with the song's clock.
   claim if @singing is some(reply) {
@@ -99,7 +103,7 @@ pub fn Performance.release(edit self) {
   claim if old @singing is some(reply)
       and reply.holds_a_note()
       and @turn() is some(line)
-      and @ms >= (15 + 24 * line) * @pace.beat_ms {
+      and @ms >= players_first_beat(@pace, line) {
     @replies[line] == reply
   } else {
     identical(self, Performance { ..old self, singing: none })
@@ -169,7 +173,7 @@ pub fn grade_reply(song: Song, pace: Pace, index: LineIndex, reply: Reply?) -> G
       song.line(index),
       pace,
       sung.breath,
-      sung.start - (15 + 24 * index) * pace.beat_ms,
+      sung.start - players_first_beat(pace, index),
     )
   }
 

@@ -6,7 +6,7 @@ import ./pace { Pace }
 
 fn lines_of(song: Song) -> List<Line> { List.filled_by(4, index => song.line(index)) }
 
-test "the first line is the one that the ticket gives" {
+test "Cowbells opens with C4 E4 C5 E4 C4, for 2, 1, 2, 1 and 3 beats" {
   line = Song.cowbells.line(0)
   expect line.call.syllables.map(syllable => syllable.pose.pitch) == [300, 500, 1000, 500, 300]
   expect line.beats == [2, 1, 2, 1, 3]

@@ -6,7 +6,7 @@ import ./band { Band, beat_seconds }
 import ./chimes { Chimes }
 import ./conductor { Booking, Conductor }
 import ./echo { Echo }
-import ./judge { Stars }
+import ./judge { StarCount }
 import ./scale { nearest_tone }
 import ./throat { Throat }
 import ./voice { Singer }
@@ -22,7 +22,7 @@ const clock_leeway_ms = 12.0
 // the song's booking.
 pub data Cue {
   singer: Singer? = none,
-  stars: Stars = 0,
+  stars: StarCount = 0,
   is_in_valley: Bool = false,
   has_band: Bool = false,
 }

@@ -1,7 +1,8 @@
 // Grades a reply to a line of a song: as in a lesson, and then for its time.
+import ./advice { paired_on_tone }
 import ./answer { judge_answer }
 import ./breath { Breath }
-import ./judge { Percent, Verdict, is_on_tone, judge }
+import ./judge { Percent, Verdict, judge }
 import ./line { Line }
 import ./pace { Pace }
 import ./phrase { Hearing, Phrase, hear_in_time }
@@ -99,12 +100,8 @@ pub fn grade(line: Line, pace: Pace, sung: Breath, start: Int) -> Grade {
 
 // Which side of the beat the note that's paired with this one fell on, if it's on the right tone.
 fn slip(line: Line, verdict: Verdict, index: Size, lateness_ms: [Int]) -> Slip? {
-  pair = try verdict.note_pairs.first_where(pair => pair.call == index)
-  if not is_on_tone(line.call.phrase().notes[index], verdict.reply.notes[pair.reply]) {
-    return none
-  }
-
-  if lateness_ms[pair.reply] < 0 { :early } else { :late }
+  at = try paired_on_tone(verdict, index, line.call.phrase().notes[index])
+  if lateness_ms[at] < 0 { :early } else { :late }
 }
 
 pub fn grade_silence(line: Line) -> Grade {

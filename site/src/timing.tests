@@ -1,4 +1,3 @@
-import ./advice
 import ./helpers { Move, Pause, breath_from, first_line, graded }
 import ./songs { Song }
 
@@ -79,7 +78,12 @@ test "a note says early or late just when it's on the right tone and lost marks"
   line = song.line(0)
   earned = grade(line, pace, breath_from(moves), 10 * Int(start))
   for index, marks in earned.marks {
-    is_on_its_tone = advice.note_mark(line.call, earned.verdict, index) != :missed
+    tone = line.call.syllables[index].pose.pitch / 100
+    is_on_its_tone = earned.verdict.note_pairs.any(pair => {
+      pair.call == index and (earned.verdict.reply.notes[pair.reply].pitch + 50) / 100 == tone
+    })
+
+    expect (advice.note_mark(line.call, earned.verdict, index) != :missed) == is_on_its_tone
     expect (earned.slips[index] is not none) == (is_on_its_tone and marks < 100)
   }
 }

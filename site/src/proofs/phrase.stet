@@ -1,4 +1,4 @@
-// How the stays that `hear` works with stand to the frames that listener.stet speaks of.
+// How the stays that `hear_in_time` works with stand to the frames that listener.stet speaks of.
 part of phrase
 
 // The register that the voice goes into, at each change.
@@ -79,7 +79,7 @@ spec fn keeps_time(stays: [Stay], frames: [Frame]) -> Bool {
     and every stay in stays { is_near_tone(stay) and stay.ms <= total_ms(stays) }
 }
 
-// What `hear` has made of these stays so far.
+// What `hear_in_time` has made of these stays so far.
 spec fn has_heard(stays: [Stay], held: [Stay], breaks: [Break]) -> Bool {
   notes = notes_of(stays)
   breaks.map(heard => heard.into) == turns_in(stays)
