@@ -80,8 +80,9 @@ fn give_call(lesson: Lesson, number: Size) {
 
 // A breath is scored against the call that it began with.
 pub fn move_call(way: Way) {
-  if @call is none or studio.is_singing or not @exercise.can_move(way) { return }
-  @exercise = @exercise.moved(way)
+  current = @exercise
+  if @call is none or studio.is_singing or not current.can_move(way) { return }
+  @exercise = current.moved(way)
   present_call()
 }
 
