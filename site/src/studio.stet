@@ -26,13 +26,14 @@ pub var sung: Breath? = none
 
 var playback: Playback? = none
 
-// The song that's running, or has run to its end.
+// The song that's running, or has run to its end. Its performance is borrowed and not copied, since
+// it changes at every frame.
 pub var recital: Recital? = none
-pub live performance: Performance? = @recital?.performance
+pub live performance: read Performance? = @recital?.performance
 pub live is_in_song = @performance?.is_over() == false
 
 // A song that's over stays on the stage until the player sings again.
-pub live staged_performance: Performance? = if @sung is none { @performance } else { none }
+pub live staged_performance: read Performance? = if @sung is none { @performance } else { none }
 
 live round = @performance.map(it => (it.song, it.pace, it.line_index()))
 live teachers_line = @round.map(((song, pace, index)) => song.line(index).sung(pace))
