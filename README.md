@@ -37,13 +37,13 @@ A key counts as the letter or digit that's printed on it, with or without Shift.
 
 ## What is proved and what is only tested
 
-The heart of the game is proved for every input: when the voice flips, what is heard in your singing,
-and what that scores. Each part of "The rules" has a list of just what's proved. Hearing a breath,
-judging it as in a lesson and running the synthesizer are also proved never to crash.
+The heart of the game is proved for every input: when the voice flips, which tones and cracks are heard,
+and what they score. Under "The rules", the lists headed "These are proved" say just how much. Hearing a
+breath, judging it as in a lesson and running the synthesizer are also proved never to crash.
 
-Everything outside those lists is only tested. That includes all of the page itself: that it hands
-your presses to the rules at the right times, draws and plays what they give, and shows and saves the
-score that was judged. "How it's tested" says how far those tests go.
+Whatever isn't called proved is only tested. That includes all of the page itself: that it hands your
+presses to the rules at the right times, draws and plays what they give, and shows and saves the score
+that was judged. "How it's tested" says how far those tests go.
 
 ## The rules
 
